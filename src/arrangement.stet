@@ -1,0 +1,147 @@
+// An arrangement says which site each device of a reading sits in. It's a walk along the bill and
+// the reading together, in which each step accounts for a site, a device or both.
+import ./bill { Site }
+import ./reading { Code }
+
+// Sites and devices are numbered from 0, by their positions in the bill and in the reading. The
+// answers to all of these questions would single out one arrangement.
+pub type Question = has_device(site: Size) | is_listed(device: Size)
+
+// All that's known about one board. `answers` has the oldest first.
+pub data Evidence { sites: List<Site>, codes: List<Code>, answers: Map<Question, Bool> = Map() }
+
+// A way in which the chain differs from the bill.
+pub type Fault =
+  | missing(site: Size)
+  | replaced(site: Size)  // The site's device is missing, and another is in its place.
+  | filled_spare(site: Size)
+  | unlisted(device: Size)
+
+// The next site and the next device that a walk has to account for.
+pub data Point { site: Size = 0, device: Size = 0, follows_unlisted: Bool = false }
+
+pub const start = Point {}
+
+pub type Move =
+  | holds     // The site holds the device.
+  | empty     // The site has no device on the chain.
+  | unlisted  // The device isn't in any site.
+
+pub data Step { from: Point, move: Move }
+
+pub type Arrangement = List<Step>
+
+pub fn Step.to(self) -> Point {
+  match @move {
+    :holds => Point { site: @from.site + 1, device: @from.device + 1 }
+    :empty => Point { site: @from.site + 1, device: @from.device }
+    :unlisted => Point { site: @from.site, device: @from.device + 1, follows_unlisted: true }
+  }
+}
+
+// Returns what a question's answer would be if this step were true, or none if it doesn't say.
+pub fn Step.answer_to(self, question: Question) -> Bool? {
+  match question {
+    :has_device(site) if site == @from.site and @move is not :unlisted => @move is :holds
+    :is_listed(device) if device == @from.device and @move is not :empty => @move is :holds
+    else => none
+  }
+}
+
+// Returns the questions that a step from this point may answer.
+pub fn Point.questions(self) -> [Question; 2] { [:has_device(@site), :is_listed(@device)] }
+
+pub fn Evidence.is_end(self, point: Point) -> Bool {
+  point.site == @sites.size and point.device == @codes.size
+}
+
+// Whether the step has a site and a device left to use, as far as it needs them.
+pub fn Evidence.has_room_for(self, step: Step) -> Bool {
+  from = step.from
+  match step.move {
+    :holds => from.site < @sites.size and from.device < @codes.size
+    // Nothing shows whether an unlisted device is before or after an empty site. It's always put
+    // after, so that one arrangement isn't listed twice.
+    :empty => from.site < @sites.size and from.device <= @codes.size and not from.follows_unlisted
+    :unlisted => from.site <= @sites.size and from.device < @codes.size
+  }
+}
+
+pub fn Evidence.allows(self, step: Step) -> Bool {
+  claim result == (@has_room_for(step) and agrees(step, @answers))
+
+  @has_room_for(step) and step.from.questions().all(question => {
+    implied = step.answer_to(question) else return true
+    given = @answers.get(question) else return true
+    implied == given
+  })
+}
+
+pub fn Evidence.fault_at(self, step: Step) -> Fault? {
+  require @has_room_for(step)
+
+  Point { site, device, .. } = step.from
+  match step.move {
+    :holds if @sites[site].is_spare() => :filled_spare(site)
+    :holds if not @sites[site].codes.has(@codes[device]) => :replaced(site)
+    :empty if not @sites[site].is_spare() => :missing(site)
+    :unlisted => :unlisted(device)
+    :holds | :empty => none
+  }
+}
+
+pub fn Evidence.faults_in(self, arrangement: [Step]) -> List<Fault> {
+  arrangement.filter_map(step => @fault_at(step))
+}
+
+// The rest of this file defines the terms that the claims about arrangements use.
+
+// Whether the step contradicts none of the technician's answers.
+pub spec fn agrees(step: Step, answers: Map<Question, Bool>) -> Bool {
+  has_device = answers.get(:has_device(step.from.site))
+  is_listed = answers.get(:is_listed(step.from.device))
+  match step.move {
+    :holds => has_device != false and is_listed != false
+    :empty => has_device != true
+    :unlisted => is_listed != true
+  }
+}
+
+pub spec fn is_possible(evidence: Evidence, step: Step) -> Bool {
+  evidence.has_room_for(step) and agrees(step, evidence.answers)
+}
+
+// Returns where a walk is after its first `count` steps.
+pub spec fn point_after(evidence: Evidence, steps: [Step], count: Int) -> Point {
+  if 0 < count <= steps.size and evidence.has_room_for(steps[count - 1]) {
+    steps[count - 1].to()
+  } else {
+    start
+  }
+}
+
+pub spec fn is_walk(evidence: Evidence, steps: [Step]) -> Bool {
+  every at, step in steps {
+    step.from == point_after(evidence, steps, at) and is_possible(evidence, step)
+  }
+}
+
+// Whether the steps account for each site and each device, in order, and agree with every answer.
+pub spec fn fits(evidence: Evidence, steps: [Step]) -> Bool {
+  is_walk(evidence, steps) and evidence.is_end(point_after(evidence, steps, steps.size))
+}
+
+pub spec fn is_faulty(evidence: Evidence, step: Step) -> Bool {
+  evidence.has_room_for(step) and evidence.fault_at(step) is not none
+}
+
+pub spec fn fault_count(evidence: Evidence, steps: [Step]) -> Int {
+  steps.count(step => is_faulty(evidence, step))
+}
+
+// Whether the arrangement fits, and none that fits has fewer faults.
+pub spec fn is_remaining(evidence: Evidence, steps: [Step]) -> Bool {
+  fits(evidence, steps) and every other: List<Step> {
+    if fits(evidence, other) { fault_count(evidence, steps) <= fault_count(evidence, other) }
+  }
+}
