@@ -1,0 +1,86 @@
+// Small generated boards, and a slow model that tries every way to put the devices in the sites.
+import ./arrangement { Evidence, Fault, Question }
+import ./bill { Site }
+import ./reading { Code }
+
+// With so few codes, devices often look alike.
+pub table Chip | code: Code {
+  plain        | :bypass
+  first        | :identity(0x11)
+  second       | :identity(0x21)
+}
+
+pub type Few<T> = List<T> where it.size <= 5
+pub type Position = Int where 0 <= it < 5
+
+pub data Answer { is_about_site: Bool, position: Position, is_yes: Bool }
+pub data Board { sites: Few<Few<Chip>>, devices: Few<Chip>, answers: Few<Answer> }
+
+pub fn Board.evidence(self) -> Evidence {
+  var evidence = Evidence { sites: [], codes: @devices.map(chip => chip.code) }
+  for at, chips in @sites {
+    evidence.sites.push(Site {
+      name: "U{at + 1}",
+      codes: chips.first_items(2).map(chip => chip.code),
+    })
+  }
+
+  for Answer { is_about_site, position, is_yes } in @answers {
+    if is_about_site and position < @sites.size { evidence.answers[:has_device(position)] = is_yes }
+    if not is_about_site and position < @devices.size {
+      evidence.answers[:is_listed(position)] = is_yes
+    }
+  }
+
+  evidence
+}
+
+// For each site, the number of the device that it holds.
+pub type Placing = List<Int?>
+
+fn placings(site_count: Int, device_count: Int) -> List<Placing> {
+  if site_count == 0 { return [[]] }
+  var all = placings(site_count - 1, device_count).map(placing => placing + [none])
+  for last in 0..device_count {
+    for placing in placings(site_count - 1, last) { all.push(placing + [last]) }
+  }
+
+  all
+}
+
+pub fn true_answer(placing: Placing, question: Question) -> Bool {
+  match question {
+    :has_device(site) => placing[site] is not none
+    :is_listed(device) => placing.has(device)
+  }
+}
+
+pub fn faults(evidence: Evidence, placing: Placing) -> Set<Fault> {
+  var found = Set<Fault>()
+  for at, site in evidence.sites {
+    if placing[at] is some(device) {
+      if site.codes.is_empty() {
+        found.add(:filled_spare(at))
+      } else if not site.codes.has(evidence.codes[device]) {
+        found.add(:replaced(at))
+      }
+    } else if not site.codes.is_empty() {
+      found.add(:missing(at))
+    }
+  }
+
+  for device in 0..evidence.codes.size {
+    if not placing.has(device) { found.add(:unlisted(device)) }
+  }
+
+  found
+}
+
+pub fn remaining_placings(evidence: Evidence) -> List<Placing> {
+  fitting = placings(evidence.sites.size, evidence.codes.size).filter(placing => {
+    evidence.answers.all((question, is_yes) => true_answer(placing, question) == is_yes)
+  })
+
+  fewest = fitting.map(placing => faults(evidence, placing).size).min()
+  fitting.filter(placing => faults(evidence, placing).size == fewest)
+}
