@@ -1,5 +1,5 @@
 // Small generated boards, and a slow model that tries every way to put the devices in the sites.
-import ./arrangement { Evidence, Fault, Question }
+import ./arrangement { Evidence, Fault, Question, Step }
 import ./bill { Site }
 import ./reading { Code }
 
@@ -83,4 +83,13 @@ pub fn remaining_placings(evidence: Evidence) -> List<Placing> {
 
   fewest = fitting.map(placing => faults(evidence, placing).size).min()
   fitting.filter(placing => faults(evidence, placing).size == fewest)
+}
+
+pub fn placing_of(evidence: Evidence, steps: [Step]) -> Placing {
+  var placing: Placing = List.filled(evidence.sites.size, none)
+  for step in steps {
+    if step.move is :holds { placing[step.from.site] = step.from.device }
+  }
+
+  placing
 }

@@ -1,0 +1,136 @@
+// The arrangements that remain, given the evidence. They're kept as the set of steps that any of
+// them takes, which stays small however many of them there are.
+import big { Nat }
+import ./arrangement {
+  Arrangement, Evidence, Move, Point, Step, fault_count, fits, is_faulty, is_remaining, is_walk,
+  point_after, start,
+}
+import ./distances { Distances, cost, fewest_from, is_best }
+
+part proofs/remaining
+
+// `ways_from` counts the ways to finish a remaining arrangement, from each point that one passes.
+pub type Remaining { distances: Distances, steps: List<Step>, ways_from: Map<Point, Nat> }
+  claim has_all_best_steps(@distances.evidence, @steps)
+  claim fewest_from(@distances.evidence, start) is not none
+
+// Whether the list has every best step from the start, and from wherever its own steps lead.
+spec fn has_all_best_steps(evidence: Evidence, steps: [Step]) -> Bool {
+  has_best_steps_from(evidence, steps, start) and every step in steps {
+    is_best(evidence, step) and has_best_steps_from(evidence, steps, step.to())
+  }
+}
+
+spec fn has_best_steps_from(evidence: Evidence, steps: [Step], from: Point) -> Bool {
+  every move: Move {
+    if is_best(evidence, Step { from, move }) { steps.has(Step { from, move }) }
+  }
+}
+
+// Returns none if the answers rule out every arrangement.
+pub fn Remaining.of(take evidence: Evidence) -> Remaining? {
+  claim if result is some(remaining) { identical(remaining.evidence(), old evidence) }
+  claim if result is none {
+    every steps: List<Step> { not fits(old evidence, steps) }
+  }
+
+  distances = Distances.of(evidence)
+  if distances.at(start) is none {
+    prove every steps: List<Step> { not fits(distances.evidence, steps) } by {
+      none_has_fewer(distances.evidence, steps, 0)
+    }
+
+    return none
+  }
+
+  // In this order, a step comes after all those that lead to it.
+  steps = reachable_steps(distances).sorted_by(step => step.from.site + step.from.device)
+  ways_from = count_ways_to_end(distances.evidence, steps)
+  Remaining { distances, steps, ways_from }
+}
+
+fn reachable_steps(distances: Distances) -> List<Step> {
+  claim has_all_best_steps(distances.evidence, result)
+
+  var steps = List<Step>(), pending: List<Point> = [start], reached = Set.of([start])
+  while pending.pop() is some(point) {
+    invariant reached.has(start)
+    invariant every step in steps { is_best(distances.evidence, step) and reached.has(step.to()) }
+    invariant every known in reached {
+      pending.has(known) or has_best_steps_from(distances.evidence, steps, known)
+    }
+
+    best = distances.best_steps(point)
+    new_points = best.map(step => step.to()).filter(next => not reached.has(next))
+    reached.extend(new_points)
+    pending.extend(new_points)
+    steps.extend(best)
+  }
+
+  steps
+}
+
+fn count_ways_to_end(evidence: Evidence, steps: [Step]) -> Map<Point, Nat> {
+  var ways = Map<Point, Nat>()
+  for follows_unlisted in [false, true] {
+    end = Point { site: evidence.sites.size, device: evidence.codes.size, follows_unlisted }
+    ways[end] = Nat.from_u64(1)
+  }
+
+  for step in reverse steps { add_ways(edit ways, step.from, ways_at(ways, step.to())) }
+  ways
+}
+
+fn add_ways<K: Key + Copy + Owned>(edit ways: Map<K, Nat>, key: K, more: Nat) {
+  edit total = ways.get_or_insert(key, Nat.zero())
+  total = total.add(more)
+}
+
+fn ways_at(ways: Map<Point, Nat>, point: Point) -> Nat {
+  ways.get(point) else panic("each point of a remaining arrangement has been counted")
+}
+
+pub fn Remaining.evidence(self) -> read Evidence { @distances.evidence }
+
+pub fn Remaining.count(self) -> Nat { ways_at(@ways_from, start) }
+
+// Returns the arrangement at this position, counting from 0, or none if there aren't that many.
+pub fn Remaining.get(self, index: Size) -> Arrangement? {
+  claim if result is some(steps) { is_remaining(@evidence(), steps) }
+
+  var to_skip = Nat.from_u64(u64(index))
+  if to_skip.compare(@count()) >= 0 { return none }
+
+  var steps = List<Step>(), point = start
+  while not @evidence().is_end(point) {
+    invariant is_walk(@evidence(), steps) and point == point_after(@evidence(), steps, steps.size)
+    invariant fewest_from(@evidence(), start) is some(all)
+      and fewest_from(@evidence(), point) is some(rest)
+      and all == fault_count(@evidence(), steps) + rest
+
+    step = @next_step(point, edit to_skip)
+    steps.push(step)
+    point = step.to()
+  }
+
+  prove every other: List<Step> {
+    if fits(@evidence(), other) {
+      fault_count(@evidence(), steps) <= fault_count(@evidence(), other)
+    }
+  } by {
+    none_has_fewer(@evidence(), other, 0)
+  }
+
+  steps
+}
+
+// Passes over `to_skip` arrangements, and returns the step that the next one takes from here.
+fn Remaining.next_step(self, from: Point, edit to_skip: Nat) -> Step {
+  claim result.from == from and is_best(@evidence(), result)
+
+  for step in @distances.best_steps(from) {
+    to_skip = to_skip.checked_sub(ways_at(@ways_from, step.to())) else return step
+  }
+
+  panic("the ways from a point are the sum of the ways after each of its steps")
+}

@@ -1,0 +1,42 @@
+import ./model { Board }
+import ./bill { Site }
+import ./reading { Code }
+
+// A chain of bypass devices, of which only some answer.
+fn lookalikes(listed: Size, found: Size) -> Remaining {
+  sites = List.filled_by(listed, at => Site { name: "U{at + 1}", codes: [:bypass] })
+  Remaining.of(Evidence { sites, codes: List.filled(found, Code.bypass) }) else panic("none fits")
+}
+
+test "each of the model's arrangements is listed once, and no other" (board: Board) {
+  evidence = board.evidence()
+  expected = model.remaining_placings(evidence)
+  remaining = Remaining.of(evidence) else {
+    expect expected.is_empty()
+    return
+  }
+
+  expect remaining.count().decimal() == "{expected.size}"
+  expect remaining.get(expected.size) is none
+  var listed = List<model.Placing>()
+  for index in 0..expected.size {
+    steps = remaining.get(index) else panic("too few arrangements")
+    placing = model.placing_of(evidence, steps)
+    expect Set.of(evidence.faults_in(steps)) == model.faults(evidence, placing)
+    listed.push(placing)
+  }
+
+  expect expected.all(placing => listed.has(placing))
+}
+
+test "arrangements are counted exactly, even past 64 bits" {
+  remaining = lookalikes(100, 50)
+  expect remaining.count().decimal() == "100891344545564193334812497256"
+  expect remaining.get(1 << 50) is some(steps) and remaining.evidence().faults_in(steps).size == 50
+}
+
+test "nothing remains if two sites are said to hold the only device" {
+  var evidence = copy lookalikes(2, 1).evidence()
+  for site in 0..2 { evidence.answers[:has_device(site)] = true }
+  expect Remaining.of(evidence) is none
+}
