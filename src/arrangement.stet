@@ -17,6 +17,14 @@ pub type Fault =
   | filled_spare(site: Size)
   | unlisted(device: Size)
 
+// Returns the question about the site or the device that has this fault.
+pub fn Fault.question(self) -> Question {
+  match self {
+    :missing(site) | :replaced(site) | :filled_spare(site) => :has_device(site)
+    :unlisted(device) => :is_listed(device)
+  }
+}
+
 // The next site and the next device that a walk has to account for.
 pub data Point { site: Size = 0, device: Size = 0, follows_unlisted: Bool = false }
 
@@ -133,6 +141,12 @@ pub spec fn fits(evidence: Evidence, steps: [Step]) -> Bool {
 
 pub spec fn is_faulty(evidence: Evidence, step: Step) -> Bool {
   evidence.has_room_for(step) and evidence.fault_at(step) is not none
+}
+
+pub spec fn has_fault(evidence: Evidence, steps: [Step], fault: Fault) -> Bool {
+  any step in steps {
+    evidence.has_room_for(step) and evidence.fault_at(step) == fault
+  }
 }
 
 pub spec fn fault_count(evidence: Evidence, steps: [Step]) -> Int {

@@ -2,8 +2,8 @@
 // them takes, which stays small however many of them there are.
 import big { Nat }
 import ./arrangement {
-  Arrangement, Evidence, Move, Point, Step, fault_count, fits, is_faulty, is_remaining, is_walk,
-  point_after, start,
+  Arrangement, Evidence, Fault, Move, Point, Question, Step, fault_count, fits, has_fault,
+  is_faulty, is_remaining, is_walk, point_after, start,
 }
 import ./distances { Distances, cost, fewest_from, is_best }
 
@@ -97,6 +97,9 @@ pub fn Remaining.count(self) -> Nat { ways_at(@ways_from, start) }
 // Returns the arrangement at this position, counting from 0, or none if there aren't that many.
 pub fn Remaining.get(self, index: Size) -> Arrangement? {
   claim if result is some(steps) { is_remaining(@evidence(), steps) }
+  claim if result is some(steps) {
+    fewest_from(@evidence(), start) == fault_count(@evidence(), steps)
+  }
 
   var to_skip = Nat.from_u64(u64(index))
   if to_skip.compare(@count()) >= 0 { return none }
@@ -133,4 +136,55 @@ fn Remaining.next_step(self, from: Point, edit to_skip: Nat) -> Step {
   }
 
   panic("the ways from a point are the sum of the ways after each of its steps")
+}
+
+// `certain` has the faults that every remaining arrangement has, and `possible` has those that only
+// some of them have.
+pub data Verdict { certain: List<Fault>, possible: List<Fault> }
+
+pub fn Verdict.is_ambiguous(self) -> Bool { not @possible.is_empty() }
+
+pub fn Remaining.verdict(self) -> Verdict {
+  // A fault is only named if every remaining arrangement has it.
+  claim every steps: List<Step>, fault: Fault {
+    if is_remaining(@evidence(), steps) and result.certain.has(fault) {
+      has_fault(@evidence(), steps, fault)
+    }
+  }
+
+  // Any other fault that one of them has makes the result ambiguous.
+  claim every steps: List<Step>, fault: Fault {
+    if is_remaining(@evidence(), steps) and has_fault(@evidence(), steps, fault) {
+      result.certain.has(fault) or (result.is_ambiguous() and result.possible.has(fault))
+    }
+  }
+
+  first = @get(0) else panic("at least one arrangement remains")
+  certain = @evidence().faults_in(first).filter(fault => @is_unanimous(fault))
+  possible = Set.of(@evidence().faults_in(@steps)).difference(Set.of(certain)).keys()
+
+  prove every steps: List<Step> {
+    if is_remaining(@evidence(), steps) {
+      every step in steps { @steps.has(step) }
+    }
+  } by {
+    takes_only_best_steps(@evidence(), @steps, steps, steps.size)
+  }
+
+  prove every steps: List<Step>, fault: Fault {
+    if is_remaining(@evidence(), steps) and certain.has(fault) {
+      has_fault(@evidence(), steps, fault)
+    }
+  } by {
+    answers_what_it_passes(@evidence(), steps, fault.question(), steps.size)
+  }
+
+  Verdict { certain, possible }
+}
+
+// Whether each step that accounts for the fault's site or device has that fault.
+fn Remaining.is_unanimous(self, fault: Fault) -> Bool {
+  @steps.all(
+    step => step.answer_to(fault.question()) is none or @evidence().fault_at(step) == fault
+  )
 }

@@ -40,3 +40,33 @@ test "nothing remains if two sites are said to hold the only device" {
   for site in 0..2 { evidence.answers[:has_device(site)] = true }
   expect Remaining.of(evidence) is none
 }
+
+test "a fault is certain just when all of the model's arrangements have it" (board: Board) {
+  evidence = board.evidence()
+  remaining = Remaining.of(evidence) else return
+  expected = model.remaining_placings(evidence).map(placing => model.faults(evidence, placing))
+  in_any = Set.of(expected.flat_map(faults => faults.keys()))
+  in_all = in_any.filter(fault => expected.all(faults => faults.has(fault)))
+
+  verdict = remaining.verdict()
+  expect Set.of(verdict.certain) == in_all and verdict.certain.size == in_all.size
+  expect Set.of(verdict.possible) == in_any.difference(in_all)
+  expect verdict.is_ambiguous() == (expected.size > 1)
+}
+
+test "one fault can be certain while another isn't" {
+  board = Board {
+    sites: [[:plain], [:plain], [:first], [:second]],
+    devices: [:plain, :first],
+    answers: [],
+  }
+
+  expect Remaining.of(board.evidence())?.verdict()
+    == Verdict { certain: [:missing(3)], possible: [:missing(0), :missing(1)] }
+}
+
+test "a bypass device isn't blamed for a wrong device beside it" {
+  board = Board { sites: [[:plain], [:plain]], devices: [:first, :plain], answers: [] }
+  expect Remaining.of(board.evidence())?.verdict()
+    == Verdict { certain: [:replaced(0)], possible: [] }
+}
