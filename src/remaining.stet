@@ -138,6 +138,21 @@ fn Remaining.next_step(self, from: Point, edit to_skip: Nat) -> Step {
   panic("the ways from a point are the sum of the ways after each of its steps")
 }
 
+// Returns how many arrangements would answer yes to each question, if any would.
+pub fn Remaining.yes_counts(self) -> Map<Question, Nat> {
+  var ways_to = Map.of_pairs([(start, Nat.from_u64(1))]), counts = Map<Question, Nat>()
+  for step in @steps {
+    ways_before = ways_at(ways_to, step.from)
+    add_ways(edit ways_to, step.to(), ways_before)
+    if step.move is not :holds { continue }
+
+    ways_through = ways_before.mul(ways_at(@ways_from, step.to()))
+    for question in step.from.questions() { add_ways(edit counts, question, ways_through) }
+  }
+
+  counts
+}
+
 // `certain` has the faults that every remaining arrangement has, and `possible` has those that only
 // some of them have.
 pub data Verdict { certain: List<Fault>, possible: List<Fault> }

@@ -1,0 +1,49 @@
+import ./arrangement { Evidence }
+import ./model { Board }
+
+fn remaining_of(evidence: Evidence) -> Remaining { Remaining.of(evidence) else panic("none fits") }
+
+fn yes_count(evidence: Evidence, question: Question) -> Int {
+  model.remaining_placings(evidence).count(placing => model.true_answer(placing, question))
+}
+
+test "true answers lead to the true faults, and each rules something out" (board: Board, pick: u8) {
+  var evidence = board.evidence()
+  placings = model.remaining_placings(evidence)
+  if placings.is_empty() { return }
+  truth = placings[Int(pick) % placings.size]
+
+  while next_question(remaining_of(evidence), Set()) is some(question) {
+    expect 0 < yes_count(evidence, question) < model.remaining_placings(evidence).size
+    evidence.answers[question] = model.true_answer(truth, question)
+  }
+
+  verdict = remaining_of(evidence).verdict()
+  expect not verdict.is_ambiguous()
+  expect Set.of(verdict.certain) == model.faults(evidence, truth)
+}
+
+test "no question about a site comes closer to halving the arrangements" (board: Board) {
+  evidence = board.evidence()
+  remaining = Remaining.of(evidence) else return
+  total = model.remaining_placings(evidence).size
+  asked = next_question(remaining, Set()) else {
+    expect total == 1
+    return
+  }
+
+  for site in 0..evidence.sites.size {
+    yes = yes_count(evidence, :has_device(site))
+    if yes == 0 or yes == total { continue }
+    expect asked is :has_device(_)
+    expect (2 * yes_count(evidence, asked) - total).abs() <= (2 * yes - total).abs()
+  }
+}
+
+test "a question that was skipped isn't asked again" {
+  board = Board { sites: [[:plain], [:plain]], devices: [:plain], answers: [] }
+  remaining = remaining_of(board.evidence())
+  expect next_question(remaining, Set()) == Question.has_device(0)
+  expect next_question(remaining, Set.of([:has_device(0)])) == Question.has_device(1)
+  expect next_question(remaining, Set.of([:has_device(0), :has_device(1)])) is none
+}
