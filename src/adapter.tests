@@ -1,0 +1,53 @@
+import ./bench { Bench, adapter_on_bench }
+
+with Serial = Bench { captured: [true, false, true] }
+
+fn capture_and_shift(input: [Bool]) -> List<Bool> {
+  adapter_on_bench.while_open(() => {
+    adapter_on_bench.capture()
+    adapter_on_bench.shift(input)
+  })
+}
+
+test "a shift of any length gives the captured bits, and then its own" {
+  input = List.filled_by(each(0, 1, 256, 257, 600), at => at % 3 == 0)
+  expect capture_and_shift(input) == (Serial.captured + input)[..input.size]
+  expect not Serial.is_open
+}
+
+test "a reply that comes too late isn't taken for a later request's" {
+  Serial.is_silent = true
+  expect capture_and_shift([false]) fails Problem.no_reply
+
+  Serial.is_silent = false
+  Serial.unread.push("adapter v2 ready")
+  expect capture_and_shift([false, false]) == [true, false]
+}
+
+test "a reply that isn't one bit for each shift is garbled" {
+  Serial.next_reply = each("OK 0", "OK 011", "OK 0x", "OK", "", "SHIFT 00", "OKAY 00")
+  expect adapter_on_bench.while_open(() => adapter_on_bench.shift([
+    false,
+    false,
+  ])) fails Problem.garbled
+  expect not Serial.is_open
+}
+
+test "the adapter's own error is passed on" {
+  Serial.next_reply = "ERR board has no power"
+  expect capture_and_shift([]) fails Problem.refused("board has no power")
+}
+
+test "a line that's missing or unplugged is reported" {
+  Serial.open.answer_next(:failed(:missing))
+  expect capture_and_shift([]) fails Problem.cannot_open(:missing)
+  Serial.write_line.answer_next(:closed)
+  expect capture_and_shift([]) fails Problem.disconnected
+  Serial.read_line.answer_next(:closed)
+  expect capture_and_shift([]) fails Problem.disconnected
+}
+
+test "a slow line gets longer to reply" {
+  expect Adapter { device: "tty", baud: 300 }.timeout() > 20s
+  expect adapter_on_bench.timeout() < 3s
+}
