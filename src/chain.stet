@@ -1,0 +1,93 @@
+// Measures the chain and reads it, by shifting a known pattern through it.
+import ./adapter { Adapter }
+
+// It begins with a one, so it can't seem to return early from a chain that's full of zeros.
+const pattern: List<Bool> = List.filled_by(32, at => ((0xB5C3_96E1 >> at) & 1) == 1)
+
+pub type Problem = stuck(at_one: Bool) | no_return | unsteady
+
+pub Problem is Shown {
+  fn text(self) -> Text {
+    match self {
+      :stuck(true) =>
+        "the pattern never returned, and the output is stuck at one; the chain may be open"
+      :stuck(false) => "the pattern never returned, and the output stayed at zero; the chain may be open, shorted or longer than --max-bits"
+      :no_return => "the pattern never returned; the chain may be noisy or longer than --max-bits"
+      :unsteady => "the chain gave inconsistent bits; it may be noisy or longer than --max-bits"
+    }
+  }
+}
+
+fn zeros(count: Size) -> List<Bool> { List.filled(count, false) }
+
+spec fn returns_after(output: [Bool], shifts: Int) -> Bool {
+  0 <= shifts <= output.size - pattern.size and output[shifts..shifts + pattern.size] == pattern
+}
+
+// Whether the output has the pattern after this many shifts, and zeros everywhere else.
+spec fn returns_cleanly_after(output: [Bool], shifts: Int) -> Bool {
+  returns_after(output, shifts) and every at, bit in output {
+    if bit { shifts <= at < shifts + pattern.size }
+  }
+}
+
+// `output` is what came out while the pattern, and then zeros, went into a chain full of zeros.
+fn length_from(output: [Bool]) -> Size {
+  // The length is the number of shifts after which the pattern first returns.
+  claim if succeeds {
+    returns_after(output, result)
+      and every shifts in 0..result { not returns_after(output, shifts) }
+  }
+
+  // A sound chain is never refused, or given a length other than its own.
+  claim every length: Size {
+    if returns_cleanly_after(output, length) { succeeds and result == length }
+  }
+
+  length = first_return(output) else {
+    if not output.has(true) { fail Problem.stuck(false) }
+    if not output.has(false) { fail Problem.stuck(true) }
+    fail Problem.no_return
+  }
+
+  if output[..length].has(true) or output[length + pattern.size..].has(true) {
+    fail Problem.unsteady
+  }
+
+  length
+}
+
+fn first_return(output: [Bool]) -> Size? {
+  for shifts in 0..output.size - pattern.size + 1 {
+    invariant every earlier in 0..shifts { not returns_after(output, earlier) }
+
+    if output[shifts..shifts + pattern.size] == pattern { return shifts }
+  }
+
+  none
+}
+
+// Returns the chain's length in bits, if that's at most `max_bits`.
+pub fn measure(adapter: Adapter, max_bits: Size) -> Size {
+  adapter.capture()
+
+  // The identities have to be flushed out first, since they could look like the pattern.
+  _ = adapter.shift(zeros(max_bits))
+  length_from(adapter.shift(pattern + zeros(max_bits)))
+}
+
+// Returns what the devices give at a capture. It's read twice, since one wrong bit in an identity
+// would be blamed on a good device.
+pub fn read_codes(adapter: Adapter, length: Size) -> List<Bool> {
+  reading = read_once(adapter, length)
+  if read_once(adapter, length) != reading { fail Problem.unsteady }
+  reading
+}
+
+// The pattern follows the codes through the chain, to show that its length hasn't changed.
+fn read_once(adapter: Adapter, length: Size) -> List<Bool> {
+  adapter.capture()
+  output = adapter.shift(pattern + zeros(length))
+  if output[length..] != pattern { fail Problem.unsteady }
+  output[..length]
+}
