@@ -51,16 +51,20 @@ pub fn Adapter.capture(self) {
   if not @request("CAPTURE").is_empty() { fail Problem.garbled }
 }
 
+pub fn digits(bits: [Bool]) -> Text {
+  bits.map(bit => if bit { "1" } else { "0" }).join("")
+}
+
 // Shifts the bits into the chain, and returns the bit that came out at each shift.
 pub fn Adapter.shift(self, input: [Bool]) -> List<Bool> {
   var output = List<Bool>()
   for chunk in input.chunks(max_shift_bits) {
-    digits = @request("SHIFT {chunk.map(bit => if bit { "1" } else { "0" }).join("")}")
-    if digits.size != chunk.size or digits.any(digit => digit is not '0' | '1') {
+    reply = @request("SHIFT {digits(chunk)}")
+    if reply.size != chunk.size or reply.any(digit => digit is not '0' | '1') {
       fail Problem.garbled
     }
 
-    output.extend(digits.map(digit => digit == '1'))
+    output.extend(reply.map(digit => digit == '1'))
   }
 
   output

@@ -1,0 +1,69 @@
+// The real serial line, which is a terminal device such as /dev/ttyUSB0.
+import exec { Exec }
+import net { Conn, Net }
+import system { FsError }
+import ./adapter { Baud, Serial }
+
+// `unread` is what has arrived after the last whole line.
+pub type SerialDevice { connection: Conn? = none, unread: List<u8> = [] }
+
+pub fn SerialDevice.new() -> SerialDevice { SerialDevice {} }
+
+// Sets the line to eight data bits, no parity, one stop bit and no flow control, and keeps other
+// programs off it.
+fn set_up(connection: Conn, baud: Baud) {
+  // With no other flag set, bytes aren't echoed or translated.
+  var modes = exec.TerminalModes { input: 0, output: 0, local: 0 }
+  modes.set([:clocal], true)
+  if Exec.set_modes(connection, modes) is :failed(reason) { fail reason }
+  if Exec.control_line(connection, :speed(baud)) is :failed(reason) { fail reason }
+  if Exec.control_line(connection, :exclusive(true)) is :failed(reason) { fail reason }
+}
+
+pub SerialDevice is Serial {
+  fn open(edit self, device: Path, baud: Baud) -> Serial.open {
+    connection = match Exec.open_stream(device, :both) {
+      :ok(opened) => opened
+      :failed(reason) => return :failed(reason)
+    }
+
+    set_up(connection, baud) catch FsError(reason) { return :failed(reason) }
+    @connection = connection
+    @unread.clear()
+    :opened
+  }
+
+  fn write_line(self, line: Str) -> Serial.write_line {
+    connection = @connection else return :closed
+    match Net.write(connection, "{line}\n") {
+      :sent => :sent
+      :closed | :malformed => :closed
+      :timed_out | :canceled => :canceled
+    }
+  }
+
+  fn read_line(edit self) -> Serial.read_line {
+    connection = @connection else return :closed
+    loop {
+      if @unread.find('\n') is some(end) {
+        line = copy @unread[..end]
+        @unread.remove_range(0, end + 1)
+        return :line(line)
+      }
+
+      match Net.read(connection, edit @unread, 4096) {
+        :ok(_) => {}
+        :closed | :malformed => return :closed
+        :timed_out | :canceled => return :canceled
+      }
+    }
+  }
+
+  fn close(edit self) {
+    connection = @connection.take() else return
+
+    // A pseudo-terminal would stay exclusive after it's closed. This only fails if the line is
+    // gone.
+    _ = Exec.control_line(connection, :exclusive(false))
+  }
+}

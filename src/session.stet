@@ -1,0 +1,88 @@
+// The console's commands.
+import io
+import ./adapter { Adapter }
+import ./bill { Site }
+import ./chain
+import ./reading
+
+const help = """
+  measure          measure the chain's length
+  scan             measure and read the chain
+  help             show this
+  quit             leave
+  """
+
+// `has_failed` says whether the last attempt to measure or scan the chain went wrong.
+pub type Session {
+  sites: List<Site>,
+  adapter: Adapter,
+  max_bits: Size,
+  pub readonly has_failed: Bool = false,
+}
+
+// Why a command couldn't be carried out.
+type Refusal { reason: Text }
+
+pub fn Session.new(take sites: List<Site>, take adapter: Adapter, max_bits: Size) -> Session {
+  Session { sites, adapter, max_bits }
+}
+
+// Runs commands until the technician quits or the input ends.
+pub fn Session.run(edit self) {
+  Console.print(
+    "The bill lists {@sites.size.with_noun("site", "sites")}. Type scan to begin, or help."
+  )
+  while io.read_stdin_line(1 << 20) is some(line) {
+    command = line.utf8_lossy().lower_ascii()
+    words = command.words().list()
+    if words is ["quit"] { return }
+    @run_command(words) catch Refusal(refusal) { io.print_error("Error: {refusal.reason}.") }
+  }
+}
+
+fn Session.run_command(edit self, words: [Str]) {
+  match words {
+    [] => {}
+    ["measure"] => @measure()
+    ["scan"] => @scan()
+    ["help"] => Console.print(help)
+    else => fail Refusal { reason: "that isn't a command; type help to list them" }
+  }
+}
+
+fn Session.measure(edit self) {
+  @has_failed = true
+  print_length(on_bench(@adapter, () => chain.measure(@adapter, @max_bits)))
+  @has_failed = false
+}
+
+fn Session.scan(edit self) {
+  @has_failed = true
+  bits = on_bench(@adapter, () => chain.read_codes(@adapter, chain.measure(@adapter, @max_bits)))
+  print_length(bits.size)
+  codes = reading.split(bits) else {
+    Console.print("The reading is {adapter.digits(bits)}")
+    fail Refusal {
+      reason: "no split fits, since a one bit starts an identity with fewer than 32 bits remaining",
+    }
+  }
+
+  Console.print("One split fits the reading, with {codes.size.with_noun("device", "devices")}:")
+  for device, code in codes { Console.print("  device {device + 1}: {code}") }
+  @has_failed = false
+}
+
+fn on_bench<R: Owned>(line: Adapter, work: fn() -> R fails adapter.Problem | chain.Problem) -> R {
+  line.while_open(work) catch problem {
+    fail Refusal {
+      reason: match problem {
+        adapter.Problem(cause) => cause.text()
+        chain.Problem(cause) => cause.text()
+      },
+    }
+  }
+}
+
+fn print_length(bits: Int) {
+  Console.print("The chain is {bits.with_noun("bit", "bits")} long.")
+}

@@ -1,0 +1,75 @@
+#!/usr/bin/env python3
+"""Runs the built console against simulated adapters on real pseudo-terminals."""
+import fcntl
+import os
+import pathlib
+import struct
+import subprocess
+import time
+
+from fake_adapter import FakeAdapter
+
+CODES = ["0x4BA00477", "bypass"]
+pathlib.Path("board").write_text("U1 0x4BA00477\nU2 bypass\n")
+
+
+def run(device, commands, *options):
+    command = [os.environ["PROGRAM"], "board", device, *options]
+    return subprocess.run(command, input=commands, capture_output=True, text=True, timeout=60)
+
+
+def expect_failure(device, message):
+    outcome = run(device, "scan\n")
+    assert outcome.returncode == 1 and message in outcome.stderr, outcome
+
+
+def speeds(line):
+    """The console sets a speed by its number, which only Linux's termios2 shows."""
+    tcgets2 = 0x802C542A
+    return struct.unpack("36x2I", fcntl.ioctl(line, tcgets2, bytes(44)))
+
+
+class Dribbling(FakeAdapter):
+    def send(self, text):
+        for piece in ["a stray line\n", text[:5], text[5:]]:
+            super().send(piece)
+            time.sleep(0.002)
+
+
+class Silent(FakeAdapter):
+    def send(self, text):
+        pass
+
+
+class Babbling(FakeAdapter):
+    def send(self, text):
+        for _ in range(2000):
+            super().send("noise\n" * 10)
+            time.sleep(0.005)
+
+
+class Unplugged(FakeAdapter):
+    def serve(self):
+        os.read(self.far_end, 1)
+        os.close(self.far_end)
+
+
+for kind in [FakeAdapter, Dribbling]:
+    adapter = kind(CODES)
+    outcome = run(adapter.path, "measure\nscan\n", "--baud", "9600")
+    assert outcome.returncode == 0 and outcome.stderr == "", outcome
+    assert outcome.stdout.count("The chain is 33 bits long.") == 2, outcome
+    assert "device 1: 0x4BA00477\n  device 2: bypass\n" in outcome.stdout, outcome
+    assert speeds(adapter.line) == (9600, 9600)
+
+expect_failure(Silent(CODES).path, "the adapter didn't reply")
+started = time.monotonic()
+expect_failure(Babbling(CODES).path, "the adapter didn't reply")
+assert time.monotonic() - started < 9, "noise put off the time limit"
+expect_failure(Unplugged(CODES).path, "the adapter was disconnected")
+expect_failure("absent", "no such file")
+
+# A file that's named by mistake isn't written to.
+pathlib.Path("notes").write_text("keep")
+expect_failure("notes", "isn't a serial line")
+assert pathlib.Path("notes").read_text() == "keep"
