@@ -33,6 +33,13 @@ fn converse(lines: [Str]) -> CommandResult {
   CommandResult { ..outcome, stdout }
 }
 
+// Returns what the lines print, after a scan.
+fn after_scan(lines: [Str]) -> CommandResult {
+  outcome = converse(["scan"] + lines)
+  stdout = outcome.stdout.strip_prefix(converse(["scan"]).stdout) else panic("the scans differ")
+  CommandResult { ..outcome, stdout }
+}
+
 test "scan prints the length and the split" with scenarios {
   on_bench(chain_of([cpu, :bypass, :bypass, :bypass, fpga]), () => {
     expect converse(["measure"]) == CommandResult { stdout: "The chain is 67 bits long.\n" }
@@ -44,6 +51,9 @@ test "scan prints the length and the split" with scenarios {
         device 3: bypass
         device 4: bypass
         device 5: 0x0362D093
+      1 arrangement remains:
+        1. the chain matches the bill
+      Result: the chain matches the bill.
 
       """
   })
@@ -88,5 +98,74 @@ test "a bad bill or option stops the console from starting" with scenarios {
       == CommandResult { exit_code: 2, stderr: "chainfind: absent: no such file or folder\n" }
     expect run_command(each("board", "board tty --baud 0", "board tty --max-bits -1")).exit_code
       == 2
+  })
+}
+
+test "a missing identity is named without any question" with scenarios {
+  on_bench(chain_of([:bypass, :bypass, :bypass, fpga]), () => {
+    expect after_scan(["result"]).stdout == "Result: U1 is missing.\n"
+  })
+}
+
+test "no device is named while the arrangements disagree" with scenarios {
+  on_bench(chain_of([:identity(0x11), :bypass, :bypass, fpga]), () => {
+    expect after_scan(["list 2", "result"]).stdout == """
+      4 arrangements remain:
+        2. U1 is replaced by a wrong device; U3 is missing
+        3. U1 is replaced by a wrong device; U2 is missing
+        4. U1 is missing; U2 is replaced by a wrong device
+      Result: ambiguous.
+        In doubt: U1, U2, U3, U4.
+
+      """
+  })
+}
+
+test "what all arrangements agree on is named, even if the result is ambiguous" with scenarios {
+  on_bench(chain_of([:bypass, :bypass, fpga]), () => {
+    expect after_scan(["result"]).stdout == """
+      Result: ambiguous.
+        All arrangements agree that U1 is missing.
+        In doubt: U2, U3, U4.
+
+      """
+  })
+}
+
+test "show lays an arrangement out site by site" with scenarios {
+  on_bench(chain_of([:identity(0x11), cpu, :bypass, :bypass, fpga]), () => {
+    expect after_scan(["result", "show 3"]).stdout == """
+      Result: ambiguous.
+        In doubt: U1, device 1, U2, U3, U4.
+      Site  Bill        Chain                  Fault
+      -     -           device 1 (0x00000011)  device 1 (0x00000011) is extra
+      U1    0x4BA00477  device 2 (0x4BA00477)
+      U2    bypass      device 3 (bypass)
+      U3    bypass      -                      U3 is missing
+      U4    bypass      device 4 (bypass)
+      U5    0x0362D093  device 5 (0x0362D093)
+      X6    spare       -
+
+      """
+  })
+}
+
+test "a long list comes a page at a time" with scenarios {
+  on_bench(chain_of(List.filled(39, Code.bypass)), () => {
+    write_file("board", List.filled_by(40, at => "D{at + 1} bypass\n").join(""))
+    expect after_scan(["list"]).stdout.ends_with("  20. D21 is missing\nType list 21 for more.\n")
+    expect after_scan(["list 21"]).stdout.ends_with("  40. D1 is missing\n")
+    number = each("0", "41", "-1", "x", "99999999999999999999")
+    expect after_scan(["{each("list", "show")} {number}"])
+      == CommandResult { stderr: "Error: no arrangement is numbered {number}.\n" }
+  })
+}
+
+test "there's no diagnosis before a scan, or after one that failed" with scenarios {
+  on_bench(Bench { flipped_shift: 800 }, () => {
+    no_reading = "Error: there's no reading; type scan first.\n"
+    expect converse([each("list", "show 1", "result")]) == CommandResult { stderr: no_reading }
+    outcome = after_scan(["scan", "result"])
+    expect outcome.stdout == "" and outcome.exit_code == 1 and outcome.stderr.ends_with(no_reading)
   })
 }

@@ -3,11 +3,17 @@ import io
 import ./adapter { Adapter }
 import ./bill { Site }
 import ./chain
+import ./diagnosis { Diagnosis }
 import ./reading
+import ./remaining { Remaining }
+import ./wording
 
 const help = """
   measure          measure the chain's length
-  scan             measure and read the chain
+  scan             measure and read the chain, and list the arrangements that fit
+  list [N]         list the remaining arrangements, from number N on
+  show N           show which device is in which site, in arrangement N
+  result           name what's missing or extra
   help             show this
   quit             leave
   """
@@ -17,6 +23,7 @@ pub type Session {
   sites: List<Site>,
   adapter: Adapter,
   max_bits: Size,
+  diagnosis: Diagnosis? = none,
   pub readonly has_failed: Bool = false,
 }
 
@@ -45,6 +52,10 @@ fn Session.run_command(edit self, words: [Str]) {
     [] => {}
     ["measure"] => @measure()
     ["scan"] => @scan()
+    ["list"] => Console.print(wording.listing(@remaining(), 0))
+    ["list", number] => Console.print(wording.listing(@remaining(), @position_of(number)))
+    ["show", number] => @show(@position_of(number))
+    ["result"] => Console.print(wording.conclusion(@remaining()))
     ["help"] => Console.print(help)
     else => fail Refusal { reason: "that isn't a command; type help to list them" }
   }
@@ -57,6 +68,7 @@ fn Session.measure(edit self) {
 }
 
 fn Session.scan(edit self) {
+  @diagnosis = none
   @has_failed = true
   bits = on_bench(@adapter, () => chain.read_codes(@adapter, chain.measure(@adapter, @max_bits)))
   print_length(bits.size)
@@ -70,6 +82,38 @@ fn Session.scan(edit self) {
   Console.print("One split fits the reading, with {codes.size.with_noun("device", "devices")}:")
   for device, code in codes { Console.print("  device {device + 1}: {code}") }
   @has_failed = false
+
+  @diagnosis = Diagnosis.new(@sites, codes)
+  Console.print(wording.listing(@remaining(), 0))
+  Console.print(wording.conclusion(@remaining()))
+}
+
+fn Session.show(self, position: Size) {
+  remaining = @remaining()
+  steps = remaining.get(position) else panic("the position has been checked")
+  Console.print(wording.layout(remaining.evidence(), steps))
+}
+
+fn Session.current(self) -> edit Diagnosis fails Refusal {
+  edit current = @diagnosis else fail Refusal { reason: "there's no reading; type scan first" }
+  current
+}
+
+fn Session.remaining(self) -> read Remaining {
+  @current().remaining else fail Refusal { reason: "no arrangement fits" }
+}
+
+// Turns the number of an arrangement, as it's listed, into its position.
+fn Session.position_of(self, number: Str) -> Size {
+  remaining = @remaining()
+  if number.to_int() is some(n)
+      and Size.of(n) is some(from_one)
+      and from_one > 0
+      and remaining.get(from_one - 1) is not none {
+    return from_one - 1
+  }
+
+  fail Refusal { reason: "no arrangement is numbered {number}" }
 }
 
 fn on_bench<R: Owned>(line: Adapter, work: fn() -> R fails adapter.Problem | chain.Problem) -> R {

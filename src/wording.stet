@@ -1,0 +1,101 @@
+// How the console words what it knows. Devices and arrangements are numbered from 1 here.
+import big { Nat }
+import unicode
+import ./arrangement { Evidence, Fault, Step }
+import ./remaining { Remaining }
+
+pub const page_size = 20
+
+fn device_name(evidence: Evidence, device: Size) -> Text {
+  "device {device + 1} ({evidence.codes[device]})"
+}
+
+fn describe_fault(evidence: Evidence, fault: Fault) -> Text {
+  match fault {
+    :missing(site) => "{evidence.sites[site].name} is missing"
+    :replaced(site) => "{evidence.sites[site].name} is replaced by a wrong device"
+    :filled_spare(site) => "spare {evidence.sites[site].name} holds an extra device"
+    :unlisted(device) => "{device_name(evidence, device)} is extra"
+  }
+}
+
+fn describe_faults(evidence: Evidence, faults: [Fault]) -> Text {
+  if faults.is_empty() { return "the chain matches the bill" }
+  faults.map(fault => describe_fault(evidence, fault)).join("; ")
+}
+
+pub fn count(remaining: Remaining) -> Text {
+  total = remaining.count()
+  if total.to_u64() == 1 {
+    "1 arrangement remains"
+  } else {
+    "{total.decimal()} arrangements remain"
+  }
+}
+
+// Returns a line for each arrangement on the page that starts at this position.
+pub fn page(remaining: Remaining, first: Size) -> List<Text> {
+  evidence = remaining.evidence()
+  var lines = List<Text>()
+  for index in first..first + page_size {
+    steps = remaining.get(index) else break
+    lines.push("{index + 1}. {describe_faults(evidence, evidence.faults_in(steps))}")
+  }
+
+  lines
+}
+
+pub fn listing(remaining: Remaining, first: Size) -> Text {
+  var text = "{count(remaining)}:"
+  for line in page(remaining, first) { text.add("\n  {line}") }
+
+  next = first + page_size
+  if Nat.from_u64(u64(next)).compare(remaining.count()) < 0 {
+    text.add("\nType list {next + 1} for more.")
+  }
+
+  text
+}
+
+// Returns a table of which device is in which site.
+pub fn layout(evidence: Evidence, steps: [Step]) -> Text {
+  heading: List<Text> = ["Site", "Bill", "Chain", "Fault"]
+  rows = [heading] + steps.map(step => layout_row(evidence, step))
+  unicode.format_table(rows, []).trim_end()
+}
+
+fn layout_row(evidence: Evidence, step: Step) -> List<Text> {
+  var row: List<Text> = ["-", "-", "-"]
+  if step.move is not :unlisted {
+    site = evidence.sites[step.from.site]
+    row[0] = site.name
+    row[1] = if site.is_spare() { "spare" } else { site.codes.map(code => code.text()).join(",") }
+  }
+
+  if step.move is not :empty { row[2] = device_name(evidence, step.from.device) }
+  if evidence.fault_at(step) is some(fault) { row.push(describe_fault(evidence, fault)) }
+  row
+}
+
+pub fn conclusion(remaining: Remaining) -> Text {
+  evidence = remaining.evidence()
+  verdict = remaining.verdict()
+  if not verdict.is_ambiguous() {
+    return "Result: {describe_faults(evidence, verdict.certain)}."
+  }
+
+  var text = "Result: ambiguous."
+  if not verdict.certain.is_empty() {
+    text.add("\n  All arrangements agree that {describe_faults(evidence, verdict.certain)}.")
+  }
+
+  suspects = Set.of(verdict.possible.map(fault => subject(evidence, fault)))
+  text + "\n  In doubt: {suspects.keys().join(", ")}."
+}
+
+fn subject(evidence: Evidence, fault: Fault) -> Text {
+  match fault.question() {
+    :has_device(site) => evidence.sites[site].name
+    :is_listed(device) => "device {device + 1}"
+  }
+}
