@@ -1,5 +1,5 @@
 // The evidence about the board on the bench, with the arrangements that it leaves.
-import ./arrangement { Evidence }
+import ./arrangement { Evidence, Question }
 import ./bill { Site }
 import ./reading { Code }
 import ./remaining { Remaining }
@@ -14,4 +14,21 @@ pub fn Diagnosis.new(take sites: List<Site>, take codes: List<Code>) -> Diagnosi
 
 fn Diagnosis.of(take evidence: Evidence) -> Diagnosis {
   Diagnosis { remaining: Remaining.of(evidence), evidence }
+}
+
+// Records an answer, in place of any earlier one to the same question.
+pub fn Diagnosis.answer(edit self, question: Question, is_yes: Bool) {
+  claim @evidence.answers.get(question) == is_yes
+  claim every other: Question {
+    if other != question {
+      @evidence.answers.get(other) == (old @evidence).answers.get(other)
+    }
+  }
+
+  claim @evidence.sites == (old @evidence).sites and @evidence.codes == (old @evidence).codes
+
+  var evidence = @evidence
+  evidence.answers.retain((asked, _) => asked != question)  // This makes it the newest.
+  evidence.answers[question] = is_yes
+  self = Diagnosis.of(evidence)
 }

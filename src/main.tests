@@ -169,3 +169,77 @@ test "there's no diagnosis before a scan, or after one that failed" with scenari
     expect outcome.stdout == "" and outcome.exit_code == 1 and outcome.stderr.ends_with(no_reading)
   })
 }
+
+const one_bypass_short: List<Code> = [cpu, :bypass, :bypass, fpga]
+const one_bypass_over: List<Code> = [cpu, :bypass, :bypass, :bypass, :bypass, fpga]
+
+test "questions lead to the missing device" with scenarios {
+  on_bench(chain_of(one_bypass_short), () => {
+    expect converse(["scan"]).stdout
+      .ends_with("In doubt: U2, U3, U4.\nType ask to narrow it down.\n")
+    expect after_scan(["ask", "n", "", "YES", "list"]).stdout == """
+      Is socket U2 empty? [yes/no/skip/stop]
+      2 arrangements remain.
+      Is jumper JP1 fitted? [yes/no/skip/stop]
+      Type yes or no, skip if you can't tell, or stop.
+      Is jumper JP1 fitted? [yes/no/skip/stop]
+      1 arrangement remains.
+      Result: U4 is missing.
+      1 arrangement remains:
+        1. U4 is missing
+
+      """
+  })
+}
+
+test "an empty socket, an open jumper and a fitted bridge each take a device off the chain"
+    with scenarios {
+  on_bench(chain_of(one_bypass_short), () => {
+    expect after_scan(["ask", "y"]).stdout.ends_with("Result: U2 is missing.\n")
+    expect after_scan(["ask", "n", "n"]).stdout.ends_with("Result: U3 is missing.\n")
+    expect after_scan(["ask", "n", "skip", "y"]).stdout.ends_with(
+      "Is jumper JP2 fitted? [yes/no/skip/stop]\n1 arrangement remains.\nResult: U4 is missing.\n"
+    )
+  })
+}
+
+test "questions lead to the extra device" with scenarios {
+  on_bench(chain_of(one_bypass_over), () => {
+    expect after_scan(["ask", "y", "n"]).stdout == """
+      Counting from the chain's output, is device 2 (bypass) in a site on the bill? [yes/no/skip/stop]
+      3 arrangements remain.
+      Counting from the chain's output, is device 3 (bypass) in a site on the bill? [yes/no/skip/stop]
+      1 arrangement remains.
+      Result: device 3 (bypass) is extra.
+
+      """
+  })
+}
+
+test "a soldered spare is asked about before the chain has to be traced" with scenarios {
+  on_bench(chain_of([:bypass, :bypass]), () => {
+    write_file("board", "U1 bypass\nU2 spare")
+    expect after_scan(["ask", "y"]).stdout == """
+      Is a device fitted at U2? [yes/no/skip/stop]
+      1 arrangement remains.
+      Result: spare U2 holds an extra device.
+
+      """
+  })
+}
+
+test "without enough answers the result stays ambiguous" with scenarios {
+  on_bench(chain_of(one_bypass_short), () => {
+    ambiguous = "Result: ambiguous.\n  In doubt: U3, U4.\n"
+    expect after_scan(["ask", "n", "skip", "?"]).stdout.ends_with(ambiguous)
+    expect after_scan(["ask", "n", "stop"]).stdout.ends_with(ambiguous)
+    expect after_scan(["ask", "n"]).stdout.ends_with(ambiguous)
+  })
+}
+
+test "a new scan doesn't use the answers about the last one" with scenarios {
+  on_bench(chain_of(one_bypass_short), () => {
+    printed = after_scan(["ask", "y", "scan"]).stdout
+    expect printed.contains("Starting over") and printed.contains("3 arrangements remain:")
+  })
+}

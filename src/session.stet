@@ -1,9 +1,12 @@
 // The console's commands.
 import io
 import ./adapter { Adapter }
+import ./arrangement { Question }
 import ./bill { Site }
 import ./chain
 import ./diagnosis { Diagnosis }
+import ./guide
+import ./keyboard { Reply }
 import ./reading
 import ./remaining { Remaining }
 import ./wording
@@ -11,6 +14,7 @@ import ./wording
 const help = """
   measure          measure the chain's length
   scan             measure and read the chain, and list the arrangements that fit
+  ask              answer questions until one arrangement remains
   list [N]         list the remaining arrangements, from number N on
   show N           show which device is in which site, in arrangement N
   result           name what's missing or extra
@@ -39,8 +43,7 @@ pub fn Session.run(edit self) {
   Console.print(
     "The bill lists {@sites.size.with_noun("site", "sites")}. Type scan to begin, or help."
   )
-  while io.read_stdin_line(1 << 20) is some(line) {
-    command = line.utf8_lossy().lower_ascii()
+  while keyboard.read_command() is some(command) {
     words = command.words().list()
     if words is ["quit"] { return }
     @run_command(words) catch Refusal(refusal) { io.print_error("Error: {refusal.reason}.") }
@@ -52,6 +55,7 @@ fn Session.run_command(edit self, words: [Str]) {
     [] => {}
     ["measure"] => @measure()
     ["scan"] => @scan()
+    ["ask"] => @ask()
     ["list"] => Console.print(wording.listing(@remaining(), 0))
     ["list", number] => Console.print(wording.listing(@remaining(), @position_of(number)))
     ["show", number] => @show(@position_of(number))
@@ -68,7 +72,11 @@ fn Session.measure(edit self) {
 }
 
 fn Session.scan(edit self) {
-  @diagnosis = none
+  // The board may have been repaired or swapped, even if it reads the same.
+  if @diagnosis.take() is some(earlier) and not earlier.evidence.answers.is_empty() {
+    Console.print("Starting over, without the answers about the last reading.")
+  }
+
   @has_failed = true
   bits = on_bench(@adapter, () => chain.read_codes(@adapter, chain.measure(@adapter, @max_bits)))
   print_length(bits.size)
@@ -86,6 +94,34 @@ fn Session.scan(edit self) {
   @diagnosis = Diagnosis.new(@sites, codes)
   Console.print(wording.listing(@remaining(), 0))
   Console.print(wording.conclusion(@remaining()))
+  if guide.next_question(@remaining(), Set()) is not none {
+    Console.print("Type ask to narrow it down.")
+  }
+}
+
+fn Session.ask(edit self) {
+  var skipped = Set<Question>()
+  while guide.next_question(@remaining(), skipped) is some(question) {
+    match @put(question) {
+      :yes | :no => Console.print("{wording.count(@remaining())}.")
+      :skip => skipped.add(question)
+      :stop => break
+    }
+  }
+
+  Console.print(wording.conclusion(@remaining()))
+}
+
+// Puts a question to the technician, and records the answer if there is one.
+fn Session.put(edit self, question: Question) -> Reply {
+  edit current = @current()
+  phrasing = wording.phrase(current.evidence, question)
+  reply = keyboard.ask(phrasing.text)
+  if reply is :yes | :no {
+    current.answer(question, (reply is :yes) != phrasing.is_negated)
+  }
+
+  reply
 }
 
 fn Session.show(self, position: Size) {

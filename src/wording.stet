@@ -1,7 +1,8 @@
 // How the console words what it knows. Devices and arrangements are numbered from 1 here.
 import big { Nat }
 import unicode
-import ./arrangement { Evidence, Fault, Step }
+import ./arrangement { Evidence, Fault, Question, Step }
+import ./bill { Site }
 import ./remaining { Remaining }
 
 pub const page_size = 20
@@ -97,5 +98,26 @@ fn subject(evidence: Evidence, fault: Fault) -> Text {
   match fault.question() {
     :has_device(site) => evidence.sites[site].name
     :is_listed(device) => "device {device + 1}"
+  }
+}
+
+// A question as it's put to the technician. If it `is_negated`, their yes is the Question's no.
+pub data Phrasing { text: Text, is_negated: Bool = false }
+
+pub fn phrase(evidence: Evidence, question: Question) -> Phrasing {
+  match question {
+    :has_device(site) => phrase_for_site(evidence.sites[site])
+    :is_listed(device) => Phrasing {
+      text: "Counting from the chain's output, is {device_name(evidence, device)} in a site on the bill?",
+    }
+  }
+}
+
+fn phrase_for_site(site: Site) -> Phrasing {
+  match site.mount {
+    :soldered => Phrasing { text: "Is a device fitted at {site.name}?" }
+    :socket => Phrasing { text: "Is socket {site.name} empty?", is_negated: true }
+    :jumper(jumper) => Phrasing { text: "Is jumper {jumper} fitted?" }
+    :bridge(jumper) => Phrasing { text: "Is jumper {jumper} fitted?", is_negated: true }
   }
 }
