@@ -32,3 +32,18 @@ pub fn Diagnosis.answer(edit self, question: Question, is_yes: Bool) {
   evidence.answers[question] = is_yes
   self = Diagnosis.of(evidence)
 }
+
+pub fn Diagnosis.withdraw(edit self, question: Question) {
+  claim not @evidence.answers.has(question)
+  claim every other: Question {
+    if other != question {
+      @evidence.answers.get(other) == (old @evidence).answers.get(other)
+    }
+  }
+
+  claim @evidence.sites == (old @evidence).sites and @evidence.codes == (old @evidence).codes
+
+  var evidence = @evidence
+  evidence.answers.retain((asked, _) => asked != question)
+  self = Diagnosis.of(evidence)
+}

@@ -243,3 +243,46 @@ test "a new scan doesn't use the answers about the last one" with scenarios {
     expect printed.contains("Starting over") and printed.contains("3 arrangements remain:")
   })
 }
+
+test "answers are listed as they were given, and undo withdraws the newest" with scenarios {
+  on_bench(chain_of(one_bypass_short), () => {
+    expect after_scan(["ask", "n", "y", "check u2", "n", "answers", "undo"]).stdout.ends_with("""
+      Is jumper JP1 fitted? yes
+      Is socket U2 empty? no
+      Withdrawn: Is socket U2 empty? no
+      2 arrangements remain.
+      Result: ambiguous.
+        In doubt: U2, U4.
+
+      """)
+    expect after_scan(["answers", "undo"]) == CommandResult {
+      stdout: "You've given no answers about this reading.\n",
+      stderr: "Error: there's no answer to withdraw.\n",
+    }
+  })
+}
+
+test "a check finds faults that hide each other" with scenarios {
+  on_bench(chain_of([cpu, :bypass, :bypass, :bypass, fpga]), () => {
+    expect after_scan(["check U2", "y", "check device 2", "n", "list"]).stdout
+      .ends_with("1 arrangement remains:\n  1. U2 is missing; device 2 (bypass) is extra\n")
+  })
+}
+
+test "nothing is listed or named while the answers can't all be true" with scenarios {
+  on_bench(chain_of([]), () => {
+    outcome = after_scan(["check U1", "y", each("list", "result", "ask", "show 1")])
+    expect outcome.stdout == "Is a device fitted at U1? [yes/no/skip/stop]\n"
+    expect outcome.stderr.count("Error: no arrangement fits the reading and your answers") == 2
+    expect after_scan(["check U1", "y", "check U1", "n"]).stdout.contains("Result: U1 is missing;")
+  })
+}
+
+test "a check has to name a site or a device that exists" with scenarios {
+  on_bench(chain_of(one_bypass_short), () => {
+    expect after_scan(["check U9"]).stderr == "Error: the bill has no site named u9.\n"
+    number = each("0", "5")
+    expect after_scan(["check device {number}"]).stderr
+      == "Error: no device is numbered {number}.\n"
+  })
+}

@@ -15,6 +15,10 @@ const help = """
   measure          measure the chain's length
   scan             measure and read the chain, and list the arrangements that fit
   ask              answer questions until one arrangement remains
+  check SITE       answer the question about one site, even if it isn't in doubt
+  check device N   do the same for a device of the reading
+  answers          list your answers
+  undo             withdraw your last answer
   list [N]         list the remaining arrangements, from number N on
   show N           show which device is in which site, in arrangement N
   result           name what's missing or extra
@@ -56,9 +60,13 @@ fn Session.run_command(edit self, words: [Str]) {
     ["measure"] => @measure()
     ["scan"] => @scan()
     ["ask"] => @ask()
+    ["check", name] => @check(@question_about_site(name))
+    ["check", "device", number] => @check(@question_about_device(number))
+    ["answers"] => @print_answers()
+    ["undo"] => @undo()
     ["list"] => Console.print(wording.listing(@remaining(), 0))
-    ["list", number] => Console.print(wording.listing(@remaining(), @position_of(number)))
-    ["show", number] => @show(@position_of(number))
+    ["list", number] => Console.print(wording.listing(@remaining(), @arrangement_numbered(number)))
+    ["show", number] => @show(@arrangement_numbered(number))
     ["result"] => Console.print(wording.conclusion(@remaining()))
     ["help"] => Console.print(help)
     else => fail Refusal { reason: "that isn't a command; type help to list them" }
@@ -112,6 +120,32 @@ fn Session.ask(edit self) {
   Console.print(wording.conclusion(@remaining()))
 }
 
+fn Session.check(edit self, question: Question) {
+  if @put(question) is :yes | :no { @print_progress() }
+}
+
+fn Session.undo(edit self) {
+  edit current = @current()
+  last = current.evidence.answers.entry_list().last()
+    else fail Refusal { reason: "there's no answer to withdraw" }
+  Console.print("Withdrawn: {wording.answered(current.evidence, last.key, last.value)}")
+  current.withdraw(last.key)
+  @print_progress()
+}
+
+fn Session.print_progress(self) {
+  Console.print("{wording.count(@remaining())}.")
+  Console.print(wording.conclusion(@remaining()))
+}
+
+fn Session.print_answers(self) {
+  evidence = @current().evidence
+  if evidence.answers.is_empty() { Console.print("You've given no answers about this reading.") }
+  for question, is_yes in evidence.answers {
+    Console.print(wording.answered(evidence, question, is_yes))
+  }
+}
+
 // Puts a question to the technician, and records the answer if there is one.
 fn Session.put(edit self, question: Question) -> Reply {
   edit current = @current()
@@ -136,20 +170,32 @@ fn Session.current(self) -> edit Diagnosis fails Refusal {
 }
 
 fn Session.remaining(self) -> read Remaining {
-  @current().remaining else fail Refusal { reason: "no arrangement fits" }
+  @current().remaining else fail Refusal {
+    reason: "no arrangement fits the reading and your answers; see answers, and then undo or check one",
+  }
 }
 
-// Turns the number of an arrangement, as it's listed, into its position.
-fn Session.position_of(self, number: Str) -> Size {
+// Turns a number as it's printed, counting from 1, into a position.
+fn parse_position(number: Str) -> Size? { Size.of((try Size.of(try number.to_int())) - 1) }
+
+fn Session.arrangement_numbered(self, number: Str) -> Size {
   remaining = @remaining()
-  if number.to_int() is some(n)
-      and Size.of(n) is some(from_one)
-      and from_one > 0
-      and remaining.get(from_one - 1) is not none {
-    return from_one - 1
+  if parse_position(number) is some(position) and remaining.get(position) is not none {
+    return position
   }
 
   fail Refusal { reason: "no arrangement is numbered {number}" }
+}
+
+fn Session.question_about_device(self, number: Str) -> Question {
+  device_count = @current().evidence.codes.size
+  if parse_position(number) is some(device) and device < device_count { return :is_listed(device) }
+  fail Refusal { reason: "no device is numbered {number}" }
+}
+
+fn Session.question_about_site(self, name: Str) -> Question {
+  site = @sites.find_where(listed => listed.name.equals_no_case_ascii(name))
+  :has_device(site else fail Refusal { reason: "the bill has no site named {name}" })
 }
 
 fn on_bench<R: Owned>(line: Adapter, work: fn() -> R fails adapter.Problem | chain.Problem) -> R {

@@ -113,6 +113,12 @@ pub fn phrase(evidence: Evidence, question: Question) -> Phrasing {
   }
 }
 
+// Returns a question with its answer, as the technician gave it.
+pub fn answered(evidence: Evidence, question: Question, is_yes: Bool) -> Text {
+  phrasing = phrase(evidence, question)
+  "{phrasing.text} {if is_yes != phrasing.is_negated { "yes" } else { "no" }}"
+}
+
 fn phrase_for_site(site: Site) -> Phrasing {
   match site.mount {
     :soldered => Phrasing { text: "Is a device fitted at {site.name}?" }
