@@ -1,5 +1,8 @@
 // These tests run the whole console on a simulated machine, with a fake adapter on its serial line.
-import server/scenarios { CommandResult, run_command, write_file }
+import extra/tui
+import server/scenarios {
+  CommandResult, HostProcess, becomes_true, run_command, start_command, write_file,
+}
 import ./bench { Bench }
 import ./reading { Code }
 
@@ -284,5 +287,65 @@ test "a check has to name a site or a device that exists" with scenarios {
     number = each("0", "5")
     expect after_scan(["check device {number}"]).stderr
       == "Error: no device is numbered {number}.\n"
+  })
+}
+
+test "without a terminal, show needs a number if there's a choice" with scenarios {
+  on_bench(chain_of(one_bypass_short), () => {
+    expect after_scan(["show"]) == CommandResult {
+      stderr: "Error: there's no terminal for a menu; give a number, as in show 1.\n",
+    }
+
+    expect after_scan(["ask", "y", "show"]).stdout.contains("Site  Bill")
+  })
+}
+
+fn screen(console: HostProcess) -> Text {
+  var pane = tui.Pane.new(80, 60, 0)
+  _ = pane.push(console.terminal_output().bytes)
+  pane.frame(0).text().trim_end()
+}
+
+// Types the keys, and waits for the screen to end with the text.
+fn press(console: HostProcess, keys: Str, expected: Str) {
+  console.type_text(keys)
+  _ = becomes_true(1s, () => screen(console).ends_with(expected))
+  expect screen(console).last_bytes(expected.size) == expected
+}
+
+fn scanned_at_terminal() -> HostProcess {
+  console = start_command("board tty --max-bits 200", has_terminal: true)
+  press(console, "", "chain>")
+  press(console, "scan\r", "Type ask to narrow it down.\nchain>")
+  console
+}
+
+test "at a terminal, Ctrl-C stops the questions, and the history has only commands" with scenarios {
+  on_bench(chain_of(one_bypass_short), () => {
+    console = scanned_at_terminal()
+    press(console, "ask\r", "Is socket U2 empty? [yes/no/skip/stop]")
+    press(console, "n\r", "Is jumper JP1 fitted? [yes/no/skip/stop]")
+    press(console, "\u{3}", "In doubt: U3, U4.\nchain>")
+    press(console, "\u{1b}[A", "chain> ask")
+    press(console, "\r", "Is jumper JP1 fitted? [yes/no/skip/stop]")
+    press(console, "no\r", "Result: U3 is missing.\nchain>")
+    press(console, "quit\u{3}", "chain>")
+    console.type_text("\u{4}")
+    expect console.wait_for_exit(1s) == 0
+  })
+}
+
+test "at a terminal, show offers a menu of the arrangements" with scenarios {
+  on_bench(chain_of(one_bypass_short), () => {
+    console = scanned_at_terminal()
+    press(console, "show\r", "3. U2 is missing")
+    press(console, each("\u{1b}", "\u{3}"), "chain>")
+    expect not screen(console).contains("Site  Bill")
+
+    press(console, "show\r", "3. U2 is missing")
+    press(console, "\u{1b}[B\r", "X6    spare       -\nchain>")
+    expect screen(console).contains("U3    bypass      -  ")
+    console.type_text("quit\r")
+    expect console.wait_for_exit(1s) == 0
   })
 }

@@ -1,12 +1,13 @@
 // The console's commands.
 import io
+import terminal { NoTerminal }
 import ./adapter { Adapter }
 import ./arrangement { Question }
 import ./bill { Site }
 import ./chain
 import ./diagnosis { Diagnosis }
 import ./guide
-import ./keyboard { Reply }
+import ./keyboard { Keyboard, Reply }
 import ./reading
 import ./remaining { Remaining }
 import ./wording
@@ -20,7 +21,7 @@ const help = """
   answers          list your answers
   undo             withdraw your last answer
   list [N]         list the remaining arrangements, from number N on
-  show N           show which device is in which site, in arrangement N
+  show [N]         show which device is in which site, in arrangement N or one from a menu
   result           name what's missing or extra
   help             show this
   quit             leave
@@ -47,7 +48,8 @@ pub fn Session.run(edit self) {
   Console.print(
     "The bill lists {@sites.size.with_noun("site", "sites")}. Type scan to begin, or help."
   )
-  while keyboard.read_command() is some(command) {
+  var keys = Keyboard.new()
+  while keys.read_command() is some(command) {
     words = command.words().list()
     if words is ["quit"] { return }
     @run_command(words) catch Refusal(refusal) { io.print_error("Error: {refusal.reason}.") }
@@ -66,6 +68,7 @@ fn Session.run_command(edit self, words: [Str]) {
     ["undo"] => @undo()
     ["list"] => Console.print(wording.listing(@remaining(), 0))
     ["list", number] => Console.print(wording.listing(@remaining(), @arrangement_numbered(number)))
+    ["show"] => @show_from_menu()
     ["show", number] => @show(@arrangement_numbered(number))
     ["result"] => Console.print(wording.conclusion(@remaining()))
     ["help"] => Console.print(help)
@@ -156,6 +159,16 @@ fn Session.put(edit self, question: Question) -> Reply {
   }
 
   reply
+}
+
+fn Session.show_from_menu(self) {
+  choices = wording.page(@remaining(), 0)
+  if choices.size == 1 { return @show(0) }
+  chosen = keyboard.choose("Arrangement", choices) catch NoTerminal(_) {
+    fail Refusal { reason: "there's no terminal for a menu; give a number, as in show 1" }
+  }
+
+  if chosen is some(position) { @show(position) }
 }
 
 fn Session.show(self, position: Size) {
