@@ -1,0 +1,32 @@
+#!/usr/bin/env python3
+"""Runs the built console on the longest chains that it looks for by default, of 4,096 bits."""
+import math
+import os
+import pathlib
+import subprocess
+
+from fake_adapter import FakeAdapter
+
+
+def run(bill, chain, commands):
+    pathlib.Path("board").write_text("".join(f"U{n} {code}\n" for n, code in enumerate(bill, 1)))
+    command = [os.environ["PROGRAM"], "board", FakeAdapter(chain).path]
+    return subprocess.run(command, input=commands, capture_output=True, text=True, timeout=120)
+
+
+identities = [hex(2 * n + 1) for n in range(129)]
+outcome = run(identities, identities[:50] + identities[51:], "scan\n")
+assert "The chain is 4,096 bits long." in outcome.stdout, outcome
+assert outcome.stdout.endswith("Result: U51 is missing.\n"), outcome
+
+outcome = run(identities, identities[:128] + ["bypass"], "scan\n")
+assert outcome.returncode == 1 and "longer than --max-bits" in outcome.stderr, outcome
+
+# With the wrong bill, any 30 of the devices could be the ones in its sites.
+outcome = run(identities[:30], ["bypass"] * 4096, "scan\nshow 1000000\n")
+assert f"\n{math.comb(4096, 30)} arrangements remain:\n" in outcome.stdout, outcome.stderr
+assert "Result: ambiguous." in outcome.stdout and outcome.stderr == "", outcome.stderr
+
+outcome = run(["bypass"] * 200, ["bypass"] * 100, "scan\nask\n" + "no\n" * 100)
+missing = "; ".join(f"U{n} is missing" for n in range(1, 101))
+assert outcome.stdout.endswith(f"Result: {missing}.\n"), outcome.stdout[-500:]
