@@ -209,9 +209,9 @@ test "an empty socket, an open jumper and a fitted bridge each take a device off
 test "questions lead to the extra device" with scenarios {
   on_bench(chain_of(one_bypass_over), () => {
     expect after_scan(["ask", "y", "n"]).stdout == """
-      Counting from the chain's output, is device 2 (bypass) in a site on the bill? [yes/no/skip/stop]
+      Is device 2 (bypass) from the output in a listed site? [yes/no/skip/stop]
       3 arrangements remain.
-      Counting from the chain's output, is device 3 (bypass) in a site on the bill? [yes/no/skip/stop]
+      Is device 3 (bypass) from the output in a listed site? [yes/no/skip/stop]
       1 arrangement remains.
       Result: device 3 (bypass) is extra.
 

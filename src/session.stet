@@ -21,7 +21,7 @@ const help = """
   answers          list your answers
   undo             withdraw your last answer
   list [N]         list the remaining arrangements, from number N on
-  show [N]         show which device is in which site, in arrangement N or one from a menu
+  show [N]         lay out arrangement N site by site, or one from a menu
   result           name what's missing or extra
   help             show this
   quit             leave

@@ -108,7 +108,7 @@ pub fn phrase(evidence: Evidence, question: Question) -> Phrasing {
   match question {
     :has_device(site) => phrase_for_site(evidence.sites[site])
     :is_listed(device) => Phrasing {
-      text: "Counting from the chain's output, is {device_name(evidence, device)} in a site on the bill?",
+      text: "Is {device_name(evidence, device)} from the output in a listed site?",
     }
   }
 }
