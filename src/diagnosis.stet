@@ -1,5 +1,5 @@
 // The evidence about the board on the bench, with the arrangements that it leaves.
-import ./arrangement { Evidence, Question }
+import ./arrangement { Evidence, Question, Step, fits }
 import ./bill { Site }
 import ./reading { Code }
 import ./remaining { Remaining }
@@ -7,6 +7,9 @@ import ./remaining { Remaining }
 pub type Diagnosis { pub readonly evidence: Evidence, pub readonly remaining: Remaining? }
   // What remains is never out of date with the answers.
   claim if @remaining is some(remaining) { identical(remaining.evidence(), @evidence) }
+  claim if @remaining is none {
+    every steps: List<Step> { not fits(@evidence, steps) }
+  }
 
 pub fn Diagnosis.new(take sites: List<Site>, take codes: List<Code>) -> Diagnosis {
   Diagnosis.of(Evidence { sites, codes })
