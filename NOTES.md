@@ -14,6 +14,10 @@
    such as a missing bypass device beside an extra one, are only found if the technician checks.
 3. **What does the adapter speak, and what does a bill of materials look like?** SPEC.md gives
    neither, so both are made up here, and README.md describes them. No real adapter has been tried.
+4. **Does looking at a site show whether its device is on the chain?** The console assumes so: an
+   empty site passes the chain through, and a full socket or a jumper that's set means a device that
+   answers. A device that's in place but takes no part would mislead it. Each jumper is taken to
+   switch one device.
 
 ## Rules that must always hold
 1. The length that I'm told is the number of shifts after which the pattern first came back,
@@ -25,3 +29,17 @@
    told that the result is ambiguous.
 5. The guided questions come to an end, and each of them rules something out.
 6. A scan that went wrong is reported, and never turned into a diagnosis.
+
+## Other rules
+- The length is in bits, so an identity counts 32 and a bypass 1.
+- A missing device, a wrong device in a site, a device in a spare site and a device in no site are
+  one fault each.
+- An unlisted device beside an empty site is shown after it, since nothing tells the two orders apart.
+- Each scan starts over without the earlier answers, and says so. One that fails leaves no reading.
+- Answers that can't all be true are kept, and nothing is listed or named until one is changed.
+- Answering a question again replaces its answer. `undo` then leaves it unanswered.
+- Questions about sites come before any that need the chain to be traced. Among them, the one that
+  comes closest to halving the arrangements is asked. A skipped one comes back at the next `ask`.
+- Commands and names ignore the case of ASCII letters. The history lasts for one session.
+- A bill is refused if it's empty, or if it has the same site or jumper twice.
+- The adapter has two seconds to reply, plus the time that the line needs. No request is retried.
