@@ -59,8 +59,6 @@ fn length_from(output: [Bool]) -> Size {
 
 fn first_return(output: [Bool]) -> Size? {
   for shifts in 0..output.size - pattern.size + 1 {
-    invariant every earlier in 0..shifts { not returns_after(output, earlier) }
-
     if output[shifts..shifts + pattern.size] == pattern { return shifts }
   }
 

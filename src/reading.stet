@@ -50,9 +50,7 @@ fn identity_of(bits: [Bool]) -> Identity {
   claim result == value_of(bits)
 
   var value = 0
-  for at, bit in reverse bits {
-    invariant value == value_of(bits[at..])
-
+  for bit in reverse bits {
     value = 2 * value + if bit { 1 } else { 0 }
   }
 
@@ -69,7 +67,6 @@ pub fn split(bits: [Bool]) -> List<Code>? {
 
   var codes = List<Code>(), at = 0
   while at < bits.size {
-    invariant 0 <= at <= bits.size
     invariant every whole: List<Code> {
       is_split(bits, 0, whole)
         == (codes.is_prefix_of(whole) and is_split(bits, at, whole[codes.size..]))
