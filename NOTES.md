@@ -32,6 +32,8 @@
 
 ## Other rules
 - The length is in bits, so an identity counts 32 and a bypass 1.
+- A chain that's longer than `--max-bits` is given no length and no reading, whatever it holds.
+- A scan fails if a device keeps its old bits at a capture. `measure` still gives the length.
 - A missing device, a wrong device in a site, a device in a spare site and a device in no site are
   one fault each.
 - An unlisted device beside an empty site is shown after it, since nothing tells the two orders apart.

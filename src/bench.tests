@@ -15,11 +15,13 @@ pub fn bits_of(codes: [Code]) -> List<Bool> {
 // - `captured`: what the devices load at a capture.
 // - `stuck_at`: what the output always reads, if the chain is open or shorted.
 // - `flipped_shift`: the number of the one shift whose output is wrong.
+// - `ignores_capture`: whether the devices keep what was last shifted into them.
 // - `next_reply`: replaces the next reply, after its tag.
 pub data Bench {
   captured: List<Bool> = [],
   stuck_at: Bool? = none,
   flipped_shift: Int? = none,
+  ignores_capture: Bool = false,
   next_reply: Text? = none,
   is_silent: Bool = false,
   is_open: Bool = false,
@@ -30,7 +32,7 @@ pub data Bench {
 
 fn Bench.run(edit self, command: Str) -> Text {
   if command == "CAPTURE" {
-    @chain = @captured
+    if not @ignores_capture { @chain = @captured }
     return "OK"
   }
 

@@ -65,27 +65,41 @@ fn first_return(output: [Bool]) -> Size? {
   none
 }
 
-// Returns the chain's length in bits, if that's at most `max_bits`.
+// Returns the chain's length in bits, and fails if that's more than `max_bits`.
 pub fn measure(adapter: Adapter, max_bits: Size) -> Size {
-  adapter.capture()
+  length = apparent_length(adapter, max_bits)
+  _ = read_twice(adapter, length)
+  length
+}
 
-  // The identities have to be flushed out first, since they could look like the pattern.
+// Measures the chain, and returns what the devices give at a capture. Two readings have to agree,
+// since one wrong bit in an identity would be blamed on a good device.
+pub fn scan(adapter: Adapter, max_bits: Size) -> List<Bool> {
+  (first, second) = read_twice(adapter, apparent_length(adapter, max_bits))
+  if first != second { fail Problem.unsteady }
+  first
+}
+
+// A chain that's longer than `max_bits` isn't flushed, so one of its identities can pass for the
+// pattern. The length can't be trusted until `read_twice` has confirmed it.
+fn apparent_length(adapter: Adapter, max_bits: Size) -> Size {
+  adapter.capture()
   _ = adapter.shift(zeros(max_bits))
   length_from(adapter.shift(pattern + zeros(max_bits)))
 }
 
-// Returns what the devices give at a capture. It's read twice, since one wrong bit in an identity
-// would be blamed on a good device.
-pub fn read_codes(adapter: Adapter, length: Size) -> List<Bool> {
-  reading = read_once(adapter, length)
-  if read_once(adapter, length) != reading { fail Problem.unsteady }
-  reading
+// The two inputs are opposites. No identity can pass for both, and a device that doesn't load its
+// code at a capture gives zeros the first time and ones the second.
+fn read_twice(adapter: Adapter, length: Size) -> (List<Bool>, List<Bool>) {
+  input = pattern + zeros(length)
+  first = read_once(adapter, length, input.map(bit => not bit))
+  (first, read_once(adapter, length, input))
 }
 
-// The pattern follows the codes through the chain, to show that its length hasn't changed.
-fn read_once(adapter: Adapter, length: Size) -> List<Bool> {
+// The input follows the codes through the chain, and has to return after `length` shifts.
+fn read_once(adapter: Adapter, length: Size, input: [Bool]) -> List<Bool> {
   adapter.capture()
-  output = adapter.shift(pattern + zeros(length))
-  if output[length..] != pattern { fail Problem.unsteady }
+  output = adapter.shift(input)
+  if output[length..] != input[..pattern.size] { fail Problem.unsteady }
   output[..length]
 }

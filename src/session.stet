@@ -89,7 +89,7 @@ fn Session.scan(edit self) {
   }
 
   @has_failed = true
-  bits = on_bench(@adapter, () => chain.read_codes(@adapter, chain.measure(@adapter, @max_bits)))
+  bits = on_bench(@adapter, () => chain.scan(@adapter, @max_bits))
   print_length(bits.size)
   codes = reading.split(bits) else {
     Console.print("The reading is {adapter.digits(bits)}")

@@ -22,6 +22,14 @@ assert outcome.stdout.endswith("Result: U51 is missing.\n"), outcome
 outcome = run(identities, identities[:128] + ["bypass"], "scan\n")
 assert outcome.returncode == 1 and "longer than --max-bits" in outcome.stderr, outcome
 
+# An identity beyond the flush looks just like the pattern.
+pattern = "0xB5C396E1"
+for chain in [["bypass"] * 4096 + [pattern], [pattern] + ["bypass"] * 4064 + [pattern]]:
+    for command in ["measure\n", "scan\n"]:
+        outcome = run(identities, chain, command)
+        assert outcome.returncode == 1 and "longer than --max-bits" in outcome.stderr, outcome
+        assert "The chain is" not in outcome.stdout, outcome
+
 # With the wrong bill, any 30 of the devices could be the ones in its sites.
 outcome = run(identities[:30], ["bypass"] * 4096, "scan\nshow 1000000\n")
 assert f"\n{math.comb(4096, 30)} arrangements remain:\n" in outcome.stdout, outcome.stderr
