@@ -46,8 +46,20 @@ pub fn Adapter.while_open<R: Owned, E>(self, work: fn() -> R fails E | Problem) 
   outcome
 }
 
+// One pass through the chain: a capture, and then a shift for each bit of the input. Returns the
+// bit that came out at each shift.
+pub fn Adapter.pass(self, input: [Bool]) -> List<Bool> {
+  claim if succeeds { result.size == input.size }
+
+  // A request that went wrong is never passed over.
+  claim if succeeds { Adapter.request never failed }
+
+  @capture()
+  @shift(input)
+}
+
 // Has every device load its identity or its bypass bit into the chain.
-pub fn Adapter.capture(self) {
+fn Adapter.capture(self) {
   if not @request("CAPTURE").is_empty() { fail Problem.garbled }
 }
 
@@ -55,8 +67,7 @@ pub fn digits(bits: [Bool]) -> Text {
   bits.map(bit => if bit { "1" } else { "0" }).join("")
 }
 
-// Shifts the bits into the chain, and returns the bit that came out at each shift.
-pub fn Adapter.shift(self, input: [Bool]) -> List<Bool> {
+fn Adapter.shift(self, input: [Bool]) -> List<Bool> {
   var output = List<Bool>()
   for chunk in input.chunks(max_shift_bits) {
     reply = @request("SHIFT {digits(chunk)}")

@@ -3,10 +3,7 @@ import ./bench { Bench, adapter_on_bench }
 with Serial = Bench { captured: [true, false, true] }
 
 fn capture_and_shift(input: [Bool]) -> List<Bool> {
-  adapter_on_bench.while_open(() => {
-    adapter_on_bench.capture()
-    adapter_on_bench.shift(input)
-  })
+  adapter_on_bench.while_open(() => adapter_on_bench.pass(input))
 }
 
 test "a shift of any length gives the captured bits, and then its own" {

@@ -65,8 +65,28 @@ fn first_return(output: [Bool]) -> Size? {
   none
 }
 
+// Whether a pass gave what a shift register would that held these bits: those, and then the input.
+spec fn is_faithful(captured: [Bool], input: [Bool], output: [Bool]) -> Bool {
+  output == (captured + input)[..input.size]
+}
+
+// Whether every pass so far was a faithful one, through a chain whose devices give these bits.
+spec fn is_sound_chain(captured: [Bool]) -> Bool {
+  every Adapter.pass(_, input) returned output { is_faithful(captured, input, output) }
+}
+
 // Returns the chain's length in bits, and fails if that's more than `max_bits`.
 pub fn measure(adapter: Adapter, max_bits: Size) -> Size {
+  // A length that's given is the chain's own, however long it is and whatever its devices hold.
+  claim every captured: List<Bool> {
+    if succeeds and is_sound_chain(captured) { result == captured.size }
+  }
+
+  // Only the adapter can keep a sound chain within the limit from being measured.
+  claim every captured: List<Bool> {
+    if is_sound_chain(captured) and captured.size <= max_bits { succeeds or Adapter.pass failed _ }
+  }
+
   length = apparent_length(adapter, max_bits)
   _ = read_twice(adapter, length)
   length
@@ -75,6 +95,16 @@ pub fn measure(adapter: Adapter, max_bits: Size) -> Size {
 // Measures the chain, and returns what the devices give at a capture. Two readings have to agree,
 // since one wrong bit in an identity would be blamed on a good device.
 pub fn scan(adapter: Adapter, max_bits: Size) -> List<Bool> {
+  // A reading that's given is the chain's own, however long it is and whatever its devices hold.
+  claim every captured: List<Bool> {
+    if succeeds and is_sound_chain(captured) { result == captured }
+  }
+
+  // Only the adapter can keep a sound chain within the limit from being read.
+  claim every captured: List<Bool> {
+    if is_sound_chain(captured) and captured.size <= max_bits { succeeds or Adapter.pass failed _ }
+  }
+
   (first, second) = read_twice(adapter, apparent_length(adapter, max_bits))
   if first != second { fail Problem.unsteady }
   first
@@ -83,9 +113,22 @@ pub fn scan(adapter: Adapter, max_bits: Size) -> List<Bool> {
 // A chain that's longer than `max_bits` isn't flushed, so one of its identities can pass for the
 // pattern. The length can't be trusted until `read_twice` has confirmed it.
 fn apparent_length(adapter: Adapter, max_bits: Size) -> Size {
-  adapter.capture()
-  _ = adapter.shift(zeros(max_bits))
-  length_from(adapter.shift(pattern + zeros(max_bits)))
+  claim every captured: List<Bool> {
+    if is_sound_chain(captured) and captured.size <= max_bits {
+      if succeeds { result == captured.size } else { Adapter.pass failed _ }
+    }
+  }
+
+  flush = zeros(max_bits)
+  input = flush + pattern + flush
+  output = adapter.pass(input)
+  prove every captured: List<Bool> {
+    if is_faithful(captured, input, output) and captured.size <= max_bits {
+      returns_cleanly_after(output[max_bits..], captured.size)
+    }
+  }
+
+  length_from(output[max_bits..])
 }
 
 // The two inputs are opposites. No identity can pass for both, and a device that doesn't load its
@@ -98,8 +141,7 @@ fn read_twice(adapter: Adapter, length: Size) -> (List<Bool>, List<Bool>) {
 
 // The input follows the codes through the chain, and has to return after `length` shifts.
 fn read_once(adapter: Adapter, length: Size, input: [Bool]) -> List<Bool> {
-  adapter.capture()
-  output = adapter.shift(input)
+  output = adapter.pass(input)
   if output[length..] != input[..pattern.size] { fail Problem.unsteady }
   output[..length]
 }
