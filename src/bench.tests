@@ -12,27 +12,71 @@ pub fn bits_of(codes: [Code]) -> List<Bool> {
   })
 }
 
+// Something that goes wrong in the middle of a scan.
+pub type Mishap =
+  | flips_output
+  | flips_input
+  | loses_clock
+  | doubles_clock
+  | sticks_at_zero
+  | sticks_at_one
+  | misses_capture
+  | reports_error
+  | garbles_reply
+  | falls_silent
+
 // - `captured`: what the devices load at a capture.
 // - `stuck_at`: what the output always reads, if the chain is open or shorted.
-// - `flipped_shift`: the number of the one shift whose output is wrong.
+// - `mishap`: happens at its first chance after `mishap_at` shifts, and is none from then on.
 // - `ignores_capture`: whether the devices keep what was last shifted into them.
+// - `next_board`: after this many captures, the devices load these bits.
 // - `next_reply`: replaces the next reply, after its tag.
 pub data Bench {
   captured: List<Bool> = [],
   stuck_at: Bool? = none,
-  flipped_shift: Int? = none,
+  mishap: Mishap? = none,
+  mishap_at: Int = 0,
   ignores_capture: Bool = false,
+  next_board: (Int, List<Bool>)? = none,
   next_reply: Text? = none,
   is_silent: Bool = false,
   is_open: Bool = false,
+  captures: Int = 0,
   shifts: Int = 0,
   chain: List<Bool> = [],
   unread: List<Text> = [],
 }
 
+fn Bench.happens(edit self, mishap: Mishap) -> Bool {
+  if @mishap != mishap or @shifts < @mishap_at { return false }
+  @mishap = none
+  true
+}
+
+fn Bench.clock(edit self, input: Bool) -> Bool {
+  @chain.push(input)
+  @chain.remove(0)
+}
+
+fn Bench.shift(edit self, input: Bool) -> Bool {
+  if @happens(:sticks_at_zero) { @stuck_at = false }
+  if @happens(:sticks_at_one) { @stuck_at = true }
+  if @happens(:doubles_clock) { _ = @clock(input) }
+  received = input != @happens(:flips_input)
+  bit = if @happens(:loses_clock) { @chain.first() else received } else { @clock(received) }
+  output = bit != @happens(:flips_output)
+  @shifts += 1
+  @stuck_at else output
+}
+
 fn Bench.run(edit self, command: Str) -> Text {
+  if @happens(:reports_error) { return "ERR brownout" }
+  if @happens(:garbles_reply) { @next_reply = "OK ?" }
+  if @happens(:falls_silent) { @is_silent = true }
   if command == "CAPTURE" {
-    if not @ignores_capture { @chain = @captured }
+    if @next_board is some((after, bits)) and after == @captures { @captured = bits }
+    @captures += 1
+    if not @ignores_capture and not @happens(:misses_capture) { @chain = @captured }
     return "OK"
   }
 
@@ -40,10 +84,7 @@ fn Bench.run(edit self, command: Str) -> Text {
   expect 1 <= digits.size <= 256
   var reply = "OK "
   for digit in digits.bytes {
-    @chain.push(digit == '1')
-    bit = @chain.remove(0) != (@flipped_shift == @shifts)
-    reply.push(if @stuck_at else bit { '1' } else { '0' })
-    @shifts += 1
+    reply.push(if @shift(digit == '1') { '1' } else { '0' })
   }
 
   reply

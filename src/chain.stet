@@ -75,6 +75,13 @@ spec fn is_sound_chain(captured: [Bool]) -> Bool {
   every Adapter.pass(_, input) returned output { is_faithful(captured, input, output) }
 }
 
+// The same, except that the pass with this input may have given anything at all.
+spec fn is_sound_but_for(captured: [Bool], spoiled_input: [Bool]) -> Bool {
+  every Adapter.pass(_, input) returned output {
+    input == spoiled_input or is_faithful(captured, input, output)
+  }
+}
+
 // Returns the chain's length in bits, and fails if that's more than `max_bits`.
 pub fn measure(adapter: Adapter, max_bits: Size) -> Size {
   // A length that's given is the chain's own, however long it is and whatever its devices hold.
@@ -86,6 +93,15 @@ pub fn measure(adapter: Adapter, max_bits: Size) -> Size {
   claim every captured: List<Bool> {
     if is_sound_chain(captured) and captured.size <= max_bits { succeeds or Adapter.pass failed _ }
   }
+
+  // No noise in one of the passes, however bad, gives a chain within the limit a wrong length.
+  claim every captured: List<Bool>, spoiled_input: List<Bool> {
+    if succeeds and is_sound_but_for(captured, spoiled_input) and captured.size <= max_bits {
+      result == captured.size
+    }
+  }
+
+  claim if succeeds { Adapter.pass never failed }
 
   length = apparent_length(adapter, max_bits)
   _ = read_twice(adapter, length)
@@ -104,6 +120,15 @@ pub fn scan(adapter: Adapter, max_bits: Size) -> List<Bool> {
   claim every captured: List<Bool> {
     if is_sound_chain(captured) and captured.size <= max_bits { succeeds or Adapter.pass failed _ }
   }
+
+  // No noise in one of the passes, however bad, gives a chain within the limit a wrong reading.
+  claim every captured: List<Bool>, spoiled_input: List<Bool> {
+    if succeeds and is_sound_but_for(captured, spoiled_input) and captured.size <= max_bits {
+      result == captured
+    }
+  }
+
+  claim if succeeds { Adapter.pass never failed }
 
   (first, second) = read_twice(adapter, apparent_length(adapter, max_bits))
   if first != second { fail Problem.unsteady }

@@ -1,5 +1,6 @@
+import sim
 import ./adapter { Serial }
-import ./bench { Bench, adapter_on_bench }
+import ./bench { Bench, Mishap, adapter_on_bench }
 
 with Serial = Bench { is_open: true }
 
@@ -54,11 +55,81 @@ test "a chain that changes its length after it was measured isn't read" {
 test "one wrong bit never changes a reading" {
   Serial.captured = bench.bits_of([:bypass, :identity(0x4BA0_0477), :bypass])
   flipped = each(0..244)
-  Serial.flipped_shift = flipped
+  Serial.mishap = :flips_output
+  Serial.mishap_at = flipped
   reading = scan(adapter_on_bench, 40) catch Problem(_) {
     expect flipped >= 40  // What's flushed out isn't looked at.
     return
   }
 
   expect flipped < 40 and reading == Serial.captured and Serial.shifts == 244
+}
+
+// Pieces of a chain, among them those that look most like what's shifted in.
+type Piece = bypass | pattern | opposite | ones | other(u32)
+type Pieces = List<Piece> where it.size <= 4
+
+fn bits_in(pieces: [Piece]) -> List<Bool> {
+  pieces.flat_map(piece => match piece {
+    :bypass => zeros(1)
+    :pattern => pattern
+    :opposite => pattern.map(bit => not bit)
+    :ones => List.filled(32, true)
+    :other(identity) => bench.bits_of([:identity(identity | 1)])
+  })
+}
+
+test "a chain is read just when it's within the limit" (pieces: Pieces, max_bits: u8) {
+  captured = bits_in(pieces)
+  Serial.captured = captured
+  if captured.size <= max_bits {
+    expect measure(adapter_on_bench, max_bits) == captured.size
+    expect scan(adapter_on_bench, max_bits) == captured
+  } else {
+    expect measure(adapter_on_bench, max_bits) fails Problem(_)
+    expect scan(adapter_on_bench, max_bits) fails Problem(_)
+  }
+}
+
+fn shifts_in_scan(length: Int, max_bits: Int) -> Int { 2 * max_bits + 2 * length + 3 * 32 }
+
+// A mishap may be harmless, as when it only spoils what's flushed out.
+fn expect_failure_or_truth(captured: [Bool], max_bits: Size, mishap: Mishap, mishap_at: Int) {
+  with Serial = Bench { is_open: true, captured, mishap, mishap_at } {
+    reading = scan(adapter_on_bench, max_bits) catch _ {
+      expect Serial.mishap is none  // It has happened.
+      return
+    }
+
+    expect reading == captured
+    if mishap is :reports_error | :garbles_reply | :falls_silent { expect Serial.mishap == mishap }
+  }
+}
+
+test "no mishap changes a reading" (pieces: Pieces, spare_bits: u8, mishap: Mishap) {
+  captured = bits_in(pieces)
+  max_bits = captured.size + spare_bits
+  at = Sim.below(shifts_in_scan(captured.size, max_bits))
+  expect_failure_or_truth(captured, max_bits, mishap, at)
+}
+
+test "no mishap at any shift changes the reading of a chain that looks like the pattern" {
+  captured = bits_in(each([], [:bypass], [:bypass, :pattern], [:ones, :pattern]))
+  mishap = each(Mishap.all)
+  for at in 0..shifts_in_scan(captured.size, 64) {
+    expect_failure_or_truth(captured, 64, mishap, at)
+  }
+}
+
+test "a board that's swapped between the readings isn't read" (first: Pieces, second: Pieces) {
+  Serial.captured = bits_in(first)
+  Serial.next_board = (2, bits_in(second))
+
+  // No console can tell a board that gives the very same bits in the last pass.
+  if (bits_in(second) + pattern + zeros(128)).first_items(bits_in(first).size + 32)
+      == bits_in(first) + pattern {
+    expect scan(adapter_on_bench, 128) == bits_in(first)
+  } else {
+    expect scan(adapter_on_bench, 128) fails Problem.unsteady
+  }
 }

@@ -3,7 +3,7 @@ import extra/tui
 import server/scenarios {
   CommandResult, HostProcess, becomes_true, run_command, start_command, write_file,
 }
-import ./bench { Bench }
+import ./bench { Bench, Mishap }
 import ./reading { Code }
 
 const cpu = Code.identity(0x4BA0_0477)
@@ -165,7 +165,7 @@ test "a long list comes a page at a time" with scenarios {
 }
 
 test "there's no diagnosis before a scan, or after one that failed" with scenarios {
-  on_bench(Bench { flipped_shift: 800 }, () => {
+  on_bench(Bench { mishap: :flips_output, mishap_at: 800 }, () => {
     no_reading = "Error: there's no reading; type scan first.\n"
     expect converse([each("list", "show 1", "result")]) == CommandResult { stderr: no_reading }
     outcome = after_scan(["scan", "result"])
@@ -175,6 +175,18 @@ test "there's no diagnosis before a scan, or after one that failed" with scenari
 
 const one_bypass_short: List<Code> = [cpu, :bypass, :bypass, fpga]
 const one_bypass_over: List<Code> = [cpu, :bypass, :bypass, :bypass, :bypass, fpga]
+
+test "a scan that goes wrong prints an error and no diagnosis" with scenarios {
+  // A scan of this chain is 628 shifts, and these are in each pass of the second scan.
+  mishap_at = 628 + each(266, 432, 530)
+  on_bench(Bench { ..chain_of(one_bypass_short), mishap: each(Mishap.all), mishap_at }, () => {
+    outcome = after_scan(["scan", "list", "result"])
+    expect outcome.stdout == "" and outcome.exit_code == 1
+    errors = outcome.stderr.lines()
+    expect errors.size == 3 and errors[0].starts_with("Error: the ")
+    expect errors[1..].all(line => line == "Error: there's no reading; type scan first.")
+  })
+}
 
 test "questions lead to the missing device" with scenarios {
   on_bench(chain_of(one_bypass_short), () => {

@@ -8,7 +8,7 @@ import ./chain
 import ./diagnosis { Diagnosis }
 import ./guide
 import ./keyboard { Keyboard, Reply }
-import ./reading
+import ./reading { is_split }
 import ./remaining { Remaining }
 import ./wording
 
@@ -45,6 +45,8 @@ pub fn Session.new(take sites: List<Site>, take adapter: Adapter, max_bits: Size
 
 // Runs commands until the technician quits or the input ends.
 pub fn Session.run(edit self) {
+  claim never uses Diagnosis.new except [Session.scan]
+
   Console.print(
     "The bill lists {@sites.size.with_noun("site", "sites")}. Type scan to begin, or help."
   )
@@ -77,12 +79,29 @@ fn Session.run_command(edit self, words: [Str]) {
 }
 
 fn Session.measure(edit self) {
+  claim before print_length(bits) { last chain.measure returned length and length == bits }
+  claim @has_failed == fails
+
   @has_failed = true
   print_length(on_bench(@adapter, () => chain.measure(@adapter, @max_bits)))
   @has_failed = false
 }
 
 fn Session.scan(edit self) {
+  claim before print_length(length) { last chain.scan returned bits and bits.size == length }
+
+  // A diagnosis is only ever about what this scan read, and starts with no answers.
+  claim if @diagnosis is some(current) {
+    last chain.scan returned bits
+      and is_split(bits, 0, current.evidence.codes)
+      and current.evidence.sites == @sites
+      and current.evidence.answers.is_empty()
+  }
+
+  // A scan that leaves none is reported, in an error and in the exit code.
+  claim @has_failed == (@diagnosis is none)
+  claim if @has_failed { fails }
+
   // The board may have been repaired or swapped, even if it reads the same.
   if @diagnosis.take() is some(earlier) and not earlier.evidence.answers.is_empty() {
     Console.print("Starting over, without the answers about the last reading.")
