@@ -153,9 +153,31 @@ pub spec fn fault_count(evidence: Evidence, steps: [Step]) -> Int {
   steps.count(step => is_faulty(evidence, step))
 }
 
+// Steps for a claim to range over. Unlike a List, there's no limit on how many it has.
+pub spec data Walk { steps: List<Step> }
+
 // Whether the arrangement fits, and none that fits has fewer faults.
 pub spec fn is_remaining(evidence: Evidence, steps: [Step]) -> Bool {
-  fits(evidence, steps) and every other: List<Step> {
-    if fits(evidence, other) { fault_count(evidence, steps) <= fault_count(evidence, other) }
+  fits(evidence, steps) and every other: Walk {
+    if fits(evidence, other.steps) {
+      fault_count(evidence, steps) <= fault_count(evidence, other.steps)
+    }
   }
+}
+
+pub spec fn all_have(evidence: Evidence, fault: Fault) -> Bool {
+  every walk: Walk {
+    if is_remaining(evidence, walk.steps) { has_fault(evidence, walk.steps, fault) }
+  }
+}
+
+pub spec fn any_has(evidence: Evidence, fault: Fault) -> Bool {
+  any walk: Walk {
+    is_remaining(evidence, walk.steps) and has_fault(evidence, walk.steps, fault)
+  }
+}
+
+// Whether the remaining arrangements disagree about this fault.
+pub spec fn is_in_doubt(evidence: Evidence, fault: Fault) -> Bool {
+  any_has(evidence, fault) and not all_have(evidence, fault)
 }

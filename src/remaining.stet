@@ -2,8 +2,8 @@
 // them takes, which stays small however many of them there are.
 import big { Nat }
 import ./arrangement {
-  Arrangement, Evidence, Fault, Move, Point, Question, Step, fault_count, fits, has_fault,
-  is_faulty, is_remaining, is_walk, point_after, start,
+  Arrangement, Evidence, Fault, Move, Point, Question, Step, Walk, all_have, any_has, fault_count,
+  fits, has_fault, is_faulty, is_in_doubt, is_remaining, is_walk, point_after, start,
 }
 import ./distances { Distances, cost, fewest_from, is_best }
 
@@ -12,7 +12,13 @@ part proofs/remaining
 // `ways_from` counts the ways to finish a remaining arrangement, from each point that one passes.
 pub type Remaining { distances: Distances, steps: List<Step>, ways_from: Map<Point, Nat> }
   claim has_all_best_steps(@distances.evidence, @steps)
+  claim every step in @steps { leads_to(@steps, step.from) }
   claim fewest_from(@distances.evidence, start) is not none
+
+// Whether the point is the start, or one of the steps ends there.
+spec fn leads_to(steps: [Step], point: Point) -> Bool {
+  point == start or any step in steps { step.to() == point }
+}
 
 // Whether the list has every best step from the start, and from wherever its own steps lead.
 spec fn has_all_best_steps(evidence: Evidence, steps: [Step]) -> Bool {
@@ -51,10 +57,13 @@ pub fn Remaining.of(take evidence: Evidence) -> Remaining? {
 
 fn reachable_steps(distances: Distances) -> List<Step> {
   claim has_all_best_steps(distances.evidence, result)
+  claim every step in result { leads_to(result, step.from) }
 
   var steps = List<Step>(), pending: List<Point> = [start], reached = Set.of([start])
   while pending.pop() is some(point) {
     invariant reached.has(start)
+    invariant every step in steps { leads_to(steps, step.from) }
+    invariant every next in pending { leads_to(steps, next) }
     invariant every step in steps { is_best(distances.evidence, step) and reached.has(step.to()) }
     invariant every known in reached {
       pending.has(known) or has_best_steps_from(distances.evidence, steps, known)
@@ -116,14 +125,7 @@ pub fn Remaining.get(self, index: Size) -> Arrangement? {
     point = step.to()
   }
 
-  prove every other: List<Step> {
-    if fits(@evidence(), other) {
-      fault_count(@evidence(), steps) <= fault_count(@evidence(), other)
-    }
-  } by {
-    none_has_fewer(@evidence(), other, 0)
-  }
-
+  proof fewest_is_remaining(@evidence(), steps)
   steps
 }
 
@@ -160,39 +162,30 @@ pub data Verdict { certain: List<Fault>, possible: List<Fault> }
 pub fn Verdict.is_ambiguous(self) -> Bool { not @possible.is_empty() }
 
 pub fn Remaining.verdict(self) -> Verdict {
-  // A fault is only named if every remaining arrangement has it.
-  claim every steps: List<Step>, fault: Fault {
-    if is_remaining(@evidence(), steps) and result.certain.has(fault) {
-      has_fault(@evidence(), steps, fault)
-    }
+  // A fault is named just when every remaining arrangement has it.
+  claim every fault: Fault { result.certain.has(fault) == all_have(@evidence(), fault) }
+
+  // The result is ambiguous just when they disagree, and it has each fault that they disagree on.
+  claim every fault: Fault {
+    result.possible.has(fault) == is_in_doubt(@evidence(), fault)
   }
 
-  // Any other fault that one of them has makes the result ambiguous.
-  claim every steps: List<Step>, fault: Fault {
-    if is_remaining(@evidence(), steps) and has_fault(@evidence(), steps, fault) {
-      result.certain.has(fault) or (result.is_ambiguous() and result.possible.has(fault))
-    }
-  }
+  claim result.is_ambiguous() == any fault: Fault { is_in_doubt(@evidence(), fault) }
 
   first = @get(0) else panic("at least one arrangement remains")
   certain = @evidence().faults_in(first).filter(fault => @is_unanimous(fault))
   possible = Set.of(@evidence().faults_in(@steps)).difference(Set.of(certain)).keys()
 
-  prove every steps: List<Step> {
-    if is_remaining(@evidence(), steps) {
-      every step in steps { @steps.has(step) }
-    }
+  prove every fault: Fault {
+    certain.has(fault) == all_have(@evidence(), fault)
+      and possible.has(fault) == is_in_doubt(@evidence(), fault)
   } by {
-    takes_only_best_steps(@evidence(), @steps, steps, steps.size)
+    all_have_if_unanimous(self, first, fault)
+    any_has_if_a_step_has(self, fault)
   }
 
-  prove every steps: List<Step>, fault: Fault {
-    if is_remaining(@evidence(), steps) and certain.has(fault) {
-      has_fault(@evidence(), steps, fault)
-    }
-  } by {
-    answers_what_it_passes(@evidence(), steps, fault.question(), steps.size)
-  }
+  // This is the fault that shows why an ambiguous result is so.
+  prove if possible.first() is some(fault) { is_in_doubt(@evidence(), fault) }
 
   Verdict { certain, possible }
 }
