@@ -102,6 +102,8 @@ pub fn Distances.best_steps(self, from: Point) -> List<Step> {
     if is_best(@evidence, Step { from, move }) { result.has(Step { from, move }) }
   }
 
+  claim every at in 1..result.size { Int(result[at - 1].move) < Int(result[at].move) }
+
   fewest = @at(from) else return []
   Move.all.map(move => Step { from, move }).filter(step => @fewest_by(step) == fewest)
 }

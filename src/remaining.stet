@@ -7,13 +7,14 @@ import ./arrangement {
 }
 import ./distances { Distances, cost, fewest_from, is_best }
 
-part proofs/remaining
+part proofs/remaining, proofs/listing
 
 // `ways_from` counts the ways to finish a remaining arrangement, from each point that one passes.
 pub type Remaining { distances: Distances, steps: List<Step>, ways_from: Map<Point, Nat> }
   claim has_all_best_steps(@distances.evidence, @steps)
   claim every step in @steps { leads_to(@steps, step.from) }
   claim fewest_from(@distances.evidence, start) is not none
+  claim every point, ways in @ways_from { ways.value() == ways_to_end(@distances.evidence, point) }
 
 // Whether the point is the start, or one of the steps ends there.
 spec fn leads_to(steps: [Step], point: Point) -> Bool {
@@ -31,6 +32,40 @@ spec fn has_best_steps_from(evidence: Evidence, steps: [Step], from: Point) -> B
   every move: Move {
     if is_best(evidence, Step { from, move }) { steps.has(Step { from, move }) }
   }
+}
+
+// How many ways there are from this point to the end, by best steps.
+spec fn ways_to_end(evidence: Evidence, from: Point) -> Int {
+  decreases evidence.sites.size - from.site + evidence.codes.size - from.device
+  claim result >= 0
+
+  if evidence.is_end(from) { return 1 }
+  holds = Step { from, move: :holds }
+  empty = Step { from, move: :empty }
+  unlisted = Step { from, move: :unlisted }
+  by_holds = if is_best(evidence, holds) { ways_to_end(evidence, holds.to()) } else { 0 }
+  by_empty = if is_best(evidence, empty) { ways_to_end(evidence, empty.to()) } else { 0 }
+  by_unlisted = if is_best(evidence, unlisted) { ways_to_end(evidence, unlisted.to()) } else { 0 }
+  by_holds + by_empty + by_unlisted
+}
+
+spec fn ways_by(evidence: Evidence, from: Point, move: Move) -> Int {
+  step = Step { from, move }
+  if is_best(evidence, step) { ways_to_end(evidence, step.to()) } else { 0 }
+}
+
+// How many arrangements the list passes over, to reach those that take this step.
+spec fn passed_over(evidence: Evidence, step: Step) -> Int {
+  match step.move {
+    :holds => 0
+    :empty => ways_by(evidence, step.from, :holds)
+    :unlisted => ways_by(evidence, step.from, :holds) + ways_by(evidence, step.from, :empty)
+  }
+}
+
+// Where a remaining arrangement comes in the list.
+pub spec fn position_of(evidence: Evidence, steps: [Step]) -> Int {
+  steps.sum(step => passed_over(evidence, step))
 }
 
 // Returns none if the answers rule out every arrangement.
@@ -58,10 +93,14 @@ pub fn Remaining.of(take evidence: Evidence) -> Remaining? {
 fn reachable_steps(distances: Distances) -> List<Step> {
   claim has_all_best_steps(distances.evidence, result)
   claim every step in result { leads_to(result, step.from) }
+  claim has_no_repeats(result)
 
   var steps = List<Step>(), pending: List<Point> = [start], reached = Set.of([start])
   while pending.pop() is some(point) {
     invariant reached.has(start)
+    invariant has_no_repeats(steps) and has_no_repeats(pending)
+    invariant every next in pending { reached.has(next) }
+    invariant every step in steps { reached.has(step.from) and not pending.has(step.from) }
     invariant every step in steps { leads_to(steps, step.from) }
     invariant every next in pending { leads_to(steps, next) }
     invariant every step in steps { is_best(distances.evidence, step) and reached.has(step.to()) }
@@ -80,13 +119,34 @@ fn reachable_steps(distances: Distances) -> List<Step> {
 }
 
 fn count_ways_to_end(evidence: Evidence, steps: [Step]) -> Map<Point, Nat> {
+  proved require has_all_best_steps(evidence, steps), has_no_repeats(steps), is_in_order(steps)
+  proved require every step in steps { leads_to(steps, step.from) }
+  claim every point, ways in result { ways.value() == ways_to_end(evidence, point) }
+
   var ways = Map<Point, Nat>()
   for follows_unlisted in [false, true] {
     end = Point { site: evidence.sites.size, device: evidence.codes.size, follows_unlisted }
     ways[end] = Nat.from_u64(1)
   }
 
-  for step in reverse steps { add_ways(edit ways, step.from, ways_at(ways, step.to())) }
+  for at, step in reverse steps {
+    invariant every point: Point {
+      value_at(ways, point) == ways_among(evidence, steps[at..], point)
+    }
+
+    invariant every point, _ in ways {
+      evidence.is_end(point) or has_best_steps_from(evidence, steps, point)
+    }
+
+    proof is_fully_counted(evidence, steps, at)
+    proof counts_one_more(evidence, steps, at)
+    add_ways(edit ways, step.from, ways_at(ways, step.to()))
+  }
+
+  prove every point, counted in ways { counted.value() == ways_to_end(evidence, point) } by {
+    among_all(evidence, steps, point)
+  }
+
   ways
 }
 
@@ -101,13 +161,35 @@ fn ways_at(ways: Map<Point, Nat>, point: Point) -> Nat {
 
 pub fn Remaining.evidence(self) -> read Evidence { @distances.evidence }
 
-pub fn Remaining.count(self) -> Nat { ways_at(@ways_from, start) }
+pub fn Remaining.count(self) -> Nat {
+  claim result.value() == ways_to_end(@evidence(), start)
+
+  // Each remaining arrangement has a position below the count.
+  claim every walk: Walk {
+    if is_remaining(@evidence(), walk.steps) {
+      0 <= position_of(@evidence(), walk.steps) < result.value()
+    }
+  } by {
+    has_a_position(self, walk.steps)
+  }
+
+  ways_at(@ways_from, start)
+}
 
 // Returns the arrangement at this position, counting from 0, or none if there aren't that many.
 pub fn Remaining.get(self, index: Size) -> Arrangement? {
   claim if result is some(steps) { is_remaining(@evidence(), steps) }
+  claim (result is not none) == (index < ways_to_end(@evidence(), start))
   claim if result is some(steps) {
     fewest_from(@evidence(), start) == fault_count(@evidence(), steps)
+  }
+
+  // Each remaining arrangement is listed at its own position, and nowhere else.
+  claim every walk: Walk {
+    if is_remaining(@evidence(), walk.steps) {
+      (result is some(steps) and steps == walk.steps)
+        == (index == position_of(@evidence(), walk.steps))
+    }
   }
 
   var to_skip = Nat.from_u64(u64(index))
@@ -119,6 +201,8 @@ pub fn Remaining.get(self, index: Size) -> Arrangement? {
     invariant fewest_from(@evidence(), start) is some(all)
       and fewest_from(@evidence(), point) is some(rest)
       and all == fault_count(@evidence(), steps) + rest
+    invariant index == position_of(@evidence(), steps) + to_skip.value()
+    invariant to_skip.value() < ways_to_end(@evidence(), point)
 
     step = @next_step(point, edit to_skip)
     steps.push(step)
@@ -126,14 +210,30 @@ pub fn Remaining.get(self, index: Size) -> Arrangement? {
   }
 
   proof fewest_is_remaining(@evidence(), steps)
+  prove index == position_of(@evidence(), steps)
+  prove every walk: Walk {
+    if is_remaining(@evidence(), walk.steps) and index == position_of(@evidence(), walk.steps) {
+      steps == walk.steps
+    }
+  } by {
+    positions_differ(self, steps, walk.steps)
+  }
+
   steps
 }
 
 // Passes over `to_skip` arrangements, and returns the step that the next one takes from here.
 fn Remaining.next_step(self, from: Point, edit to_skip: Nat) -> Step {
   claim result.from == from and is_best(@evidence(), result)
+  claim to_skip.value() == (old to_skip).value() - passed_over(@evidence(), result)
+  claim to_skip.value() < ways_to_end(@evidence(), result.to())
 
-  for step in @distances.best_steps(from) {
+  best = @distances.best_steps(from)
+  for at, step in best {
+    invariant if at < best.size {
+      to_skip.value() == (old to_skip).value() - passed_over(@evidence(), best[at])
+    }
+
     to_skip = to_skip.checked_sub(ways_at(@ways_from, step.to())) else return step
   }
 

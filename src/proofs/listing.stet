@@ -1,0 +1,131 @@
+// Why the arrangements are counted exactly, and each is listed once.
+part of remaining
+
+spec fn has_no_repeats<T: Exact + Equal>(items: [T]) -> Bool {
+  every later in 0..items.size {
+    every earlier in 0..later { items[earlier] != items[later] }
+  }
+}
+
+spec fn depth(point: Point) -> Int { point.site + point.device }
+
+spec fn is_in_order(steps: [Step]) -> Bool {
+  every later in 0..steps.size {
+    every earlier in 0..later { depth(steps[earlier].from) <= depth(steps[later].from) }
+  }
+}
+
+spec fn value_at(ways: Map<Point, Nat>, point: Point) -> Int {
+  if ways.get(point) is some(counted) { counted.value() } else { 0 }
+}
+
+spec fn ways_if_among(evidence: Evidence, steps: [Step], from: Point, move: Move) -> Int {
+  if steps.has(Step { from, move }) { ways_by(evidence, from, move) } else { 0 }
+}
+
+// The ways from a point to the end whose first step is among these.
+spec fn ways_among(evidence: Evidence, steps: [Step], from: Point) -> Int {
+  if evidence.is_end(from) { return 1 }
+  ways_if_among(evidence, steps, from, :holds)
+    + ways_if_among(evidence, steps, from, :empty)
+    + ways_if_among(evidence, steps, from, :unlisted)
+}
+
+proof fn among_all(evidence: Evidence, steps: [Step], from: Point) {
+  require evidence.is_end(from) or has_best_steps_from(evidence, steps, from)
+  claim ways_among(evidence, steps, from) == ways_to_end(evidence, from)
+}
+
+// The steps from where a step leads all come after it.
+proof fn is_fully_counted(evidence: Evidence, steps: [Step], at: Int) {
+  require has_all_best_steps(evidence, steps), is_in_order(steps), 0 <= at < steps.size
+  claim ways_among(evidence, steps[at + 1..], steps[at].to())
+    == ways_to_end(evidence, steps[at].to())
+
+  prove has_best_steps_from(evidence, steps, steps[at].to())
+  prove has_best_steps_from(evidence, steps[at + 1..], steps[at].to())
+
+  among_all(evidence, steps[at + 1..], steps[at].to())
+}
+
+proof fn counts_one_more(evidence: Evidence, steps: [Step], at: Int) {
+  require 0 <= at < steps.size, has_no_repeats(steps), is_best(evidence, steps[at])
+  claim every point: Point {
+    ways_among(evidence, steps[at..], point)
+      == ways_among(evidence, steps[at + 1..], point)
+        + if point == steps[at].from { ways_to_end(evidence, steps[at].to()) } else { 0 }
+  }
+
+  prove not steps[at + 1..].has(steps[at])
+  prove every step: Step {
+    steps[at..].has(step) == (step == steps[at] or steps[at + 1..].has(step))
+  }
+}
+
+// What's left of a best walk has a position among the ways from where it has got to.
+proof fn rest_has_a_position(evidence: Evidence, steps: [Step], at: Int) {
+  require is_best_walk(evidence, steps), fits(evidence, steps), 0 <= at <= steps.size
+  decreases steps.size - at
+  claim 0
+    <= position_of(evidence, steps[at..])
+    < ways_to_end(evidence, point_after(evidence, steps, at))
+
+  if at < steps.size {
+    rest_has_a_position(evidence, steps, at + 1)
+    prove position_of(evidence, steps[at..])
+      == passed_over(evidence, steps[at]) + position_of(evidence, steps[at + 1..])
+  }
+}
+
+proof fn has_a_position(remaining: Remaining, steps: [Step]) {
+  spec evidence = remaining.evidence()
+  claim if is_remaining(evidence, steps) {
+    0 <= position_of(evidence, steps) < ways_to_end(evidence, start)
+  }
+
+  if not is_remaining(evidence, steps) { return }
+  takes_only_kept_steps(remaining, steps)
+  rest_has_a_position(evidence, steps, 0)
+}
+
+proof fn rests_differ(evidence: Evidence, a: [Step], b: [Step], at: Int) {
+  require is_best_walk(evidence, a), fits(evidence, a), is_best_walk(evidence, b), fits(evidence, b)
+  require 0 <= at <= a.size,
+    at <= b.size,
+    point_after(evidence, a, at) == point_after(evidence, b, at)
+  require position_of(evidence, a[at..]) == position_of(evidence, b[at..])
+  decreases a.size - at
+  claim a[at..] == b[at..]
+
+  prove (at == a.size) == (at == b.size)
+
+  if at == a.size { return }
+  rest_has_a_position(evidence, a, at + 1)
+  rest_has_a_position(evidence, b, at + 1)
+  prove position_of(evidence, a[at..])
+    == passed_over(evidence, a[at]) + position_of(evidence, a[at + 1..])
+  prove position_of(evidence, b[at..])
+    == passed_over(evidence, b[at]) + position_of(evidence, b[at + 1..])
+  prove a[at] == b[at]
+  rests_differ(evidence, a, b, at + 1)
+}
+
+// No two remaining arrangements have the same position.
+proof fn positions_differ(remaining: Remaining, a: [Step], b: [Step]) {
+  spec evidence = remaining.evidence()
+  claim if is_remaining(evidence, a)
+      and is_remaining(evidence, b)
+      and position_of(evidence, a) == position_of(evidence, b) {
+    a == b
+  }
+
+  if not (is_remaining(evidence, a)
+      and is_remaining(evidence, b)
+      and position_of(evidence, a) == position_of(evidence, b)) {
+    return
+  }
+
+  takes_only_kept_steps(remaining, a)
+  takes_only_kept_steps(remaining, b)
+  rests_differ(evidence, a, b, 0)
+}
