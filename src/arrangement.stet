@@ -88,6 +88,23 @@ pub fn Evidence.allows(self, step: Step) -> Bool {
 pub fn Evidence.fault_at(self, step: Step) -> Fault? {
   require @has_room_for(step)
 
+  // A site is only blamed for what's in it, and a device only for being in no site.
+  spec at = step.from.site
+  spec found = step.from.device
+  claim match result {
+    some(:missing(blamed)) => blamed == at and step.move is :empty and @sites[at].codes.size > 0
+    some(:filled_spare(blamed)) =>
+      blamed == at and step.move is :holds and @sites[at].codes.size == 0
+    some(:replaced(blamed)) => blamed == at
+      and step.move is :holds
+      and @sites[at].codes.size > 0
+      and not @sites[at].codes.has(@codes[found])
+    some(:unlisted(blamed)) => blamed == found and step.move is :unlisted
+    // Nothing is wrong only with a site that has the right device, or a spare that has none.
+    none => (step.move is :holds and @sites[at].codes.has(@codes[found]))
+      or (step.move is :empty and @sites[at].codes.size == 0)
+  }
+
   Point { site, device, .. } = step.from
   match step.move {
     :holds if @sites[site].is_spare() => :filled_spare(site)
@@ -147,6 +164,11 @@ pub spec fn has_fault(evidence: Evidence, steps: [Step], fault: Fault) -> Bool {
   any step in steps {
     evidence.has_room_for(step) and evidence.fault_at(step) == fault
   }
+}
+
+// Whether this would be the question's answer, if the arrangement were the true one.
+pub spec fn says(steps: [Step], question: Question, is_yes: Bool) -> Bool {
+  any step in steps { step.answer_to(question) == is_yes }
 }
 
 pub spec fn fault_count(evidence: Evidence, steps: [Step]) -> Int {

@@ -3,7 +3,7 @@
 import big { Nat }
 import ./arrangement {
   Arrangement, Evidence, Fault, Move, Point, Question, Step, Walk, all_have, any_has, fault_count,
-  fits, has_fault, is_faulty, is_in_doubt, is_remaining, is_walk, point_after, start,
+  fits, has_fault, is_faulty, is_in_doubt, is_remaining, is_walk, point_after, says, start,
 }
 import ./distances { Distances, cost, fewest_from, is_best }
 
@@ -220,6 +220,26 @@ pub fn Remaining.get(self, index: Size) -> Arrangement? {
   }
 
   steps
+}
+
+// Two arrangements never have the same faults, so no two lines of a list say the same thing.
+pub proof fn faults_tell_apart(evidence: Evidence, a: [Step], b: [Step]) {
+  require fits(evidence, a), fits(evidence, b)
+  require every fault: Fault {
+    has_fault(evidence, a, fault) == has_fault(evidence, b, fault)
+  }
+
+  claim a == b
+
+  prove every question: Question {
+    not (says(a, question, true) and says(b, question, false))
+      and not (says(b, question, true) and says(a, question, false))
+  } by {
+    same_faults_give_same_answers(evidence, a, b, question)
+    same_faults_give_same_answers(evidence, b, a, question)
+  }
+
+  same_answers_give_same_steps(evidence, a, b, 0)
 }
 
 // Passes over `to_skip` arrangements, and returns the step that the next one takes from here.

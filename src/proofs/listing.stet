@@ -129,3 +129,76 @@ proof fn positions_differ(remaining: Remaining, a: [Step], b: [Step]) {
   takes_only_kept_steps(remaining, b)
   rests_differ(evidence, a, b, 0)
 }
+
+// After an unlisted device, the next site isn't left empty.
+proof fn fills_the_next_site(evidence: Evidence, steps: [Step], at: Int) {
+  require fits(evidence, steps), 0 <= at <= steps.size
+
+  spec from = point_after(evidence, steps, at)
+
+  require from.follows_unlisted, from.site < evidence.sites.size
+  decreases steps.size - at
+
+  claim says(steps, :has_device(from.site), true)
+
+  prove at < steps.size
+  if steps[at].move is :unlisted { fills_the_next_site(evidence, steps, at + 1) }
+}
+
+spec fn have_same_faults(evidence: Evidence, a: [Step], b: [Step]) -> Bool {
+  every fault: Fault {
+    has_fault(evidence, a, fault) == has_fault(evidence, b, fault)
+  }
+}
+
+// The faults settle the answer to each question.
+proof fn same_faults_give_same_answers(
+  evidence: Evidence,
+  a: [Step],
+  b: [Step],
+  question: Question,
+) {
+  require is_walk(evidence, a), is_walk(evidence, b), have_same_faults(evidence, a, b)
+  claim not (says(a, question, true) and says(b, question, false))
+
+  answers_once(evidence, a, question)
+  answers_once(evidence, b, question)
+  if question is :has_device(site) {
+    prove has_fault(evidence, a, :missing(site)) == has_fault(evidence, b, :missing(site))
+    prove has_fault(evidence, a, :filled_spare(site)) == has_fault(evidence, b, :filled_spare(site))
+  }
+
+  if question is :is_listed(device) {
+    prove has_fault(evidence, a, :unlisted(device)) == has_fault(evidence, b, :unlisted(device))
+  }
+}
+
+spec fn have_same_answers(a: [Step], b: [Step]) -> Bool {
+  every question: Question {
+    not (says(a, question, true) and says(b, question, false))
+      and not (says(b, question, true) and says(a, question, false))
+  }
+}
+
+// The answers to all of the questions single out one arrangement.
+proof fn same_answers_give_same_steps(evidence: Evidence, a: [Step], b: [Step], at: Int) {
+  require fits(evidence, a), fits(evidence, b), have_same_answers(a, b)
+  require 0 <= at <= a.size,
+    at <= b.size,
+    point_after(evidence, a, at) == point_after(evidence, b, at)
+  decreases a.size - at
+  claim a[at..] == b[at..]
+
+  prove (at == a.size) == (at == b.size)
+
+  if at == a.size { return }
+  from = a[at].from
+  prove if a[at].move is not :unlisted { says(a, :has_device(from.site), a[at].move is :holds) }
+  prove if b[at].move is not :unlisted { says(b, :has_device(from.site), b[at].move is :holds) }
+  prove if a[at].move is not :empty { says(a, :is_listed(from.device), a[at].move is :holds) }
+  prove if b[at].move is not :empty { says(b, :is_listed(from.device), b[at].move is :holds) }
+  if a[at].move is :unlisted and b[at].move is :empty { fills_the_next_site(evidence, a, at + 1) }
+  if b[at].move is :unlisted and a[at].move is :empty { fills_the_next_site(evidence, b, at + 1) }
+  prove a[at] == b[at]
+  same_answers_give_same_steps(evidence, a, b, at + 1)
+}
