@@ -203,3 +203,14 @@ pub spec fn any_has(evidence: Evidence, fault: Fault) -> Bool {
 pub spec fn is_in_doubt(evidence: Evidence, fault: Fault) -> Bool {
   any_has(evidence, fault) and not all_have(evidence, fault)
 }
+
+pub spec fn any_says(evidence: Evidence, question: Question, is_yes: Bool) -> Bool {
+  any walk: Walk {
+    is_remaining(evidence, walk.steps) and says(walk.steps, question, is_yes)
+  }
+}
+
+// Whether either answer to the question would rule out a remaining arrangement, and keep another.
+pub spec fn is_open(evidence: Evidence, question: Question) -> Bool {
+  any_says(evidence, question, true) and any_says(evidence, question, false)
+}

@@ -1,6 +1,6 @@
 // Chooses the next question to ask the technician.
 import big { Nat }
-import ./arrangement { Question }
+import ./arrangement { Question, is_open }
 import ./remaining { Remaining }
 
 // `ruled_out` is how many arrangements the question's less helpful answer would rule out.
@@ -16,11 +16,26 @@ fn Candidate.is_better_than(self, other: Candidate) -> Bool {
 
 // Returns none if no question, apart from those that were skipped, could rule anything out.
 pub fn next_question(remaining: Remaining, skipped: Set<Question>) -> Question? {
+  spec evidence = remaining.evidence()
+
+  // Each question rules something out, whatever its answer, and the questions only stop when no
+  // other would.
+  claim if result is some(question) { is_open(evidence, question) and not skipped.has(question) }
+  claim if result is none {
+    every question: Question { skipped.has(question) or not is_open(evidence, question) }
+  }
+
+  // The questions come to an end: each is about a site or a device that there is, and is new.
+  claim if result is some(question) { not evidence.answers.has(question) }
+  claim if result is some(:has_device(site)) { site < evidence.sites.size }
+  claim if result is some(:is_listed(device)) { device < evidence.codes.size }
+
   total = remaining.count()
+  denied = remaining.denied_questions()
   var best: Candidate? = none
   for question, yes in remaining.yes_counts() {
+    if not denied.has(question) or skipped.has(question) { continue }
     no = total.checked_sub(yes) else panic("the arrangements that say yes are among the total")
-    if no.is_zero() or skipped.has(question) { continue }
 
     candidate = Candidate { question, ruled_out: if yes.compare(no) < 0 { yes } else { no } }
     if best is some(so_far) and not candidate.is_better_than(so_far) { continue }

@@ -1,5 +1,7 @@
+import random
 import ./arrangement { Evidence }
-import ./model { Board }
+import ./bill { Site }
+import ./model { Board, Chip }
 
 fn remaining_of(evidence: Evidence) -> Remaining { Remaining.of(evidence) else panic("none fits") }
 
@@ -46,4 +48,39 @@ test "a question that was skipped isn't asked again" {
   expect next_question(remaining, Set()) == Question.has_device(0)
   expect next_question(remaining, Set.of([:has_device(0)])) == Question.has_device(1)
   expect next_question(remaining, Set.of([:has_device(0), :has_device(1)])) is none
+}
+
+// Too long for the model. Half of its devices are bypasses, so that many arrangements remain.
+fn long_board(seed: u32) -> Evidence {
+  var rng = random.new(seed)
+  chips: List<Chip> = [:plain, :plain, :first, :second]
+  sites = List.filled_by(6 + rng.below(15), at => Site {
+    name: "U{at + 1}",
+    codes: List.filled_by(rng.below(3), _ => chips[rng.below(4)].code),
+  })
+
+  Evidence { sites, codes: List.filled_by(6 + rng.below(15), _ => chips[rng.below(4)].code) }
+}
+
+fn count_after(take evidence: Evidence, question: Question, is_yes: Bool) -> Nat {
+  evidence.answers[question] = is_yes
+  remaining_of(evidence).count()
+}
+
+test "on a long board, each question divides the arrangements as counted" (seed: u32, pick: u16) {
+  var evidence = long_board(seed), remaining = remaining_of(evidence)
+  count = remaining.count().to_u64() else panic("too many arrangements")
+  truth = remaining.get(Int(u64(pick) % count)) else panic("too few arrangements")
+
+  while next_question(remaining, Set()) is some(question) {
+    yes = count_after(evidence, question, true)
+    expect remaining.yes_counts().get(question) == yes
+    expect yes.add(count_after(evidence, question, false)) == remaining.count()
+    evidence.answers[question] = model.true_answer(model.placing_of(evidence, truth), question)
+    remaining = remaining_of(evidence)
+  }
+
+  expect remaining.get(0) == truth and remaining.get(1) is none
+  expect remaining.verdict().certain == evidence.faults_in(truth)
+  expect not remaining.verdict().is_ambiguous()
 }

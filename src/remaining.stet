@@ -2,8 +2,9 @@
 // them takes, which stays small however many of them there are.
 import big { Nat }
 import ./arrangement {
-  Arrangement, Evidence, Fault, Move, Point, Question, Step, Walk, all_have, any_has, fault_count,
-  fits, has_fault, is_faulty, is_in_doubt, is_remaining, is_walk, point_after, says, start,
+  Arrangement, Evidence, Fault, Move, Point, Question, Step, Walk, all_have, any_has, any_says,
+  fault_count, fits, has_fault, is_faulty, is_in_doubt, is_remaining, is_walk, point_after, says,
+  start,
 }
 import ./distances { Distances, cost, fewest_from, is_best }
 
@@ -262,8 +263,18 @@ fn Remaining.next_step(self, from: Point, edit to_skip: Nat) -> Step {
 
 // Returns how many arrangements would answer yes to each question, if any would.
 pub fn Remaining.yes_counts(self) -> Map<Question, Nat> {
+  claim every question: Question {
+    result.has(question) == any_says(@evidence(), question, true)
+  } by {
+    any_says_if_a_step_says(self, question, true)
+  }
+
   var ways_to = Map.of_pairs([(start, Nat.from_u64(1))]), counts = Map<Question, Nat>()
-  for step in @steps {
+  for at, step in @steps {
+    invariant every question: Question {
+      counts.has(question) == says(@steps[..at], question, true)
+    }
+
     ways_before = ways_at(ways_to, step.from)
     add_ways(edit ways_to, step.to(), ways_before)
     if step.move is not :holds { continue }
@@ -273,6 +284,28 @@ pub fn Remaining.yes_counts(self) -> Map<Question, Nat> {
   }
 
   counts
+}
+
+// Returns the questions to which some arrangement would answer no.
+pub fn Remaining.denied_questions(self) -> Set<Question> {
+  claim every question: Question {
+    result.has(question) == any_says(@evidence(), question, false)
+  } by {
+    any_says_if_a_step_says(self, question, false)
+  }
+
+  var denied = Set<Question>()
+  for at, step in @steps {
+    invariant every question: Question {
+      denied.has(question) == says(@steps[..at], question, false)
+    }
+
+    for question in step.from.questions() {
+      if step.answer_to(question) == false { denied.add(question) }
+    }
+  }
+
+  denied
 }
 
 // `certain` has the faults that every remaining arrangement has, and `possible` has those that only

@@ -224,3 +224,22 @@ proof fn all_have_if_unanimous(remaining: Remaining, known: [Step], fault: Fault
     answers_once(evidence, walk_through(remaining, step).steps, fault.question())
   }
 }
+
+proof fn any_says_if_a_step_says(remaining: Remaining, question: Question, is_yes: Bool) {
+  spec evidence = remaining.evidence()
+  claim any_says(evidence, question, is_yes) == says(remaining.steps, question, is_yes)
+
+  prove every walk: Walk {
+    if is_remaining(evidence, walk.steps) and says(walk.steps, question, is_yes) {
+      says(remaining.steps, question, is_yes)
+    }
+  } by {
+    takes_only_kept_steps(remaining, walk.steps)
+  }
+
+  prove every step in remaining.steps {
+    if step.answer_to(question) == is_yes { any_says(evidence, question, is_yes) }
+  } by {
+    prove says(walk_through(remaining, step).steps, question, is_yes)
+  }
+}
