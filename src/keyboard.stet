@@ -23,19 +23,37 @@ pub fn Keyboard.read_command(edit self) -> Text? {
   }
 }
 
+// Returns true for a line that says yes, false for one that says no, and otherwise none.
+spec fn yes_or_no(line: Text?) -> Bool? {
+  word = try line
+  if word == "y" or word == "yes" {
+    true
+  } else if word == "n" or word == "no" {
+    false
+  } else {
+    none
+  }
+}
+
 // There's no default, so that a stray Enter can't answer a question. `prompt.confirm` isn't used
 // because it has no way to say "I can't tell".
 pub fn ask(question: Str) -> Reply {
-  label = "{question} [yes/no/skip/stop]"
-  loop {
-    var input = Input.new("{label} ", [])
-    line = edit_line(edit input) else {
-      Console.print(label)
-      read_plain_line()
-    }
+  claim before read_answer(label) { label == "{question} [yes/no/skip/stop]" }
 
-    :text(typed) = line else return :stop
-    match typed.trim().lower_ascii() {
+  // The reply is yes or no just when the last line said so, and no such line is passed over.
+  claim if succeeds {
+    last read_answer returned line
+      and (result is :yes) == (yes_or_no(line) == true)
+      and (result is :no) == (yes_or_no(line) == false)
+  }
+
+  claim before read_answer(_) {
+    every read_answer returned line { yes_or_no(line) is none }
+  }
+
+  loop {
+    word = read_answer("{question} [yes/no/skip/stop]") else return :stop
+    match word {
       "y" | "yes" => return :yes
       "n" | "no" => return :no
       "skip" | "?" => return :skip
@@ -43,6 +61,18 @@ pub fn ask(question: Str) -> Reply {
       else => Console.print("Type yes or no, skip if you can't tell, or stop.")
     }
   }
+}
+
+// Returns the line in lower case, or none after Ctrl-C or the end of the input.
+fn read_answer(label: Str) -> Text? {
+  var input = Input.new("{label} ", [])
+  line = edit_line(edit input) else {
+    Console.print(label)
+    read_plain_line()
+  }
+
+  :text(typed) = line else return none
+  typed.trim().lower_ascii()
 }
 
 // Returns the position of the choice, or none if the technician backs out.

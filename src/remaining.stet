@@ -180,6 +180,10 @@ pub fn Remaining.count(self) -> Nat {
 // Returns the arrangement at this position, counting from 0, or none if there aren't that many.
 pub fn Remaining.get(self, index: Size) -> Arrangement? {
   claim if result is some(steps) { is_remaining(@evidence(), steps) }
+  claim if result is some(steps) {
+    every question, is_yes in @evidence().answers { not says(steps, question, not is_yes) }
+  }
+
   claim (result is not none) == (index < ways_to_end(@evidence(), start))
   claim if result is some(steps) {
     fewest_from(@evidence(), start) == fault_count(@evidence(), steps)

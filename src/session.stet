@@ -45,7 +45,11 @@ pub fn Session.new(take sites: List<Site>, take adapter: Adapter, max_bits: Size
 
 // Runs commands until the technician quits or the input ends.
 pub fn Session.run(edit self) {
+  // No command has its own way to make a diagnosis, or to ask, record or withdraw an answer.
   claim never uses Diagnosis.new except [Session.scan]
+  claim never uses keyboard.ask except [Session.put]
+  claim never uses Diagnosis.answer except [Session.put]
+  claim never uses Diagnosis.withdraw except [Session.undo]
 
   Console.print(
     "The bill lists {@sites.size.with_noun("site", "sites")}. Type scan to begin, or help."
@@ -170,6 +174,32 @@ fn Session.print_answers(self) {
 
 // Puts a question to the technician, and records the answer if there is one.
 fn Session.put(edit self, question: Question) -> Reply {
+  claim keyboard.ask.calls.size <= 1
+
+  // What's recorded is what the reply means, for the question as it was worded.
+  claim if succeeds and result is :yes | :no {
+    last keyboard.ask(words) returned reply
+      and @diagnosis is some(current)
+      and current.evidence.answers.get(question) is some(recorded)
+      and wording.means(current.evidence, words, reply is :yes, question, recorded)
+  }
+
+  // No yes or no is dropped, and nothing else is taken for one.
+  claim if succeeds { last keyboard.ask returned reply and reply == result }
+  claim if fails or result is :skip | :stop { identical(@diagnosis, old @diagnosis) }
+
+  // The reading and the other answers stay as they were.
+  claim if old @diagnosis is some(earlier) {
+    @diagnosis is some(current)
+      and current.evidence.sites == earlier.evidence.sites
+      and current.evidence.codes == earlier.evidence.codes
+      and every other: Question {
+        if other != question {
+          current.evidence.answers.get(other) == earlier.evidence.answers.get(other)
+        }
+      }
+  }
+
   edit current = @current()
   phrasing = wording.phrase(current.evidence, question)
   reply = keyboard.ask(phrasing.text)

@@ -101,10 +101,43 @@ fn subject(evidence: Evidence, fault: Fault) -> Text {
   }
 }
 
+// Whether a technician who gives this answer to a question in these words has said that `question`
+// is true, or if `is_true` is false, that it isn't.
+pub spec fn means(
+  evidence: Evidence,
+  words: Str,
+  said_yes: Bool,
+  question: Question,
+  is_true: Bool,
+) -> Bool {
+  match question {
+    :has_device(at) =>
+      evidence.sites.get(at) is some(site) and means_for_site(site, words, said_yes, is_true)
+    :is_listed(device) => evidence.codes.get(device) is some(code)
+      and words == "Is device {device + 1} ({code}) from the output in a listed site?"
+      and is_true == said_yes
+  }
+}
+
+spec fn means_for_site(site: Site, words: Str, said_yes: Bool, has_device: Bool) -> Bool {
+  match site.mount {
+    :soldered => words == "Is a device fitted at {site.name}?" and has_device == said_yes
+    // An empty socket has no device.
+    :socket => words == "Is socket {site.name} empty?" and has_device != said_yes
+    // A jumper that's fitted puts its device on the chain, and a bridge that's fitted takes it off.
+    :jumper(jumper) => words == "Is jumper {jumper} fitted?" and has_device == said_yes
+    :bridge(jumper) => words == "Is jumper {jumper} fitted?" and has_device != said_yes
+  }
+}
+
 // A question as it's put to the technician. If it `is_negated`, their yes is the Question's no.
 pub data Phrasing { text: Text, is_negated: Bool = false }
 
 pub fn phrase(evidence: Evidence, question: Question) -> Phrasing {
+  claim every said_yes: Bool {
+    means(evidence, result.text, said_yes, question, said_yes != result.is_negated)
+  }
+
   match question {
     :has_device(site) => phrase_for_site(evidence.sites[site])
     :is_listed(device) => Phrasing {
@@ -115,6 +148,10 @@ pub fn phrase(evidence: Evidence, question: Question) -> Phrasing {
 
 // Returns a question with its answer, as the technician gave it.
 pub fn answered(evidence: Evidence, question: Question, is_yes: Bool) -> Text {
+  spec words = phrase(evidence, question).text
+  claim result
+    == if means(evidence, words, true, question, is_yes) { "{words} yes" } else { "{words} no" }
+
   phrasing = phrase(evidence, question)
   "{phrasing.text} {if is_yes != phrasing.is_negated { "yes" } else { "no" }}"
 }
