@@ -45,11 +45,13 @@ pub fn Session.new(take sites: List<Site>, take adapter: Adapter, max_bits: Size
 
 // Runs commands until the technician quits or the input ends.
 pub fn Session.run(edit self) {
-  // No command has its own way to make a diagnosis, or to ask, record or withdraw an answer.
+  // No command has its own way to make a diagnosis, to ask, record or withdraw an answer, or to
+  // print a result.
   claim never uses Diagnosis.new except [Session.scan]
   claim never uses keyboard.ask except [Session.put]
   claim never uses Diagnosis.answer except [Session.put]
   claim never uses Diagnosis.withdraw except [Session.undo]
+  claim never uses wording.conclusion except [Session.print_result]
 
   Console.print(
     "The bill lists {@sites.size.with_noun("site", "sites")}. Type scan to begin, or help."
@@ -76,7 +78,7 @@ fn Session.run_command(edit self, words: [Str]) {
     ["list", number] => Console.print(wording.listing(@remaining(), @arrangement_numbered(number)))
     ["show"] => @show_from_menu()
     ["show", number] => @show(@arrangement_numbered(number))
-    ["result"] => Console.print(wording.conclusion(@remaining()))
+    ["result"] => @print_result()
     ["help"] => Console.print(help)
     else => fail Refusal { reason: "that isn't a command; type help to list them" }
   }
@@ -127,7 +129,7 @@ fn Session.scan(edit self) {
 
   @diagnosis = Diagnosis.new(@sites, codes)
   Console.print(wording.listing(@remaining(), 0))
-  Console.print(wording.conclusion(@remaining()))
+  @print_result()
   if guide.next_question(@remaining(), Set()) is not none {
     Console.print("Type ask to narrow it down.")
   }
@@ -143,7 +145,7 @@ fn Session.ask(edit self) {
     }
   }
 
-  Console.print(wording.conclusion(@remaining()))
+  @print_result()
 }
 
 fn Session.check(edit self, question: Question) {
@@ -161,6 +163,20 @@ fn Session.undo(edit self) {
 
 fn Session.print_progress(self) {
   Console.print("{wording.count(@remaining())}.")
+  @print_result()
+}
+
+fn Session.print_result(self) {
+  // What's printed is the conclusion from this reading and the answers as they now stand.
+  claim if succeeds {
+    @diagnosis is some(current)
+      and current.remaining is some(remaining)
+      and io.printed() == wording.conclusion(remaining).bytes + ['\n']
+  }
+
+  claim succeeds == (@diagnosis is some(current) and current.remaining is not none)
+  claim if fails { Console.print never called }
+
   Console.print(wording.conclusion(@remaining()))
 }
 

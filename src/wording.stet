@@ -1,7 +1,7 @@
 // How the console words what it knows. Devices and arrangements are numbered from 1 here.
 import big { Nat }
 import unicode
-import ./arrangement { Evidence, Fault, Question, Step }
+import ./arrangement { Evidence, Fault, Question, Step, all_have, is_in_doubt }
 import ./bill { Site }
 import ./remaining { Remaining }
 
@@ -21,6 +21,9 @@ fn describe_fault(evidence: Evidence, fault: Fault) -> Text {
 }
 
 fn describe_faults(evidence: Evidence, faults: [Fault]) -> Text {
+  claim (result == "the chain matches the bill") == faults.is_empty()
+  claim every fault in faults { result.contains(describe_fault(evidence, fault)) }
+
   if faults.is_empty() { return "the chain matches the bill" }
   faults.map(fault => describe_fault(evidence, fault)).join("; ")
 }
@@ -36,6 +39,16 @@ pub fn count(remaining: Remaining) -> Text {
 
 // Returns a line for each arrangement on the page that starts at this position.
 pub fn page(remaining: Remaining, first: Size) -> List<Text> {
+  spec known = remaining.evidence()
+
+  // Each line has the number and the faults of one arrangement, and none is left out.
+  claim every at, line in result {
+    remaining.get(first + at) is some(steps)
+      and line == "{first + at + 1}. {describe_faults(known, known.faults_in(steps))}"
+  }
+
+  claim result.size == page_size or remaining.get(first + result.size) is none
+
   evidence = remaining.evidence()
   var lines = List<Text>()
   for index in first..first + page_size {
@@ -79,6 +92,29 @@ fn layout_row(evidence: Evidence, step: Step) -> List<Text> {
 }
 
 pub fn conclusion(remaining: Remaining) -> Text {
+  spec known = remaining.evidence()
+  spec is_ambiguous = any fault: Fault { is_in_doubt(known, fault) }
+
+  // It never names a fault that a remaining arrangement lacks, and names each one that all have.
+  claim before describe_fault(_, fault) { all_have(known, fault) }
+  claim every fault: Fault {
+    if all_have(known, fault) { result.contains(describe_fault(known, fault)) }
+  }
+
+  // It says that the result is ambiguous if they disagree, and otherwise just gives the faults.
+  claim if is_ambiguous {
+    result.starts_with("Result: ambiguous.\n")
+  } else {
+    last Remaining.verdict returned verdict
+      and result == "Result: {describe_faults(known, verdict.certain)}."
+  }
+
+  // It gives each site and device that they disagree on, and no other.
+  claim before subject(_, fault) { is_in_doubt(known, fault) }
+  claim every fault: Fault {
+    if is_in_doubt(known, fault) { result.contains(subject(known, fault)) }
+  }
+
   evidence = remaining.evidence()
   verdict = remaining.verdict()
   if not verdict.is_ambiguous() {
@@ -91,7 +127,11 @@ pub fn conclusion(remaining: Remaining) -> Text {
   }
 
   suspects = Set.of(verdict.possible.map(fault => subject(evidence, fault)))
-  text + "\n  In doubt: {suspects.keys().join(", ")}."
+  names = suspects.keys().join(", ")
+  prove every fault in verdict.possible { suspects.keys().has(subject(evidence, fault)) }
+  prove every name in suspects.keys() { names.contains(name) }
+  prove every fault in verdict.possible { names.contains(subject(evidence, fault)) }
+  text + "\n  In doubt: {names}."
 }
 
 fn subject(evidence: Evidence, fault: Fault) -> Text {
