@@ -1,10 +1,12 @@
 // These tests run the whole console on a simulated machine, with a fake adapter on its serial line.
 import extra/tui
 import server/scenarios {
-  CommandResult, HostProcess, becomes_true, run_command, start_command, write_file,
+  CommandResult, HostProcess, becomes_true, run_command, start_command, wait, write_file,
 }
 import ./bench { Bench, Mishap }
+import ./model { Chip, Few, Position }
 import ./reading { Code }
+import ./technician { Listed, Technician }
 
 const cpu = Code.identity(0x4BA0_0477)
 const fpga = Code.identity(0x0362_D093)
@@ -360,4 +362,164 @@ test "at a terminal, show offers a menu of the arrangements" with scenarios {
     console.type_text("quit\r")
     expect console.wait_for_exit(1s) == 0
   })
+}
+
+table Typed | line: Str | is_yes: Bool? {
+  y         | "y"       | true
+  yes       | " Yes "   | true
+  n         | "N"       | false
+  no        | "no"      | false
+  skip      | "skip"    | none
+}
+
+type Action =
+  | ask(Few<Typed>)
+  | check_site(Position, Typed)
+  | check_device(Position, Typed)
+  | undo
+  | scan
+
+const choices = " [yes/no/skip/stop]"
+const none_fits = "Error: no arrangement fits the reading and your answers; see answers, and then undo or check one."
+
+// Types a line, and returns the lines that it prints, with any errors last.
+fn type_line(console: HostProcess, line: Str) -> List<Text> {
+  (printed, errors) = (console.stdout().size, console.stderr().size)
+  console.type_text("{line}\n")
+  wait(1s)
+  "{console.stdout()[printed..]}{console.stderr()[errors..]}".lines()
+    .map(each_line => "{each_line}")
+}
+
+fn list_every_page(console: HostProcess) -> List<Text> {
+  var lines = type_line(console, "list")
+  while lines[lines.size - 1] == "Type list {lines.size - 1} for more." {
+    _ = lines.pop()
+    page = type_line(console, "list {lines.size}")
+    expect page[0] == lines[0]
+    lines.extend(page[1..])
+  }
+
+  lines
+}
+
+fn answer_questions(console: HostProcess, edit person: Technician, replies: [Typed]) {
+  var lines = type_line(console, "ask")
+  if person.remaining().is_empty() {
+    expect lines == [none_fits]
+    return
+  }
+
+  for typed in replies {
+    question = "{lines[0].strip_suffix(choices) else break}"
+    yes_count = person.remaining().count(placing => person.sees(placing, question))
+    expect 0 < yes_count < person.remaining().size
+    lines = type_line(console, typed.line)
+    is_yes = typed.is_yes else continue
+    person.answer(question, is_yes)
+    expect lines.remove(0) == "{person.count_in_words()}."
+  }
+
+  if lines[0].ends_with(choices) { lines = type_line(console, "stop") }
+  person.expect_result(lines)
+}
+
+fn expect_progress(person: Technician, lines: [Text]) {
+  if person.remaining().is_empty() {
+    expect lines == [none_fits]
+  } else {
+    expect lines[0] == "{person.count_in_words()}."
+    person.expect_result(lines[1..])
+  }
+}
+
+fn check_one(
+  console: HostProcess,
+  edit person: Technician,
+  subject: Str,
+  question: Str,
+  typed: Typed,
+) {
+  expect type_line(console, "check {subject}") == ["{question}{choices}"]
+  lines = type_line(console, typed.line)
+  if typed.is_yes is some(is_yes) {
+    person.answer(question, is_yes)
+    expect_progress(person, lines)
+  } else {
+    expect lines.is_empty()
+  }
+}
+
+fn carry_out(console: HostProcess, edit person: Technician, action: Action) {
+  match action {
+    :ask(replies) => answer_questions(console, edit person, replies)
+    :check_site(position, typed) => {
+      site = position % person.bill.size
+      check_one(console, edit person, "U{site + 1}", person.site_question(site), typed)
+    }
+    :check_device(position, typed) => if not person.chain.is_empty() {
+      device = position % person.chain.size
+      check_one(console, edit person, "device {device + 1}", person.device_question(device), typed)
+    }
+    :undo => if person.answers_in_words().last() is some(newest) {
+      lines = type_line(console, "undo")
+      expect lines[0] == "Withdrawn: {newest}"
+      _ = person.given.pop()
+      expect_progress(person, lines[1..])
+    }
+    :scan => {
+      person.given.clear()
+      lines = type_line(console, "scan").filter(line => not line.starts_with("Type ask"))
+      result_at = lines.find_where(line => line.starts_with("Result: ")) else panic("no result")
+      person.expect_result(lines[result_at..])
+    }
+  }
+}
+
+// Expects the console to show just what the technician's own answers leave, after each action.
+fn run_session(take person: Technician, actions: [Action]) {
+  on_bench(chain_of(person.chain.map(chip => chip.code)), () => {
+    write_file("board", person.bill_text())
+    console = start_command("board tty --max-bits 200")
+    for action in [Action.scan] + actions {
+      carry_out(console, edit person, action)
+      if person.remaining().is_empty() {
+        expect type_line(console, "list") == [none_fits]
+        expect type_line(console, "result") == [none_fits]
+      } else {
+        person.expect_list(list_every_page(console))
+        person.expect_result(type_line(console, "result"))
+      }
+
+      if not person.given.is_empty() {
+        expect type_line(console, "answers") == person.answers_in_words()
+      }
+    }
+
+    console.close_input()
+    expect console.wait_for_exit(1s) == 0
+  })
+}
+
+type Bill = List<Listed> where 1 <= it.size <= 5
+
+test "any session shows what the typed answers leave" (
+  sites: Bill,
+  chain: Few<Chip>,
+  actions: Few<Action>,
+) with scenarios {
+  run_session(Technician { bill: sites, chain }, actions)
+}
+
+test "each way to answer each kind of question is taken as it's meant" with scenarios {
+  asked = Listed { chip: each<Chip?>(:plain, none), mounting: each(technician.Mounting.all) }
+  sites = [asked, Listed { chip: asked.chip, mounting: :soldered }]
+  run_session(Technician { bill: sites, chain: [:plain] }, [:ask([each(Typed.all)]), :undo])
+}
+
+test "a list of two pages has each arrangement once" with scenarios {
+  spares = List.filled(3, Listed { chip: none, mounting: :soldered })
+  person = Technician { bill: spares, chain: List.filled(4, Chip.plain) }
+  expect person.remaining().size == 35
+  run_session(person, [])
 }

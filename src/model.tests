@@ -38,7 +38,7 @@ pub fn Board.evidence(self) -> Evidence {
 // For each site, the number of the device that it holds.
 pub type Placing = List<Int?>
 
-fn placings(site_count: Int, device_count: Int) -> List<Placing> {
+pub fn placings(site_count: Int, device_count: Int) -> List<Placing> {
   if site_count == 0 { return [[]] }
   var all = placings(site_count - 1, device_count).map(placing => placing + [none])
   for last in 0..device_count {
@@ -81,6 +81,10 @@ pub fn remaining_placings(evidence: Evidence) -> List<Placing> {
     evidence.answers.all((question, is_yes) => true_answer(placing, question) == is_yes)
   })
 
+  fewest_faults(evidence, fitting)
+}
+
+pub fn fewest_faults(evidence: Evidence, fitting: [Placing]) -> List<Placing> {
   fewest = fitting.map(placing => faults(evidence, placing).size).min()
   fitting.filter(placing => faults(evidence, placing).size == fewest)
 }
