@@ -86,7 +86,11 @@ pub fn Remaining.of(take evidence: Evidence) -> Remaining? {
   }
 
   // In this order, a step comes after all those that lead to it.
-  steps = reachable_steps(distances).sorted_by(step => step.from.site + step.from.device)
+  unsorted = reachable_steps(distances)
+  spec found = unsorted
+  steps = unsorted.sorted_by(step => step.from.site + step.from.device)
+  prove every step: Step { steps.has(step) == found.has(step) }  // Sorting loses none.
+
   ways_from = count_ways_to_end(distances.evidence, steps)
   Remaining { distances, steps, ways_from }
 }
@@ -241,7 +245,6 @@ pub proof fn faults_tell_apart(evidence: Evidence, a: [Step], b: [Step]) {
       and not (says(b, question, true) and says(a, question, false))
   } by {
     same_faults_give_same_answers(evidence, a, b, question)
-    same_faults_give_same_answers(evidence, b, a, question)
   }
 
   same_answers_give_same_steps(evidence, a, b, 0)
@@ -333,11 +336,16 @@ pub fn Remaining.verdict(self) -> Verdict {
   certain = @evidence().faults_in(first).filter(fault => @is_unanimous(fault))
   possible = Set.of(@evidence().faults_in(@steps)).difference(Set.of(certain)).keys()
 
+  // What the code found about the steps is what the claims say about whole arrangements.
   prove every fault: Fault {
-    certain.has(fault) == all_have(@evidence(), fault)
-      and possible.has(fault) == is_in_doubt(@evidence(), fault)
-  } by {
+    certain.has(fault) == (has_fault(@evidence(), first, fault) and are_unanimous(self, fault))
+  }
+
+  prove every fault: Fault { certain.has(fault) == all_have(@evidence(), fault) } by {
     all_have_if_unanimous(self, first, fault)
+  }
+
+  prove every fault: Fault { possible.has(fault) == is_in_doubt(@evidence(), fault) } by {
     any_has_if_a_step_has(self, fault)
   }
 
@@ -349,6 +357,8 @@ pub fn Remaining.verdict(self) -> Verdict {
 
 // Whether each step that accounts for the fault's site or device has that fault.
 fn Remaining.is_unanimous(self, fault: Fault) -> Bool {
+  claim result == are_unanimous(self, fault)
+
   @steps.all(
     step => step.answer_to(fault.question()) is none or @evidence().fault_at(step) == fault
   )

@@ -43,9 +43,6 @@ proof fn is_fully_counted(evidence: Evidence, steps: [Step], at: Int) {
     == ways_to_end(evidence, steps[at].to())
 
   prove has_best_steps_from(evidence, steps, steps[at].to())
-  prove has_best_steps_from(evidence, steps[at + 1..], steps[at].to())
-
-  among_all(evidence, steps[at + 1..], steps[at].to())
 }
 
 proof fn counts_one_more(evidence: Evidence, steps: [Step], at: Int) {
@@ -57,9 +54,6 @@ proof fn counts_one_more(evidence: Evidence, steps: [Step], at: Int) {
   }
 
   prove not steps[at + 1..].has(steps[at])
-  prove every step: Step {
-    steps[at..].has(step) == (step == steps[at] or steps[at + 1..].has(step))
-  }
 }
 
 // What's left of a best walk has a position among the ways from where it has got to.
@@ -141,7 +135,6 @@ proof fn fills_the_next_site(evidence: Evidence, steps: [Step], at: Int) {
 
   claim says(steps, :has_device(from.site), true)
 
-  prove at < steps.size
   if steps[at].move is :unlisted { fills_the_next_site(evidence, steps, at + 1) }
 }
 
@@ -189,16 +182,19 @@ proof fn same_answers_give_same_steps(evidence: Evidence, a: [Step], b: [Step], 
   decreases a.size - at
   claim a[at..] == b[at..]
 
-  prove (at == a.size) == (at == b.size)
-
   if at == a.size { return }
   from = a[at].from
+
+  // Each step answers for its site, its device or both.
   prove if a[at].move is not :unlisted { says(a, :has_device(from.site), a[at].move is :holds) }
-  prove if b[at].move is not :unlisted { says(b, :has_device(from.site), b[at].move is :holds) }
-  prove if a[at].move is not :empty { says(a, :is_listed(from.device), a[at].move is :holds) }
   prove if b[at].move is not :empty { says(b, :is_listed(from.device), b[at].move is :holds) }
+
+  // An empty site and an unlisted device don't disagree at once, but they do when the site is
+  // filled.
   if a[at].move is :unlisted and b[at].move is :empty { fills_the_next_site(evidence, a, at + 1) }
+
+  // The same goes with the two walks swapped.
   if b[at].move is :unlisted and a[at].move is :empty { fills_the_next_site(evidence, b, at + 1) }
-  prove a[at] == b[at]
+
   same_answers_give_same_steps(evidence, a, b, at + 1)
 }

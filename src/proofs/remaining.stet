@@ -171,7 +171,6 @@ proof fn takes_only_kept_steps(remaining: Remaining, steps: [Step]) {
   if not is_remaining(evidence, steps) { return }
   best = Walk { steps: finished(evidence, [], start) }
   best_walk_keeps_to_fewest(evidence, best.steps, best.steps.size)
-  prove fault_count(evidence, steps) <= fault_count(evidence, best.steps)
   takes_only_best_steps(evidence, remaining.steps, steps, steps.size)
 }
 
@@ -195,11 +194,17 @@ proof fn any_has_if_a_step_has(remaining: Remaining, fault: Fault) {
   }
 }
 
+spec fn are_unanimous(remaining: Remaining, fault: Fault) -> Bool {
+  every step in remaining.steps {
+    step.answer_to(fault.question()) is none
+      or (remaining.evidence().has_room_for(step) and remaining.evidence().fault_at(step) == fault)
+  }
+}
+
+// `known` is any remaining arrangement.
 proof fn all_have_if_unanimous(remaining: Remaining, known: [Step], fault: Fault) {
   spec evidence = remaining.evidence()
-  spec is_unanimous = every step in remaining.steps {
-    step.answer_to(fault.question()) is none or evidence.fault_at(step) == fault
-  }
+  spec is_unanimous = are_unanimous(remaining, fault)
 
   require is_remaining(evidence, known)
 
