@@ -101,7 +101,7 @@ pub fn measure(adapter: Adapter, max_bits: Size) -> Size {
     }
   }
 
-  claim if succeeds { Adapter.pass never failed }
+  claim if succeeds { result <= max_bits and Adapter.pass never failed }
 
   length = apparent_length(adapter, max_bits)
   _ = read_twice(adapter, length)
@@ -128,7 +128,7 @@ pub fn scan(adapter: Adapter, max_bits: Size) -> List<Bool> {
     }
   }
 
-  claim if succeeds { Adapter.pass never failed }
+  claim if succeeds { result.size <= max_bits and Adapter.pass never failed }
 
   (first, second) = read_twice(adapter, apparent_length(adapter, max_bits))
   if first != second { fail Problem.unsteady }
