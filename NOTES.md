@@ -18,6 +18,10 @@
    empty site passes the chain through, and a full socket or a jumper that's set means a device that
    answers. A device that's in place but takes no part would mislead it. Each jumper is taken to
    switch one device.
+5. **How much noise does a scan have to notice?** SPEC.md doesn't say, and its identities have no
+   check bits. The console reads the chain twice, and takes each device to give the same code at
+   every capture. A bit that's wrong in the same way both times looks like the device's own, so rule
+   6 can't cover it.
 
 ## Rules that must always hold
 1. The length that I'm told is the number of shifts after which the pattern first came back,

@@ -62,21 +62,58 @@ that begins with a tag, and its reply begins with the same tag. Other lines are 
 | either | `TAG ERR reason` | Reports that it couldn't |
 
 ## What's proved, and what's only tested
-These are proved for all inputs:
+The proofs hold for chains and bills of any size. They're about calls that return: that the console
+doesn't panic or hang is only tested.
+
+### Measuring and reading
+`measure` and `scan` make three passes through the chain, each a capture and then a run of shifts.
+The first flushes it and looks for the pattern. The other two read it, with opposite bits behind the
+codes. A *sound* chain is a shift register that loads the same bits at every capture. Proved:
 - Given the bits that came back, the length is the number of shifts after which the pattern first
-  returns. A pattern that returns cleanly is never refused.
+  returns.
+- A length or a reading that's given for a sound chain is its own, whatever its devices hold. One
+  that's longer than `--max-bits` gets neither. Any other gets both, unless the adapter fails.
+- If one of the three passes gives any bits at all, a chain within `--max-bits` still gets its own
+  length and reading, or an error. A request that fails always ends in an error.
+- A diagnosis only comes from the latest scan, and only if that succeeded.
 - The split that's found fits the reading, no other split does, and one is found if any fits.
+
+These proofs start at a pass. That a pass sends the right requests and gathers their replies is only
+tested, against simulated adapters, as are the serial line, the error messages and the exit code. So
+are troubles that outlast a pass: a stuck output, and a chain that ignores a capture. Each scan
+checks as it runs that the pattern returns cleanly and that its two readings agree. A bit that's
+wrong in the same way in both readings can't be noticed.
+
+### Arrangements and the result
+Proved:
 - Each listed arrangement accounts for every site and device in order, contradicts no recorded
   answer, and has the fewest faults of all that do so. If none is said to fit, none does.
-- A fault is named only if every remaining arrangement has it. If any of them has a fault that isn't
-  named, the result is ambiguous.
+- Each such arrangement has exactly one number in the list, the count is exact, and no two have the
+  same faults. Each line of a page gives the faults of the arrangement with its number.
+- A site is blamed just when it lacks its device, has a wrong one or is a spare that has one. A
+  device is blamed just when it's in no site.
+- The printed result names a fault just when every remaining arrangement has it. It says that it's
+  ambiguous if they disagree, and then gives the sites and devices that they disagree on. Otherwise
+  it just gives the faults.
+
+The words for each fault and for the count, the layout of a list and of an ambiguous result, the
+table from `show`, and which commands print what, are only tested.
+
+### Questions and answers
+Proved:
+- Each guided question is about a site or a device that hasn't been answered for, so they run out.
+  Either answer rules out an arrangement and keeps another. While such a question is left and hasn't
+  been skipped, one is chosen.
+- A line counts as yes or no just when it's `y`, `yes`, `n` or `no`. What's recorded is what that
+  means for the question as it was worded: an empty socket, an open jumper and a fitted bridge each
+  mean no device. The question is repeated with the answer that was given.
 - Recording or withdrawing an answer leaves the others alone, and what remains is never out of date.
 
-These are only tested:
-- Against a model that tries every placing: what counts as a fault, that every remaining arrangement
-  is counted and listed once, that a fault they all share is named, and that each question rules
-  something out and true answers lead to the true faults.
-- Against simulated adapters: flushing and reading the chain, the protocol and the serial line.
-- Reading the bill, the commands, and all wording, including what a yes means for each question.
+Only tested: reading, trimming and lowering the case of a line, which question is best, which answer
+`undo` withdraws, the loop of `ask`, the commands and reading the bill.
 
-Each scan checks as it runs that the pattern returns cleanly and that two readings agree.
+### The models in the tests
+On boards of up to five sites, the arrangements, the verdict and the questions are compared with a
+model that tries every placing. So are whole generated sessions, by just the lines that are typed
+and printed. The questions are also tried on generated boards of up to 20 sites, and scans with ten
+kinds of mishap, such as a lost clock or a garbled reply.
