@@ -166,6 +166,23 @@ test "a long list comes a page at a time" with scenarios {
   })
 }
 
+test "a list can be read to its end, however long it is" with scenarios {
+  on_bench(chain_of(List.filled(50, Code.bypass)), () => {
+    write_file("board", List.filled_by(100, at => "D{at + 1} bypass\n").join(""))
+    expect after_scan(["list 72057594037927931"]).stdout
+      .ends_with("\nType list 72057594037927951 for more.\n")
+
+    last = "100891344545564193334812497256"
+    faults = List.filled_by(50, at => "D{at + 1} is missing").join("; ")
+    expect after_scan(["list {last}"])
+      == CommandResult { stdout: "{last} arrangements remain:\n  {last}. {faults}\n" }
+    expect after_scan(["show {last}"]).stdout.ends_with("D100  bypass  device 50 (bypass)\n")
+    expect after_scan(["list 100891344545564193334812497257"]) == CommandResult {
+      stderr: "Error: no arrangement is numbered 100891344545564193334812497257.\n",
+    }
+  })
+}
+
 test "there's no diagnosis before a scan, or after one that failed" with scenarios {
   on_bench(Bench { mishap: :flips_output, mishap_at: 800 }, () => {
     no_reading = "Error: there's no reading; type scan first.\n"
