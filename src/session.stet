@@ -1,4 +1,5 @@
 // The console's commands.
+import big { Nat }
 import io
 import terminal { NoTerminal }
 import ./adapter { Adapter }
@@ -257,6 +258,16 @@ fn Session.remaining(self) -> read Remaining {
 fn parse_position(number: Str) -> Size? { Size.of((try Size.of(try number.to_int())) - 1) }
 
 fn Session.arrangement_numbered(self, number: Str) -> Size {
+  // Each number from 1 to the count stands for the arrangement at that place in the list.
+  claim every typed: Nat {
+    if number == typed.decimal()
+        and @diagnosis is some(current)
+        and current.remaining is some(listed) {
+      succeeds == (1 <= typed.value() <= listed.count().value())
+        and if succeeds { result == typed.value() - 1 }
+    }
+  }
+
   remaining = @remaining()
   if parse_position(number) is some(position) and remaining.get(position) is not none {
     return position
