@@ -70,7 +70,7 @@ fn count_after(take evidence: Evidence, question: Question, is_yes: Bool) -> Nat
 test "on a long board, each question divides the arrangements as counted" (seed: u32, pick: u16) {
   var evidence = long_board(seed), remaining = remaining_of(evidence)
   count = remaining.count().to_u64() else panic("too many arrangements")
-  truth = remaining.get(Int(u64(pick) % count)) else panic("too few arrangements")
+  truth = remaining.get(Nat.from_u64(u64(pick) % count)) else panic("too few arrangements")
 
   while next_question(remaining, Set()) is some(question) {
     yes = count_after(evidence, question, true)
@@ -80,7 +80,7 @@ test "on a long board, each question divides the arrangements as counted" (seed:
     remaining = remaining_of(evidence)
   }
 
-  expect remaining.get(0) == truth and remaining.get(1) is none
+  expect remaining.get(Nat.zero()) == truth and remaining.get(Nat.from_u64(1)) is none
   expect remaining.verdict().certain == evidence.faults_in(truth)
   expect not remaining.verdict().is_ambiguous()
 }

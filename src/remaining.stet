@@ -182,13 +182,13 @@ pub fn Remaining.count(self) -> Nat {
 }
 
 // Returns the arrangement at this position, counting from 0, or none if there aren't that many.
-pub fn Remaining.get(self, index: Size) -> Arrangement? {
+pub fn Remaining.get(self, index: Nat) -> Arrangement? {
   claim if result is some(steps) { is_remaining(@evidence(), steps) }
   claim if result is some(steps) {
     every question, is_yes in @evidence().answers { not says(steps, question, not is_yes) }
   }
 
-  claim (result is not none) == (index < ways_to_end(@evidence(), start))
+  claim (result is not none) == (index.value() < ways_to_end(@evidence(), start))
   claim if result is some(steps) {
     fewest_from(@evidence(), start) == fault_count(@evidence(), steps)
   }
@@ -197,11 +197,11 @@ pub fn Remaining.get(self, index: Size) -> Arrangement? {
   claim every walk: Walk {
     if is_remaining(@evidence(), walk.steps) {
       (result is some(steps) and steps == walk.steps)
-        == (index == position_of(@evidence(), walk.steps))
+        == (index.value() == position_of(@evidence(), walk.steps))
     }
   }
 
-  var to_skip = Nat.from_u64(u64(index))
+  var to_skip = copy index
   if to_skip.compare(@count()) >= 0 { return none }
 
   var steps = List<Step>(), point = start
@@ -210,7 +210,7 @@ pub fn Remaining.get(self, index: Size) -> Arrangement? {
     invariant fewest_from(@evidence(), start) is some(all)
       and fewest_from(@evidence(), point) is some(rest)
       and all == fault_count(@evidence(), steps) + rest
-    invariant index == position_of(@evidence(), steps) + to_skip.value()
+    invariant index.value() == position_of(@evidence(), steps) + to_skip.value()
     invariant to_skip.value() < ways_to_end(@evidence(), point)
 
     step = @next_step(point, edit to_skip)
@@ -219,9 +219,10 @@ pub fn Remaining.get(self, index: Size) -> Arrangement? {
   }
 
   proof fewest_is_remaining(@evidence(), steps)
-  prove index == position_of(@evidence(), steps)
+  prove index.value() == position_of(@evidence(), steps)
   prove every walk: Walk {
-    if is_remaining(@evidence(), walk.steps) and index == position_of(@evidence(), walk.steps) {
+    if is_remaining(@evidence(), walk.steps)
+        and index.value() == position_of(@evidence(), walk.steps) {
       steps == walk.steps
     }
   } by {
@@ -332,7 +333,7 @@ pub fn Remaining.verdict(self) -> Verdict {
 
   claim result.is_ambiguous() == any fault: Fault { is_in_doubt(@evidence(), fault) }
 
-  first = @get(0) else panic("at least one arrangement remains")
+  first = @get(Nat.zero()) else panic("at least one arrangement remains")
   certain = @evidence().faults_in(first).filter(fault => @is_unanimous(fault))
   possible = Set.of(@evidence().faults_in(@steps)).difference(Set.of(certain)).keys()
 

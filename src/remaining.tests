@@ -17,10 +17,10 @@ test "each of the model's arrangements is listed once, and no other" (board: Boa
   }
 
   expect remaining.count().decimal() == "{expected.size}"
-  expect remaining.get(expected.size) is none
+  expect remaining.get(Nat.from_u64(u64(expected.size))) is none
   var listed = List<model.Placing>()
   for index in 0..expected.size {
-    steps = remaining.get(index) else panic("too few arrangements")
+    steps = remaining.get(Nat.from_u64(u64(index))) else panic("too few arrangements")
     placing = model.placing_of(evidence, steps)
     expect Set.of(evidence.faults_in(steps)) == model.faults(evidence, placing)
     listed.push(placing)
@@ -32,7 +32,8 @@ test "each of the model's arrangements is listed once, and no other" (board: Boa
 test "arrangements are counted exactly, even past 64 bits" {
   remaining = lookalikes(100, 50)
   expect remaining.count().decimal() == "100891344545564193334812497256"
-  expect remaining.get(1 << 50) is some(steps) and remaining.evidence().faults_in(steps).size == 50
+  expect remaining.get(Nat.from_u64(1).shl(each(50, 90))) is some(steps)
+    and remaining.evidence().faults_in(steps).size == 50
 }
 
 test "nothing remains if two sites are said to hold the only device" {

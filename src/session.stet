@@ -75,7 +75,7 @@ fn Session.run_command(edit self, words: [Str]) {
     ["check", "device", number] => @check(@question_about_device(number))
     ["answers"] => @print_answers()
     ["undo"] => @undo()
-    ["list"] => Console.print(wording.listing(@remaining(), 0))
+    ["list"] => Console.print(wording.listing(@remaining(), Nat.zero()))
     ["list", number] => Console.print(wording.listing(@remaining(), @arrangement_numbered(number)))
     ["show"] => @show_from_menu()
     ["show", number] => @show(@arrangement_numbered(number))
@@ -129,7 +129,7 @@ fn Session.scan(edit self) {
   @has_failed = false
 
   @diagnosis = Diagnosis.new(@sites, codes)
-  Console.print(wording.listing(@remaining(), 0))
+  Console.print(wording.listing(@remaining(), Nat.zero()))
   @print_result()
   if guide.next_question(@remaining(), Set()) is not none {
     Console.print("Type ask to narrow it down.")
@@ -228,16 +228,16 @@ fn Session.put(edit self, question: Question) -> Reply {
 }
 
 fn Session.show_from_menu(self) {
-  choices = wording.page(@remaining(), 0)
-  if choices.size == 1 { return @show(0) }
+  choices = wording.page(@remaining(), Nat.zero())
+  if choices.size == 1 { return @show(Nat.zero()) }
   chosen = keyboard.choose("Arrangement", choices) catch NoTerminal(_) {
     fail Refusal { reason: "there's no terminal for a menu; give a number, as in show 1" }
   }
 
-  if chosen is some(position) { @show(position) }
+  if chosen is some(position) { @show(Nat.from_u64(u64(position))) }
 }
 
-fn Session.show(self, position: Size) {
+fn Session.show(self, position: Nat) {
   remaining = @remaining()
   steps = remaining.get(position) else panic("the position has been checked")
   Console.print(wording.layout(remaining.evidence(), steps))
@@ -255,21 +255,23 @@ fn Session.remaining(self) -> read Remaining {
 }
 
 // Turns a number as it's printed, counting from 1, into a position.
-fn parse_position(number: Str) -> Size? { Size.of((try Size.of(try number.to_int())) - 1) }
+fn parse_position(number: Str) -> Nat? {
+  (try Nat.parse_decimal(number, max_digits: number.size)).checked_sub(Nat.from_u64(1))
+}
 
-fn Session.arrangement_numbered(self, number: Str) -> Size {
+fn Session.arrangement_numbered(self, number: Str) -> Nat {
   // Each number from 1 to the count stands for the arrangement at that place in the list.
   claim every typed: Nat {
-    if number == typed.decimal()
+    if number == decimal(typed.value())
         and @diagnosis is some(current)
         and current.remaining is some(listed) {
       succeeds == (1 <= typed.value() <= listed.count().value())
-        and if succeeds { result == typed.value() - 1 }
+        and if succeeds { result.value() == typed.value() - 1 }
     }
   }
 
   remaining = @remaining()
-  if parse_position(number) is some(position) and remaining.get(position) is not none {
+  if parse_position(number) is some(position) and position.compare(remaining.count()) < 0 {
     return position
   }
 
@@ -278,7 +280,10 @@ fn Session.arrangement_numbered(self, number: Str) -> Size {
 
 fn Session.question_about_device(self, number: Str) -> Question {
   device_count = @current().evidence.codes.size
-  if parse_position(number) is some(device) and device < device_count { return :is_listed(device) }
+  if parse_position(number)?.to_u64() is some(device) and device < u64(device_count) {
+    return :is_listed(Int(device))
+  }
+
   fail Refusal { reason: "no device is numbered {number}" }
 }
 

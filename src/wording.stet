@@ -37,35 +37,44 @@ pub fn count(remaining: Remaining) -> Text {
   }
 }
 
+// Positions are as large as the count, which can be far beyond 64 bits.
+fn advanced(position: Nat, places: Size) -> Nat {
+  claim result.value() == position.value() + places
+
+  position.add(Nat.from_u64(u64(places)))
+}
+
 // Returns a line for each arrangement on the page that starts at this position.
-pub fn page(remaining: Remaining, first: Size) -> List<Text> {
+pub fn page(remaining: Remaining, first: Nat) -> List<Text> {
   spec known = remaining.evidence()
 
   // Each line has the number and the faults of one arrangement, and none is left out.
   claim every at, line in result {
-    remaining.get(first + at) is some(steps)
-      and line == "{first + at + 1}. {describe_faults(known, known.faults_in(steps))}"
+    remaining.get(advanced(first, at)) is some(steps)
+      and line
+        == "{advanced(first, at + 1).decimal()}. {describe_faults(known, known.faults_in(steps))}"
   }
 
-  claim result.size == page_size or remaining.get(first + result.size) is none
+  claim result.size == page_size or remaining.get(advanced(first, result.size)) is none
 
   evidence = remaining.evidence()
   var lines = List<Text>()
-  for index in first..first + page_size {
-    steps = remaining.get(index) else break
-    lines.push("{index + 1}. {describe_faults(evidence, evidence.faults_in(steps))}")
+  for at in 0..page_size {
+    steps = remaining.get(advanced(first, at)) else break
+    number = advanced(first, at + 1).decimal()
+    lines.push("{number}. {describe_faults(evidence, evidence.faults_in(steps))}")
   }
 
   lines
 }
 
-pub fn listing(remaining: Remaining, first: Size) -> Text {
+pub fn listing(remaining: Remaining, first: Nat) -> Text {
   var text = "{count(remaining)}:"
   for line in page(remaining, first) { text.add("\n  {line}") }
 
-  next = first + page_size
-  if Nat.from_u64(u64(next)).compare(remaining.count()) < 0 {
-    text.add("\nType list {next + 1} for more.")
+  next = advanced(first, page_size)
+  if next.compare(remaining.count()) < 0 {
+    text.add("\nType list {advanced(next, 1).decimal()} for more.")
   }
 
   text
