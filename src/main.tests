@@ -278,6 +278,25 @@ test "a new scan doesn't use the answers about the last one" with scenarios {
   })
 }
 
+test "a measure that finds another length ends the diagnosis" with scenarios {
+  repaired = bench.bits_of([cpu, :bypass, :bypass, :bypass, fpga])
+  on_bench(Bench { ..chain_of(one_bypass_short), next_board: (3, repaired) }, () => {
+    outcome = after_scan(["check U2", "y", "measure", each("result", "list", "answers")])
+    expect outcome.stderr == "Error: there's no reading; type scan first.\n"
+    expect outcome.stdout.ends_with(
+      "The chain is 67 bits long.\nThe chain has changed, so the last reading and its answers no longer apply.\n"
+    )
+  })
+}
+
+test "a measure that finds the same length, or fails, keeps the answers" with scenarios {
+  mishap = each<Mishap?>(none, :reports_error)
+  on_bench(Bench { ..chain_of(one_bypass_short), mishap, mishap_at: 628 }, () => {
+    expect after_scan(["ask", "y", "measure", "answers"]).stdout
+      .ends_with("Is socket U2 empty? yes\n")
+  })
+}
+
 test "answers are listed as they were given, and undo withdraws the newest" with scenarios {
   on_bench(chain_of(one_bypass_short), () => {
     expect after_scan(["ask", "n", "y", "check u2", "n", "answers", "undo"]).stdout.ends_with("""
