@@ -46,8 +46,9 @@ pub fn Session.new(take sites: List<Site>, take adapter: Adapter, max_bits: Size
 
 // Runs commands until the technician quits or the input ends.
 pub fn Session.run(edit self) {
-  // No command has its own way to make a diagnosis, to ask, record or withdraw an answer, or to
-  // print a result.
+  // No command has its own way to reach the chain, to make a diagnosis, to ask, record or withdraw
+  // an answer, or to print a result.
+  claim never uses Adapter.pass except [Session.measure, Session.scan]
   claim never uses Diagnosis.new except [Session.scan]
   claim never uses keyboard.ask except [Session.put]
   claim never uses Diagnosis.answer except [Session.put]
@@ -88,6 +89,20 @@ fn Session.run_command(edit self, words: [Str]) {
 fn Session.measure(edit self) {
   claim before print_length(bits) { last chain.measure returned length and length == bits }
   claim @has_failed == fails
+
+  // No arrangement is kept that doesn't fit the length just given, and no answer is lost otherwise.
+  claim every bits: List<Bool> {
+    if succeeds and old @diagnosis is some(earlier) and is_split(bits, 0, earlier.evidence.codes) {
+      last chain.measure returned length
+        and if length == bits.size {
+          identical(@diagnosis, old @diagnosis)
+        } else {
+          @diagnosis is none
+        }
+    }
+  }
+
+  claim if fails or old @diagnosis is none { identical(@diagnosis, old @diagnosis) }
 
   @has_failed = true
   print_length(on_bench(@adapter, () => chain.measure(@adapter, @max_bits)))
