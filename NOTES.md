@@ -42,6 +42,8 @@
   one fault each.
 - An unlisted device beside an empty site is shown after it, since nothing tells the two orders apart.
 - Each scan starts over without the earlier answers, and says so. One that fails leaves no reading.
+- A `measure` that finds another length than the reading's drops the reading and the answers, and
+  says so. One that finds the same length, or fails, keeps them.
 - Answers that can't all be true are kept, and nothing is listed or named until one is changed.
 - Answering a question again replaces its answer. `undo` then leaves it unanswered.
 - Questions about sites come before any that need the chain to be traced. Among them, the one that

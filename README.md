@@ -75,7 +75,8 @@ codes. A *sound* chain is a shift register that loads the same bits at every cap
   that's longer than `--max-bits` gets neither. Any other gets both, unless the adapter fails.
 - If one of the three passes gives any bits at all, a chain within `--max-bits` still gets its own
   length and reading, or an error. A request that fails always ends in an error.
-- A diagnosis only comes from the latest scan, and only if that succeeded.
+- A diagnosis only comes from the latest scan, and only if that succeeded. It ends when `measure`
+  gives another length.
 - The split that's found fits the reading, no other split does, and one is found if any fits.
 
 These proofs start at a pass. That a pass sends the right requests and gathers their replies is only

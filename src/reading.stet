@@ -8,7 +8,7 @@ pub type Identity = u32 where it % 2 == 1
 // What one device puts into a reading.
 pub type Code = bypass | identity(Identity)
 
-pub fn Code.width(self) -> Int {
+fn Code.width(self) -> Int {
   if self is :bypass { 1 } else { identity_bits }
 }
 
@@ -84,4 +84,22 @@ pub fn split(bits: [Bool]) -> List<Code>? {
   }
 
   codes
+}
+
+// Returns the length in bits of the reading that these codes were split from.
+pub fn length_of(codes: [Code]) -> Int {
+  claim every bits: List<Bool> {
+    if is_split(bits, 0, codes) { result == bits.size }
+  } by {
+    widths_add_up(bits, 0, codes)
+  }
+
+  codes.sum(code => code.width())
+}
+
+proof fn widths_add_up(bits: [Bool], at: Int, codes: [Code]) {
+  decreases codes.size
+  claim if is_split(bits, at, codes) { at + codes.sum(code => code.width()) == bits.size }
+
+  if codes.first() is some(first) { widths_add_up(bits, at + first.width(), codes[1..]) }
 }

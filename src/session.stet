@@ -105,8 +105,14 @@ fn Session.measure(edit self) {
   claim if fails or old @diagnosis is none { identical(@diagnosis, old @diagnosis) }
 
   @has_failed = true
-  print_length(on_bench(@adapter, () => chain.measure(@adapter, @max_bits)))
+  measured = on_bench(@adapter, () => chain.measure(@adapter, @max_bits))
+  print_length(measured)
   @has_failed = false
+
+  if @diagnosis is some(current) and reading.length_of(current.evidence.codes) != measured {
+    @diagnosis = none
+    Console.print("The chain has changed, so the last reading and its answers no longer apply.")
+  }
 }
 
 fn Session.scan(edit self) {
