@@ -5,6 +5,7 @@ import os
 import pathlib
 import struct
 import subprocess
+import termios
 import time
 
 from fake_adapter import FakeAdapter
@@ -73,3 +74,16 @@ expect_failure("absent", "no such file")
 pathlib.Path("notes").write_text("keep")
 expect_failure("notes", "isn't a serial line")
 assert pathlib.Path("notes").read_text() == "keep"
+
+# Nor is a terminal left changed if it's refused, whether as the console's own or for its speed.
+for is_own in [True, False]:
+    far_end, line = os.openpty()
+    modes = termios.tcgetattr(line)
+    arguments = ["/dev/tty"] if is_own else [os.ttyname(line), "--baud", str(1 << 40)]
+    outcome = subprocess.run(
+        [os.environ["PROGRAM"], "board", *arguments],
+        input="scan\n", capture_output=True, text=True, timeout=60, start_new_session=is_own,
+        preexec_fn=(lambda: fcntl.ioctl(line, termios.TIOCSCTTY, 0)) if is_own else None,
+    )
+    assert outcome.returncode == 1 and "serial line" in outcome.stderr, outcome
+    assert termios.tcgetattr(line) == modes, arguments
