@@ -12,6 +12,15 @@ pub fn SerialDevice.new() -> SerialDevice { SerialDevice {} }
 // Sets the line to eight data bits, no parity, one stop bit and no flow control, and keeps other
 // programs off it.
 fn set_up(connection: Conn, baud: Baud) {
+  // A terminal that's refused, at whichever step, is given back the modes that it had.
+  claim succeeds
+    or Exec.set_modes never called
+    or (last Exec.modes returned :ok(before_set_up)
+      and last Exec.set_modes(_, final_modes) returned _
+      and final_modes == before_set_up)
+
+  claim before Exec.modes(_) { Exec.set_modes never called }
+
   // With no other flag set, bytes aren't echoed or translated.
   var modes = exec.TerminalModes { input: 0, output: 0, local: 0 }
   modes.set([:clocal], true)
