@@ -9,8 +9,6 @@ pub type SerialDevice { connection: Conn? = none, unread: List<u8> = [] }
 
 pub fn SerialDevice.new() -> SerialDevice { SerialDevice {} }
 
-// Sets the line to eight data bits, no parity, one stop bit and no flow control, and keeps other
-// programs off it.
 fn set_up(connection: Conn, baud: Baud) {
   // A terminal that's refused, at whichever step, is given back the modes that it had.
   claim succeeds
@@ -21,6 +19,20 @@ fn set_up(connection: Conn, baud: Baud) {
 
   claim before Exec.modes(_) { Exec.set_modes never called }
 
+  found = match Exec.modes(connection) {
+    :ok(modes) => modes
+    :failed(reason) => fail reason
+  }
+
+  configure(connection, baud) catch reason {
+    _ = Exec.set_modes(connection, found)  // The first failure is the one to report.
+    fail reason
+  }
+}
+
+// Sets the line to eight data bits, no parity, one stop bit and no flow control, and keeps other
+// programs off it, unless they're root's.
+fn configure(connection: Conn, baud: Baud) {
   // With no other flag set, bytes aren't echoed or translated.
   var modes = exec.TerminalModes { input: 0, output: 0, local: 0 }
   modes.set([:clocal], true)
