@@ -87,3 +87,8 @@ for is_own in [True, False]:
     )
     assert outcome.returncode == 1 and "serial line" in outcome.stderr, outcome
     assert termios.tcgetattr(line) == modes, arguments
+
+# With the operands swapped, the console doesn't wait for a bill to arrive on the serial line.
+command = [os.environ["PROGRAM"], FakeAdapter(CODES).path, "board"]
+outcome = subprocess.run(command, input="scan\n", capture_output=True, text=True, timeout=10)
+assert outcome.returncode == 2 and "is a device" in outcome.stderr, outcome
