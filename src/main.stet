@@ -21,6 +21,11 @@ fn report(code: u8, message: Str) -> u8 {
 }
 
 fn run_console() -> u8 {
+  // A device may never end, so none is read as a bill. A pipe ends when its writer does.
+  claim before io.read_text(_, _) {
+    last io.stat returned found and found?.kind is not some(:char_device | :block_device)
+  }
+
   options = cli.read<Options>("chainfind") catch e { return cli.report(e) }
   text = io.read_text(options.bill.path()) catch e { return report(2, e.unquoted()) }
   sites = bill.parse(text) catch problem { return report(2, "can't use the bill: {problem}") }
