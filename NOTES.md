@@ -49,5 +49,5 @@
 - Questions about sites come before any that need the chain to be traced. Among them, the one that
   comes closest to halving the arrangements is asked. A skipped one comes back at the next `ask`.
 - Commands and names ignore the case of ASCII letters. The history lasts for one session.
-- A bill is refused if it's empty, or if it has the same site or jumper twice.
+- A bill is refused if it's a device, if it's empty, or if it has the same site or jumper twice.
 - The adapter has two seconds to reply, plus the time that the line needs. No request is retried.

@@ -27,6 +27,11 @@ fn run_console() -> u8 {
   }
 
   options = cli.read<Options>("chainfind") catch e { return cli.report(e) }
+  details = io.stat(options.bill.path()) catch e { return report(2, e.unquoted()) }
+  if details?.kind is some(:char_device | :block_device) {
+    return report(2, "can't use the bill: it is a device; give BILL first, and then DEVICE")
+  }
+
   text = io.read_text(options.bill.path()) catch e { return report(2, e.unquoted()) }
   sites = bill.parse(text) catch problem { return report(2, "can't use the bill: {problem}") }
 

@@ -92,3 +92,8 @@ for is_own in [True, False]:
 command = [os.environ["PROGRAM"], FakeAdapter(CODES).path, "board"]
 outcome = subprocess.run(command, input="scan\n", capture_output=True, text=True, timeout=10)
 assert outcome.returncode == 2 and "is a device" in outcome.stderr, outcome
+
+# A bill can still come from a pipe.
+command = ["bash", "-c", '"$PROGRAM" <(cat board) "$0"', FakeAdapter(CODES).path]
+outcome = subprocess.run(command, input="scan\n", capture_output=True, text=True, timeout=60)
+assert outcome.stdout.endswith("Result: the chain matches the bill.\n"), outcome
