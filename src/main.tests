@@ -83,6 +83,16 @@ test "the console carries on after the adapter fails" with scenarios {
   })
 }
 
+test "an error can't restyle the terminal" with scenarios {
+  on_bench(Bench { next_reply: "ERR \u{1b}[8mno power" }, () => {
+    expect converse(["scan", "check \u{1b}[8m"]).stderr == """
+      Error: the adapter reported an error: \u{FFFD}[8mno power.
+      Error: the bill has no site named \u{FFFD}[8m.
+
+      """
+  })
+}
+
 test "an unknown command is refused, and quit ends the session" with scenarios {
   on_bench(Bench {}, () => {
     expect converse(["", "frob", "quit", "measure"])
