@@ -1,6 +1,7 @@
 // The console's commands.
 import big { Nat }
 import io
+import printf
 import terminal { NoTerminal }
 import ./adapter { Adapter }
 import ./arrangement { Question }
@@ -62,7 +63,9 @@ pub fn Session.run(edit self) {
   while keys.read_command() is some(command) {
     words = command.words().list()
     if words is ["quit"] { return }
-    @run_command(words) catch Refusal(refusal) { io.print_error("Error: {refusal.reason}.") }
+    @run_command(words) catch Refusal(refusal) {
+      io.print_error("Error: {printf.replace_control_chars(refusal.reason)}.")
+    }
   }
 }
 
