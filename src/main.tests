@@ -410,6 +410,22 @@ test "at a terminal, show offers a menu of the arrangements" with scenarios {
   })
 }
 
+test "a menu says so if it leaves arrangements out" with scenarios {
+  (sites, title) = each(
+    (20, "Arrangement   20/20"),
+    (21, "Arrangement (the first 20 of 21; show N gives any)   20/20"),
+  )
+  on_bench(chain_of(List.filled(sites - 1, Code.bypass)), () => {
+    write_file("board", List.filled_by(sites, at => "D{at + 1} bypass\n").join(""))
+    console = scanned_at_terminal()
+    press(console, "show\r", "10. D{sites - 9} is missing")
+    expect screen(console).lines().has(title)
+    press(console, "\u{3}", "chain>")
+    console.type_text("quit\r")
+    expect console.wait_for_exit(1s) == 0
+  })
+}
+
 table Typed | line: Str | is_yes: Bool? {
   y         | "y"       | true
   yes       | " Yes "   | true
