@@ -252,6 +252,14 @@ fn Session.put(edit self, question: Question) -> Reply {
 }
 
 fn Session.show_from_menu(self) {
+  // A menu has every arrangement, or else it says how many there are.
+  claim before keyboard.choose(title, offered) {
+    @diagnosis is some(current)
+      and current.remaining is some(listed)
+      and (offered.size == listed.count().value()
+        or title.contains(decimal(listed.count().value())))
+  }
+
   choices = wording.page(@remaining(), Nat.zero())
   if choices.size == 1 { return @show(Nat.zero()) }
   chosen = keyboard.choose("Arrangement", choices) catch NoTerminal(_) {
