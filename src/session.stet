@@ -262,7 +262,10 @@ fn Session.show_from_menu(self) {
 
   choices = wording.page(@remaining(), Nat.zero())
   if choices.size == 1 { return @show(Nat.zero()) }
-  chosen = keyboard.choose("Arrangement", choices) catch NoTerminal(_) {
+  chosen = keyboard.choose(
+    wording.menu_title(@remaining(), choices.size),
+    choices,
+  ) catch NoTerminal(_) {
     fail Refusal { reason: "there's no terminal for a menu; give a number, as in show 1" }
   }
 

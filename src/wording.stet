@@ -80,6 +80,12 @@ pub fn listing(remaining: Remaining, first: Nat) -> Text {
   text
 }
 
+pub fn menu_title(remaining: Remaining, offered: Size) -> Text {
+  total = remaining.count()
+  if total.compare(Nat.from_u64(u64(offered))) == 0 { return "Arrangement" }
+  "Arrangement (the first {offered} of {total.decimal()}; show N gives any)"
+}
+
 // Returns a table of which device is in which site.
 pub fn layout(evidence: Evidence, steps: [Step]) -> Text {
   heading: List<Text> = ["Site", "Bill", "Chain", "Fault"]
