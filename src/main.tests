@@ -116,6 +116,13 @@ test "a bad bill or option stops the console from starting" with scenarios {
   })
 }
 
+test "a --max-bits that would fill memory is refused" with scenarios {
+  on_bench(Bench {}, () => {
+    outcome = run_command("board tty --max-bits {each(1_000_001, 4_294_967_295)}")
+    expect outcome.exit_code == 2 and outcome.stderr.contains("--max-bits")
+  })
+}
+
 test "a missing identity is named without any question" with scenarios {
   on_bench(chain_of([:bypass, :bypass, :bypass, fpga]), () => {
     expect after_scan(["result"]).stdout == "Result: U1 is missing.\n"
