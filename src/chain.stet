@@ -4,6 +4,10 @@ import ./adapter { Adapter }
 // It begins with a one, so it can't seem to return early from a chain that's full of zeros.
 const pattern: List<Bool> = List.filled_by(32, at => ((0xB5C3_96E1 >> at) & 1) == 1)
 
+// A measurement holds a few bytes for each bit that it looks for, and shifts twice as many bits. At
+// this limit, that's over six minutes at 115,200 baud.
+pub type MaxBits = Int where 0 <= it <= 1_000_000
+
 pub type Problem = stuck(at_one: Bool) | no_return | unsteady
 
 pub Problem is Shown {
@@ -83,7 +87,7 @@ spec fn is_sound_but_for(captured: [Bool], spoiled_input: [Bool]) -> Bool {
 }
 
 // Returns the chain's length in bits, and fails if that's more than `max_bits`.
-pub fn measure(adapter: Adapter, max_bits: Size) -> Size {
+pub fn measure(adapter: Adapter, max_bits: MaxBits) -> Size {
   // A length that's given is the chain's own, however long it is and whatever its devices hold.
   claim every captured: List<Bool> {
     if succeeds and is_sound_chain(captured) { result == captured.size }
@@ -110,7 +114,7 @@ pub fn measure(adapter: Adapter, max_bits: Size) -> Size {
 
 // Measures the chain, and returns what the devices give at a capture. Two readings have to agree,
 // since one wrong bit in an identity would be blamed on a good device.
-pub fn scan(adapter: Adapter, max_bits: Size) -> List<Bool> {
+pub fn scan(adapter: Adapter, max_bits: MaxBits) -> List<Bool> {
   // A reading that's given is the chain's own, however long it is and whatever its devices hold.
   claim every captured: List<Bool> {
     if succeeds and is_sound_chain(captured) { result == captured }
@@ -137,7 +141,7 @@ pub fn scan(adapter: Adapter, max_bits: Size) -> List<Bool> {
 
 // A chain that's longer than `max_bits` isn't flushed, so one of its identities can pass for the
 // pattern. The length can't be trusted until `read_twice` has confirmed it.
-fn apparent_length(adapter: Adapter, max_bits: Size) -> Size {
+fn apparent_length(adapter: Adapter, max_bits: MaxBits) -> Size {
   claim every captured: List<Bool> {
     if is_sound_chain(captured) and captured.size <= max_bits {
       if succeeds { result == captured.size } else { Adapter.pass failed _ }

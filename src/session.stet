@@ -6,7 +6,7 @@ import terminal { NoTerminal }
 import ./adapter { Adapter }
 import ./arrangement { Question }
 import ./bill { Site }
-import ./chain
+import ./chain { MaxBits }
 import ./diagnosis { Diagnosis }
 import ./guide
 import ./keyboard { Keyboard, Reply }
@@ -33,7 +33,7 @@ const help = """
 pub type Session {
   sites: List<Site>,
   adapter: Adapter,
-  max_bits: Size,
+  max_bits: MaxBits,
   diagnosis: Diagnosis? = none,
   pub readonly has_failed: Bool = false,
 }
@@ -41,7 +41,7 @@ pub type Session {
 // Why a command couldn't be carried out.
 type Refusal { reason: Text }
 
-pub fn Session.new(take sites: List<Site>, take adapter: Adapter, max_bits: Size) -> Session {
+pub fn Session.new(take sites: List<Site>, take adapter: Adapter, max_bits: MaxBits) -> Session {
   Session { sites, adapter, max_bits }
 }
 
