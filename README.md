@@ -9,7 +9,7 @@ sockets and jumpers until it can name what's missing or extra. NOTES.md has the 
     stet build
     tmp/main BILL DEVICE [--baud 115200] [--max-bits 4096]
 
-`--max-bits` is the longest chain to look for. To try it with a simulated adapter:
+`--max-bits` is the longest chain to look for, up to 1,000,000. To try it with a simulated adapter:
 
     python3 test/fake_adapter.py tmp/adapter 0x4BA00477 bypass bypass 0x0362D093 &
     tmp/main examples/board.bom tmp/adapter

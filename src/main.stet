@@ -3,15 +3,16 @@ import io
 import system
 import ./adapter { Adapter, Baud, Serial }
 import ./bill
+import ./chain { MaxBits }
 import ./serial_device { SerialDevice }
 import ./session { Session }
 
 // Finds the missing or extra device on a board's test chain.
 data Options {
-  bill: cli.File,        // the board's bill of materials
-  device: cli.File,      // the bench adapter's serial line, such as /dev/ttyUSB0
-  baud: Baud = 115_200,  // the line's speed
-  max_bits: u32 = 4096,  // the longest chain to look for
+  bill: cli.File,            // the board's bill of materials
+  device: cli.File,          // the bench adapter's serial line, such as /dev/ttyUSB0
+  baud: Baud = 115_200,      // the line's speed
+  max_bits: MaxBits = 4096,  // the longest chain to look for
 }
 
 Options is cli.Cli { bill as "BILL", device as "DEVICE" }

@@ -1,5 +1,5 @@
 #!/usr/bin/env python3
-"""Runs the built console on the longest chains that it looks for by default, of 4,096 bits."""
+"""Runs the built console on the longest chains that it looks for, which by default have 4,096 bits."""
 import math
 import os
 import pathlib
@@ -8,9 +8,9 @@ import subprocess
 from fake_adapter import FakeAdapter
 
 
-def run(bill, chain, commands):
+def run(bill, chain, commands, *options):
     pathlib.Path("board").write_text("".join(f"U{n} {code}\n" for n, code in enumerate(bill, 1)))
-    command = [os.environ["PROGRAM"], "board", FakeAdapter(chain).path]
+    command = [os.environ["PROGRAM"], "board", FakeAdapter(chain).path, *options]
     return subprocess.run(command, input=commands, capture_output=True, text=True, timeout=120)
 
 
@@ -21,6 +21,10 @@ assert outcome.stdout.endswith("Result: U51 is missing.\n"), outcome
 
 outcome = run(identities, identities[:128] + ["bypass"], "scan\n")
 assert outcome.returncode == 1 and "longer than --max-bits" in outcome.stderr, outcome
+
+# The longest chain that it can be asked to look for.
+outcome = run(identities, ["0x1"] * 31_250, "measure\n", "--max-bits", "1000000")
+assert outcome.stdout.endswith("The chain is 1,000,000 bits long.\n"), outcome
 
 # An identity beyond the flush looks just like the pattern.
 pattern = "0xB5C396E1"
