@@ -224,6 +224,15 @@ test "a scan that goes wrong prints an error and no diagnosis" with scenarios {
   })
 }
 
+test "a chain that ignores a capture isn't blamed on --max-bits" with scenarios {
+  on_bench(Bench { chain: bench.bits_of([cpu]), ignores_capture: true }, () => {
+    expect converse(["scan"]) == CommandResult {
+      exit_code: 1,
+      stderr: "Error: the two readings differ; the chain may be noisy, or a device may not load its code at a capture.\n",
+    }
+  })
+}
+
 test "questions lead to the missing device" with scenarios {
   on_bench(chain_of(one_bypass_short), () => {
     expect converse(["scan"]).stdout
