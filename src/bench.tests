@@ -29,6 +29,7 @@ pub type Mishap =
 // - `stuck_at`: what the output always reads, if the chain is open or shorted.
 // - `mishap`: happens at its first chance after `mishap_at` shifts, and is none from then on.
 // - `ignores_capture`: whether the devices keep what was last shifted into them.
+// - `dead_cell`: the one place in the chain that does so, if the rest don't.
 // - `next_board`: after this many captures, the devices load these bits.
 // - `next_reply`: replaces the next reply, after its tag.
 pub data Bench {
@@ -37,6 +38,7 @@ pub data Bench {
   mishap: Mishap? = none,
   mishap_at: Int = 0,
   ignores_capture: Bool = false,
+  dead_cell: Size? = none,
   next_board: (Int, List<Bool>)? = none,
   next_reply: Text? = none,
   is_silent: Bool = false,
@@ -69,6 +71,12 @@ fn Bench.shift(edit self, input: Bool) -> Bool {
   @stuck_at else output
 }
 
+fn Bench.load(edit self) {
+  var loaded = @captured
+  if @dead_cell is some(at) { loaded[at] = @chain[at] }
+  @chain = loaded
+}
+
 fn Bench.run(edit self, command: Str) -> Text {
   if @happens(:reports_error) { return "ERR brownout" }
   if @happens(:garbles_reply) { @next_reply = "OK ?" }
@@ -76,7 +84,7 @@ fn Bench.run(edit self, command: Str) -> Text {
   if command == "CAPTURE" {
     if @next_board is some((after, bits)) and after == @captures { @captured = bits }
     @captures += 1
-    if not @ignores_capture and not @happens(:misses_capture) { @chain = @captured }
+    if not @ignores_capture and not @happens(:misses_capture) { @load() }
     return "OK"
   }
 

@@ -91,6 +91,21 @@ test "a chain is read just when it's within the limit" (pieces: Pieces, max_bits
   }
 }
 
+test "any bit that isn't loaded is put down to the capture" (pieces: Pieces, pick: u8) {
+  captured = bits_in(pieces) + zeros(1)
+  Serial.captured = captured
+  Serial.chain = captured
+  Serial.dead_cell = Int(pick) % captured.size
+  expect measure(adapter_on_bench, 200) == captured.size
+
+  _ = scan(adapter_on_bench, 200) catch Problem(problem) {
+    expect problem.text().contains("capture") and not problem.text().contains("--max-bits")
+    return
+  }
+
+  panic("the chain was read")
+}
+
 fn shifts_in_scan(length: Int, max_bits: Int) -> Int { 2 * max_bits + 2 * length + 3 * 32 }
 
 // A mishap may be harmless, as when it only spoils what's flushed out.
