@@ -8,7 +8,7 @@ const pattern: List<Bool> = List.filled_by(32, at => ((0xB5C3_96E1 >> at) & 1) =
 // this limit, that's over six minutes at 115,200 baud.
 pub type MaxBits = Int where 0 <= it <= 1_000_000
 
-pub type Problem = stuck(at_one: Bool) | no_return | unsteady
+pub type Problem = stuck(at_one: Bool) | no_return | unsteady | readings_differ
 
 pub Problem is Shown {
   fn text(self) -> Text {
@@ -18,6 +18,7 @@ pub Problem is Shown {
       :stuck(false) => "the pattern never returned, and the output stayed at zero; the chain may be open, shorted or longer than --max-bits"
       :no_return => "the pattern never returned; the chain may be noisy or longer than --max-bits"
       :unsteady => "the chain gave inconsistent bits; it may be noisy or longer than --max-bits"
+      :readings_differ => "the two readings differ; the chain may be noisy, or a device may not load its code at a capture"
     }
   }
 }
@@ -135,7 +136,7 @@ pub fn scan(adapter: Adapter, max_bits: MaxBits) -> List<Bool> {
   claim if succeeds { result.size <= max_bits and Adapter.pass never failed }
 
   (first, second) = read_twice(adapter, apparent_length(adapter, max_bits))
-  if first != second { fail Problem.unsteady }
+  if first != second { fail Problem.readings_differ }
   first
 }
 

@@ -37,7 +37,7 @@ test "an identity that's left in a chain that's too long doesn't pass for the pa
 test "a chain that ignores a capture isn't read as bypass devices" {
   Serial.chain = pattern + zeros(1)
   Serial.ignores_capture = true
-  expect scan(adapter_on_bench, 100) fails Problem.unsteady
+  expect scan(adapter_on_bench, 100) fails Problem.readings_differ
   expect measure(adapter_on_bench, 100) == 33
 }
 
@@ -140,11 +140,14 @@ test "a board that's swapped between the readings isn't read" (first: Pieces, se
   Serial.captured = bits_in(first)
   Serial.next_board = (2, bits_in(second))
 
-  // No console can tell a board that gives the very same bits in the last pass.
-  if (bits_in(second) + pattern + zeros(128)).first_items(bits_in(first).size + 32)
-      == bits_in(first) + pattern {
-    expect scan(adapter_on_bench, 128) == bits_in(first)
-  } else {
+  length = bits_in(first).size
+  last_pass = bits_in(second) + pattern + zeros(128)
+  if last_pass[length..length + 32] != pattern {
     expect scan(adapter_on_bench, 128) fails Problem.unsteady
+  } else if last_pass[..length] != bits_in(first) {
+    expect scan(adapter_on_bench, 128) fails Problem.readings_differ
+  } else {
+    // No console can tell a board that gives the very same bits in the last pass.
+    expect scan(adapter_on_bench, 128) == bits_in(first)
   }
 }
