@@ -11,7 +11,7 @@ from fake_adapter import FakeAdapter
 def run(bill, chain, commands, *options):
     pathlib.Path("board").write_text("".join(f"U{n} {code}\n" for n, code in enumerate(bill, 1)))
     command = [os.environ["PROGRAM"], "board", FakeAdapter(chain).path, *options]
-    return subprocess.run(command, input=commands, capture_output=True, text=True, timeout=120)
+    return subprocess.run(command, input=commands, capture_output=True, text=True, timeout=60)
 
 
 identities = [hex(2 * n + 1) for n in range(129)]
@@ -42,3 +42,11 @@ assert "Result: ambiguous." in outcome.stdout and outcome.stderr == "", outcome.
 outcome = run(["bypass"] * 200, ["bypass"] * 100, "scan\nask\n" + "no\n" * 100)
 missing = "; ".join(f"U{n} is missing" for n in range(1, 101))
 assert outcome.stdout.endswith(f"Result: {missing}.\n"), outcome.stdout[-500:]
+
+# With few faults, even the longest bill is quick to work through.
+outcome = run(["bypass"] * 4096, ["bypass"] * 4095, "scan\nask\n" + "yes\n" * 50 + "no\n")
+assert outcome.stdout.endswith("Result: U51 is missing.\n"), outcome.stdout[-500:]
+
+# With many, the result doesn't take a search for each of them.
+outcome = run(identities[:128], ["bypass"] * 4096, "scan\n" + "result\n" * 20)
+assert outcome.stdout.count("Result: ambiguous.") == 21, outcome.stderr
