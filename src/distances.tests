@@ -1,4 +1,7 @@
-import ./model { Board }
+import random
+import ./bill { Site }
+import ./model { Board, Chip }
+import ./reading { Code }
 
 test "the fewest faults are those of the model" (board: Board) {
   evidence = board.evidence()
@@ -10,4 +13,36 @@ test "the fewest faults are those of the model" (board: Board) {
 test "both of two bypass sites may be the one that's empty" {
   evidence = Board { sites: [[:plain], [:plain]], devices: [:plain], answers: [] }.evidence()
   expect Distances.of(evidence).best_steps(start).map(step => step.move) == [:holds, :empty]
+}
+
+// A board of 300 sites, some of them spares, with at most this many faults.
+fn long_board(seed: u32, faults: Size) -> Evidence {
+  var rng = random.new(seed)
+  sites = List.filled_by(300, at => Site {
+    name: "U{at + 1}",
+    codes: if rng.below(4) == 0 { [] } else { [Chip.all[rng.below(3)].code] },
+  })
+
+  var codes = sites.flat_map(site => site.codes)
+  for _ in 0..faults {
+    at = rng.below(codes.size)
+    match rng.below(3) {
+      0 => _ = codes.remove(at)
+      1 => codes.insert(at, Code.bypass)
+      else => codes[at] = :identity(0x31)
+    }
+  }
+
+  Evidence { sites, codes }
+}
+
+type FewFaults = Int where 0 <= it <= 8
+
+test "the work for each site grows with the faults, and not with the chain" (
+  seed: u32,
+  faults: FewFaults,
+) {
+  distances = Distances.of(long_board(seed, faults))
+  expect distances.at(start) is some(fewest) and fewest <= faults
+  expect distances.fewest.size <= 301 * 10 * (faults + 1)
 }
