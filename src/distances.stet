@@ -3,11 +3,41 @@
 // There can be far too many to store, as when half of a long run of bypass devices is missing. So
 // this works out the fewest faults from each point to the end, as an edit distance is worked out.
 // The remaining arrangements are then the walks that only take steps which keep to that number.
+//
+// Most points can't be reached without many faults, since they've passed far more sites than
+// devices, or far fewer. So it sets a limit on the faults, leaves out the points that are beyond
+// it, and doubles it until an arrangement is found.
 import ./arrangement { Evidence, Move, Point, Step, is_faulty, is_possible, start }
 
-// For each point, the fewest faults on the way to the end, or none if there's no way.
-pub type Distances { pub readonly evidence: Evidence, fewest: Map<Point, Int?> }
-  claim every point, faults in @fewest { faults == fewest_from(@evidence, point) }
+// - `expected`: for each site, and for the end, how many devices the bill has before it.
+// - `fewest`: for each point, the fewest faults on the way to the end, or none if there's no way
+//   within the limit.
+pub type Distances {
+  pub readonly evidence: Evidence,
+  pub readonly limit: Int,
+  expected: List<Size>,
+  fewest: Map<Point, Int?>,
+}
+  claim @expected.size == @evidence.sites.size + 1
+  claim every site, devices in @expected { devices == expected_before(@evidence, site) }
+  claim every point, faults in @fewest { faults == fewest_within(@evidence, @limit, point) }
+
+spec fn expected_before(evidence: Evidence, site: Int) -> Int {
+  decreases site
+
+  if not (0 < site <= evidence.sites.size) { return 0 }
+  expected_before(evidence, site - 1) + if evidence.sites[site - 1].codes.size > 0 { 1 } else { 0 }
+}
+
+// A walk to this point has a fault for each device that it's ahead of the bill, or behind it.
+spec fn drift(evidence: Evidence, point: Point) -> Int {
+  (point.device - expected_before(evidence, point.site)).abs()
+}
+
+pub spec fn fewest_within(evidence: Evidence, limit: Int, from: Point) -> Int? {
+  faults = try fewest_from(evidence, from)
+  if drift(evidence, from) + faults <= limit { faults } else { none }
+}
 
 spec fn lesser(a: Int?, b: Int?) -> Int? {
   first = a else return b
@@ -21,6 +51,9 @@ pub spec fn cost(evidence: Evidence, step: Step) -> Int {
 
 pub spec fn fewest_from(evidence: Evidence, from: Point) -> Int? {
   decreases evidence.sites.size - from.site + evidence.codes.size - from.device
+  claim if result is some(faults) {
+    0 <= faults <= evidence.sites.size - from.site + evidence.codes.size - from.device
+  }
 
   if evidence.is_end(from) { return 0 }
   holds = Step { from, move: :holds }
@@ -59,9 +92,27 @@ pub spec fn is_best(evidence: Evidence, step: Step) -> Bool {
 pub fn Distances.of(take evidence: Evidence) -> Distances {
   claim identical(result.evidence, old evidence)
 
-  var distances = Distances { evidence, fewest: Map() }
-  for site in reverse 0..=distances.evidence.sites.size {
-    for device in reverse 0..=distances.evidence.codes.size {
+  // The limit never hides an arrangement that has the fewest faults.
+  claim fewest_within(result.evidence, result.limit, start) == fewest_from(result.evidence, start)
+
+  var limit = (evidence.sites.count(site => not site.is_spare()) - evidence.codes.size).abs()
+  most_faults = evidence.sites.size + evidence.codes.size
+  loop {
+    distances = Distances.within(evidence, limit)
+    if distances.at(start) is not none or limit >= most_faults { return distances }
+
+    // Once a round takes in a good part of the points, it's cheaper to do them all.
+    limit = if limit < evidence.codes.size / 16 { 2 * limit + 1 } else { most_faults }
+  }
+}
+
+fn Distances.within(evidence: Evidence, limit: Int) -> Distances {
+  claim identical(result.evidence, evidence) and result.limit == limit
+
+  var distances = Distances { evidence, limit, expected: expected_counts(evidence), fewest: Map() }
+  for site in reverse 0..=evidence.sites.size {
+    expected = distances.expected[site]
+    for device in reverse max(expected - limit, 0)..=min(expected + limit, evidence.codes.size) {
       for follows_unlisted in [false, true] {
         distances.work_out(Point { site, device, follows_unlisted })
       }
@@ -71,8 +122,20 @@ pub fn Distances.of(take evidence: Evidence) -> Distances {
   distances
 }
 
+fn expected_counts(evidence: Evidence) -> List<Size> {
+  claim result.size == evidence.sites.size + 1
+  claim every site, devices in result { devices == expected_before(evidence, site) }
+
+  var counts: List<Size> = [0]
+  for at, site in evidence.sites {
+    counts.push(counts[at] + if site.is_spare() { 0 } else { 1 })
+  }
+
+  counts
+}
+
 fn Distances.work_out(edit self, from: Point) {
-  claim identical(@evidence, old @evidence)
+  claim identical(@evidence, old @evidence) and @limit == old @limit
 
   var fewest: Int? = if @evidence.is_end(from) { 0 } else { none }
   for move in Move.all {
@@ -80,12 +143,20 @@ fn Distances.work_out(edit self, from: Point) {
     fewest = min(faults, fewest else faults)
   }
 
-  @fewest[from] = fewest
+  @fewest[from] = if fewest is some(faults) and faults <= @allowance(from) { faults } else { none }
+}
+
+// Returns how many faults the limit leaves, at most, for the way from this point to the end.
+fn Distances.allowance(self, point: Point) -> Int {
+  claim result == @limit - drift(@evidence, point)
+
+  @limit - (point.device - @expected[point.site]).abs()
 }
 
 pub fn Distances.at(self, point: Point) -> Int? {
-  claim result == fewest_from(@evidence, point)
+  claim result == fewest_within(@evidence, @limit, point)
 
+  if @allowance(point) < 0 { return none }
   @fewest.get(point) else panic("a point is worked out before any that leads to it")
 }
 
@@ -96,6 +167,7 @@ fn Distances.fewest_by(self, step: Step) -> Int? {
   if @evidence.fault_at(step) is none { rest } else { rest + 1 }
 }
 
+// `from` has to be a point of a remaining arrangement.
 pub fn Distances.best_steps(self, from: Point) -> List<Step> {
   claim every step in result { step.from == from and is_best(@evidence, step) }
   claim every move: Move {
@@ -104,6 +176,6 @@ pub fn Distances.best_steps(self, from: Point) -> List<Step> {
 
   claim every at in 1..result.size { Int(result[at - 1].move) < Int(result[at].move) }
 
-  fewest = @at(from) else return []
+  fewest = @at(from) else panic("a remaining arrangement stays within the limit")
   Move.all.map(move => Step { from, move }).filter(step => @fewest_by(step) == fewest)
 }
