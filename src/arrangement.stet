@@ -116,6 +116,8 @@ pub fn Evidence.fault_at(self, step: Step) -> Fault? {
 }
 
 pub fn Evidence.faults_in(self, arrangement: [Step]) -> List<Fault> {
+  claim every fault: Fault { result.has(fault) == has_fault(self, arrangement, fault) }
+
   arrangement.filter_map(step => @fault_at(step))
 }
 

@@ -334,7 +334,7 @@ pub fn Remaining.verdict(self) -> Verdict {
   claim result.is_ambiguous() == any fault: Fault { is_in_doubt(@evidence(), fault) }
 
   first = @get(Nat.zero()) else panic("at least one arrangement remains")
-  certain = @evidence().faults_in(first).filter(fault => @is_unanimous(fault))
+  certain = @unanimous_among(@evidence().faults_in(first))
   possible = Set.of(@evidence().faults_in(@steps)).difference(Set.of(certain)).keys()
 
   // What the code found about the steps is what the claims say about whole arrangements.
@@ -356,11 +356,64 @@ pub fn Remaining.verdict(self) -> Verdict {
   Verdict { certain, possible }
 }
 
+fn Remaining.unanimous_among(self, faults: [Fault]) -> List<Fault> {
+  claim every fault: Fault {
+    result.has(fault) == (faults.has(fault) and are_unanimous(self, fault))
+  }
+
+  findings = @findings()
+  faults.filter(fault => @is_unanimous(findings, fault))
+}
+
 // Whether each step that accounts for the fault's site or device has that fault.
-fn Remaining.is_unanimous(self, fault: Fault) -> Bool {
+fn Remaining.is_unanimous(self, findings: Set<Finding>, fault: Fault) -> Bool {
+  proved require every finding: Finding {
+    findings.has(finding) == any_finds(@evidence(), @steps, finding)
+  }
+
   claim result == are_unanimous(self, fault)
 
-  @steps.all(
-    step => step.answer_to(fault.question()) is none or @evidence().fault_at(step) == fault
-  )
+  prove every step in @steps {
+    if step.answer_to(fault.question()) is not none {
+      findings.has(Finding.of(fault.question(), @evidence().fault_at(step)))
+    }
+  }
+
+  findings.all(finding => finding.question != fault.question() or finding.fault == fault)
+}
+
+// The fault, if any, that a step blames on the question's site or device.
+data Finding { question: Question, fault: Fault? }
+
+fn Finding.of(question: Question, fault: Fault?) -> Finding {
+  Finding { question, fault: if fault?.question() == question { fault } else { none } }
+}
+
+// There are only a few for each site and device, however many steps there are.
+fn Remaining.findings(self) -> Set<Finding> {
+  claim every finding: Finding {
+    result.has(finding) == any_finds(@evidence(), @steps, finding)
+  }
+
+  var findings = Set<Finding>()
+  for at, step in @steps {
+    invariant every finding: Finding {
+      findings.has(finding) == any_finds(@evidence(), @steps[..at], finding)
+    }
+
+    fault = @evidence().fault_at(step)
+    for question in step.from.questions() {
+      if step.answer_to(question) is not none { findings.add(Finding.of(question, fault)) }
+    }
+  }
+
+  findings
+}
+
+spec fn any_finds(evidence: Evidence, steps: [Step], finding: Finding) -> Bool {
+  any step in steps {
+    step.answer_to(finding.question) is not none
+      and evidence.has_room_for(step)
+      and Finding.of(finding.question, evidence.fault_at(step)) == finding
+  }
 }
