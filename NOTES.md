@@ -12,12 +12,16 @@
    console keeps the arrangements with the fewest faults among those that agree with the answers.
    If an answer rules them all out, it moves on to those with more. So faults that hide each other,
    such as a missing bypass device beside an extra one, are only found if the technician checks.
+   And a name can be wrong: if U2's device was put in U1's socket, the result is "U1 is missing",
+   with no question asked. The alternative is to ask about each named site before giving a result.
 3. **What does the adapter speak, and what does a bill of materials look like?** SPEC.md gives
    neither, so both are made up here, and README.md describes them. No real adapter has been tried.
+   A reply has to begin its line, so a stray byte before it costs a scan, with "the adapter didn't
+   reply". If the real one prints a prompt, or noise as it starts, that needs another rule.
 4. **Does looking at a site show whether its device is on the chain?** The console assumes so: an
    empty site passes the chain through, and a full socket or a jumper that's set means a device that
-   answers. A device that's in place but takes no part would mislead it. Each jumper is taken to
-   switch one device.
+   answers. A device that's in place but takes no part would mislead it into blaming others. Each
+   jumper is taken to switch one device.
 5. **How much noise does a scan have to notice?** SPEC.md doesn't say, and its identities have no
    check bits. The console reads the chain twice, and takes each device to give the same code at
    every capture. A bit that's wrong in the same way both times looks like the device's own, so rule
@@ -51,6 +55,8 @@
 - Answering a question again replaces its answer. `undo` then leaves it unanswered.
 - Questions about sites come before any that need the chain to be traced. Among them, the one that
   comes closest to halving the arrangements is asked. A skipped one comes back at the next `ask`.
+- The menu of `show` has the first 20 arrangements, and says so if there are more.
+- A terminal that's refused as the adapter's line keeps its settings. One that's used stays raw.
 - Commands and names ignore the case of ASCII letters. The history lasts for one session.
 - A bill is refused if it's a device, if it's empty, or if it has the same site or jumper twice.
 - The adapter has two seconds to reply, plus the time that the line needs. No request is retried.

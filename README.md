@@ -40,7 +40,10 @@ Result: U3 is missing.
 
 `help` lists the other commands: `measure`, `check`, `answers`, `undo`, `list`, `show`, `result` and
 `quit`. Commands and answers can also be piped in, one to a line. The exit code is 1 if the last
-`scan` or `measure` failed, and 2 for a bad option or bill.
+`scan` or `measure` failed, and 2 for a bad option or bill, or input that can't be read.
+
+Time and memory grow with the number of sites times the number of faults. A bill of 4,096 sites with
+a few faults takes a moment. With half of 4,096 bypass devices missing, it takes 15 s and 3.4 GB.
 
 ## The bill of materials
 Each line is `NAME CODES [MOUNT]` for one site, starting with the one nearest the chain's output, as
@@ -96,6 +99,11 @@ Proved:
 - The printed result names a fault just when every remaining arrangement has it. It says that it's
   ambiguous if they disagree, and then gives the sites and devices that they disagree on. Otherwise
   it just gives the faults.
+- Each number from 1 to the count, however large, picks its own arrangement for `list` and `show`.
+
+These proofs take the meaning of "arrangement" from the code: which steps may follow each other
+along the bill and the reading. That those steps allow every way to put the devices in the sites is
+only tested, against the model below.
 
 The words for each fault and for the count, the layout of a list and of an ambiguous result, the
 table from `show`, and which commands print what, are only tested.
