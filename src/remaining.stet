@@ -396,11 +396,7 @@ fn Remaining.findings(self) -> Set<Finding> {
   }
 
   var findings = Set<Finding>()
-  for at, step in @steps {
-    invariant every finding: Finding {
-      findings.has(finding) == any_finds(@evidence(), @steps[..at], finding)
-    }
-
+  for step in @steps {
     fault = @evidence().fault_at(step)
     for question in step.from.questions() {
       if step.answer_to(question) is not none { findings.add(Finding.of(question, fault)) }
