@@ -27,8 +27,8 @@
    every capture. A bit that's wrong in the same way both times looks like the device's own, so rule
    6 can't cover it.
 6. **How long can a chain be?** SPEC.md gives no limit. `--max-bits` stops at 1,000,000, which is
-   over 31,000 identities and takes some six minutes to measure at 115,200 baud. A longer chain would
-   need that raised.
+   over 31,000 identities and takes some six minutes to measure at 115,200 baud. A longer chain
+   would need that raised.
 
 ## Rules that must always hold
 1. The length that I'm told is the number of shifts after which the pattern first came back,

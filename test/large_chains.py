@@ -1,5 +1,5 @@
 #!/usr/bin/env python3
-"""Runs the built console on the longest chains that it looks for, which by default have 4,096 bits."""
+"""Runs the built console on the longest chains and bills. By default, that's 4,096 bits."""
 import math
 import os
 import pathlib
