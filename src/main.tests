@@ -263,6 +263,24 @@ test "an empty socket, an open jumper and a fitted bridge each take a device off
   })
 }
 
+test "a silent device doesn't get a good one blamed" with scenarios {
+  on_bench(chain_of(one_bypass_short), () => {
+    expect after_scan(["ask", "n", "y", "n", "ask"]).stdout == """
+      Is socket U2 empty? [yes/no/skip/stop]
+      5 arrangements remain.
+      Is jumper JP1 fitted? [yes/no/skip/stop]
+      4 arrangements remain.
+      Is jumper JP2 fitted? [yes/no/skip/stop]
+      3 arrangements remain.
+      Result: ambiguous.
+        In doubt: U2, U3, U4.
+      Result: ambiguous.
+        In doubt: U2, U3, U4.
+
+      """
+  })
+}
+
 test "questions lead to the extra device" with scenarios {
   on_bench(chain_of(one_bypass_over), () => {
     expect after_scan(["ask", "y", "n"]).stdout == """
