@@ -3,6 +3,7 @@ import big { Nat }
 import unicode
 import ./arrangement { Evidence, Fault, Question, Step, all_have, is_in_doubt }
 import ./bill { Site }
+import ./blame { has_only_lost, is_confirmed }
 import ./remaining { Remaining }
 
 pub const page_size = 20
@@ -114,6 +115,16 @@ pub fn conclusion(remaining: Remaining) -> Text {
   claim before describe_fault(_, fault) { all_have(known, fault) }
   claim every fault: Fault {
     if all_have(known, fault) { result.contains(describe_fault(known, fault)) }
+  }
+
+  // A reading can't show whether a site that gives nothing has a device, so only an answer can.
+  claim before describe_fault(_, fault) { is_confirmed(known, fault) }
+
+  // If all that's wrong is that one site gives nothing, true answers get nothing else blamed.
+  claim before describe_fault(_, fault) {
+    every lost: Size {
+      if has_only_lost(known, lost) { fault == :missing(lost) }
+    }
   }
 
   // It says that the result is ambiguous if they disagree, and otherwise just gives the faults.
