@@ -3,8 +3,8 @@
 import ./bill { Site }
 import ./reading { Code }
 
-// Sites and devices are numbered from 0, by their positions in the bill and in the reading. The
-// answers to all of these questions would single out one arrangement.
+// Sites and devices are numbered from 0, by their positions in the bill and in the reading. A
+// device that's fitted but silent isn't in the reading, and no question tells it from one that is.
 pub type Question = has_device(site: Size) | is_listed(device: Size)
 
 // All that's known about one board. `answers` has the oldest first.
@@ -13,6 +13,7 @@ pub data Evidence { sites: List<Site>, codes: List<Code>, answers: Map<Question,
 // A way in which the chain differs from the bill.
 pub type Fault =
   | missing(site: Size)
+  | silent(site: Size)    // The site has a device, which gives the chain nothing.
   | replaced(site: Size)  // The site's device is missing, and another is in its place.
   | filled_spare(site: Size)
   | unlisted(device: Size)
@@ -20,7 +21,7 @@ pub type Fault =
 // Returns the question about the site or the device that has this fault.
 pub fn Fault.question(self) -> Question {
   match self {
-    :missing(site) | :replaced(site) | :filled_spare(site) => :has_device(site)
+    :missing(site) | :silent(site) | :replaced(site) | :filled_spare(site) => :has_device(site)
     :unlisted(device) => :is_listed(device)
   }
 }
@@ -32,8 +33,11 @@ pub const start = Point {}
 
 pub type Move =
   | holds     // The site holds the device.
-  | empty     // The site has no device on the chain.
+  | empty     // The site has no device.
+  | silent    // The site has a device, but the chain passes through as if it were empty.
   | unlisted  // The device isn't in any site.
+
+pub fn Move.takes_device(self) -> Bool { self is :holds | :unlisted }
 
 pub data Step { from: Point, move: Move }
 
@@ -42,7 +46,7 @@ pub type Arrangement = List<Step>
 pub fn Step.to(self) -> Point {
   match @move {
     :holds => Point { site: @from.site + 1, device: @from.device + 1 }
-    :empty => Point { site: @from.site + 1, device: @from.device }
+    :empty | :silent => Point { site: @from.site + 1, device: @from.device }
     :unlisted => Point { site: @from.site, device: @from.device + 1, follows_unlisted: true }
   }
 }
@@ -50,8 +54,8 @@ pub fn Step.to(self) -> Point {
 // Returns what a question's answer would be if this step were true, or none if it doesn't say.
 pub fn Step.answer_to(self, question: Question) -> Bool? {
   match question {
-    :has_device(site) if site == @from.site and @move is not :unlisted => @move is :holds
-    :is_listed(device) if device == @from.device and @move is not :empty => @move is :holds
+    :has_device(site) if site == @from.site and @move is not :unlisted => @move is not :empty
+    :is_listed(device) if device == @from.device and @move.takes_device() => @move is :holds
     else => none
   }
 }
@@ -68,9 +72,10 @@ pub fn Evidence.has_room_for(self, step: Step) -> Bool {
   from = step.from
   match step.move {
     :holds => from.site < @sites.size and from.device < @codes.size
-    // Nothing shows whether an unlisted device is before or after an empty site. It's always put
-    // after, so that one arrangement isn't listed twice.
-    :empty => from.site < @sites.size and from.device <= @codes.size and not from.follows_unlisted
+    // Nothing shows whether an unlisted device is before or after an empty or a silent site. It's
+    // always put after, so that one arrangement isn't listed twice.
+    :empty | :silent =>
+      from.site < @sites.size and from.device <= @codes.size and not from.follows_unlisted
     :unlisted => from.site <= @sites.size and from.device < @codes.size
   }
 }
@@ -93,6 +98,7 @@ pub fn Evidence.fault_at(self, step: Step) -> Fault? {
   spec found = step.from.device
   claim match result {
     some(:missing(blamed)) => blamed == at and step.move is :empty and @sites[at].codes.size > 0
+    some(:silent(blamed)) => blamed == at and step.move is :silent
     some(:filled_spare(blamed)) =>
       blamed == at and step.move is :holds and @sites[at].codes.size == 0
     some(:replaced(blamed)) => blamed == at
@@ -110,6 +116,7 @@ pub fn Evidence.fault_at(self, step: Step) -> Fault? {
     :holds if @sites[site].is_spare() => :filled_spare(site)
     :holds if not @sites[site].codes.has(@codes[device]) => :replaced(site)
     :empty if not @sites[site].is_spare() => :missing(site)
+    :silent => :silent(site)
     :unlisted => :unlisted(device)
     :holds | :empty => none
   }
@@ -130,6 +137,7 @@ pub spec fn agrees(step: Step, answers: Map<Question, Bool>) -> Bool {
   match step.move {
     :holds => has_device != false and is_listed != false
     :empty => has_device != true
+    :silent => has_device != false
     :unlisted => is_listed != true
   }
 }

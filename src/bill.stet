@@ -1,7 +1,7 @@
 // The bill of materials lists the sites of a board's chain, in the order that they're read.
 import ./reading { Code, Identity }
 
-// What a technician looks at, to tell whether a site has a device on the chain.
+// What a technician looks at, to tell whether a site has a device.
 pub type Mount =
   | soldered
   | socket

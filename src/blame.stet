@@ -6,6 +6,7 @@ import ./arrangement { Evidence, Fault }
 pub spec fn is_confirmed(evidence: Evidence, fault: Fault) -> Bool {
   match fault {
     :missing(site) => evidence.answers.get(:has_device(site)) == false
+    :silent(site) => evidence.answers.get(:has_device(site)) == true
     else => true
   }
 }

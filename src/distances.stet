@@ -58,16 +58,24 @@ pub spec fn fewest_from(evidence: Evidence, from: Point) -> Int? {
   if evidence.is_end(from) { return 0 }
   holds = Step { from, move: :holds }
   empty = Step { from, move: :empty }
+  silent = Step { from, move: :silent }
   unlisted = Step { from, move: :unlisted }
   lesser(
-    if is_possible(evidence, holds) {
-      plus(fewest_from(evidence, holds.to()), cost(evidence, holds))
-    } else {
-      none
-    },
     lesser(
+      if is_possible(evidence, holds) {
+        plus(fewest_from(evidence, holds.to()), cost(evidence, holds))
+      } else {
+        none
+      },
       if is_possible(evidence, empty) {
         plus(fewest_from(evidence, empty.to()), cost(evidence, empty))
+      } else {
+        none
+      },
+    ),
+    lesser(
+      if is_possible(evidence, silent) {
+        plus(fewest_from(evidence, silent.to()), cost(evidence, silent))
       } else {
         none
       },

@@ -10,9 +10,10 @@ test "the fewest faults are those of the model" (board: Board) {
   expect Distances.of(evidence).at(start) == expected
 }
 
-test "both of two bypass sites may be the one that's empty" {
+test "both of two bypass sites may be the one that's empty or silent" {
   evidence = Board { sites: [[:plain], [:plain]], devices: [:plain], answers: [] }.evidence()
-  expect Distances.of(evidence).best_steps(start).map(step => step.move) == [:holds, :empty]
+  expect Distances.of(evidence).best_steps(start).map(step => step.move)
+    == [:holds, :empty, :silent]
 }
 
 // A board of 300 sites, some of them spares, with at most this many faults.

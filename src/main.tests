@@ -123,19 +123,38 @@ test "a --max-bits that would fill memory is refused" with scenarios {
   })
 }
 
-test "a missing identity is named without any question" with scenarios {
+test "one question tells a missing identity from a silent one" with scenarios {
   on_bench(chain_of([:bypass, :bypass, :bypass, fpga]), () => {
-    expect after_scan(["result"]).stdout == "Result: U1 is missing.\n"
+    expect converse(["scan"]).stdout.ends_with("""
+      2 arrangements remain:
+        1. U1 is missing
+        2. U1 is fitted but silent
+      Result: ambiguous.
+        In doubt: U1.
+      Type ask to narrow it down.
+
+      """)
+    (reply, fault) = each(("yes", "fitted but silent"), ("no", "missing"))
+    expect after_scan(["ask", reply]).stdout == """
+      Is a device fitted at U1? [yes/no/skip/stop]
+      1 arrangement remains.
+      Result: U1 is {fault}.
+
+      """
   })
 }
 
 test "no device is named while the arrangements disagree" with scenarios {
   on_bench(chain_of([:identity(0x11), :bypass, :bypass, fpga]), () => {
     expect after_scan(["list 2", "result"]).stdout == """
-      4 arrangements remain:
-        2. U1 is replaced by a wrong device; U3 is missing
-        3. U1 is replaced by a wrong device; U2 is missing
-        4. U1 is missing; U2 is replaced by a wrong device
+      8 arrangements remain:
+        2. U1 is replaced by a wrong device; U4 is fitted but silent
+        3. U1 is replaced by a wrong device; U3 is missing
+        4. U1 is replaced by a wrong device; U3 is fitted but silent
+        5. U1 is replaced by a wrong device; U2 is missing
+        6. U1 is replaced by a wrong device; U2 is fitted but silent
+        7. U1 is missing; U2 is replaced by a wrong device
+        8. U1 is fitted but silent; U2 is replaced by a wrong device
       Result: ambiguous.
         In doubt: U1, U2, U3, U4.
 
@@ -145,7 +164,9 @@ test "no device is named while the arrangements disagree" with scenarios {
 
 test "what all arrangements agree on is named, even if the result is ambiguous" with scenarios {
   on_bench(chain_of([:bypass, :bypass, fpga]), () => {
-    expect after_scan(["result"]).stdout == """
+    expect after_scan(["check U1", "n"]).stdout == """
+      Is a device fitted at U1? [yes/no/skip/stop]
+      6 arrangements remain.
       Result: ambiguous.
         All arrangements agree that U1 is missing.
         In doubt: U2, U3, U4.
@@ -156,7 +177,7 @@ test "what all arrangements agree on is named, even if the result is ambiguous" 
 
 test "show lays an arrangement out site by site" with scenarios {
   on_bench(chain_of([:identity(0x11), cpu, :bypass, :bypass, fpga]), () => {
-    expect after_scan(["result", "show 3"]).stdout == """
+    expect after_scan(["result", "show 4"]).stdout == """
       Result: ambiguous.
         In doubt: U1, device 1, U2, U3, U4.
       Site  Bill        Chain                  Fault
@@ -175,9 +196,10 @@ test "show lays an arrangement out site by site" with scenarios {
 test "a long list comes a page at a time" with scenarios {
   on_bench(chain_of(List.filled(39, Code.bypass)), () => {
     write_file("board", List.filled_by(40, at => "D{at + 1} bypass\n").join(""))
-    expect after_scan(["list"]).stdout.ends_with("  20. D21 is missing\nType list 21 for more.\n")
-    expect after_scan(["list 21"]).stdout.ends_with("  40. D1 is missing\n")
-    number = each("0", "41", "-1", "x", "99999999999999999999")
+    expect after_scan(["list"]).stdout
+      .ends_with("  20. D31 is fitted but silent\nType list 21 for more.\n")
+    expect after_scan(["list 61"]).stdout.ends_with("  80. D1 is fitted but silent\n")
+    number = each("0", "81", "-1", "x", "99999999999999999999")
     expect after_scan(["{each("list", "show")} {number}"])
       == CommandResult { stderr: "Error: no arrangement is numbered {number}.\n" }
   })
@@ -189,13 +211,13 @@ test "a list can be read to its end, however long it is" with scenarios {
     expect after_scan(["list 72057594037927931"]).stdout
       .ends_with("\nType list 72057594037927951 for more.\n")
 
-    last = "100891344545564193334812497256"
-    faults = List.filled_by(50, at => "D{at + 1} is missing").join("; ")
+    last = "113593555425077806298992700032708703623839744"
+    faults = List.filled_by(50, at => "D{at + 1} is fitted but silent").join("; ")
     expect after_scan(["list {last}"])
       == CommandResult { stdout: "{last} arrangements remain:\n  {last}. {faults}\n" }
     expect after_scan(["show {last}"]).stdout.ends_with("D100  bypass  device 50 (bypass)\n")
-    expect after_scan(["list 100891344545564193334812497257"]) == CommandResult {
-      stderr: "Error: no arrangement is numbered 100891344545564193334812497257.\n",
+    expect after_scan(["list 113593555425077806298992700032708703623839745"]) == CommandResult {
+      stderr: "Error: no arrangement is numbered 113593555425077806298992700032708703623839745.\n",
     }
   })
 }
@@ -237,12 +259,14 @@ test "questions lead to the missing device" with scenarios {
   on_bench(chain_of(one_bypass_short), () => {
     expect converse(["scan"]).stdout
       .ends_with("In doubt: U2, U3, U4.\nType ask to narrow it down.\n")
-    expect after_scan(["ask", "n", "", "YES", "list"]).stdout == """
+    expect after_scan(["ask", "n", "", "YES", "y", "list"]).stdout == """
       Is socket U2 empty? [yes/no/skip/stop]
-      2 arrangements remain.
+      5 arrangements remain.
       Is jumper JP1 fitted? [yes/no/skip/stop]
       Type yes or no, skip if you can't tell, or stop.
       Is jumper JP1 fitted? [yes/no/skip/stop]
+      4 arrangements remain.
+      Is jumper JP2 fitted? [yes/no/skip/stop]
       1 arrangement remains.
       Result: U4 is missing.
       1 arrangement remains:
@@ -308,7 +332,7 @@ test "a soldered spare is asked about before the chain has to be traced" with sc
 
 test "without enough answers the result stays ambiguous" with scenarios {
   on_bench(chain_of(one_bypass_short), () => {
-    ambiguous = "Result: ambiguous.\n  In doubt: U3, U4.\n"
+    ambiguous = "Result: ambiguous.\n  In doubt: U2, U3, U4.\n"
     expect after_scan(["ask", "n", "skip", "?"]).stdout.ends_with(ambiguous)
     expect after_scan(["ask", "n", "stop"]).stdout.ends_with(ambiguous)
     expect after_scan(["ask", "n"]).stdout.ends_with(ambiguous)
@@ -318,7 +342,7 @@ test "without enough answers the result stays ambiguous" with scenarios {
 test "a new scan doesn't use the answers about the last one" with scenarios {
   on_bench(chain_of(one_bypass_short), () => {
     printed = after_scan(["ask", "y", "scan"]).stdout
-    expect printed.contains("Starting over") and printed.contains("3 arrangements remain:")
+    expect printed.contains("Starting over") and printed.contains("6 arrangements remain:")
   })
 }
 
@@ -343,15 +367,16 @@ test "a measure that finds the same length, or fails, keeps the answers" with sc
 
 test "answers are listed as they were given, and undo withdraws the newest" with scenarios {
   on_bench(chain_of(one_bypass_short), () => {
-    expect after_scan(["ask", "n", "y", "check u2", "n", "answers", "undo"]).stdout.ends_with("""
-      Is jumper JP1 fitted? yes
-      Is socket U2 empty? no
-      Withdrawn: Is socket U2 empty? no
-      2 arrangements remain.
-      Result: ambiguous.
-        In doubt: U2, U4.
+    expect after_scan(["ask", "n", "y", "stop", "check u2", "n", "answers", "undo"]).stdout
+      .ends_with("""
+        Is jumper JP1 fitted? yes
+        Is socket U2 empty? no
+        Withdrawn: Is socket U2 empty? no
+        5 arrangements remain.
+        Result: ambiguous.
+          In doubt: U2, U3, U4.
 
-      """)
+        """)
     expect after_scan(["answers", "undo"]) == CommandResult {
       stdout: "You've given no answers about this reading.\n",
       stderr: "Error: there's no answer to withdraw.\n",
@@ -367,11 +392,14 @@ test "a check finds faults that hide each other" with scenarios {
 }
 
 test "nothing is listed or named while the answers can't all be true" with scenarios {
-  on_bench(chain_of([]), () => {
-    outcome = after_scan(["check U1", "y", each("list", "result", "ask", "show 1")])
-    expect outcome.stdout == "Is a device fitted at U1? [yes/no/skip/stop]\n"
+  on_bench(chain_of([cpu]), () => {
+    write_file("board", "U1 0x4BA00477")
+    clash = ["check device 1", "y", "check U1", "n"]
+    outcome = after_scan(clash + [each("list", "result", "ask", "show 1")])
+    expect outcome.stdout
+      == after_scan(clash[..2]).stdout + "Is a device fitted at U1? [yes/no/skip/stop]\n"
     expect outcome.stderr.count("Error: no arrangement fits the reading and your answers") == 2
-    expect after_scan(["check U1", "y", "check U1", "n"]).stdout.contains("Result: U1 is missing;")
+    expect after_scan(clash + ["check device 1", "n"]).stdout.contains("Result: U1 is missing;")
   })
 }
 
@@ -419,7 +447,7 @@ test "at a terminal, Ctrl-C stops the questions, and the history has only comman
     console = scanned_at_terminal()
     press(console, "ask\r", "Is socket U2 empty? [yes/no/skip/stop]")
     press(console, "n\r", "Is jumper JP1 fitted? [yes/no/skip/stop]")
-    press(console, "\u{3}", "In doubt: U3, U4.\nchain>")
+    press(console, "\u{3}", "In doubt: U2, U3, U4.\nchain>")
     press(console, "\u{1b}[A", "chain> ask")
     press(console, "\r", "Is jumper JP1 fitted? [yes/no/skip/stop]")
     press(console, "no\r", "Result: U3 is missing.\nchain>")
@@ -432,12 +460,12 @@ test "at a terminal, Ctrl-C stops the questions, and the history has only comman
 test "at a terminal, show offers a menu of the arrangements" with scenarios {
   on_bench(chain_of(one_bypass_short), () => {
     console = scanned_at_terminal()
-    press(console, "show\r", "3. U2 is missing")
+    press(console, "show\r", "6. U2 is fitted but silent")
     press(console, each("\u{1b}", "\u{3}"), "chain>")
     expect not screen(console).contains("Site  Bill")
 
-    press(console, "show\r", "3. U2 is missing")
-    press(console, "\u{1b}[B\r", "X6    spare       -\nchain>")
+    press(console, "show\r", "6. U2 is fitted but silent")
+    press(console, "\u{1b}[B\u{1b}[B\r", "X6    spare       -\nchain>")
     expect screen(console).contains("U3    bypass      -  ")
     console.type_text("quit\r")
     expect console.wait_for_exit(1s) == 0
@@ -445,14 +473,14 @@ test "at a terminal, show offers a menu of the arrangements" with scenarios {
 }
 
 test "a menu says so if it leaves arrangements out" with scenarios {
-  (sites, title) = each(
+  (devices, title) = each(
     (20, "Arrangement   20/20"),
     (21, "Arrangement (the first 20 of 21; show N gives any)   20/20"),
   )
-  on_bench(chain_of(List.filled(sites - 1, Code.bypass)), () => {
-    write_file("board", List.filled_by(sites, at => "D{at + 1} bypass\n").join(""))
+  on_bench(chain_of(List.filled(devices, Code.bypass)), () => {
+    write_file("board", List.filled_by(devices - 1, at => "D{at + 1} bypass\n").join(""))
     console = scanned_at_terminal()
-    press(console, "show\r", "10. D{sites - 9} is missing")
+    press(console, "show\r", "10. device {devices - 9} (bypass) is extra")
     expect screen(console).lines().has(title)
     press(console, "\u{3}", "chain>")
     console.type_text("quit\r")

@@ -35,14 +35,19 @@ pub fn Board.evidence(self) -> Evidence {
   evidence
 }
 
-// For each site, the number of the device that it holds.
-pub type Placing = List<Int?>
+// What's in a site. Only a device that isn't silent has a number in the reading.
+pub type Content = nothing | silent | device(Int)
+pub type Placing = List<Content>
 
 pub fn placings(site_count: Int, device_count: Int) -> List<Placing> {
   if site_count == 0 { return [[]] }
-  var all = placings(site_count - 1, device_count).map(placing => placing + [none])
+  var all = List<Placing>()
+  for placing in placings(site_count - 1, device_count) {
+    all.extend([placing + [:nothing], placing + [:silent]])
+  }
+
   for last in 0..device_count {
-    for placing in placings(site_count - 1, last) { all.push(placing + [last]) }
+    for placing in placings(site_count - 1, last) { all.push(placing + [:device(last)]) }
   }
 
   all
@@ -50,27 +55,24 @@ pub fn placings(site_count: Int, device_count: Int) -> List<Placing> {
 
 pub fn true_answer(placing: Placing, question: Question) -> Bool {
   match question {
-    :has_device(site) => placing[site] is not none
-    :is_listed(device) => placing.has(device)
+    :has_device(site) => placing[site] is not :nothing
+    :is_listed(device) => placing.has(:device(device))
   }
 }
 
 pub fn faults(evidence: Evidence, placing: Placing) -> Set<Fault> {
   var found = Set<Fault>()
   for at, site in evidence.sites {
-    if placing[at] is some(device) {
-      if site.codes.is_empty() {
-        found.add(:filled_spare(at))
-      } else if not site.codes.has(evidence.codes[device]) {
-        found.add(:replaced(at))
-      }
-    } else if not site.codes.is_empty() {
-      found.add(:missing(at))
+    match placing[at] {
+      :nothing => if not site.codes.is_empty() { found.add(:missing(at)) }
+      :silent => found.add(:silent(at))
+      :device(_) if site.codes.is_empty() => found.add(:filled_spare(at))
+      :device(device) => if not site.codes.has(evidence.codes[device]) { found.add(:replaced(at)) }
     }
   }
 
   for device in 0..evidence.codes.size {
-    if not placing.has(device) { found.add(:unlisted(device)) }
+    if not placing.has(:device(device)) { found.add(:unlisted(device)) }
   }
 
   found
@@ -90,9 +92,10 @@ pub fn fewest_faults(evidence: Evidence, fitting: [Placing]) -> List<Placing> {
 }
 
 pub fn placing_of(evidence: Evidence, steps: [Step]) -> Placing {
-  var placing: Placing = List.filled(evidence.sites.size, none)
+  var placing: Placing = List.filled(evidence.sites.size, Content.nothing)
   for step in steps {
-    if step.move is :holds { placing[step.from.site] = step.from.device }
+    if step.move is :holds { placing[step.from.site] = :device(step.from.device) }
+    if step.move is :silent { placing[step.from.site] = :silent }
   }
 
   placing

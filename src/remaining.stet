@@ -43,11 +43,13 @@ spec fn ways_to_end(evidence: Evidence, from: Point) -> Int {
   if evidence.is_end(from) { return 1 }
   holds = Step { from, move: :holds }
   empty = Step { from, move: :empty }
+  silent = Step { from, move: :silent }
   unlisted = Step { from, move: :unlisted }
   by_holds = if is_best(evidence, holds) { ways_to_end(evidence, holds.to()) } else { 0 }
   by_empty = if is_best(evidence, empty) { ways_to_end(evidence, empty.to()) } else { 0 }
+  by_silent = if is_best(evidence, silent) { ways_to_end(evidence, silent.to()) } else { 0 }
   by_unlisted = if is_best(evidence, unlisted) { ways_to_end(evidence, unlisted.to()) } else { 0 }
-  by_holds + by_empty + by_unlisted
+  by_holds + by_empty + by_silent + by_unlisted
 }
 
 spec fn ways_by(evidence: Evidence, from: Point, move: Move) -> Int {
@@ -60,7 +62,10 @@ spec fn passed_over(evidence: Evidence, step: Step) -> Int {
   match step.move {
     :holds => 0
     :empty => ways_by(evidence, step.from, :holds)
-    :unlisted => ways_by(evidence, step.from, :holds) + ways_by(evidence, step.from, :empty)
+    :silent => ways_by(evidence, step.from, :holds) + ways_by(evidence, step.from, :empty)
+    :unlisted => ways_by(evidence, step.from, :holds)
+      + ways_by(evidence, step.from, :empty)
+      + ways_by(evidence, step.from, :silent)
   }
 }
 
@@ -114,9 +119,10 @@ fn reachable_steps(distances: Distances) -> List<Step> {
     }
 
     best = distances.best_steps(point)
-    new_points = best.map(step => step.to()).filter(next => not reached.has(next))
-    reached.extend(new_points)
-    pending.extend(new_points)
+    for step in best {
+      if reached.add(step.to()) { pending.push(step.to()) }
+    }
+
     steps.extend(best)
   }
 
@@ -285,10 +291,12 @@ pub fn Remaining.yes_counts(self) -> Map<Question, Nat> {
 
     ways_before = ways_at(ways_to, step.from)
     add_ways(edit ways_to, step.to(), ways_before)
-    if step.move is not :holds { continue }
+    if step.move is :empty | :unlisted { continue }
 
     ways_through = ways_before.mul(ways_at(@ways_from, step.to()))
-    for question in step.from.questions() { add_ways(edit counts, question, ways_through) }
+    for question in step.from.questions() {
+      if step.answer_to(question) == true { add_ways(edit counts, question, ways_through) }
+    }
   }
 
   counts

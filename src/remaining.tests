@@ -31,14 +31,21 @@ test "each of the model's arrangements is listed once, and no other" (board: Boa
 
 test "arrangements are counted exactly, even past 64 bits" {
   remaining = lookalikes(100, 50)
-  expect remaining.count().decimal() == "100891344545564193334812497256"
+  expect remaining.count().decimal() == "113593555425077806298992700032708703623839744"
   expect remaining.get(Nat.from_u64(1).shl(each(50, 90))) is some(steps)
     and remaining.evidence().faults_in(steps).size == 50
 }
 
-test "nothing remains if two sites are said to hold the only device" {
+test "if two sites have a device and only one is read, either may be silent" {
   var evidence = copy lookalikes(2, 1).evidence()
   for site in 0..2 { evidence.answers[:has_device(site)] = true }
+  expect Remaining.of(evidence)?.verdict()
+    == Verdict { certain: [], possible: [:silent(0), :silent(1)] }
+}
+
+test "nothing remains if two devices are said to be in the only site" {
+  var evidence = copy lookalikes(1, 2).evidence()
+  for device in 0..2 { evidence.answers[:is_listed(device)] = true }
   expect Remaining.of(evidence) is none
 }
 
@@ -59,11 +66,13 @@ test "one fault can be certain while another isn't" {
   board = Board {
     sites: [[:plain], [:plain], [:first], [:second]],
     devices: [:plain, :first],
-    answers: [],
+    answers: [model.Answer { is_about_site: true, position: 3, is_yes: false }],
   }
 
-  expect Remaining.of(board.evidence())?.verdict()
-    == Verdict { certain: [:missing(3)], possible: [:missing(0), :missing(1)] }
+  expect Remaining.of(board.evidence())?.verdict() == Verdict {
+    certain: [:missing(3)],
+    possible: [:missing(0), :silent(0), :missing(1), :silent(1)],
+  }
 }
 
 test "a bypass device isn't blamed for a wrong device beside it" {

@@ -17,14 +17,14 @@ import ./wording
 const help = """
   measure          measure the chain's length
   scan             measure and read the chain, and list the arrangements that fit
-  ask              answer questions until one arrangement remains
+  ask              answer questions until none is left that would narrow it down
   check SITE       answer the question about one site, even if it isn't in doubt
   check device N   do the same for a device of the reading
   answers          list your answers
   undo             withdraw your last answer
   list [N]         list the remaining arrangements, from number N on
   show [N]         lay out arrangement N site by site, or one from a menu
-  result           name what's missing or extra
+  result           name what's missing, silent or extra
   help             show this
   quit             leave
   """

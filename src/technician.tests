@@ -5,7 +5,7 @@ import ./bill { Site }
 import ./model { Chip, Few, Placing }
 
 // A question about a site is `before`, a name and `after`. The last column says whether a
-// technician who looks at a site that has a device on the chain will answer yes.
+// technician who looks at a site that has a device, even a silent one, will answer yes.
 pub table Mounting | word: Str | before: Str               | after: Str | is_yes_if_full: Bool {
   soldered         | ""        | "Is a device fitted at U" | "?"        | true
   socket           | "socket"  | "Is socket U"             | " empty?"  | false
@@ -42,12 +42,12 @@ pub fn Technician.device_question(self, device: Size) -> Text {
 pub fn Technician.sees(self, placing: Placing, question: Str) -> Bool {
   for site, listed in @bill {
     if question == @site_question(site) {
-      return (placing[site] is not none) == listed.mounting.is_yes_if_full
+      return (placing[site] is not :nothing) == listed.mounting.is_yes_if_full
     }
   }
 
   for device in 0..@chain.size {
-    if question == @device_question(device) { return placing.has(device) }
+    if question == @device_question(device) { return placing.has(:device(device)) }
   }
 
   panic("the question isn't about this board")
@@ -86,6 +86,8 @@ fn Technician.in_words(self, faults: [Fault]) -> List<Text> {
   faults
     .map(fault => match fault {
       :missing(site) => "U{site + 1} is missing"
+      :silent(site) if @bill[site].chip is none => "spare U{site + 1} holds a silent device"
+      :silent(site) => "U{site + 1} is fitted but silent"
       :replaced(site) => "U{site + 1} is replaced by a wrong device"
       :filled_spare(site) => "spare U{site + 1} holds an extra device"
       :unlisted(device) => "device {device + 1} ({@chain[device].code}) is extra"
@@ -95,7 +97,7 @@ fn Technician.in_words(self, faults: [Fault]) -> List<Text> {
 
 fn suspect(fault: Fault) -> Text {
   match fault {
-    :missing(site) | :replaced(site) | :filled_spare(site) => "U{site + 1}"
+    :missing(site) | :silent(site) | :replaced(site) | :filled_spare(site) => "U{site + 1}"
     :unlisted(device) => "device {device + 1}"
   }
 }

@@ -15,6 +15,9 @@ fn device_name(evidence: Evidence, device: Size) -> Text {
 fn describe_fault(evidence: Evidence, fault: Fault) -> Text {
   match fault {
     :missing(site) => "{evidence.sites[site].name} is missing"
+    :silent(site) if evidence.sites[site].is_spare() =>
+      "spare {evidence.sites[site].name} holds a silent device"
+    :silent(site) => "{evidence.sites[site].name} is fitted but silent"
     :replaced(site) => "{evidence.sites[site].name} is replaced by a wrong device"
     :filled_spare(site) => "spare {evidence.sites[site].name} holds an extra device"
     :unlisted(device) => "{device_name(evidence, device)} is extra"
@@ -102,7 +105,7 @@ fn layout_row(evidence: Evidence, step: Step) -> List<Text> {
     row[1] = if site.is_spare() { "spare" } else { site.codes.map(code => code.text()).join(",") }
   }
 
-  if step.move is not :empty { row[2] = device_name(evidence, step.from.device) }
+  if step.move.takes_device() { row[2] = device_name(evidence, step.from.device) }
   if evidence.fault_at(step) is some(fault) { row.push(describe_fault(evidence, fault)) }
   row
 }
@@ -123,7 +126,7 @@ pub fn conclusion(remaining: Remaining) -> Text {
   // If all that's wrong is that one site gives nothing, true answers get nothing else blamed.
   claim before describe_fault(_, fault) {
     every lost: Size {
-      if has_only_lost(known, lost) { fault == :missing(lost) }
+      if has_only_lost(known, lost) { fault == :missing(lost) or fault == :silent(lost) }
     }
   }
 

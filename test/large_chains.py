@@ -15,7 +15,7 @@ def run(bill, chain, commands, *options):
 
 
 identities = [hex(2 * n + 1) for n in range(129)]
-outcome = run(identities, identities[:50] + identities[51:], "scan\n")
+outcome = run(identities, identities[:50] + identities[51:], "scan\nask\nno\n")
 assert "The chain is 4,096 bits long." in outcome.stdout, outcome
 assert outcome.stdout.endswith("Result: U51 is missing.\n"), outcome
 
