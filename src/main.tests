@@ -193,6 +193,25 @@ test "show lays an arrangement out site by site" with scenarios {
   })
 }
 
+test "show gives a silent site no device, and puts an unlisted one after it" with scenarios {
+  on_bench(chain_of([:bypass, :bypass, :bypass, fpga]), () => {
+    expect after_scan(["ask", "y", "show 1"]).stdout.contains("""
+      Site  Bill        Chain                  Fault
+      U1    0x4BA00477  -                      U1 is fitted but silent
+      U2    bypass      device 1 (bypass)
+
+      """)
+
+    write_file("board", "U1 bypass\nU2 bypass\nU3 bypass\nU4 0x4BA00477")
+    expect after_scan(["check U4", "y", "check device 4", "n", "show"]).stdout.ends_with("""
+      U3    bypass      device 3 (bypass)
+      U4    0x4BA00477  -                      U4 is fitted but silent
+      -     -           device 4 (0x0362D093)  device 4 (0x0362D093) is extra
+
+      """)
+  })
+}
+
 test "a long list comes a page at a time" with scenarios {
   on_bench(chain_of(List.filled(39, Code.bypass)), () => {
     write_file("board", List.filled_by(40, at => "D{at + 1} bypass\n").join(""))
@@ -289,7 +308,17 @@ test "an empty socket, an open jumper and a fitted bridge each take a device off
 
 test "a silent device doesn't get a good one blamed" with scenarios {
   on_bench(chain_of(one_bypass_short), () => {
-    expect after_scan(["ask", "n", "y", "n", "ask"]).stdout == """
+    expect after_scan(["list"]).stdout == """
+      6 arrangements remain:
+        1. U4 is missing
+        2. U4 is fitted but silent
+        3. U3 is missing
+        4. U3 is fitted but silent
+        5. U2 is missing
+        6. U2 is fitted but silent
+
+      """
+    expect after_scan(["ask", "n", "y", "n", "ask", "list"]).stdout == """
       Is socket U2 empty? [yes/no/skip/stop]
       5 arrangements remain.
       Is jumper JP1 fitted? [yes/no/skip/stop]
@@ -300,6 +329,81 @@ test "a silent device doesn't get a good one blamed" with scenarios {
         In doubt: U2, U3, U4.
       Result: ambiguous.
         In doubt: U2, U3, U4.
+      3 arrangements remain:
+        1. U4 is fitted but silent
+        2. U3 is fitted but silent
+        3. U2 is fitted but silent
+
+      """
+  })
+}
+
+test "a site that's said to have a device may still be the silent one" with scenarios {
+  on_bench(chain_of(one_bypass_short), () => {
+    expect after_scan(["check U2", "n", "check U3", "n", "undo"]).stdout == """
+      Is socket U2 empty? [yes/no/skip/stop]
+      5 arrangements remain.
+      Result: ambiguous.
+        In doubt: U2, U3, U4.
+      Is jumper JP1 fitted? [yes/no/skip/stop]
+      1 arrangement remains.
+      Result: U3 is missing.
+      Withdrawn: Is jumper JP1 fitted? no
+      5 arrangements remain.
+      Result: ambiguous.
+        In doubt: U2, U3, U4.
+
+      """
+  })
+}
+
+test "a missing device is named while a silent one stays in doubt" with scenarios {
+  on_bench(chain_of([cpu, :bypass, fpga]), () => {
+    expect converse(["scan"]).stdout.contains("\n12 arrangements remain:\n")
+    expect after_scan(["ask", "y", "y", "n"]).stdout == """
+      Is socket U2 empty? [yes/no/skip/stop]
+      4 arrangements remain.
+      Is jumper JP1 fitted? [yes/no/skip/stop]
+      3 arrangements remain.
+      Is jumper JP2 fitted? [yes/no/skip/stop]
+      2 arrangements remain.
+      Result: ambiguous.
+        All arrangements agree that U2 is missing.
+        In doubt: U3, U4.
+
+      """
+  })
+}
+
+test "a device in a spare is extra if the chain has one over, and otherwise silent" with scenarios {
+  (over, listed, fault) = each<(List<Code>, Str, Str)>(
+    ([], "1 arrangement remains:\n  1. the chain matches the bill\n", "a silent device"),
+    (
+      [:bypass],
+      "2 arrangements remain:\n  1. spare X6 holds an extra device\n  2. device 6 (bypass) is extra\n",
+      "an extra device",
+    ),
+  )
+  on_bench(chain_of([cpu, :bypass, :bypass, :bypass, fpga] + over), () => {
+    expect after_scan(["list", "check X6", "n"]).stdout == listed + """
+      Is socket X6 empty? [yes/no/skip/stop]
+      1 arrangement remains.
+      Result: spare X6 holds {fault}.
+
+      """
+  })
+}
+
+test "a chip that's moved to the next socket is only found by a check" with scenarios {
+  on_bench(chain_of([fpga]), () => {
+    write_file("board", "U1 0x4BA00477 socket\nU2 0x0362D093 socket")
+    expect after_scan(["ask", "n", "check U2", "y"]).stdout == """
+      Is socket U1 empty? [yes/no/skip/stop]
+      1 arrangement remains.
+      Result: U1 is fitted but silent.
+      Is socket U2 empty? [yes/no/skip/stop]
+      1 arrangement remains.
+      Result: U1 is replaced by a wrong device; U2 is missing.
 
       """
   })

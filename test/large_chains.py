@@ -47,6 +47,12 @@ assert outcome.stdout.endswith(f"Result: {missing}.\n"), outcome.stdout[-500:]
 outcome = run(["bypass"] * 4096, ["bypass"] * 4095, "scan\nask\n" + "yes\n" * 50 + "no\n")
 assert outcome.stdout.endswith("Result: U51 is missing.\n"), outcome.stdout[-500:]
 
+outcome = run(["bypass"] * 4096, ["bypass"] * 4093, "scan\nask\n" + "yes\n" * 20 + "no\n" * 2)
+assert f"\n{math.comb(4096, 3) * 2**3} arrangements remain:\n" in outcome.stdout, outcome.stderr
+doubts = ", ".join(f"U{n}" for n in range(1, 4097) if n not in (21, 22))
+agreed = "All arrangements agree that U21 is missing; U22 is missing."
+assert outcome.stdout.endswith(f"{agreed}\n  In doubt: {doubts}.\n"), outcome.stdout[-500:]
+
 # With many, the result doesn't take a search for each of them.
 outcome = run(identities[:128], ["bypass"] * 4096, "scan\n" + "result\n" * 20)
 assert outcome.stdout.count("Result: ambiguous.") == 21, outcome.stderr
