@@ -247,14 +247,11 @@ pub proof fn faults_tell_apart(evidence: Evidence, a: [Step], b: [Step]) {
 
   claim a == b
 
-  prove every question: Question {
-    not (says(a, question, true) and says(b, question, false))
-      and not (says(b, question, true) and says(a, question, false))
-  } by {
-    same_faults_give_same_answers(evidence, a, b, question)
+  prove every question: Question { settle_alike(a, b, question) } by {
+    same_faults_give_same_moves(evidence, a, b, question)
   }
 
-  same_answers_give_same_steps(evidence, a, b, 0)
+  same_moves_give_same_steps(evidence, a, b, 0)
 }
 
 // Passes over `to_skip` arrangements, and returns the step that the next one takes from here.

@@ -28,6 +28,7 @@ spec fn ways_among(evidence: Evidence, steps: [Step], from: Point) -> Int {
   if evidence.is_end(from) { return 1 }
   ways_if_among(evidence, steps, from, :holds)
     + ways_if_among(evidence, steps, from, :empty)
+    + ways_if_among(evidence, steps, from, :silent)
     + ways_if_among(evidence, steps, from, :unlisted)
 }
 
@@ -124,7 +125,12 @@ proof fn positions_differ(remaining: Remaining, a: [Step], b: [Step]) {
   rests_differ(evidence, a, b, 0)
 }
 
-// After an unlisted device, the next site isn't left empty.
+// Whether the walk accounts for the question's site or device by this move.
+spec fn settles(steps: [Step], question: Question, move: Move) -> Bool {
+  any step in steps { step.answer_to(question) is not none and step.move == move }
+}
+
+// After an unlisted device, the next site holds a device of the reading.
 proof fn fills_the_next_site(evidence: Evidence, steps: [Step], at: Int) {
   require fits(evidence, steps), 0 <= at <= steps.size
 
@@ -133,7 +139,7 @@ proof fn fills_the_next_site(evidence: Evidence, steps: [Step], at: Int) {
   require from.follows_unlisted, from.site < evidence.sites.size
   decreases steps.size - at
 
-  claim says(steps, :has_device(from.site), true)
+  claim settles(steps, :has_device(from.site), :holds)
 
   if steps[at].move is :unlisted { fills_the_next_site(evidence, steps, at + 1) }
 }
@@ -144,20 +150,16 @@ spec fn have_same_faults(evidence: Evidence, a: [Step], b: [Step]) -> Bool {
   }
 }
 
-// The faults settle the answer to each question.
-proof fn same_faults_give_same_answers(
-  evidence: Evidence,
-  a: [Step],
-  b: [Step],
-  question: Question,
-) {
+// The faults show what's in each site, and whether each device is in one.
+proof fn same_faults_give_same_moves(evidence: Evidence, a: [Step], b: [Step], question: Question) {
   require is_walk(evidence, a), is_walk(evidence, b), have_same_faults(evidence, a, b)
-  claim not (says(a, question, true) and says(b, question, false))
+  claim settle_alike(a, b, question)
 
   answers_once(evidence, a, question)
   answers_once(evidence, b, question)
   if question is :has_device(site) {
     prove has_fault(evidence, a, :missing(site)) == has_fault(evidence, b, :missing(site))
+    prove has_fault(evidence, a, :silent(site)) == has_fault(evidence, b, :silent(site))
     prove has_fault(evidence, a, :filled_spare(site)) == has_fault(evidence, b, :filled_spare(site))
   }
 
@@ -166,16 +168,18 @@ proof fn same_faults_give_same_answers(
   }
 }
 
-spec fn have_same_answers(a: [Step], b: [Step]) -> Bool {
-  every question: Question {
-    not (says(a, question, true) and says(b, question, false))
-      and not (says(b, question, true) and says(a, question, false))
+spec fn settle_alike(a: [Step], b: [Step], question: Question) -> Bool {
+  every in_a: Move {
+    every in_b: Move {
+      if settles(a, question, in_a) and settles(b, question, in_b) { in_a == in_b }
+    }
   }
 }
 
-// The answers to all of the questions single out one arrangement.
-proof fn same_answers_give_same_steps(evidence: Evidence, a: [Step], b: [Step], at: Int) {
-  require fits(evidence, a), fits(evidence, b), have_same_answers(a, b)
+// The moves for all of the sites and devices single out one arrangement.
+proof fn same_moves_give_same_steps(evidence: Evidence, a: [Step], b: [Step], at: Int) {
+  require fits(evidence, a), fits(evidence, b)
+  require every question: Question { settle_alike(a, b, question) }
   require 0 <= at <= a.size,
     at <= b.size,
     point_after(evidence, a, at) == point_after(evidence, b, at)
@@ -185,16 +189,24 @@ proof fn same_answers_give_same_steps(evidence: Evidence, a: [Step], b: [Step], 
   if at == a.size { return }
   from = a[at].from
 
-  // Each step answers for its site, its device or both.
-  prove if a[at].move is not :unlisted { says(a, :has_device(from.site), a[at].move is :holds) }
-  prove if b[at].move is not :empty { says(b, :is_listed(from.device), b[at].move is :holds) }
+  // Each step accounts for its site, its device or both.
+  prove if a[at].move is not :unlisted { settles(a, :has_device(from.site), a[at].move) }
+  prove if b[at].move is not :unlisted { settles(b, :has_device(from.site), b[at].move) }
+  prove if a[at].move.takes_device() { settles(a, :is_listed(from.device), a[at].move) }
+  prove if b[at].move.takes_device() { settles(b, :is_listed(from.device), b[at].move) }
 
-  // An empty site and an unlisted device don't disagree at once, but they do when the site is
-  // filled.
-  if a[at].move is :unlisted and b[at].move is :empty { fills_the_next_site(evidence, a, at + 1) }
+  // An unlisted device and a site that gives nothing don't disagree at once, but they do when the
+  // site is filled.
+  if a[at].move is :unlisted and b[at].move is :empty | :silent {
+    fills_the_next_site(evidence, a, at + 1)
+  }
 
   // The same goes with the two walks swapped.
-  if b[at].move is :unlisted and a[at].move is :empty { fills_the_next_site(evidence, b, at + 1) }
+  if b[at].move is :unlisted and a[at].move is :empty | :silent {
+    fills_the_next_site(evidence, b, at + 1)
+  }
 
-  same_answers_give_same_steps(evidence, a, b, at + 1)
+  prove settle_alike(a, b, :has_device(from.site)) and settle_alike(a, b, :is_listed(from.device))
+  prove a[at] == b[at]
+  same_moves_give_same_steps(evidence, a, b, at + 1)
 }

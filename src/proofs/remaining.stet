@@ -136,11 +136,14 @@ spec fn finished(evidence: Evidence, steps: [Step], from: Point) -> [Step] {
   if evidence.is_end(from) { return steps }
   holds = Step { from, move: :holds }
   empty = Step { from, move: :empty }
+  silent = Step { from, move: :silent }
   unlisted = Step { from, move: :unlisted }
   next = if is_best(evidence, holds) {
     holds
   } else if is_best(evidence, empty) {
     empty
+  } else if is_best(evidence, silent) {
+    silent
   } else {
     unlisted
   }
