@@ -1,6 +1,9 @@
 // What a result may blame, in terms of the board itself. These don't rest on what counts as an
 // arrangement, so they can't be met by leaving the true one out.
-import ./arrangement { Evidence, Fault }
+import ./arrangement {
+  Evidence, Fault, Move, Point, Step, Walk, all_have, fault_count, fits, has_fault, is_remaining,
+  is_walk, point_after,
+}
 
 // Whether the technician's answer for the site bears the fault out, if a reading alone can't.
 pub spec fn is_confirmed(evidence: Evidence, fault: Fault) -> Bool {
@@ -36,4 +39,56 @@ spec fn is_as_listed(evidence: Evidence, lost: Size, site: Size) -> Bool {
   answer != false
     and evidence.codes.get(devices_before(evidence, lost, site)) is some(code)
     and listed.codes.has(code)
+}
+
+// The first `count` steps of the arrangement that such a board really has.
+spec fn true_steps(evidence: Evidence, lost: Size, count: Int) -> [Step] {
+  require has_only_lost(evidence, lost), 0 <= count <= evidence.sites.size
+  decreases count
+  claim is_walk(evidence, result) and result.size == count
+  claim point_after(evidence, result, count) is Point { site, device, follows_unlisted: false }
+    and site == count
+    and device == devices_before(evidence, lost, count)
+  claim fault_count(evidence, result) <= if lost < count { 1 } else { 0 }
+  claim every fault: Fault {
+    if has_fault(evidence, result, fault) { fault == :missing(lost) or fault == :silent(lost) }
+  }
+
+  if count == 0 { return [] }
+  earlier = true_steps(evidence, lost, count - 1)
+  site = count - 1
+  move: Move = if site != lost and evidence.sites[site].codes.size > 0 {
+    :holds
+  } else if evidence.answers.get(:has_device(site)) == true {
+    :silent
+  } else {
+    :empty
+  }
+
+  proof devices_add_up(evidence, lost, count, evidence.sites.size)
+  earlier + [Step { from: point_after(evidence, earlier, site), move }]
+}
+
+proof fn devices_add_up(evidence: Evidence, lost: Size, site: Int, later: Int) {
+  require 0 <= site <= later <= evidence.sites.size
+  decreases later
+  claim devices_before(evidence, lost, site) <= devices_before(evidence, lost, later)
+
+  if site < later { devices_add_up(evidence, lost, site, later - 1) }
+}
+
+// The true arrangement has one fault at most, so it remains unless one with none does. `known` is
+// any remaining arrangement.
+pub proof fn blames_only_the_lost(evidence: Evidence, known: [Step], lost: Size, fault: Fault) {
+  require is_remaining(evidence, known)
+  claim if has_only_lost(evidence, lost) and all_have(evidence, fault) {
+    fault == :missing(lost) or fault == :silent(lost)
+  }
+
+  if not (has_only_lost(evidence, lost) and all_have(evidence, fault)) { return }
+  truth = Walk { steps: true_steps(evidence, lost, evidence.sites.size) }
+  prove fits(evidence, truth.steps)
+  prove has_fault(evidence, Walk { steps: known }.steps, fault)
+  prove fault_count(evidence, known) >= 1
+  prove is_remaining(evidence, truth.steps)
 }

@@ -6,6 +6,7 @@ import ./arrangement {
   fault_count, fits, has_fault, is_faulty, is_in_doubt, is_remaining, is_walk, point_after, says,
   start,
 }
+import ./blame { blames_only_the_lost, has_only_lost, is_confirmed }
 import ./distances { Distances, cost, fewest_from, is_best }
 
 part proofs/remaining, proofs/listing
@@ -338,6 +339,14 @@ pub fn Remaining.verdict(self) -> Verdict {
 
   claim result.is_ambiguous() == any fault: Fault { is_in_doubt(@evidence(), fault) }
 
+  // These are the limits on blame, which the printed result relies on.
+  claim every fault in result.certain { is_confirmed(@evidence(), fault) }
+  claim every fault in result.certain {
+    every lost: Size {
+      if has_only_lost(@evidence(), lost) { fault == :missing(lost) or fault == :silent(lost) }
+    }
+  }
+
   first = @get(Nat.zero()) else panic("at least one arrangement remains")
   certain = @unanimous_among(@evidence().faults_in(first))
   possible = Set.of(@evidence().faults_in(@steps)).difference(Set.of(certain)).keys()
@@ -353,6 +362,18 @@ pub fn Remaining.verdict(self) -> Verdict {
 
   prove every fault: Fault { possible.has(fault) == is_in_doubt(@evidence(), fault) } by {
     any_has_if_a_step_has(self, fault)
+  }
+
+  prove every fault in certain { is_confirmed(@evidence(), fault) } by {
+    confirmed_if_unanimous(self, first, fault)
+  }
+
+  prove every fault in certain {
+    every lost: Size {
+      if has_only_lost(@evidence(), lost) { fault == :missing(lost) or fault == :silent(lost) }
+    }
+  } by {
+    blames_only_the_lost(@evidence(), first, lost, fault)
   }
 
   // This is the fault that shows why an ambiguous result is so.

@@ -233,6 +233,27 @@ proof fn all_have_if_unanimous(remaining: Remaining, known: [Step], fault: Fault
   }
 }
 
+// Until a site has been answered for, a step that has it silent is no better than one that has it
+// empty, nor the other way round if that's a fault. `known` is any remaining arrangement.
+proof fn confirmed_if_unanimous(remaining: Remaining, known: [Step], fault: Fault) {
+  spec evidence = remaining.evidence()
+
+  require is_remaining(evidence, known), has_fault(evidence, known, fault)
+  require are_unanimous(remaining, fault)
+
+  claim is_confirmed(evidence, fault)
+
+  takes_only_kept_steps(remaining, known)
+  prove every step in remaining.steps {
+    if evidence.fault_at(step) == fault { is_confirmed(evidence, fault) }
+  } by {
+    prove has_best_steps_from(evidence, remaining.steps, step.from)
+    twin = Step { from: step.from, move: if step.move is :empty { :silent } else { :empty } }
+    prove if not is_confirmed(evidence, fault) { is_best(evidence, twin) }
+    prove if not is_confirmed(evidence, fault) { remaining.steps.has(twin) }
+  }
+}
+
 proof fn any_says_if_a_step_says(remaining: Remaining, question: Question, is_yes: Bool) {
   spec evidence = remaining.evidence()
   claim any_says(evidence, question, is_yes) == says(remaining.steps, question, is_yes)
