@@ -77,8 +77,7 @@ proof fn devices_add_up(evidence: Evidence, lost: Size, site: Int, later: Int) {
   if site < later { devices_add_up(evidence, lost, site, later - 1) }
 }
 
-// The true arrangement has one fault at most, so it remains unless one with none does. `known` is
-// any remaining arrangement.
+// `known` is any remaining arrangement.
 pub proof fn blames_only_the_lost(evidence: Evidence, known: [Step], lost: Size, fault: Fault) {
   require is_remaining(evidence, known)
   claim if has_only_lost(evidence, lost) and all_have(evidence, fault) {
@@ -88,7 +87,8 @@ pub proof fn blames_only_the_lost(evidence: Evidence, known: [Step], lost: Size,
   if not (has_only_lost(evidence, lost) and all_have(evidence, fault)) { return }
   truth = Walk { steps: true_steps(evidence, lost, evidence.sites.size) }
   prove fits(evidence, truth.steps)
-  prove has_fault(evidence, Walk { steps: known }.steps, fault)
   prove fault_count(evidence, known) >= 1
+
+  // The true arrangement has one fault at most, so none has fewer, and it has whatever all have.
   prove is_remaining(evidence, truth.steps)
 }

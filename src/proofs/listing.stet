@@ -206,7 +206,5 @@ proof fn same_moves_give_same_steps(evidence: Evidence, a: [Step], b: [Step], at
     fills_the_next_site(evidence, b, at + 1)
   }
 
-  prove settle_alike(a, b, :has_device(from.site)) and settle_alike(a, b, :is_listed(from.device))
-  prove a[at] == b[at]
   same_moves_give_same_steps(evidence, a, b, at + 1)
 }
