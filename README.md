@@ -2,7 +2,7 @@
 
 A console for a board whose test chain doesn't match its bill of materials. It measures the chain
 through the bench adapter, reads the devices' codes, lists the arrangements that fit, and asks about
-sockets and jumpers until it can name what's missing or extra. NOTES.md has the open questions.
+sockets and jumpers until it can name what's missing, silent or extra. NOTES.md has its rules.
 
 ## Running it
 
@@ -23,16 +23,19 @@ One split fits the reading, with 4 devices:
   device 2: bypass
   device 3: bypass
   device 4: 0x0362D093
-3 arrangements remain:
+6 arrangements remain:
   1. U4 is missing
-  2. U3 is missing
-  3. U2 is missing
+  2. U4 is fitted but silent
+  3. U3 is missing
+  4. U3 is fitted but silent
+  5. U2 is missing
+  6. U2 is fitted but silent
 Result: ambiguous.
   In doubt: U2, U3, U4.
 Type ask to narrow it down.
 chain> ask
 Is socket U2 empty? [yes/no/skip/stop] no
-2 arrangements remain.
+5 arrangements remain.
 Is jumper JP1 fitted? [yes/no/skip/stop] no
 1 arrangement remains.
 Result: U3 is missing.
@@ -43,7 +46,21 @@ Result: U3 is missing.
 `scan` or `measure` failed, and 2 for a bad option or bill, or input that can't be read.
 
 Time and memory grow with the number of sites times the number of faults. A bill of 4,096 sites with
-a few faults takes a moment. With half of 4,096 bypass devices missing, it takes 15 s and 3.4 GB.
+a few faults takes a moment. With half of 4,096 bypass devices missing, it takes 45 s and 4.6 GB.
+
+## What a result means
+- `U3 is missing` means that the site has no device: nothing is soldered there, its socket is empty,
+  its jumper is open or its bridge is fitted.
+- `U3 is fitted but silent`, or `spare X6 holds a silent device`, means that a device is there but
+  adds no bits. The chain passes through as it does through an empty site.
+
+A reading can't tell those apart, so neither is named until you've answered for that site. If
+several sites could hold the silent device, no question can pick one out. `ask` then ends, and the
+result is ambiguous and gives the sites in doubt.
+
+**The result is the explanation with the fewest faults.** So two faults that imitate one, such as a
+chip moved to the next socket, are reported as that one until you `check` the other site. Faults
+that don't change the reading, such as a silent device in a spare, also need `check`.
 
 ## The bill of materials
 Each line is `NAME CODES [MOUNT]` for one site, starting with the one nearest the chain's output, as
@@ -94,16 +111,21 @@ Proved:
   answer, and has the fewest faults of all that do so. If none is said to fit, none does.
 - Each such arrangement has exactly one number in the list, the count is exact, and no two have the
   same faults. Each line of a page gives the faults of the arrangement with its number.
-- A site is blamed just when it lacks its device, has a wrong one or is a spare that has one. A
-  device is blamed just when it's in no site.
+- A site is blamed just when it lacks its device, has a silent or a wrong one, or is a spare that
+  has one. A device is blamed just when it's in no site.
 - The printed result names a fault just when every remaining arrangement has it. It says that it's
   ambiguous if they disagree, and then gives the sites and devices that they disagree on. Otherwise
   it just gives the faults.
+- It names a site missing only if the recorded answer is that it has no device, and silent only if
+  the answer is that it has one.
+- If a board's only fault is one missing or silent device, and the recorded answers are true, it
+  names no other fault.
 - Each number from 1 to the count, however large, picks its own arrangement for `list` and `show`.
 
-These proofs take the meaning of "arrangement" from the code: which steps may follow each other
-along the bill and the reading. That those steps allow every way to put the devices in the sites is
-only tested, against the model below.
+The proofs about arrangements take the meaning of that word from the code: which steps may follow
+each other along the bill and the reading. That those steps allow the true arrangement is proved for
+a board with just one missing or silent device. For other boards it's only tested, against the model
+below.
 
 The words for each fault and for the count, the layout of a list and of an ambiguous result, the
 table from `show`, and which commands print what, are only tested.
@@ -124,5 +146,6 @@ Only tested: reading, trimming and lowering the case of a line, which question i
 ### The models in the tests
 On boards of up to five sites, the arrangements, the verdict and the questions are compared with a
 model that tries every placing. So are whole generated sessions, by just the lines that are typed
-and printed. The questions are also tried on generated boards of up to 20 sites, and scans with ten
-kinds of mishap, such as a lost clock or a garbled reply.
+and printed. The questions are also tried on generated boards of up to 20 sites, the result on
+boards of up to 24 with one missing or silent device, and scans with ten kinds of mishap, such as a
+lost clock or a garbled reply.
