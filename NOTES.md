@@ -1,7 +1,11 @@
 # Notes
 
 ## Open questions about the spec
-None. The owner has decided these:
+- Should it be a contradiction if a point sees fewer devices than one below it? No board can do
+  that, but the ticket tests each probe by itself. So for now both are kept, and the devices that
+  they disagree on count as extra.
+
+The owner has decided these:
 1. A reading has one split at most, although SPEC.md speaks of several. The ambiguity is in the
    arrangements.
 2. The arrangements that fit are those with the fewest faults, among all that agree with the
@@ -17,15 +21,19 @@ None. The owner has decided these:
    whatever the devices held before.
 2. Every split that fits my reading is listed, and no other. An identity starts only at a one bit
    with 32 bits remaining.
-3. No listed arrangement contradicts the reading, or an answer that I've given about this board.
+3. No listed arrangement contradicts the reading, an answer that I've given about this board, or a
+   recorded probe.
 4. A device is named missing, silent or extra only when every remaining arrangement agrees.
    Otherwise I'm told that the result is ambiguous.
-5. The guided questions come to an end, and each of them rules something out.
-6. A scan that went wrong is reported, and never turned into a diagnosis.
-7. If a board's only fault is one missing or silent device, and my answers are true, no result ever
-   names another fault, however early I ask for it.
+5. The guided questions come to an end, and each of them rules something out. `bisect` ends too, and
+   each probe that it records rules something out.
+6. A scan that went wrong is reported, and never turned into a diagnosis. A stuck output only lets
+   me probe for a break, and no stretch is named until a probe is recorded.
+7. If a board's only fault is one missing or silent device, and my answers and probes are true, no
+   result ever names another fault, however early I ask for it.
 8. A result names a site missing only if I've said that it has no device, and silent only if I've
    said that it has one.
+9. If the lead was where I said and the chain fits in `--max-bits`, a named stretch contains a break.
 
 ## Other rules
 - The length is in bits, so an identity counts 32 and a bypass 1.
@@ -35,17 +43,36 @@ None. The owner has decided these:
   and a device in no site are one fault each.
 - Missing and silent are different arrangements, each with its own number, and neither is preferred.
 - `show` gives a silent site `-` under Chain, and its fault.
-- An unlisted device beside an empty or a silent site is shown after it, since nothing tells the two
-  orders apart.
+- An unlisted device beside an empty or a silent site is shown after it, even if a probe has come
+  between them. The two orders are one arrangement.
+- Probes count as answers. `answers` lists them in order with the others, `undo` withdraws them,
+  probing again replaces one, and they're dropped when answers are. They don't affect the exit code.
 - Each scan starts over without the earlier answers, and says so. One that fails leaves no reading.
 - A `measure` that finds another length than the reading's drops the reading and the answers, and
   says so. One that finds the same length, or fails, keeps them.
-- Answers that can't all be true are kept, and nothing is listed or named until one is changed.
+- Answers that can't all be true are kept, and nothing is listed or named until one is changed. That
+  includes a live point above a dead one.
 - Answering a question again replaces its answer. `undo` then leaves it unanswered.
 - Questions about sites come before any that need the chain to be traced. Among them, the one that
   comes closest to halving the arrangements is asked. A skipped one comes back at the next `ask`.
+- A probe that ends in an error records nothing and loses nothing. Bits that have no split are an
+  error, even on a broken chain. With a reading, so are devices that aren't its last ones.
+- An arrangement fits a probe if no site above the point holds a device that it saw, and no site
+  below holds one that it didn't.
+- A chain is broken if its last `scan` found the output stuck at one, until a `measure` succeeds.
+  Staying at zero counts, at the output or at a point, only if all of the bill's devices, each at
+  its longest code, fit in `--max-bits`.
+- A stretch runs from the lowest dead point, or the output, to the highest live one, or the input.
+  Its sites include spares. Until a probe is recorded, the result is an error, even in `bisect`.
+  `undo` of the only probe gives no result.
+- With a reading, `bisect` offers the point whose worst outcome keeps the fewest arrangements, if
+  that's fewer than all. With a broken chain, it offers the middle one of the unskipped points
+  inside the stretch. Ties go to the first in the bill. No means skip, and an error ends it.
+- After a yes for a point, even if that probe failed, `scan` and `measure` ask whether the lead is on
+  the output, until the reply is yes. Any other reply leaves everything as it was.
 - The menu of `show` has the first 20 arrangements, and says so if there are more.
 - A terminal that's refused as the adapter's line keeps its settings. One that's used stays raw.
 - Commands and names ignore the case of ASCII letters. The history lasts for one session.
-- A bill is refused if it's a device, if it's empty, or if it has the same site or jumper twice.
+- A bill is refused if it's a device, if it has no sites, or if it has the same name twice among its
+  sites, jumpers and points.
 - The adapter has two seconds to reply, plus the time that the line needs. No request is retried.
