@@ -1,4 +1,4 @@
-// The bill of materials lists the sites of a board's chain, in the order that they're read.
+// The bill of materials lists the sites and test points of a board's chain, from its output on.
 import ./reading { Code, Identity }
 
 // What a technician looks at, to tell whether a site has a device.
@@ -12,6 +12,12 @@ pub type Mount =
 pub data Site { name: Text, codes: List<Code>, mount: Mount = :soldered }
 
 pub fn Site.is_spare(self) -> Bool { @codes.is_empty() }
+
+// A place where the adapter's return lead can go. It sees the devices below it in the bill.
+pub data TestPoint { name: Text, sites_above: Size }
+
+// Both lists start nearest the chain's output.
+pub data Bill { sites: List<Site>, points: List<TestPoint> = [] }
 
 pub type Problem =
   | no_sites
@@ -49,7 +55,6 @@ fn parse_mount(words: [Str]) -> Mount? {
 
 fn parse_site(words: [Str], line: Int) -> Site {
   [name, code_list, ..] = words else fail Problem.malformed(line)
-  if words.any(word => word.chars.any(c => c.is_unsafe_to_print())) { fail Problem.malformed(line) }
   mount = parse_mount(words[2..]) else fail Problem.malformed(line)
 
   var codes = List<Code>()
@@ -70,21 +75,32 @@ fn Site.names(self) -> List<Text> {
   }
 }
 
-pub fn parse(text: Str) -> List<Site> {
-  var sites = List<Site>(), names = Set<Text>()
+// Adds what the line lists, and returns the names that it uses.
+fn Bill.add_line(edit self, words: [Str], line: Int) -> List<Text> {
+  if words.any(word => word.chars.any(c => c.is_unsafe_to_print())) { fail Problem.malformed(line) }
+  if words is [name, "point"] {
+    @points.push(TestPoint { name, sites_above: @sites.size })
+    return [name]
+  }
+
+  site = parse_site(words, line)
+  names = site.names()
+  @sites.push(site)
+  names
+}
+
+pub fn parse(text: Str) -> Bill {
+  var bill = Bill { sites: [] }, names = Set<Text>()
   for index, line in text.trim_prefix("\u{FEFF}").lines() {
     (content, _) = line.cut('#')
     if content.is_blank() { continue }
-    site = parse_site(content.words().list(), index + 1)
 
     // Each site gets its own question, so a shared jumper could be given two opposite answers.
-    for name in site.names() {
+    for name in bill.add_line(content.words().list(), index + 1) {
       if not names.add(name.lower_ascii()) { fail Problem.repeated_name(index + 1, name) }
     }
-
-    sites.push(site)
   }
 
-  if sites.is_empty() { fail Problem.no_sites }
-  sites
+  if bill.sites.is_empty() { fail Problem.no_sites }
+  bill
 }

@@ -8,7 +8,7 @@ test "a bill has a site on each line" {
     U4  0xffffffff         bridge JP2
     X5  spare              socket
     """
-  expect parse(text) == [
+  expect parse(text).sites == [
     Site { name: "U1", codes: [:identity(0x4BA0_0477)] },
     Site { name: "U2", codes: [:bypass], mount: :socket },
     Site { name: "U3", codes: [:identity(0x0641_3041), :bypass], mount: :jumper("JP1") },
@@ -18,7 +18,7 @@ test "a bill has a site on each line" {
 }
 
 test "a bill may come from Windows" {
-  expect parse("\u{FEFF}U1 bypass\r\n") == [Site { name: "U1", codes: [:bypass] }]
+  expect parse("\u{FEFF}U1 bypass\r\n").sites == [Site { name: "U1", codes: [:bypass] }]
 }
 
 test "a code that no device could give is refused" {
@@ -37,4 +37,26 @@ test "a site or a jumper is listed only once" {
   expect parse("U1 bypass jumper J\nU2 bypass bridge J") fails Problem.repeated_name(2, "J")
 }
 
-test "an empty bill is refused" { expect parse(each("", "# nothing\n")) fails Problem.no_sites }
+test "a bill with no sites is refused" {
+  expect parse(each("", "# nothing\n", "TP1 point")) fails Problem.no_sites
+}
+
+test "test points may be first, last or adjacent, and aren't sites" {
+  expect parse("A point\nU1 bypass\nB point\nC point  # by the CPLD\nX2 spare\nD point") == Bill {
+    sites: [Site { name: "U1", codes: [:bypass] }, Site { name: "X2", codes: [] }],
+    points: [
+      TestPoint { name: "A", sites_above: 0 },
+      TestPoint { name: "B", sites_above: 1 },
+      TestPoint { name: "C", sites_above: 1 },
+      TestPoint { name: "D", sites_above: 2 },
+    ],
+  }
+}
+
+test "a test point has a printable name of its own, and no mount" {
+  earlier = each("P point", "P bypass", "U1 bypass jumper P")
+  expect parse("{earlier}\np point") fails Problem.repeated_name(2, "p")
+  expect parse("p point\n{earlier}") fails Problem.repeated_name(2, "P")
+  expect parse("T\u{1b}1 point") fails Problem.malformed(1)
+  expect parse("TP1 point socket") fails Problem.bad_code(1, "point")
+}

@@ -34,10 +34,10 @@ fn run_console() -> u8 {
   }
 
   text = io.read_text(options.bill.path()) catch e { return report(2, e.unquoted()) }
-  sites = bill.parse(text) catch problem { return report(2, "can't use the bill: {problem}") }
+  listed = bill.parse(text) catch problem { return report(2, "can't use the bill: {problem}") }
 
   var console = Session.new(
-    sites,
+    listed,
     Adapter { device: options.device.path(), baud: options.baud },
     options.max_bits,
   )

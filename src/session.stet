@@ -5,7 +5,7 @@ import printf
 import terminal { NoTerminal }
 import ./adapter { Adapter }
 import ./arrangement { Question }
-import ./bill { Site }
+import ./bill { Bill }
 import ./chain { MaxBits }
 import ./diagnosis { Diagnosis }
 import ./guide
@@ -31,7 +31,7 @@ const help = """
 
 // `has_failed` says whether the last attempt to measure or scan the chain went wrong.
 pub type Session {
-  sites: List<Site>,
+  bill: Bill,
   adapter: Adapter,
   max_bits: MaxBits,
   diagnosis: Diagnosis? = none,
@@ -41,8 +41,8 @@ pub type Session {
 // Why a command couldn't be carried out.
 type Refusal { reason: Text }
 
-pub fn Session.new(take sites: List<Site>, take adapter: Adapter, max_bits: MaxBits) -> Session {
-  Session { sites, adapter, max_bits }
+pub fn Session.new(take bill: Bill, take adapter: Adapter, max_bits: MaxBits) -> Session {
+  Session { bill, adapter, max_bits }
 }
 
 // Runs commands until the technician quits or the input ends.
@@ -57,7 +57,7 @@ pub fn Session.run(edit self) {
   claim never uses wording.conclusion except [Session.print_result]
 
   Console.print(
-    "The bill lists {@sites.size.with_noun("site", "sites")}. Type scan to begin, or help."
+    "The bill lists {@bill.sites.size.with_noun("site", "sites")}. Type scan to begin, or help."
   )
   var keys = Keyboard.new()
   while keys.read_command() is some(command) {
@@ -125,7 +125,7 @@ fn Session.scan(edit self) {
   claim if @diagnosis is some(current) {
     last chain.scan returned bits
       and is_split(bits, 0, current.evidence.codes)
-      and current.evidence.sites == @sites
+      and current.evidence.sites == @bill.sites
       and current.evidence.answers.is_empty()
   }
 
@@ -152,7 +152,7 @@ fn Session.scan(edit self) {
   for device, code in codes { Console.print("  device {device + 1}: {code}") }
   @has_failed = false
 
-  @diagnosis = Diagnosis.new(@sites, codes)
+  @diagnosis = Diagnosis.new(@bill.sites, codes)
   Console.print(wording.listing(@remaining(), Nat.zero()))
   @print_result()
   if guide.next_question(@remaining(), Set()) is not none {
@@ -323,7 +323,7 @@ fn Session.question_about_device(self, number: Str) -> Question {
 }
 
 fn Session.question_about_site(self, name: Str) -> Question {
-  site = @sites.find_where(listed => listed.name.equals_no_case_ascii(name))
+  site = @bill.sites.find_where(listed => listed.name.equals_no_case_ascii(name))
   :has_device(site else fail Refusal { reason: "the bill has no site named {name}" })
 }
 
