@@ -1,14 +1,20 @@
 // An arrangement says which site each device of a reading sits in. It's a walk along the bill and
 // the reading together, in which each step accounts for a site, a device or both.
-import ./bill { Site }
+import ./bill { Site, TestPoint }
 import ./reading { Code }
 
 // Sites and devices are numbered from 0, by their positions in the bill and in the reading. A
 // device that's fitted but silent isn't in the reading, and no question tells it from one that is.
 pub type Question = has_device(site: Size) | is_listed(device: Size)
 
-// All that's known about one board. `answers` has the oldest first.
-pub data Evidence { sites: List<Site>, codes: List<Code>, answers: Map<Question, Bool> = Map() }
+// All that's known about one board. `answers` has the oldest first. `probes` has how many of the
+// reading's last devices each test point saw.
+pub data Evidence {
+  sites: List<Site>,
+  codes: List<Code>,
+  answers: Map<Question, Bool> = Map(),
+  probes: Map<TestPoint, Size> = Map(),
+}
 
 // A way in which the chain differs from the bill.
 pub type Fault =
@@ -90,6 +96,24 @@ pub fn Evidence.allows(self, step: Step) -> Bool {
   })
 }
 
+// The devices from `first` up to, but not including, `end`.
+pub data Window { first: Int, end: Int }
+
+pub fn Window.has(self, device: Size) -> Bool { @first <= device < @end }
+
+// Returns the devices that the probes let this site hold.
+pub fn Evidence.window_for(self, site: Size) -> Window {
+  claim every device in 0..@codes.size { result.has(device) == may_hold(self, site, device) }
+
+  var first = 0, end = @codes.size
+  for point, seen in @probes {
+    unseen = @codes.size - seen
+    if site < point.sites_above { end = min(end, unseen) } else { first = max(first, unseen) }
+  }
+
+  Window { first, end }
+}
+
 pub fn Evidence.fault_at(self, step: Step) -> Fault? {
   require @has_room_for(step)
 
@@ -142,8 +166,36 @@ pub spec fn agrees(step: Step, answers: Map<Question, Bool>) -> Bool {
   }
 }
 
+// Whether the point would see this many devices with this one in this site: it sees the device just
+// if the site is below it.
+pub spec fn is_on_its_side(
+  evidence: Evidence,
+  site: Int,
+  device: Int,
+  point: TestPoint,
+  seen: Int,
+) -> Bool {
+  (site >= point.sites_above) == (device >= evidence.codes.size - seen)
+}
+
+pub spec fn may_hold(evidence: Evidence, site: Int, device: Int) -> Bool {
+  every point, seen in evidence.probes { is_on_its_side(evidence, site, device, point, seen) }
+}
+
+// Whether no site above the point holds a device that it saw, and no site below holds another. A
+// device that's in no site may be on either side.
+pub spec fn fits_probe(evidence: Evidence, steps: [Step], point: TestPoint, seen: Int) -> Bool {
+  every step in steps {
+    if step.move is :holds {
+      is_on_its_side(evidence, step.from.site, step.from.device, point, seen)
+    }
+  }
+}
+
 pub spec fn is_possible(evidence: Evidence, step: Step) -> Bool {
-  evidence.has_room_for(step) and agrees(step, evidence.answers)
+  evidence.has_room_for(step)
+    and agrees(step, evidence.answers)
+    and (step.move is not :holds or may_hold(evidence, step.from.site, step.from.device))
 }
 
 // Returns where a walk is after its first `count` steps.
@@ -161,7 +213,8 @@ pub spec fn is_walk(evidence: Evidence, steps: [Step]) -> Bool {
   }
 }
 
-// Whether the steps account for each site and each device, in order, and agree with every answer.
+// Whether the steps account for each site and each device, in order, and agree with every answer
+// and probe.
 pub spec fn fits(evidence: Evidence, steps: [Step]) -> Bool {
   is_walk(evidence, steps) and evidence.is_end(point_after(evidence, steps, steps.size))
 }

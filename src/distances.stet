@@ -7,19 +7,29 @@
 // Most points can't be reached without many faults, since they've passed far more sites than
 // devices, or far fewer. So it sets a limit on the faults, leaves out the points that are beyond
 // it, and doubles it until an arrangement is found.
-import ./arrangement { Evidence, Move, Point, Step, is_faulty, is_possible, start }
+import ./arrangement {
+  Evidence, Move, Point, Step, Window, is_faulty, is_possible, may_hold, start,
+}
 
 // - `expected`: for each site, and for the end, how many devices the bill has before it.
+// - `windows`: for each site, the devices that the probes let it hold.
 // - `fewest`: for each point, the fewest faults on the way to the end, or none if there's no way
 //   within the limit.
 pub type Distances {
   pub readonly evidence: Evidence,
   pub readonly limit: Int,
   expected: List<Size>,
+  windows: List<Window>,
   fewest: Map<Point, Int?>,
 }
   claim @expected.size == @evidence.sites.size + 1
   claim every site, devices in @expected { devices == expected_before(@evidence, site) }
+  claim @windows.size == @evidence.sites.size
+  claim every site, window in @windows {
+    every device in 0..@evidence.codes.size {
+      window.has(device) == may_hold(@evidence, site, device)
+    }
+  }
   claim every point, faults in @fewest { faults == fewest_within(@evidence, @limit, point) }
 
 spec fn expected_before(evidence: Evidence, site: Int) -> Int {
@@ -117,7 +127,14 @@ pub fn Distances.of(take evidence: Evidence) -> Distances {
 fn Distances.within(evidence: Evidence, limit: Int) -> Distances {
   claim identical(result.evidence, evidence) and result.limit == limit
 
-  var distances = Distances { evidence, limit, expected: expected_counts(evidence), fewest: Map() }
+  var distances = Distances {
+    evidence,
+    limit,
+    expected: expected_counts(evidence),
+    windows: List.filled_by(evidence.sites.size, site => evidence.window_for(site)),
+    fewest: Map(),
+  }
+
   for site in reverse 0..=evidence.sites.size {
     expected = distances.expected[site]
     for device in reverse max(expected - limit, 0)..=min(expected + limit, evidence.codes.size) {
@@ -171,6 +188,7 @@ pub fn Distances.at(self, point: Point) -> Int? {
 // Returns the fewest faults on the way to the end, for a walk that takes this step next.
 fn Distances.fewest_by(self, step: Step) -> Int? {
   if not @evidence.allows(step) { return none }
+  if step.move is :holds and not @windows[step.from.site].has(step.from.device) { return none }
   rest = try @at(step.to())
   if @evidence.fault_at(step) is none { rest } else { rest + 1 }
 }

@@ -1,6 +1,6 @@
 // Small generated boards, and a slow model that tries every way to put the devices in the sites.
 import ./arrangement { Evidence, Fault, Question, Step }
-import ./bill { Site }
+import ./bill { Site, TestPoint }
 import ./reading { Code }
 
 // With so few codes, devices often look alike.
@@ -14,7 +14,15 @@ pub type Few<T> = List<T> where it.size <= 5
 pub type Position = Int where 0 <= it < 5
 
 pub data Answer { is_about_site: Bool, position: Position, is_yes: Bool }
-pub data Board { sites: Few<Few<Chip>>, devices: Few<Chip>, answers: Few<Answer> }
+pub data Probe { sites_above: u8, seen: u8 }
+pub type Probes = List<Probe> where it.size <= 2
+
+pub data Board {
+  sites: Few<Few<Chip>>,
+  devices: Few<Chip>,
+  answers: Few<Answer>,
+  probes: Probes = [],
+}
 
 pub fn Board.evidence(self) -> Evidence {
   var evidence = Evidence { sites: [], codes: @devices.map(chip => chip.code) }
@@ -30,6 +38,11 @@ pub fn Board.evidence(self) -> Evidence {
     if not is_about_site and position < @devices.size {
       evidence.answers[:is_listed(position)] = is_yes
     }
+  }
+
+  for at, Probe { sites_above, seen } in @probes {
+    point = TestPoint { name: "TP{at + 1}", sites_above: Int(sites_above) % (@sites.size + 1) }
+    evidence.probes[point] = Int(seen) % (@devices.size + 1)
   }
 
   evidence
@@ -60,6 +73,16 @@ pub fn true_answer(placing: Placing, question: Question) -> Bool {
   }
 }
 
+// Whether no site above the point holds one of the last `seen` devices, and no site below holds
+// another.
+pub fn fits_probe(evidence: Evidence, placing: Placing, point: TestPoint, seen: Int) -> Bool {
+  devices = List.filled_by(evidence.codes.size, device => Content.device(device))
+  last_ones = devices.last_items(seen)
+  others = devices.filter(device => not last_ones.has(device))
+  not placing[..point.sites_above].any(content => last_ones.has(content))
+    and not placing[point.sites_above..].any(content => others.has(content))
+}
+
 pub fn faults(evidence: Evidence, placing: Placing) -> Set<Fault> {
   var found = Set<Fault>()
   for at, site in evidence.sites {
@@ -81,6 +104,7 @@ pub fn faults(evidence: Evidence, placing: Placing) -> Set<Fault> {
 pub fn remaining_placings(evidence: Evidence) -> List<Placing> {
   fitting = placings(evidence.sites.size, evidence.codes.size).filter(placing => {
     evidence.answers.all((question, is_yes) => true_answer(placing, question) == is_yes)
+      and evidence.probes.all((point, seen) => fits_probe(evidence, placing, point, seen))
   })
 
   fewest_faults(evidence, fitting)

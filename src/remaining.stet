@@ -3,8 +3,8 @@
 import big { Nat }
 import ./arrangement {
   Arrangement, Evidence, Fault, Move, Point, Question, Step, Walk, all_have, any_has, any_says,
-  fault_count, fits, has_fault, is_faulty, is_in_doubt, is_remaining, is_walk, point_after, says,
-  start,
+  fault_count, fits, fits_probe, has_fault, is_faulty, is_in_doubt, is_remaining, is_walk,
+  point_after, says, start,
 }
 import ./blame { blames_only_the_lost, has_only_lost, is_confirmed }
 import ./distances { Distances, cost, fewest_from, is_best }
@@ -193,6 +193,10 @@ pub fn Remaining.get(self, index: Nat) -> Arrangement? {
   claim if result is some(steps) { is_remaining(@evidence(), steps) }
   claim if result is some(steps) {
     every question, is_yes in @evidence().answers { not says(steps, question, not is_yes) }
+  }
+
+  claim if result is some(steps) {
+    every point, seen in @evidence().probes { fits_probe(@evidence(), steps, point, seen) }
   }
 
   claim (result is not none) == (index.value() < ways_to_end(@evidence(), start))

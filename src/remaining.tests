@@ -1,5 +1,5 @@
 import ./model { Board }
-import ./bill { Site }
+import ./bill { Site, TestPoint }
 import ./reading { Code }
 
 // A chain of bypass devices, of which only some answer.
@@ -79,4 +79,19 @@ test "a bypass device isn't blamed for a wrong device beside it" {
   board = Board { sites: [[:plain], [:plain]], devices: [:first, :plain], answers: [] }
   expect Remaining.of(board.evidence())?.verdict()
     == Verdict { certain: [:replaced(0)], possible: [] }
+}
+
+test "a probe keeps the sites on each side of it to their own devices" {
+  var evidence = copy lookalikes(3, 2).evidence()
+  evidence.probes[TestPoint { name: "TP1", sites_above: 1 }] = 2
+  expect Remaining.of(evidence)?.verdict()
+    == Verdict { certain: [], possible: [:missing(0), :silent(0)] }
+}
+
+test "a device that two adjacent points disagree on is in no site" {
+  var evidence = copy lookalikes(2, 3).evidence()
+  (upper, lower) = each((2, 1), (1, 2))
+  evidence.probes[TestPoint { name: "TP1", sites_above: 1 }] = upper
+  evidence.probes[TestPoint { name: "TP2", sites_above: 1 }] = lower
+  expect Remaining.of(evidence)?.verdict() == Verdict { certain: [:unlisted(1)], possible: [] }
 }
