@@ -7,8 +7,8 @@ import ./reading { Code }
 // device that's fitted but silent isn't in the reading, and no question tells it from one that is.
 pub type Question = has_device(site: Size) | is_listed(device: Size)
 
-// All that's known about one board. `answers` has the oldest first. `probes` has how many of the
-// reading's last devices each test point saw.
+// All that's known about one board. `probes` has how many of the reading's last devices each test
+// point saw.
 pub data Evidence {
   sites: List<Site>,
   codes: List<Code>,

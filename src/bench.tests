@@ -25,6 +25,10 @@ pub type Mishap =
   | garbles_reply
   | falls_silent
 
+// What the return lead is given, wherever it is.
+pub type View = bits(List<Bool>) | stuck(at_one: Bool) | trouble(Mishap)
+
+// - `views`: one for each scan, probe or measure, in turn. Once they run out, the last one stays.
 // - `captured`: what the devices load at a capture.
 // - `stuck_at`: what the output always reads, if the chain is open or shorted.
 // - `mishap`: happens at its first chance after `mishap_at` shifts, and is none from then on.
@@ -33,6 +37,7 @@ pub type Mishap =
 // - `next_board`: after this many captures, the devices load these bits.
 // - `next_reply`: replaces the next reply, after its tag.
 pub data Bench {
+  views: List<View> = [],
   captured: List<Bool> = [],
   stuck_at: Bool? = none,
   mishap: Mishap? = none,
@@ -53,6 +58,15 @@ fn Bench.happens(edit self, mishap: Mishap) -> Bool {
   if @mishap != mishap or @shifts < @mishap_at { return false }
   @mishap = none
   true
+}
+
+fn Bench.switch_to(edit self, view: View) {
+  @stuck_at = none
+  match view {
+    :bits(bits) => @captured = bits
+    :stuck(at_one) => @stuck_at = at_one
+    :trouble(mishap) => @mishap = mishap
+  }
 }
 
 fn Bench.clock(edit self, input: Bool) -> Bool {
@@ -102,6 +116,7 @@ pub Bench is Serial {
   fn open(edit self, _device: Path, _baud: Baud) -> Serial.open {
     expect not @is_open
     @is_open = true
+    if not @views.is_empty() { @switch_to(@views.remove(0)) }
     :opened
   }
 

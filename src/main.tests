@@ -3,7 +3,7 @@ import extra/tui
 import server/scenarios {
   CommandResult, HostProcess, becomes_true, run_command, start_command, wait, write_file,
 }
-import ./bench { Bench, Mishap }
+import ./bench { Bench, Mishap, View }
 import ./model { Chip, Few, Position }
 import ./reading { Code }
 import ./technician { Listed, Technician }
@@ -523,6 +523,161 @@ test "without a terminal, show needs a number if there's a choice" with scenario
     }
 
     expect after_scan(["ask", "y", "show"]).stdout.contains("Site  Bill")
+  })
+}
+
+const board_with_points = """
+  U1  0x4BA00477
+  TP1 point
+  U2  bypass
+  TP2 point
+  U3  bypass
+  TP3 point
+  U4  bypass
+  U5  bypass
+  TP4 point
+  U6  0x0362D093
+  """
+
+// Each command that reaches the adapter gets the next of the views.
+fn probing(views: [View], scene: fn()) {
+  on_bench(Bench { views }, () => {
+    write_file("board", board_with_points)
+    scene()
+  })
+}
+
+fn whole_chain(bypasses: Size) -> View {
+  :bits(bench.bits_of([cpu] + List.filled(bypasses, Code.bypass) + [fpga]))
+}
+
+// The last devices of such a chain.
+fn last_devices(count: Size) -> View {
+  :bits(bench.bits_of(List.filled(count - 1, Code.bypass) + [fpga]))
+}
+
+fn lead_on(place: Str) -> Text { "Is the return lead on {place}? [yes/no/skip/stop]\n" }
+
+test "a probe narrows down an extra device, and probing again replaces it" with scenarios {
+  probing([whole_chain(5), last_devices(3), last_devices(4)], () => {
+    expect run_command("board tty").stdout.starts_with("The bill lists 6 sites.")
+    expect converse(["scan"]).stdout.contains("\n5 arrangements remain:\n")
+    expect after_scan(["probe TP3", "yes", "probe tp3", "yes", "answers"]) == CommandResult {
+      stdout: """
+        Is the return lead on TP3? [yes/no/skip/stop]
+        TP3 sees 3 devices.
+        3 arrangements remain.
+        Result: ambiguous.
+          In doubt: device 2, device 3, device 4.
+        Is the return lead on TP3? [yes/no/skip/stop]
+        TP3 sees 4 devices.
+        3 arrangements remain.
+        Result: ambiguous.
+          In doubt: device 4, device 5, device 6.
+        TP3 sees 4 devices.
+
+        """,
+    }
+  })
+}
+
+test "a probe finds faults that hide each other" with scenarios {
+  probing([whole_chain(4), last_devices(2)], () => {
+    lines = after_scan(["probe TP3", "y", "list"]).stdout.lines().map(line => "{line}")
+    expect lines[2] == "12 arrangements remain." and lines[5] == "12 arrangements remain:"
+    lost = "U{each(4, 5)} is {each("missing", "fitted but silent")}"
+    extra = "device {each(2, 3, 4)} (bypass) is extra"
+    expect lines[6..].count(line => line.contains(lost) and line.contains(extra)) == 1
+  })
+}
+
+test "only yes goes on to a probe" with scenarios {
+  probing([whole_chain(3)], () => {
+    outcome = after_scan(["probe TP3", each("no", "skip", "stop"), "answers", "measure"])
+    expect outcome == CommandResult {
+      stdout: lead_on("TP3")
+        + "You've given no answers about this reading.\nThe chain is 67 bits long.\n",
+    }
+  })
+}
+
+test "a probe that ends in an error records nothing, and loses nothing" with scenarios {
+  (view, printed, reason) = each<(View, Str, Str)>(
+    // These are the last two bits of the reading, but not its last two devices.
+    (:bits([false, false]), "", "the devices that TP3 sees aren't the reading's last ones"),
+    (whole_chain(4), "", "the devices that TP3 sees aren't the reading's last ones"),
+    (:bits([true]), "The reading is 1\n", "no split fits"),
+    (:stuck(true), "", "the pattern never returned, and the output is stuck at one"),
+    (:trouble(:reports_error), "", "the adapter reported an error"),
+  )
+  probing([whole_chain(3), view], () => {
+    listed = after_scan(["list"]).stdout
+    expect listed.starts_with("8 arrangements remain:")
+    outcome = after_scan(["probe TP3", "y", "list", "answers", "scan", "n", "list"])
+    expect outcome.stdout
+      == "{lead_on("TP3")}{printed}{listed}You've given no answers about this reading.\n"
+        + "{lead_on("the output")}{listed}"
+    expect outcome.exit_code == 0 and outcome.stderr.starts_with("Error: {reason}")
+    expect outcome.stderr.lines().size == 1
+  })
+
+  probing([whole_chain(3), last_devices(2), view], () => {
+    expect after_scan(["probe TP3", "y", "probe TP3", "y", "answers"]).stdout
+      .ends_with("{lead_on("TP3")}{printed}TP3 sees 2 devices.\n")
+  })
+}
+
+test "after a probe, scan and measure ask for the lead until it's on the output" with scenarios {
+  probing([whole_chain(3), :stuck(true), whole_chain(3)], () => {
+    command = each("scan", "measure")
+    printed = converse([command]).stdout
+    typed = ["probe TP3", "y", command, each("no", "skip", "stop"), command, "y", command]
+    outcome = after_scan(typed)
+    expect outcome.stdout == lead_on("TP3") + lead_on("the output").repeat(2) + printed.repeat(2)
+    expect outcome.exit_code == 0
+  })
+}
+
+test "a probe needs a test point and a reading, and a check needs a site" with scenarios {
+  probing([whole_chain(3)], () => {
+    expect converse(["probe TP1"])
+      == CommandResult { stderr: "Error: there's no reading; type scan first.\n" }
+    expect after_scan(["probe U3", "probe TP9", "check TP3"]) == CommandResult {
+      stderr: """
+        Error: the bill has no test point named u3.
+        Error: the bill has no test point named tp9.
+        Error: the bill has no site named tp3.
+
+        """,
+    }
+  })
+}
+
+test "probes are listed and withdrawn in order with the other answers" with scenarios {
+  probing([whole_chain(3), last_devices(2), last_devices(1), last_devices(2)], () => {
+    typed = ["probe TP3", "y", "check U4", "y", "probe TP4", "y", "probe TP3", "y"]
+    expect after_scan(typed + ["answers", "undo"]).stdout.ends_with("""
+      Is a device fitted at U4? yes
+      TP4 sees 1 device.
+      TP3 sees 2 devices.
+      Withdrawn: TP3 sees 2 devices.
+      7 arrangements remain.
+      Result: ambiguous.
+        In doubt: U2, U3, U4, U5.
+
+      """)
+  })
+}
+
+test "probes are dropped when answers are" with scenarios {
+  (command, bypasses, ending) = each(
+    ("measure", 3, "The chain is 67 bits long.\nTP3 sees 2 devices.\n"),
+    ("measure", 4, "so the last reading and its answers no longer apply.\n"),
+    ("scan", 3, "You've given no answers about this reading.\n"),
+  )
+  probing([whole_chain(3), last_devices(2), whole_chain(bypasses)], () => {
+    printed = after_scan(["probe TP3", "y", command, "y", "answers"]).stdout
+    expect printed.ends_with(ending) and printed.contains("Starting over") == (command == "scan")
   })
 }
 

@@ -7,10 +7,10 @@ import ./adapter { Adapter }
 import ./arrangement { Question }
 import ./bill { Bill }
 import ./chain { MaxBits }
-import ./diagnosis { Diagnosis }
+import ./diagnosis { Diagnosis, differ_only_on }
 import ./guide
 import ./keyboard { Keyboard, Reply }
-import ./reading { is_split }
+import ./reading { Code, is_split }
 import ./remaining { Remaining }
 import ./wording
 
@@ -20,8 +20,9 @@ const help = """
   ask              answer questions until none is left that would narrow it down
   check SITE       answer the question about one site, even if it isn't in doubt
   check device N   do the same for a device of the reading
-  answers          list your answers
-  undo             withdraw your last answer
+  probe POINT      scan with the return lead on a test point
+  answers          list your answers and probes
+  undo             withdraw your last answer or probe
   list [N]         list the remaining arrangements, from number N on
   show [N]         lay out arrangement N site by site, or one from a menu
   result           name what's missing, silent or extra
@@ -29,12 +30,14 @@ const help = """
   quit             leave
   """
 
-// `has_failed` says whether the last attempt to measure or scan the chain went wrong.
+// - `is_lead_on_point`: whether the technician last said that the return lead is on a test point.
+// - `has_failed`: whether the last attempt to measure or scan the whole chain went wrong.
 pub type Session {
   bill: Bill,
   adapter: Adapter,
   max_bits: MaxBits,
   diagnosis: Diagnosis? = none,
+  is_lead_on_point: Bool = false,
   pub readonly has_failed: Bool = false,
 }
 
@@ -49,10 +52,11 @@ pub fn Session.new(take bill: Bill, take adapter: Adapter, max_bits: MaxBits) ->
 pub fn Session.run(edit self) {
   // No command has its own way to reach the chain, to make a diagnosis, to ask, record or withdraw
   // an answer, or to print a result.
-  claim never uses Adapter.pass except [Session.measure, Session.scan]
+  claim never uses Adapter.pass except [Session.measure, Session.scan, Session.offer]
   claim never uses Diagnosis.new except [Session.scan]
-  claim never uses keyboard.ask except [Session.put]
+  claim never uses keyboard.ask except [Session.put, Session.offer, Session.confirm_output]
   claim never uses Diagnosis.answer except [Session.put]
+  claim never uses Diagnosis.record_probe except [Session.offer]
   claim never uses Diagnosis.withdraw except [Session.undo]
   claim never uses wording.conclusion except [Session.print_result]
 
@@ -72,11 +76,12 @@ pub fn Session.run(edit self) {
 fn Session.run_command(edit self, words: [Str]) {
   match words {
     [] => {}
-    ["measure"] => @measure()
-    ["scan"] => @scan()
+    ["measure"] => if @confirm_output() { @measure() }
+    ["scan"] => if @confirm_output() { @scan() }
     ["ask"] => @ask()
     ["check", name] => @check(@question_about_site(name))
     ["check", "device", number] => @check(@question_about_device(number))
+    ["probe", name] => @probe(@point_named(name))
     ["answers"] => @print_answers()
     ["undo"] => @undo()
     ["list"] => Console.print(wording.listing(@remaining(), Nat.zero()))
@@ -89,7 +94,23 @@ fn Session.run_command(edit self, words: [Str]) {
   }
 }
 
+// Returns whether the return lead is on the output, and asks if it has been moved.
+fn Session.confirm_output(edit self) -> Bool {
+  claim if succeeds { result == not @is_lead_on_point }
+  claim identical(self, Session { ..old self, is_lead_on_point: @is_lead_on_point })
+  claim if old @is_lead_on_point and not @is_lead_on_point {
+    last keyboard.ask(words) returned :yes and words == "Is the return lead on the output?"
+  }
+
+  if @is_lead_on_point and keyboard.ask("Is the return lead on the output?") is :yes {
+    @is_lead_on_point = false
+  }
+
+  not @is_lead_on_point
+}
+
 fn Session.measure(edit self) {
+  proved require not @is_lead_on_point
   claim before print_length(bits) { last chain.measure returned length and length == bits }
   claim @has_failed == fails
 
@@ -119,6 +140,7 @@ fn Session.measure(edit self) {
 }
 
 fn Session.scan(edit self) {
+  proved require not @is_lead_on_point
   claim before print_length(length) { last chain.scan returned bits and bits.size == length }
 
   // A diagnosis is only ever about what this scan read, and starts with no answers.
@@ -127,6 +149,7 @@ fn Session.scan(edit self) {
       and is_split(bits, 0, current.evidence.codes)
       and current.evidence.sites == @bill.sites
       and current.evidence.answers.is_empty()
+      and current.evidence.probes.is_empty()
   }
 
   // A scan that leaves none is reported, in an error and in the exit code.
@@ -134,20 +157,14 @@ fn Session.scan(edit self) {
   claim if @has_failed { fails }
 
   // The board may have been repaired or swapped, even if it reads the same.
-  if @diagnosis.take() is some(earlier) and not earlier.evidence.answers.is_empty() {
+  if @diagnosis.take() is some(earlier) and not earlier.topics.is_empty() {
     Console.print("Starting over, without the answers about the last reading.")
   }
 
   @has_failed = true
   bits = on_bench(@adapter, () => chain.scan(@adapter, @max_bits))
   print_length(bits.size)
-  codes = reading.split(bits) else {
-    Console.print("The reading is {adapter.digits(bits)}")
-    fail Refusal {
-      reason: "no split fits, since a one bit starts an identity with fewer than 32 bits remaining",
-    }
-  }
-
+  codes = devices_in(bits)
   Console.print("One split fits the reading, with {codes.size.with_noun("device", "devices")}:")
   for device, code in codes { Console.print("  device {device + 1}: {code}") }
   @has_failed = false
@@ -177,12 +194,36 @@ fn Session.check(edit self, question: Question) {
   if @put(question) is :yes | :no { @print_progress() }
 }
 
+fn Session.probe(edit self, point: Size) {
+  if @offer(point) is :yes { @print_progress() }
+}
+
+// Asks whether the return lead is on this point of the bill, and if so, records what it sees.
+fn Session.offer(edit self, point: Size) -> Reply {
+  edit current = @current()
+  probed = @bill.points[point]
+  reply = keyboard.ask("Is the return lead on {probed.name}?")
+  if reply is not :yes { return reply }
+  @is_lead_on_point = true
+
+  // These are compared as devices, since the last bits of an identity can look like bypasses.
+  seen = devices_in(on_bench(@adapter, () => chain.scan(@adapter, @max_bits)))
+  if current.evidence.codes.last_items(seen.size) != seen {
+    fail Refusal {
+      reason: "the devices that {probed.name} sees aren't the reading's last ones; check the lead, or scan again",
+    }
+  }
+
+  Console.print(wording.sighting(probed, seen.size))
+  current.record_probe(probed, seen.size)
+  reply
+}
+
 fn Session.undo(edit self) {
   edit current = @current()
-  last = current.evidence.answers.entry_list().last()
-    else fail Refusal { reason: "there's no answer to withdraw" }
-  Console.print("Withdrawn: {wording.answered(current.evidence, last.key, last.value)}")
-  current.withdraw(last.key)
+  last = current.topics.last() else fail Refusal { reason: "there's no answer to withdraw" }
+  Console.print("Withdrawn: {wording.recalled(current.evidence, last)}")
+  current.withdraw(last)
   @print_progress()
 }
 
@@ -206,11 +247,9 @@ fn Session.print_result(self) {
 }
 
 fn Session.print_answers(self) {
-  evidence = @current().evidence
-  if evidence.answers.is_empty() { Console.print("You've given no answers about this reading.") }
-  for question, is_yes in evidence.answers {
-    Console.print(wording.answered(evidence, question, is_yes))
-  }
+  current = @current()
+  if current.topics.is_empty() { Console.print("You've given no answers about this reading.") }
+  for topic in current.topics { Console.print(wording.recalled(current.evidence, topic)) }
 }
 
 // Puts a question to the technician, and records the answer if there is one.
@@ -232,13 +271,7 @@ fn Session.put(edit self, question: Question) -> Reply {
   // The reading and the other answers stay as they were.
   claim if old @diagnosis is some(earlier) {
     @diagnosis is some(current)
-      and current.evidence.sites == earlier.evidence.sites
-      and current.evidence.codes == earlier.evidence.codes
-      and every other: Question {
-        if other != question {
-          current.evidence.answers.get(other) == earlier.evidence.answers.get(other)
-        }
-      }
+      and differ_only_on(:question(question), earlier.evidence, current.evidence)
   }
 
   edit current = @current()
@@ -325,6 +358,20 @@ fn Session.question_about_device(self, number: Str) -> Question {
 fn Session.question_about_site(self, name: Str) -> Question {
   site = @bill.sites.find_where(listed => listed.name.equals_no_case_ascii(name))
   :has_device(site else fail Refusal { reason: "the bill has no site named {name}" })
+}
+
+fn Session.point_named(self, name: Str) -> Size {
+  @bill.points.find_where(listed => listed.name.equals_no_case_ascii(name))
+    else fail Refusal { reason: "the bill has no test point named {name}" }
+}
+
+fn devices_in(bits: [Bool]) -> List<Code> {
+  reading.split(bits) else {
+    Console.print("The reading is {adapter.digits(bits)}")
+    fail Refusal {
+      reason: "no split fits, since a one bit starts an identity with fewer than 32 bits remaining",
+    }
+  }
 }
 
 fn on_bench<R: Owned>(line: Adapter, work: fn() -> R fails adapter.Problem | chain.Problem) -> R {

@@ -2,8 +2,9 @@
 import big { Nat }
 import unicode
 import ./arrangement { Evidence, Fault, Question, Step, all_have, is_in_doubt }
-import ./bill { Site }
+import ./bill { Site, TestPoint }
 import ./blame { has_only_lost, is_confirmed }
+import ./diagnosis { Topic }
 import ./remaining { Remaining }
 
 pub const page_size = 20
@@ -223,6 +224,23 @@ pub fn answered(evidence: Evidence, question: Question, is_yes: Bool) -> Text {
 
   phrasing = phrase(evidence, question)
   "{phrasing.text} {if is_yes != phrasing.is_negated { "yes" } else { "no" }}"
+}
+
+pub fn sighting(point: TestPoint, seen: Size) -> Text {
+  "{point.name} sees {seen.with_noun("device", "devices")}."
+}
+
+// Returns the recorded answer on this topic.
+pub fn recalled(evidence: Evidence, topic: Topic) -> Text {
+  match topic {
+    :question(question) => answered(
+      evidence,
+      question,
+      evidence.answers.get(question) else panic("the question has been answered"),
+    )
+    :point(point) =>
+      sighting(point, evidence.probes.get(point) else panic("the point has been probed"))
+  }
 }
 
 fn phrase_for_site(site: Site) -> Phrasing {
