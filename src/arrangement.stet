@@ -277,3 +277,14 @@ pub spec fn any_says(evidence: Evidence, question: Question, is_yes: Bool) -> Bo
 pub spec fn is_open(evidence: Evidence, question: Question) -> Bool {
   any_says(evidence, question, true) and any_says(evidence, question, false)
 }
+
+pub spec fn rules_out_any(evidence: Evidence, point: TestPoint, seen: Int) -> Bool {
+  any walk: Walk {
+    is_remaining(evidence, walk.steps) and not fits_probe(evidence, walk.steps, point, seen)
+  }
+}
+
+// Whether a probe there would rule out a remaining arrangement, whatever it saw.
+pub spec fn is_worth_probing(evidence: Evidence, point: TestPoint) -> Bool {
+  every seen: Size { rules_out_any(evidence, point, seen) }
+}

@@ -205,3 +205,18 @@ pub fn Distances.best_steps(self, from: Point) -> List<Step> {
   fewest = @at(from) else panic("a remaining arrangement stays within the limit")
   Move.all.map(move => Step { from, move }).filter(step => @fewest_by(step) == fewest)
 }
+
+// Returns the devices that a walk within the limit may have got to, when it's at this site.
+pub fn Distances.devices_at(self, site: Size) -> Window {
+  expected = @expected[site]
+  Window { first: max(expected - @limit, 0), end: min(expected + @limit, @evidence.codes.size) + 1 }
+}
+
+// Whether the fewest faults from here to the end can be had with this device in no site. Unlike a
+// step, that leaves the next sites free to be empty or silent.
+pub fn Distances.can_pass_over(self, site: Size, device: Size) -> Bool {
+  from = Point { site, device }
+  @evidence.allows(Step { from, move: :unlisted })
+    and @at(Point { site, device: device + 1 }) is some(rest)
+    and @at(from) == rest + 1
+}

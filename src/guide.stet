@@ -1,6 +1,7 @@
-// Chooses the next question to ask the technician.
+// Chooses the next question to ask the technician, and the next test point to probe.
 import big { Nat }
-import ./arrangement { Question, is_open }
+import ./arrangement { Question, is_open, is_worth_probing }
+import ./bill { TestPoint }
 import ./remaining { Remaining }
 
 // `ruled_out` is how many arrangements the question's less helpful answer would rule out.
@@ -43,4 +44,29 @@ pub fn next_question(remaining: Remaining, skipped: Set<Question>) -> Question? 
   }
 
   best?.question
+}
+
+// Returns the position of the unskipped point whose worst outcome keeps the fewest arrangements, or
+// none if that would keep them all. Ties go to the first.
+pub fn next_point(remaining: Remaining, points: [TestPoint], skipped: Set<Size>) -> Size? {
+  spec evidence = remaining.evidence()
+
+  // Each probe rules something out, whatever it sees. They come to an end, since each is new.
+  claim if result is some(at) {
+    at < points.size
+      and not skipped.has(at)
+      and is_worth_probing(evidence, points[at])
+      and not evidence.probes.has(points[at])
+  }
+
+  if points.is_empty() { return none }  // Counting takes a pass over every step.
+  kept = remaining.most_kept(points)
+  var best: Size? = none
+  for at, count in kept {
+    if skipped.has(at) or (best is some(so_far) and count.compare(kept[so_far]) >= 0) { continue }
+    best = at
+  }
+
+  chosen = try best
+  if remaining.disagree_at(points[chosen]) { chosen } else { none }
 }

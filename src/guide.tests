@@ -117,3 +117,78 @@ test "on a long board, each question divides the arrangements as counted" (
     expect picked(remaining, 0) == truth and remaining.get(Nat.from_u64(1)) is none
   }
 }
+
+// There's one before each site, and one after the last.
+fn all_points(evidence: Evidence) -> List<TestPoint> {
+  List.filled_by(evidence.sites.size + 1, at => TestPoint { name: "P{at}", sites_above: at })
+}
+
+// Expects each point's worst outcome, and the point that's offered, to be the model's.
+fn expect_best_point(remaining: Remaining, placings: [Placing], skipped: Set<Size>) {
+  evidence = remaining.evidence()
+  points = all_points(evidence)
+  expected = points.map(point => model.most_kept(evidence, placings, point))
+  expect remaining.most_kept(points) == expected.map(kept => Nat.from_u64(u64(kept)))
+  expect points.map(point => remaining.disagree_at(point))
+    == expected.map(kept => kept < placings.size)
+  expect next_point(remaining, points, skipped)
+    == model.best_point(evidence, placings, points, skipped)
+}
+
+test "the point that's offered is the one whose worst outcome keeps the fewest" (
+  board: Board,
+  skipped: model.Few<model.Position>,
+) {
+  evidence = board.evidence()
+  remaining = Remaining.of(evidence) else return
+  expect_best_point(
+    remaining,
+    model.remaining_placings(evidence),
+    Set.of(skipped.map(at => Size(at))),
+  )
+}
+
+test "an extra device beside empty spares may be on either side of a point among them" {
+  sites: model.Few<model.Few<Chip>> = [[:plain], [], [], [:plain]]
+  devices = List.filled(each(2..=5), Chip.plain)
+  var evidence = Board { sites, devices, answers: [] }.evidence()
+  if each<Bool?>(none, false, true) is some(is_listed) {
+    evidence.answers[:is_listed(each(0..devices.size))] = is_listed
+  }
+
+  expect_best_point(remaining_of(evidence), model.remaining_placings(evidence), Set())
+}
+
+// Returns none if there are too many to compare one by one.
+fn all_listed(remaining: Remaining) -> List<Placing>? {
+  count = try remaining.count().to_u64()
+  if count > 100 { return none }
+  List.filled_by(Int(count), at => picked(remaining, u16(at)))
+}
+
+test "on a long board, true probes run out, and each rules out something but the truth" (
+  seed: u32,
+  pick: u16,
+) {
+  var evidence = long_board(seed), remaining = remaining_of(evidence)
+  truth = picked(remaining, pick)
+  points = all_points(evidence)
+  loop {
+    if all_listed(remaining) is some(placings) {
+      expect placings.has(truth)
+      expect_best_point(remaining, placings, Set())
+    }
+
+    point = points[next_point(remaining, points, Set()) else return]
+    expect not evidence.probes.has(point)
+    outcomes = List
+      .filled_by(evidence.codes.size + 1, seen => seen)
+      .filter(seen => model.fits_probe(evidence, truth, point, seen))
+    evidence.probes[point] = outcomes[Int(pick) % outcomes.size]
+
+    narrowed = remaining_of(evidence)
+    worst = remaining.most_kept([point])[0]
+    expect narrowed.count().compare(worst) <= 0 and worst.compare(remaining.count()) < 0
+    remaining = narrowed
+  }
+}

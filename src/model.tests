@@ -115,6 +115,32 @@ pub fn fewest_faults(evidence: Evidence, fitting: [Placing]) -> List<Placing> {
   fitting.filter(placing => faults(evidence, placing).size == fewest)
 }
 
+// How many of the placings the point's worst outcome keeps.
+pub fn most_kept(evidence: Evidence, remaining: [Placing], point: TestPoint) -> Int {
+  var most = 0
+  for seen in 0..=evidence.codes.size {
+    most = max(most, remaining.count(placing => fits_probe(evidence, placing, point, seen)))
+  }
+
+  most
+}
+
+// The position of the point that `bisect` should offer, if there's a reading.
+pub fn best_point(
+  evidence: Evidence,
+  remaining: [Placing],
+  points: [TestPoint],
+  skipped: Set<Size>,
+) -> Size? {
+  for kept in 0..remaining.size {
+    for at, point in points {
+      if not skipped.has(at) and most_kept(evidence, remaining, point) == kept { return at }
+    }
+  }
+
+  none
+}
+
 pub fn placing_of(evidence: Evidence, steps: [Step]) -> Placing {
   var placing: Placing = List.filled(evidence.sites.size, Content.nothing)
   for step in steps {

@@ -2,10 +2,11 @@
 // them takes, which stays small however many of them there are.
 import big { Nat }
 import ./arrangement {
-  Arrangement, Evidence, Fault, Move, Point, Question, Step, Walk, all_have, any_has, any_says,
-  fault_count, fits, fits_probe, has_fault, is_faulty, is_in_doubt, is_remaining, is_walk,
-  point_after, says, start,
+  Arrangement, Evidence, Fault, Move, Point, Question, Step, Walk, Window, all_have, any_has,
+  any_says, fault_count, fits, fits_probe, has_fault, is_faulty, is_in_doubt, is_remaining, is_walk,
+  is_worth_probing, rules_out_any, point_after, says, start,
 }
+import ./bill { TestPoint }
 import ./blame { blames_only_the_lost, has_only_lost, is_confirmed }
 import ./distances { Distances, cost, fewest_from, is_best }
 
@@ -277,6 +278,13 @@ fn Remaining.next_step(self, from: Point, edit to_skip: Nat) -> Step {
   panic("the ways from a point are the sum of the ways after each of its steps")
 }
 
+// Counts the ways to begin a remaining arrangement, up to each point that one passes.
+fn Remaining.ways_to(self) -> Map<Point, Nat> {
+  var ways = Map.of_pairs([(start, Nat.from_u64(1))])
+  for step in @steps { add_ways(edit ways, step.to(), ways_at(ways, step.from)) }
+  ways
+}
+
 // Returns how many arrangements would answer yes to each question, if any would.
 pub fn Remaining.yes_counts(self) -> Map<Question, Nat> {
   claim every question: Question {
@@ -285,17 +293,16 @@ pub fn Remaining.yes_counts(self) -> Map<Question, Nat> {
     any_says_if_a_step_says(self, question, true)
   }
 
-  var ways_to = Map.of_pairs([(start, Nat.from_u64(1))]), counts = Map<Question, Nat>()
+  ways_to = @ways_to()
+  var counts = Map<Question, Nat>()
   for at, step in @steps {
     invariant every question: Question {
       counts.has(question) == says(@steps[..at], question, true)
     }
 
-    ways_before = ways_at(ways_to, step.from)
-    add_ways(edit ways_to, step.to(), ways_before)
     if step.move is :empty | :unlisted { continue }
 
-    ways_through = ways_before.mul(ways_at(@ways_from, step.to()))
+    ways_through = ways_at(ways_to, step.from).mul(ways_at(@ways_from, step.to()))
     for question in step.from.questions() {
       if step.answer_to(question) == true { add_ways(edit counts, question, ways_through) }
     }
@@ -324,6 +331,54 @@ pub fn Remaining.denied_questions(self) -> Set<Question> {
   }
 
   denied
+}
+
+// Returns, for each test point, how many arrangements the worst outcome of a probe there would
+// keep.
+pub fn Remaining.most_kept(self, points: [TestPoint]) -> List<Nat> {
+  claim result.size == points.size
+
+  ways_to = @ways_to()
+  points.map(point => @most_kept_at(point.sites_above, ways_to))
+}
+
+// An outcome says which device is the first that the point sees. The arrangements that it keeps are
+// each way to place the earlier devices above the point, with each way to place the rest below it.
+//
+// A walk gets to `site` just after the last device that a site above holds. If unlisted devices
+// come next, it also fits the outcomes that put those above the point, so its ways are carried past
+// them. An outcome at which no walk arrives only keeps some of those that the one before it keeps.
+fn Remaining.most_kept_at(self, site: Size, ways_to: Map<Point, Nat>) -> Nat {
+  var most = Nat.zero(), ways_above = Nat.zero()
+  Window { first, end } = @distances.devices_at(site)
+  for device in first..end {
+    if ways_to.get(Point { site, device }) is some(arriving) {
+      ways_above = ways_above.add(arriving)
+      kept = ways_above.mul(ways_at(@ways_from, Point { site, device }))
+      if kept.compare(most) > 0 { most = kept }
+    }
+
+    if not @distances.can_pass_over(site, device) { ways_above = Nat.zero() }
+  }
+
+  most
+}
+
+// Whether the arrangements disagree on what the point sees, so that no outcome would keep them all.
+pub fn Remaining.disagree_at(self, point: TestPoint) -> Bool {
+  claim result == is_worth_probing(@evidence(), point)
+
+  var last_above = -1, first_below = @evidence().codes.size
+  for step in @steps {
+    if step.move is not :holds { continue }
+    if step.from.site < point.sites_above {
+      last_above = max(last_above, step.from.device)
+    } else {
+      first_below = min(first_below, step.from.device)
+    }
+  }
+
+  first_below <= last_above
 }
 
 // `certain` has the faults that every remaining arrangement has, and `possible` has those that only

@@ -21,6 +21,7 @@ const help = """
   check SITE       answer the question about one site, even if it isn't in doubt
   check device N   do the same for a device of the reading
   probe POINT      scan with the return lead on a test point
+  bisect           probe one point after another, while that would narrow it down
   answers          list your answers and probes
   undo             withdraw your last answer or probe
   list [N]         list the remaining arrangements, from number N on
@@ -82,6 +83,7 @@ fn Session.run_command(edit self, words: [Str]) {
     ["check", name] => @check(@question_about_site(name))
     ["check", "device", number] => @check(@question_about_device(number))
     ["probe", name] => @probe(@point_named(name))
+    ["bisect"] => @bisect()
     ["answers"] => @print_answers()
     ["undo"] => @undo()
     ["list"] => Console.print(wording.listing(@remaining(), Nat.zero()))
@@ -175,6 +177,8 @@ fn Session.scan(edit self) {
   if guide.next_question(@remaining(), Set()) is not none {
     Console.print("Type ask to narrow it down.")
   }
+
+  if @next_point(Set()) is not none { Console.print("Type bisect to probe for it.") }
 }
 
 fn Session.ask(edit self) {
@@ -196,6 +200,23 @@ fn Session.check(edit self, question: Question) {
 
 fn Session.probe(edit self, point: Size) {
   if @offer(point) is :yes { @print_progress() }
+}
+
+fn Session.bisect(edit self) {
+  var skipped = Set<Size>()
+  while @next_point(skipped) is some(point) {
+    match @offer(point) {
+      :yes => Console.print("{wording.count(@remaining())}.")
+      :no | :skip => skipped.add(point)
+      :stop => break
+    }
+  }
+
+  @print_result()
+}
+
+fn Session.next_point(self, skipped: Set<Size>) -> Size? {
+  guide.next_point(@remaining(), @bill.points, skipped)
 }
 
 // Asks whether the return lead is on this point of the bill, and if so, records what it sees.
