@@ -19,6 +19,11 @@ pub data TestPoint { name: Text, sites_above: Size }
 // Both lists start nearest the chain's output.
 pub data Bill { sites: List<Site>, points: List<TestPoint> = [] }
 
+// Returns the length in bits if each device gives its longest code.
+pub fn Bill.longest_chain(self) -> Int {
+  @sites.filter_map(site => site.codes.map(code => code.width()).max()).sum()
+}
+
 pub type Problem =
   | no_sites
   | malformed(line: Int)

@@ -8,7 +8,7 @@ pub type Identity = u32 where it % 2 == 1
 // What one device puts into a reading.
 pub type Code = bypass | identity(Identity)
 
-fn Code.width(self) -> Int {
+pub fn Code.width(self) -> Int {
   if self is :bypass { 1 } else { identity_bits }
 }
 
