@@ -5,7 +5,8 @@ import printf
 import terminal { NoTerminal }
 import ./adapter { Adapter }
 import ./arrangement { Question }
-import ./bill { Bill }
+import ./bill { Bill, TestPoint }
+import ./broken_chain { BrokenChain, shows_break }
 import ./chain { MaxBits }
 import ./diagnosis { Diagnosis, differ_only_on }
 import ./guide
@@ -26,10 +27,23 @@ const help = """
   undo             withdraw your last answer or probe
   list [N]         list the remaining arrangements, from number N on
   show [N]         lay out arrangement N site by site, or one from a menu
-  result           name what's missing, silent or extra
+  result           name what's missing, silent or extra, or where the chain is broken
   help             show this
   quit             leave
   """
+
+const bisect_advice = "Type bisect to probe for it."
+
+// What the last scan found, with the answers about it.
+type Finding = nothing | reading(Diagnosis) | broken(BrokenChain)
+
+fn Finding.has_answers(self) -> Bool {
+  match self {
+    :nothing => false
+    :reading(current) => not current.topics.is_empty()
+    :broken(broken) => not broken.probes.is_empty()
+  }
+}
 
 // - `is_lead_on_point`: whether the technician last said that the return lead is on a test point.
 // - `has_failed`: whether the last attempt to measure or scan the whole chain went wrong.
@@ -37,13 +51,16 @@ pub type Session {
   bill: Bill,
   adapter: Adapter,
   max_bits: MaxBits,
-  diagnosis: Diagnosis? = none,
+  finding: Finding = :nothing,
   is_lead_on_point: Bool = false,
   pub readonly has_failed: Bool = false,
 }
 
-// Why a command couldn't be carried out.
-type Refusal { reason: Text }
+// Why a command couldn't be carried out, and what to try next.
+type Refusal { reason: Text, advice: Text? = none }
+
+const no_reading = Refusal { reason: "there's no reading; type scan first" }
+const no_answer = Refusal { reason: "there's no answer to withdraw" }
 
 pub fn Session.new(take bill: Bill, take adapter: Adapter, max_bits: MaxBits) -> Session {
   Session { bill, adapter, max_bits }
@@ -55,11 +72,15 @@ pub fn Session.run(edit self) {
   // an answer, or to print a result.
   claim never uses Adapter.pass except [Session.measure, Session.scan, Session.offer]
   claim never uses Diagnosis.new except [Session.scan]
+  claim never uses BrokenChain.new except [Session.scan]
   claim never uses keyboard.ask except [Session.put, Session.offer, Session.confirm_output]
   claim never uses Diagnosis.answer except [Session.put]
   claim never uses Diagnosis.record_probe except [Session.offer]
+  claim never uses BrokenChain.record_probe except [Session.offer]
   claim never uses Diagnosis.withdraw except [Session.undo]
+  claim never uses BrokenChain.withdraw except [Session.undo, BrokenChain.record_probe]
   claim never uses wording.conclusion except [Session.print_result]
+  claim never uses wording.break_location except [Session.print_result]
 
   Console.print(
     "The bill lists {@bill.sites.size.with_noun("site", "sites")}. Type scan to begin, or help."
@@ -68,8 +89,16 @@ pub fn Session.run(edit self) {
   while keys.read_command() is some(command) {
     words = command.words().list()
     if words is ["quit"] { return }
-    @run_command(words) catch Refusal(refusal) {
-      io.print_error("Error: {printf.replace_control_chars(refusal.reason)}.")
+    @run_command(words) catch problem {
+      match problem {
+        Refusal(refusal) => {
+          print_error(refusal.reason)
+          if refusal.advice is some(advice) { Console.print(advice) }
+        }
+        adapter.Problem(cause) => print_error(cause.text())
+        chain.Problem(cause) => print_error(cause.text())
+        else => fail problem
+      }
     }
   }
 }
@@ -118,26 +147,39 @@ fn Session.measure(edit self) {
 
   // No arrangement is kept that doesn't fit the length just given, and no answer is lost otherwise.
   claim every bits: List<Bool> {
-    if succeeds and old @diagnosis is some(earlier) and is_split(bits, 0, earlier.evidence.codes) {
+    if succeeds
+        and old @finding is :reading(earlier)
+        and is_split(bits, 0, earlier.evidence.codes) {
       last chain.measure returned length
         and if length == bits.size {
-          identical(@diagnosis, old @diagnosis)
+          identical(@finding, old @finding)
         } else {
-          @diagnosis is none
+          @finding is :nothing
         }
     }
   }
 
-  claim if fails or old @diagnosis is none { identical(@diagnosis, old @diagnosis) }
+  claim if fails { identical(@finding, old @finding) }
+
+  // A chain that can be measured isn't broken.
+  claim if succeeds and old @finding is not :reading(_) { @finding is :nothing }
 
   @has_failed = true
-  measured = on_bench(@adapter, () => chain.measure(@adapter, @max_bits))
+  measured = @adapter.while_open(() => chain.measure(@adapter, @max_bits))
   print_length(measured)
   @has_failed = false
 
-  if @diagnosis is some(current) and reading.length_of(current.evidence.codes) != measured {
-    @diagnosis = none
+  if @finding is :reading(current) and reading.length_of(current.evidence.codes) != measured {
+    @finding = :nothing
     Console.print("The chain has changed, so the last reading and its answers no longer apply.")
+  }
+
+  if @finding is :broken(_) {
+    if @finding.has_answers() {
+      Console.print("The chain has changed, so the probes no longer apply.")
+    }
+
+    @finding = :nothing
   }
 }
 
@@ -146,7 +188,7 @@ fn Session.scan(edit self) {
   claim before print_length(length) { last chain.scan returned bits and bits.size == length }
 
   // A diagnosis is only ever about what this scan read, and starts with no answers.
-  claim if @diagnosis is some(current) {
+  claim if @finding is :reading(current) {
     last chain.scan returned bits
       and is_split(bits, 0, current.evidence.codes)
       and current.evidence.sites == @bill.sites
@@ -155,37 +197,54 @@ fn Session.scan(edit self) {
   }
 
   // A scan that leaves none is reported, in an error and in the exit code.
-  claim @has_failed == (@diagnosis is none)
+  claim @has_failed == (@finding is not :reading(_))
   claim if @has_failed { fails }
 
+  // A chain is only taken to be broken if this scan showed a break, and starts with no probes.
+  claim if @finding is :broken(broken) {
+    broken.probes.is_empty()
+      and broken.point_count == @bill.points.size
+      and any chain.scan failed chain.Problem(problem) { shows_break(problem, @bill, @max_bits) }
+  }
+
   // The board may have been repaired or swapped, even if it reads the same.
-  if @diagnosis.take() is some(earlier) and not earlier.topics.is_empty() {
+  if replace(edit @finding, :nothing).has_answers() {
     Console.print("Starting over, without the answers about the last reading.")
   }
 
   @has_failed = true
-  bits = on_bench(@adapter, () => chain.scan(@adapter, @max_bits))
+  bits = @read_chain() catch chain.Problem(problem) {
+    if @bill.points.is_empty() or not shows_break(problem, @bill, @max_bits) { fail problem }
+    @finding = :broken(BrokenChain.new(@bill.points.size))
+    fail Refusal { reason: problem.text(), advice: bisect_advice }
+  }
+
   print_length(bits.size)
   codes = devices_in(bits)
   Console.print("One split fits the reading, with {codes.size.with_noun("device", "devices")}:")
   for device, code in codes { Console.print("  device {device + 1}: {code}") }
   @has_failed = false
 
-  @diagnosis = Diagnosis.new(@bill.sites, codes)
+  @finding = :reading(Diagnosis.new(@bill.sites, codes))
   Console.print(wording.listing(@remaining(), Nat.zero()))
   @print_result()
   if guide.next_question(@remaining(), Set()) is not none {
     Console.print("Type ask to narrow it down.")
   }
 
-  if @next_point(Set()) is not none { Console.print("Type bisect to probe for it.") }
+  if @next_point(Set()) is not none { Console.print(bisect_advice) }
+}
+
+// Scans whatever is between the input and the return lead.
+fn Session.read_chain(self) -> List<Bool> {
+  @adapter.while_open(() => chain.scan(@adapter, @max_bits))
 }
 
 fn Session.ask(edit self) {
   var skipped = Set<Question>()
   while guide.next_question(@remaining(), skipped) is some(question) {
     match @put(question) {
-      :yes | :no => Console.print("{wording.count(@remaining())}.")
+      :yes | :no => @print_count()
       :skip => skipped.add(question)
       :stop => break
     }
@@ -206,7 +265,7 @@ fn Session.bisect(edit self) {
   var skipped = Set<Size>()
   while @next_point(skipped) is some(point) {
     match @offer(point) {
-      :yes => Console.print("{wording.count(@remaining())}.")
+      :yes => @print_count()
       :no | :skip => skipped.add(point)
       :stop => break
     }
@@ -216,19 +275,25 @@ fn Session.bisect(edit self) {
 }
 
 fn Session.next_point(self, skipped: Set<Size>) -> Size? {
+  if @finding is :broken(broken) { return broken.next_point(skipped) }
   guide.next_point(@remaining(), @bill.points, skipped)
 }
 
 // Asks whether the return lead is on this point of the bill, and if so, records what it sees.
 fn Session.offer(edit self, point: Size) -> Reply {
-  edit current = @current()
-  probed = @bill.points[point]
-  reply = keyboard.ask("Is the return lead on {probed.name}?")
+  if @finding is :nothing { fail no_reading }
+  reply = keyboard.ask("Is the return lead on {@bill.points[point].name}?")
   if reply is not :yes { return reply }
   @is_lead_on_point = true
 
+  if @finding is :broken(_) { @test_liveness(point) } else { @count_devices(@bill.points[point]) }
+  reply
+}
+
+fn Session.count_devices(edit self, probed: TestPoint) {
   // These are compared as devices, since the last bits of an identity can look like bypasses.
-  seen = devices_in(on_bench(@adapter, () => chain.scan(@adapter, @max_bits)))
+  seen = devices_in(@read_chain())
+  edit current = @current()
   if current.evidence.codes.last_items(seen.size) != seen {
     fail Refusal {
       reason: "the devices that {probed.name} sees aren't the reading's last ones; check the lead, or scan again",
@@ -237,40 +302,94 @@ fn Session.offer(edit self, point: Size) -> Reply {
 
   Console.print(wording.sighting(probed, seen.size))
   current.record_probe(probed, seen.size)
-  reply
+}
+
+fn Session.test_liveness(edit self, point: Size) {
+  is_live = @is_live_at_lead()
+  Console.print(wording.liveness(@bill.points[point], is_live))
+  :broken(broken) = edit @finding else panic("the chain is broken")
+  broken.record_probe(point, is_live)
+}
+
+fn Session.is_live_at_lead(self) -> Bool {
+  bits = @read_chain() catch chain.Problem(problem) {
+    if shows_break(problem, @bill, @max_bits) { return false }
+    fail problem
+  }
+
+  _ = devices_in(bits)  // Bits that have no split fail a probe, as they do a scan.
+  true
 }
 
 fn Session.undo(edit self) {
-  edit current = @current()
-  last = current.topics.last() else fail Refusal { reason: "there's no answer to withdraw" }
-  Console.print("Withdrawn: {wording.recalled(current.evidence, last)}")
-  current.withdraw(last)
+  if edit @finding is :broken(broken) {
+    last = broken.probes.entry_list().last() else fail no_answer
+    Console.print("Withdrawn: {wording.liveness(@bill.points[last.key], last.value)}")
+    broken.withdraw(last.key)
+    if broken.probes.is_empty() { return }  // There's no result without one.
+  } else {
+    edit current = @current()
+    last = current.topics.last() else fail no_answer
+    Console.print("Withdrawn: {wording.recalled(current.evidence, last)}")
+    current.withdraw(last)
+  }
+
   @print_progress()
 }
 
+fn Session.print_count(self) {
+  if @finding is :reading(_) { Console.print("{wording.count(@remaining())}.") }
+}
+
 fn Session.print_progress(self) {
-  Console.print("{wording.count(@remaining())}.")
+  @print_count()
   @print_result()
 }
 
 fn Session.print_result(self) {
   // What's printed is the conclusion from this reading and the answers as they now stand.
-  claim if succeeds {
-    @diagnosis is some(current)
-      and current.remaining is some(remaining)
+  claim if succeeds and @finding is :reading(current) {
+    current.remaining is some(remaining)
       and io.printed() == wording.conclusion(remaining).bytes + ['\n']
   }
 
-  claim succeeds == (@diagnosis is some(current) and current.remaining is not none)
+  // For a broken chain, it's the stretch that the probes leave.
+  claim if succeeds and @finding is :broken(broken) {
+    broken.stretch() is some(stretch)
+      and io.printed() == wording.break_location(@bill, stretch).bytes + ['\n']
+  }
+
+  claim succeeds == match @finding {
+    :nothing => false
+    :reading(current) => current.remaining is not none
+    :broken(broken) => not broken.probes.is_empty() and broken.stretch() is not none
+  }
+
   claim if fails { Console.print never called }
 
-  Console.print(wording.conclusion(@remaining()))
+  if @finding is :broken(broken) and not broken.probes.is_empty() {
+    stretch = broken.stretch() else fail Refusal {
+      reason: "no break fits your answers, since a live point is above a dead one; see answers, and then undo or probe one",
+    }
+
+    Console.print(wording.break_location(@bill, stretch))
+  } else {
+    Console.print(wording.conclusion(@remaining()))
+  }
 }
 
 fn Session.print_answers(self) {
-  current = @current()
-  if current.topics.is_empty() { Console.print("You've given no answers about this reading.") }
-  for topic in current.topics { Console.print(wording.recalled(current.evidence, topic)) }
+  match @finding {
+    :nothing => fail no_reading
+    :reading(current) => for topic in current.topics {
+      Console.print(wording.recalled(current.evidence, topic))
+    }
+    :broken(broken) => for point, is_live in broken.probes {
+      Console.print(wording.liveness(@bill.points[point], is_live))
+    }
+  }
+
+  if not @finding.has_answers() { Console.print("You've given no answers about this reading.") }
 }
 
 // Puts a question to the technician, and records the answer if there is one.
@@ -280,18 +399,18 @@ fn Session.put(edit self, question: Question) -> Reply {
   // What's recorded is what the reply means, for the question as it was worded.
   claim if succeeds and result is :yes | :no {
     last keyboard.ask(words) returned reply
-      and @diagnosis is some(current)
+      and @finding is :reading(current)
       and current.evidence.answers.get(question) is some(recorded)
       and wording.means(current.evidence, words, reply is :yes, question, recorded)
   }
 
   // No yes or no is dropped, and nothing else is taken for one.
   claim if succeeds { last keyboard.ask returned reply and reply == result }
-  claim if fails or result is :skip | :stop { identical(@diagnosis, old @diagnosis) }
+  claim if fails or result is :skip | :stop { identical(@finding, old @finding) }
 
   // The reading and the other answers stay as they were.
-  claim if old @diagnosis is some(earlier) {
-    @diagnosis is some(current)
+  claim if old @finding is :reading(earlier) {
+    @finding is :reading(current)
       and differ_only_on(:question(question), earlier.evidence, current.evidence)
   }
 
@@ -308,7 +427,7 @@ fn Session.put(edit self, question: Question) -> Reply {
 fn Session.show_from_menu(self) {
   // A menu has every arrangement, or else it says how many there are.
   claim before keyboard.choose(title, offered) {
-    @diagnosis is some(current)
+    @finding is :reading(current)
       and current.remaining is some(listed)
       and (offered.size == listed.count().value()
         or title.contains(decimal(listed.count().value())))
@@ -333,7 +452,7 @@ fn Session.show(self, position: Nat) {
 }
 
 fn Session.current(self) -> edit Diagnosis fails Refusal {
-  edit current = @diagnosis else fail Refusal { reason: "there's no reading; type scan first" }
+  :reading(current) = edit @finding else fail no_reading
   current
 }
 
@@ -352,7 +471,7 @@ fn Session.arrangement_numbered(self, number: Str) -> Nat {
   // Each number from 1 to the count stands for the arrangement at that place in the list.
   claim every typed: Nat {
     if number == decimal(typed.value())
-        and @diagnosis is some(current)
+        and @finding is :reading(current)
         and current.remaining is some(listed) {
       succeeds == (1 <= typed.value() <= listed.count().value())
         and if succeeds { result.value() == typed.value() - 1 }
@@ -395,15 +514,8 @@ fn devices_in(bits: [Bool]) -> List<Code> {
   }
 }
 
-fn on_bench<R: Owned>(line: Adapter, work: fn() -> R fails adapter.Problem | chain.Problem) -> R {
-  line.while_open(work) catch problem {
-    fail Refusal {
-      reason: match problem {
-        adapter.Problem(cause) => cause.text()
-        chain.Problem(cause) => cause.text()
-      },
-    }
-  }
+fn print_error(reason: Str) {
+  io.print_error("Error: {printf.replace_control_chars(reason)}.")
 }
 
 fn print_length(bits: Int) {

@@ -2,8 +2,9 @@
 import big { Nat }
 import unicode
 import ./arrangement { Evidence, Fault, Question, Step, all_have, is_in_doubt }
-import ./bill { Site, TestPoint }
+import ./bill { Bill, Site, TestPoint }
 import ./blame { has_only_lost, is_confirmed }
+import ./broken_chain { Stretch }
 import ./diagnosis { Topic }
 import ./remaining { Remaining }
 
@@ -228,6 +229,19 @@ pub fn answered(evidence: Evidence, question: Question, is_yes: Bool) -> Text {
 
 pub fn sighting(point: TestPoint, seen: Size) -> Text {
   "{point.name} sees {seen.with_noun("device", "devices")}."
+}
+
+pub fn liveness(point: TestPoint, is_live: Bool) -> Text {
+  "{point.name} is {if is_live { "live" } else { "dead" }}."
+}
+
+pub fn break_location(bill: Bill, stretch: Stretch) -> Text {
+  dead = bill.points[..stretch.first].last()
+  live = bill.points[stretch.last..].first()
+  between = "between {dead?.name else "the output"} and {live?.name else "the input"}"
+  sites = bill.sites[(dead?.sites_above else 0)..(live?.sites_above else bill.sites.size)]
+  at = if sites.is_empty() { "" } else { ", at {sites.map(site => site.name).join(", ")}" }
+  "Result: the chain is broken {between}{at}."
 }
 
 // Returns the recorded answer on this topic.

@@ -3,10 +3,10 @@ import ./guide
 import ./model { Chip, Few }
 
 // Each site's chip, or none for a spare.
-type Bill = List<Chip?> where 1 <= it.size <= 24
+type Chips = List<Chip?> where 1 <= it.size <= 24
 
 // A board that's as its bill says, except that the site `lost` is empty or has a silent device.
-data OneFault { bill: Bill, lost: Size, is_silent: Bool }
+data OneFault { bill: Chips, lost: Size, is_silent: Bool }
 
 fn OneFault.scanned(self) -> Diagnosis {
   var sites = List<Site>(), codes = List<Chip>()
@@ -53,7 +53,7 @@ fn OneFault.expect_no_wrong_blame(self, current: Diagnosis) {
 }
 
 test "one missing or silent device never gets another fault named" (
-  sites: Bill,
+  sites: Chips,
   lost: u8,
   is_silent: Bool,
   checks: Few<u8>,
