@@ -1,4 +1,5 @@
 // A fake adapter, with a board on it.
+import io
 import tasks
 import ./adapter { Adapter, Baud, Serial }
 import ./reading { Code }
@@ -29,6 +30,7 @@ pub type Mishap =
 pub type View = bits(List<Bool>) | stuck(at_one: Bool) | trouble(Mishap)
 
 // - `views`: one for each scan, probe or measure, in turn. Once they run out, the last one stays.
+// - `view_file`: has the bits to give instead, as digits, for a test that decides as it goes.
 // - `captured`: what the devices load at a capture.
 // - `stuck_at`: what the output always reads, if the chain is open or shorted.
 // - `mishap`: happens at its first chance after `mishap_at` shifts, and is none from then on.
@@ -38,6 +40,7 @@ pub type View = bits(List<Bool>) | stuck(at_one: Bool) | trouble(Mishap)
 // - `next_reply`: replaces the next reply, after its tag.
 pub data Bench {
   views: List<View> = [],
+  view_file: Path? = none,
   captured: List<Bool> = [],
   stuck_at: Bool? = none,
   mishap: Mishap? = none,
@@ -122,6 +125,11 @@ pub Bench is Serial {
 
   fn write_line(edit self, line: Str) -> Serial.write_line {
     expect @is_open
+    if @view_file is some(file) {
+      digits = io.read(file) catch _ { panic("the test has written the file") }
+      @captured = digits.map(digit => digit == '1')
+    }
+
     (tag, some(command)) = line.cut(' ') else panic("no tag")
     reply = @run(command)
     @unread.push("{tag} {@next_reply.take() else reply}")

@@ -3,7 +3,9 @@ import extra/tui
 import server/scenarios {
   CommandResult, HostProcess, becomes_true, run_command, start_command, wait, write_file,
 }
+import ./adapter
 import ./bench { Bench, Mishap, View }
+import ./bill { TestPoint }
 import ./model { Chip, Few, Position }
 import ./reading { Code }
 import ./technician { Listed, Technician }
@@ -1004,10 +1006,15 @@ table Typed | line: Str | is_yes: Bool? {
   skip      | "skip"    | none
 }
 
+// The reply about the lead, and how many of the chain's last devices it then sees.
+data Probing { typed: Typed, seen: u8 }
+
 type Action =
   | ask(Few<Typed>)
   | check_site(Position, Typed)
   | check_device(Position, Typed)
+  | probe(Position, Probing)
+  | bisect(Few<Probing>)
   | undo
   | scan
 
@@ -1082,6 +1089,70 @@ fn check_one(
   }
 }
 
+fn show_to_lead(devices: [Chip]) {
+  write_file("view", adapter.digits(bench.bits_of(devices.map(chip => chip.code))))
+}
+
+// Replies about the lead, and returns the lines that follow what the point sees.
+fn probe_one(
+  console: HostProcess,
+  edit person: Technician,
+  at: Size,
+  probing: Probing,
+) -> List<Text> {
+  seen = Int(probing.seen) % (person.chain.size + 1)
+  show_to_lead(person.chain.last_items(seen))
+  var lines = type_line(console, probing.typed.line)
+  if probing.typed.is_yes == true {
+    person.probe(person.points[at], seen)
+    expect person.answers_in_words().last() == lines.remove(0)
+  }
+
+  lines
+}
+
+fn bisect(console: HostProcess, edit person: Technician, probings: [Probing]) {
+  var lines = type_line(console, "bisect"), skipped = Set<Size>(), left = copy probings
+  while person.best_point(skipped) is some(at) {
+    expect lines == ["Is the return lead on {person.points[at].name}?{choices}"]
+    probing = left.pop() else {
+      lines = type_line(console, "stop")
+      break
+    }
+
+    earlier = person.remaining()
+    lines = probe_one(console, edit person, at, probing)
+    if probing.typed.is_yes != true {
+      skipped.add(at)
+    } else if not person.remaining().is_empty() {
+      expect not Set.of(person.remaining()).has_all(Set.of(earlier))
+      expect lines.remove(0) == "{person.count_in_words()}."
+    }
+  }
+
+  if person.remaining().is_empty() {
+    expect lines == [none_fits]
+  } else {
+    person.expect_result(lines)
+  }
+}
+
+fn scan(console: HostProcess, edit person: Technician) {
+  show_to_lead(person.chain)
+  var lines = type_line(console, "scan")
+  if person.has_moved_lead {
+    expect lines == ["Is the return lead on the output?{choices}"]
+    lines = type_line(console, "yes")
+  }
+
+  person.given.clear()
+  person.has_moved_lead = false
+  if person.best_point(Set()) is not none { expect lines.pop() == "Type bisect to probe for it." }
+  lines.retain(line => not line.starts_with("Type ask"))
+  result_at = lines.find_where(line => line.starts_with("Result: ")) else panic("no result")
+  person.expect_result(lines[result_at..])
+}
+
 fn carry_out(console: HostProcess, edit person: Technician, action: Action) {
   match action {
     :ask(replies) => answer_questions(console, edit person, replies)
@@ -1093,24 +1164,31 @@ fn carry_out(console: HostProcess, edit person: Technician, action: Action) {
       device = position % person.chain.size
       check_one(console, edit person, "device {device + 1}", person.device_question(device), typed)
     }
+    :probe(position, probing) => if not person.points.is_empty() {
+      at = position % person.points.size
+      name = person.points[at].name
+      expect type_line(console, "probe {name}") == ["Is the return lead on {name}?{choices}"]
+      lines = probe_one(console, edit person, at, probing)
+      if probing.typed.is_yes == true {
+        expect_progress(person, lines)
+      } else {
+        expect lines.is_empty()
+      }
+    }
+    :bisect(probings) => bisect(console, edit person, probings)
     :undo => if person.answers_in_words().last() is some(newest) {
       lines = type_line(console, "undo")
       expect lines[0] == "Withdrawn: {newest}"
       _ = person.given.pop()
       expect_progress(person, lines[1..])
     }
-    :scan => {
-      person.given.clear()
-      lines = type_line(console, "scan").filter(line => not line.starts_with("Type ask"))
-      result_at = lines.find_where(line => line.starts_with("Result: ")) else panic("no result")
-      person.expect_result(lines[result_at..])
-    }
+    :scan => scan(console, edit person)
   }
 }
 
 // Expects the console to show just what the technician's own answers leave, after each action.
 fn run_session(take person: Technician, actions: [Action]) {
-  on_bench(chain_of(person.chain.map(chip => chip.code)), () => {
+  on_bench(Bench { view_file: "view" }, () => {
     write_file("board", person.bill_text())
     console = start_command("board tty --max-bits 200")
     for action in [Action.scan] + actions {
@@ -1141,6 +1219,19 @@ test "any session shows what the typed answers leave" (
   actions: Few<Action>,
 ) with scenarios {
   run_session(Technician { bill: sites, chain }, actions)
+}
+
+test "any session on a board with test points shows what the answers and probes leave" (
+  sites: Bill,
+  chain: Few<Chip>,
+  places: Few<u8>,
+  first: Few<Probing>,
+  actions: Few<Action>,
+) with scenarios {
+  above = places.map(place => Int(place) % (sites.size + 1)).sorted()
+  points =
+    List.filled_by(above.size, at => TestPoint { name: "TP{at + 1}", sites_above: above[at] })
+  run_session(Technician { bill: sites, chain, points }, [Action.bisect(first)] + actions)
 }
 
 test "each way to answer each kind of question is taken as it's meant" with scenarios {

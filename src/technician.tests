@@ -1,7 +1,7 @@
 // A model of a whole session, from the technician's side. It knows the console only by the lines
 // that are typed and printed, and takes the arrangements from the slow model.
 import ./arrangement { Evidence, Fault }
-import ./bill { Site }
+import ./bill { Site, TestPoint }
 import ./model { Chip, Few, Placing }
 
 // A question about a site is `before`, a name and `after`. The last column says whether a
@@ -16,14 +16,31 @@ pub table Mounting | word: Str | before: Str               | after: Str | is_yes
 // `chip` is none for a spare.
 pub data Listed { chip: Chip?, mounting: Mounting }
 
-// `given` has each question as it was worded, with whether the answer was yes, oldest first.
-pub data Technician { bill: Few<Listed>, chain: Few<Chip>, given: List<(Text, Bool)> = [] }
+// A question as it was worded, with whether the answer was yes, or what a probe saw.
+pub type Given = reply(question: Text, is_yes: Bool) | probe(point: TestPoint, seen: Size)
+
+// `points` are in the bill's order, and `given` has the oldest first.
+pub data Technician {
+  bill: Few<Listed>,
+  chain: Few<Chip>,
+  points: List<TestPoint> = [],
+  given: List<Given> = [],
+  has_moved_lead: Bool = false,
+}
+
+fn Technician.point_lines(self, sites_above: Size) -> Text {
+  @points
+    .filter(point => point.sites_above == sites_above)
+    .map(point => "{point.name} point\n")
+    .join("")
+}
 
 pub fn Technician.bill_text(self) -> Text {
-  var text = ""
+  var text = @point_lines(0)
   for at, Listed { chip, mounting } in @bill {
     jumper = if mounting is :jumper | :bridge { "JP{at + 1}" } else { "" }
     text.add("U{at + 1} {chip?.code.text() else "spare"} {mounting.word} {jumper}\n")
+    text.add(@point_lines(at + 1))
   }
 
   text
@@ -54,8 +71,18 @@ pub fn Technician.sees(self, placing: Placing, question: Str) -> Bool {
 }
 
 pub fn Technician.answer(edit self, question: Str, is_yes: Bool) {
-  @given.retain(((asked, _)) => asked != question)
-  @given.push((question, is_yes))
+  @given.retain(given => not (given is :reply(asked, _) and asked == question))
+  @given.push(:reply(question, is_yes))
+}
+
+pub fn Technician.probe(edit self, point: TestPoint, seen: Size) {
+  @given.retain(given => not (given is :probe(probed, _) and probed == point))
+  @given.push(:probe(point, seen))
+  @has_moved_lead = true
+}
+
+pub fn Technician.best_point(self, skipped: Set<Size>) -> Size? {
+  model.best_point(@evidence(), @remaining(), @points, skipped)
 }
 
 fn Technician.evidence(self) -> Evidence {
@@ -68,12 +95,13 @@ fn Technician.evidence(self) -> Evidence {
 }
 
 pub fn Technician.remaining(self) -> List<Placing> {
-  model.fewest_faults(
-    @evidence(),
-    model.placings(@bill.size, @chain.size).filter(placing => {
-      @given.all(((question, is_yes)) => @sees(placing, question) == is_yes)
-    }),
-  )
+  evidence = @evidence()
+  model.fewest_faults(evidence, model.placings(@bill.size, @chain.size).filter(placing => {
+    @given.all(given => match given {
+      :reply(question, is_yes) => @sees(placing, question) == is_yes
+      :probe(point, seen) => model.fits_probe(evidence, placing, point, seen)
+    })
+  }))
 }
 
 // The faults of each remaining arrangement.
@@ -139,5 +167,9 @@ pub fn Technician.expect_list(self, lines: [Str]) {
 }
 
 pub fn Technician.answers_in_words(self) -> List<Text> {
-  @given.map(((question, is_yes)) => "{question} {if is_yes { "yes" } else { "no" }}")
+  @given.map(given => match given {
+    :reply(question, is_yes) => "{question} {if is_yes { "yes" } else { "no" }}"
+    :probe(point, 1) => "{point.name} sees 1 device."
+    :probe(point, seen) => "{point.name} sees {seen} devices."
+  })
 }
