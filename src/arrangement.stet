@@ -286,5 +286,5 @@ pub spec fn rules_out_any(evidence: Evidence, point: TestPoint, seen: Int) -> Bo
 
 // Whether a probe there would rule out a remaining arrangement, whatever it saw.
 pub spec fn is_worth_probing(evidence: Evidence, point: TestPoint) -> Bool {
-  every seen: Size { rules_out_any(evidence, point, seen) }
+  every seen in 0..=evidence.codes.size { rules_out_any(evidence, point, seen) }
 }

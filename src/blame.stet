@@ -2,7 +2,7 @@
 // arrangement, so they can't be met by leaving the true one out.
 import ./arrangement {
   Evidence, Fault, Move, Point, Step, Walk, all_have, fault_count, fits, has_fault, is_remaining,
-  is_walk, point_after,
+  is_on_its_side, is_walk, may_hold, point_after,
 }
 
 // Whether the technician's answer for the site bears the fault out, if a reading alone can't.
@@ -23,12 +23,16 @@ spec fn devices_before(evidence: Evidence, lost: Int, site: Int) -> Int {
   devices_before(evidence, lost, site - 1) + if is_on_chain { 1 } else { 0 }
 }
 
-// Whether the reading and the answers are true of a board that's as its bill says, except that the
-// site `lost` gives the chain nothing. That site may or may not have a device.
+// Whether the reading, the answers and the probes are true of a board that's as its bill says,
+// except that the site `lost` gives the chain nothing. That site may or may not have a device.
 pub spec fn has_only_lost(evidence: Evidence, lost: Size) -> Bool {
   lost < evidence.sites.size
     and evidence.codes.size == devices_before(evidence, lost, evidence.sites.size)
     and (every device: Size { evidence.answers.get(:is_listed(device)) != false })
+    and (every point, seen in evidence.probes {
+      point.sites_above <= evidence.sites.size
+        and seen == evidence.codes.size - devices_before(evidence, lost, point.sites_above)
+    })
     and every site in 0..evidence.sites.size { site == lost or is_as_listed(evidence, lost, site) }
 }
 
@@ -66,6 +70,12 @@ spec fn true_steps(evidence: Evidence, lost: Size, count: Int) -> [Step] {
   }
 
   proof devices_add_up(evidence, lost, count, evidence.sites.size)
+  prove if move is :holds {
+    may_hold(evidence, site, devices_before(evidence, lost, site))
+  } by {
+    true_probes_allow(evidence, lost, site)
+  }
+
   earlier + [Step { from: point_after(evidence, earlier, site), move }]
 }
 
@@ -75,6 +85,21 @@ proof fn devices_add_up(evidence: Evidence, lost: Size, site: Int, later: Int) {
   claim devices_before(evidence, lost, site) <= devices_before(evidence, lost, later)
 
   if site < later { devices_add_up(evidence, lost, site, later - 1) }
+}
+
+// A device that's in its site is on the right side of each point.
+proof fn true_probes_allow(evidence: Evidence, lost: Size, site: Size) {
+  require has_only_lost(evidence, lost), site < evidence.sites.size
+  require site != lost, evidence.sites[site].codes.size > 0
+  claim every point, seen in evidence.probes {
+    is_on_its_side(evidence, site, devices_before(evidence, lost, site), point, seen)
+  } by {
+    if point.sites_above <= site {
+      devices_add_up(evidence, lost, point.sites_above, site)
+    } else {
+      devices_add_up(evidence, lost, site + 1, point.sites_above)
+    }
+  }
 }
 
 // `known` is any remaining arrangement.

@@ -76,7 +76,7 @@ spec fn is_faithful(captured: [Bool], input: [Bool], output: [Bool]) -> Bool {
 }
 
 // Whether every pass so far was a faithful one, through a chain whose devices give these bits.
-spec fn is_sound_chain(captured: [Bool]) -> Bool {
+pub spec fn is_sound_chain(captured: [Bool]) -> Bool {
   every Adapter.pass(_, input) returned output { is_faithful(captured, input, output) }
 }
 
@@ -134,6 +134,9 @@ pub fn scan(adapter: Adapter, max_bits: MaxBits) -> List<Bool> {
   }
 
   claim if succeeds { result.size <= max_bits and Adapter.pass never failed }
+
+  // The adapter's trouble is never put down to the chain.
+  claim if fails Problem(_) { Adapter.pass never failed }
 
   (first, second) = read_twice(adapter, apparent_length(adapter, max_bits))
   if first != second { fail Problem.readings_differ }

@@ -3,8 +3,8 @@
 import big { Nat }
 import ./arrangement {
   Arrangement, Evidence, Fault, Move, Point, Question, Step, Walk, Window, all_have, any_has,
-  any_says, fault_count, fits, fits_probe, has_fault, is_faulty, is_in_doubt, is_remaining, is_walk,
-  is_worth_probing, rules_out_any, point_after, says, start,
+  any_says, fault_count, fits, fits_probe, has_fault, is_faulty, is_in_doubt, is_on_its_side,
+  is_remaining, is_walk, is_worth_probing, rules_out_any, point_after, says, start,
 }
 import ./bill { TestPoint }
 import ./blame { blames_only_the_lost, has_only_lost, is_confirmed }
@@ -368,14 +368,32 @@ fn Remaining.most_kept_at(self, site: Size, ways_to: Map<Point, Nat>) -> Nat {
 pub fn Remaining.disagree_at(self, point: TestPoint) -> Bool {
   claim result == is_worth_probing(@evidence(), point)
 
-  var last_above = -1, first_below = @evidence().codes.size
-  for step in @steps {
+  device_count = @evidence().codes.size
+  var last_above = -1, first_below = device_count
+  for at, step in @steps {
+    invariant -1 <= last_above < device_count and 0 <= first_below <= device_count
+    invariant every seen in 0..=device_count {
+      fits_probe(@evidence(), @steps[..at], point, seen)
+        == (last_above < device_count - seen <= first_below)
+    }
+
     if step.move is not :holds { continue }
     if step.from.site < point.sites_above {
       last_above = max(last_above, step.from.device)
     } else {
       first_below = min(first_below, step.from.device)
     }
+  }
+
+  prove every seen in 0..=device_count {
+    rules_out_any(@evidence(), point, seen) == not fits_probe(@evidence(), @steps, point, seen)
+  } by {
+    rules_out_if_a_step_strays(self, point, seen)
+  }
+
+  // If they agree, this is an outcome that keeps them all.
+  prove if last_above < first_below {
+    not rules_out_any(@evidence(), point, device_count - first_below)
   }
 
   first_below <= last_above

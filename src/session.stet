@@ -7,7 +7,7 @@ import ./adapter { Adapter }
 import ./arrangement { Question }
 import ./bill { Bill, TestPoint }
 import ./broken_chain { BrokenChain, shows_break }
-import ./chain { MaxBits }
+import ./chain { MaxBits, is_sound_chain }
 import ./diagnosis { Diagnosis, differ_only_on }
 import ./guide
 import ./keyboard { Keyboard, Reply }
@@ -281,6 +281,18 @@ fn Session.next_point(self, skipped: Set<Size>) -> Size? {
 
 // Asks whether the return lead is on this point of the bill, and if so, records what it sees.
 fn Session.offer(edit self, point: Size) -> Reply {
+  claim before keyboard.ask(words) {
+    words == "Is the return lead on {(old @bill).points[point].name}?"
+  }
+
+  // Only a yes goes on, and it's remembered even if the scan fails.
+  claim before chain.scan(_, _) { last keyboard.ask returned :yes }
+  claim @is_lead_on_point == (old @is_lead_on_point or keyboard.ask returned :yes)
+
+  // Nothing is recorded or lost without a yes and a good scan, and the exit code never changes.
+  claim if fails or result is not :yes { identical(@finding, old @finding) }
+  claim @has_failed == old @has_failed
+
   if @finding is :nothing { fail no_reading }
   reply = keyboard.ask("Is the return lead on {@bill.points[point].name}?")
   if reply is not :yes { return reply }
@@ -291,6 +303,15 @@ fn Session.offer(edit self, point: Size) -> Reply {
 }
 
 fn Session.count_devices(edit self, probed: TestPoint) {
+  // What's recorded is how many of the reading's last devices this scan read.
+  claim if succeeds {
+    last chain.scan returned bits
+      and @finding is :reading(current)
+      and current.evidence.probes.get(probed) is some(count)
+      and count <= current.evidence.codes.size
+      and is_split(bits, 0, current.evidence.codes[current.evidence.codes.size - count..])
+  }
+
   // These are compared as devices, since the last bits of an identity can look like bypasses.
   seen = devices_in(@read_chain())
   edit current = @current()
@@ -305,6 +326,12 @@ fn Session.count_devices(edit self, probed: TestPoint) {
 }
 
 fn Session.test_liveness(edit self, point: Size) {
+  claim if succeeds {
+    last Session.is_live_at_lead returned found
+      and @finding is :broken(recorded)
+      and recorded.probes.get(point) == found
+  }
+
   is_live = @is_live_at_lead()
   Console.print(wording.liveness(@bill.points[point], is_live))
   :broken(broken) = edit @finding else panic("the chain is broken")
@@ -312,6 +339,16 @@ fn Session.test_liveness(edit self, point: Size) {
 }
 
 fn Session.is_live_at_lead(self) -> Bool {
+  claim if succeeds and result { last chain.scan returned _ }
+  claim if succeeds and not result {
+    any chain.scan failed chain.Problem(problem) { shows_break(problem, @bill, @max_bits) }
+  }
+
+  // A sound chain within the limit is never taken for a dead one.
+  claim every captured: List<Bool> {
+    if succeeds and is_sound_chain(captured) and captured.size <= @max_bits { result }
+  }
+
   bits = @read_chain() catch chain.Problem(problem) {
     if shows_break(problem, @bill, @max_bits) { return false }
     fail problem

@@ -272,3 +272,26 @@ proof fn any_says_if_a_step_says(remaining: Remaining, question: Question, is_ye
     prove says(walk_through(remaining, step).steps, question, is_yes)
   }
 }
+
+proof fn rules_out_if_a_step_strays(remaining: Remaining, point: TestPoint, seen: Int) {
+  spec evidence = remaining.evidence()
+  claim rules_out_any(evidence, point, seen)
+    == not fits_probe(evidence, remaining.steps, point, seen)
+
+  prove every walk: Walk {
+    if is_remaining(evidence, walk.steps) and fits_probe(evidence, remaining.steps, point, seen) {
+      fits_probe(evidence, walk.steps, point, seen)
+    }
+  } by {
+    takes_only_kept_steps(remaining, walk.steps)
+  }
+
+  prove every step in remaining.steps {
+    if step.move is :holds
+        and not is_on_its_side(evidence, step.from.site, step.from.device, point, seen) {
+      rules_out_any(evidence, point, seen)
+    }
+  } by {
+    prove not fits_probe(evidence, walk_through(remaining, step).steps, point, seen)
+  }
+}
