@@ -94,6 +94,7 @@ proof fn true_probes_allow(evidence: Evidence, lost: Size, site: Size) {
   claim every point, seen in evidence.probes {
     is_on_its_side(evidence, site, devices_before(evidence, lost, site), point, seen)
   } by {
+    // The count of devices never falls along the bill, and it rises at this site.
     if point.sites_above <= site {
       devices_add_up(evidence, lost, point.sites_above, site)
     } else {

@@ -371,7 +371,6 @@ pub fn Remaining.disagree_at(self, point: TestPoint) -> Bool {
   device_count = @evidence().codes.size
   var last_above = -1, first_below = device_count
   for at, step in @steps {
-    invariant -1 <= last_above < device_count and 0 <= first_below <= device_count
     invariant every seen in 0..=device_count {
       fits_probe(@evidence(), @steps[..at], point, seen)
         == (last_above < device_count - seen <= first_below)
