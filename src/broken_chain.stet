@@ -9,6 +9,8 @@ import ./chain { MaxBits }
 // Whether a scan that failed in this way shows a break. A sound chain that's too long can stay at
 // zero too.
 pub fn shows_break(problem: chain.Problem, bill: Bill, max_bits: MaxBits) -> Bool {
+  claim if result { problem is :stuck(_) }
+
   problem is :stuck(at_one) and (at_one or bill.longest_chain() <= max_bits)
 }
 

@@ -104,6 +104,9 @@ pub fn Session.run(edit self) {
 }
 
 fn Session.run_command(edit self, words: [Str]) {
+  // No command takes the lead to be back on the output without asking.
+  claim if old @is_lead_on_point and not @is_lead_on_point { Session.confirm_output returned true }
+
   match words {
     [] => {}
     ["measure"] => if @confirm_output() { @measure() }
@@ -258,10 +261,14 @@ fn Session.check(edit self, question: Question) {
 }
 
 fn Session.probe(edit self, point: Size) {
+  claim @has_failed == old @has_failed
+
   if @offer(point) is :yes { @print_progress() }
 }
 
 fn Session.bisect(edit self) {
+  claim @has_failed == old @has_failed
+
   var skipped = Set<Size>()
   while @next_point(skipped) is some(point) {
     match @offer(point) {

@@ -13,7 +13,7 @@ pathlib.Path("board").write_text("".join(f"U{n} bypass\nTP{n} point\n" for n in 
 
 
 def bisect(faults):
-    """`faults` has what some sites give in place of a bypass. Returns the lines that are printed."""
+    """`faults` has what some sites give in place of a bypass. Returns the printed lines."""
     parts = [part for n in SITES for part in [*faults.get(n, ["bypass"]), f"TP{n}"]]
     lead = ""
     adapter = FakeAdapter(parts, lambda: lead)
@@ -44,7 +44,8 @@ def bisect(faults):
 
 
 lines = bisect({1234: []})
-assert lines[-3:] == ["2 arrangements remain.", "Result: ambiguous.", "  In doubt: U1234."], lines[-3:]
+ending = ["2 arrangements remain.", "Result: ambiguous.", "  In doubt: U1234."]
+assert lines[-3:] == ending, lines[-3:]
 
 lines = bisect({7: [], 2048: [], 4000: []})
 assert lines[-1] == "  In doubt: U7, U2048, U4000.", lines[-1]
