@@ -33,7 +33,8 @@ The owner has decided these:
    result ever names another fault, however early I ask for it.
 8. A result names a site missing only if I've said that it has no device, and silent only if I've
    said that it has one.
-9. If the lead was where I said and the chain fits in `--max-bits`, a named stretch contains a break.
+9. If the lead was where I said and the chain fits in `--max-bits`, a named stretch contains a
+   break.
 
 ## Other rules
 - The length is in bits, so an identity counts 32 and a bypass 1.
@@ -55,8 +56,9 @@ The owner has decided these:
 - Answering a question again replaces its answer. `undo` then leaves it unanswered.
 - Questions about sites come before any that need the chain to be traced. Among them, the one that
   comes closest to halving the arrangements is asked. A skipped one comes back at the next `ask`.
-- A probe that ends in an error records nothing and loses nothing. Bits that have no split are an
-  error, even on a broken chain. With a reading, so are devices that aren't its last ones.
+- A probe that fails records nothing and loses nothing. Bits that have no split fail it, even on a
+  broken chain. With a reading, so do devices that aren't its last ones. One that only contradicts
+  other answers is kept, as they are.
 - An arrangement fits a probe if no site above the point holds a device that it saw, and no site
   below holds one that it didn't.
 - A chain is broken if its last `scan` found the output stuck at one, until a `measure` succeeds.
@@ -68,8 +70,8 @@ The owner has decided these:
 - With a reading, `bisect` offers the point whose worst outcome keeps the fewest arrangements, if
   that's fewer than all. With a broken chain, it offers the middle one of the unskipped points
   inside the stretch. Ties go to the first in the bill. No means skip, and an error ends it.
-- After a yes for a point, even if that probe failed, `scan` and `measure` ask whether the lead is on
-  the output, until the reply is yes. Any other reply leaves everything as it was.
+- After a yes for a point, even if that probe failed, `scan` and `measure` ask whether the lead is
+  on the output, until the reply is yes. Any other reply leaves everything as it was.
 - The menu of `show` has the first 20 arrangements, and says so if there are more.
 - A terminal that's refused as the adapter's line keeps its settings. One that's used stays raw.
 - Commands and names ignore the case of ASCII letters. The history lasts for one session.

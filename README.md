@@ -2,7 +2,8 @@
 
 A console for a board whose test chain doesn't match its bill of materials. It measures the chain
 through the bench adapter, reads the devices' codes, lists the arrangements that fit, and asks about
-sockets and jumpers until it can name what's missing, silent or extra. NOTES.md has its rules.
+sockets and jumpers until it can name what's missing, silent or extra. If the board has test points,
+it can probe those too, and find where a chain is broken. NOTES.md has its rules.
 
 ## Running it
 
@@ -41,12 +42,55 @@ Is jumper JP1 fitted? [yes/no/skip/stop] no
 Result: U3 is missing.
 ```
 
-`help` lists the other commands: `measure`, `check`, `answers`, `undo`, `list`, `show`, `result` and
-`quit`. Commands and answers can also be piped in, one to a line. The exit code is 1 if the last
-`scan` or `measure` failed, and 2 for a bad option or bill, or input that can't be read.
+`help` lists the other commands: `measure`, `check`, `probe`, `bisect`, `answers`, `undo`, `list`,
+`show`, `result` and `quit`. Commands and answers can also be piped in, one to a line. The exit code
+is 1 if the last `scan` or `measure` failed, and 2 for a bad option or bill, or input that can't be
+read.
 
 Time and memory grow with the number of sites times the number of faults. A bill of 4,096 sites with
 a few faults takes a moment. With half of 4,096 bypass devices missing, it takes 45 s and 4.6 GB.
+
+## Probing test points
+With the adapter's return lead on a test point, it sees only the devices between the input and that
+point: those below it in the bill. `probe TP1` scans there, and `bisect` offers the most useful
+points one after another. Probes count as answers. To try it on a board whose U3 is silent:
+
+    python3 test/fake_adapter.py tmp/adapter 0x4BA00477 TP1 bypass TP2 TP3 \
+      bypass bypass TP4 0x0362D093 &
+    tmp/main examples/points.bom tmp/adapter
+
+Before each yes, move the simulated lead from another terminal, as in `echo TP3 > tmp/adapter.lead`.
+`echo > tmp/adapter.lead` puts it back on the output. After `scan` has listed 8 arrangements:
+
+```text
+chain> bisect
+Is the return lead on TP3? [yes/no/skip/stop] yes
+TP3 sees 3 devices.
+4 arrangements remain.
+Is the return lead on TP2? [yes/no/skip/stop] yes
+TP2 sees 3 devices.
+2 arrangements remain.
+Result: ambiguous.
+  In doubt: U3.
+chain> ask
+Is a device fitted at U3? [yes/no/skip/stop] yes
+1 arrangement remains.
+Result: U3 is fitted but silent.
+```
+
+If a scan finds the output stuck, each point is live or dead instead. Put `open` between the two
+bypasses after TP3 in the adapter's command, and `bisect` ends with
+`Result: the chain is broken between TP3 and TP4, at U4, U5.`
+
+The limits:
+- **A lead with no contact reads as dead.** If a stretch looks sound, probe its dead end again.
+- **Only the break nearest the input is found.** Mend it, and scan again for the next.
+- An output or a point that stays at zero only counts as stuck if the bill's devices, each at its
+  longest code, fit in `--max-bits`.
+- With a reading, a lead on the wrong point looks like more faults. `undo` withdraws that probe.
+
+With 4,096 sites, a point after each and a few faults, a probe takes under 0.1 s besides its scan.
+A lead that's 2,000 points off counts as 4,000 faults, and takes 25 s and 4.9 GB.
 
 ## What a result means
 - `U3 is missing` means that the site has no device: nothing is soldered there, its socket is empty,
@@ -55,8 +99,8 @@ a few faults takes a moment. With half of 4,096 bypass devices missing, it takes
   adds no bits. The chain passes through as it does through an empty site.
 
 A reading can't tell those apart, so neither is named until you've answered for that site. If
-several sites could hold the silent device, no question can pick one out. `ask` then ends, and the
-result is ambiguous and gives the sites in doubt.
+several sites could hold the silent device, no question can pick one out, though a probe between
+them can. `ask` then ends, and the result is ambiguous and gives the sites in doubt.
 
 **The result is the explanation with the fewest faults.** So two faults that imitate one, such as a
 chip moved to the next socket, are reported as that one until you `check` the other site. Faults
@@ -70,6 +114,9 @@ in examples/board.bom. `#` starts a comment.
   them if the device may give any. It's `spare` for a site that should have no device on the chain.
 - MOUNT is `socket`, or `jumper JP1` if fitting JP1 puts the device on the chain, or `bridge JP2` if
   fitting JP2 takes it off. Leave it out for a soldered device.
+
+A line such as `TP1 point` puts a test point there, as in examples/points.bom. Points may be first,
+last or adjacent, and they aren't sites.
 
 ## The adapter's protocol
 The line has eight data bits, no parity, one stop bit and no flow control. A request is one line
@@ -108,7 +155,7 @@ wrong in the same way in both readings can't be noticed.
 ### Arrangements and the result
 Proved:
 - Each listed arrangement accounts for every site and device in order, contradicts no recorded
-  answer, and has the fewest faults of all that do so. If none is said to fit, none does.
+  answer or probe, and has the fewest faults of all that do so. If none is said to fit, none does.
 - Each such arrangement has exactly one number in the list, the count is exact, and no two have the
   same faults. Each line of a page gives the faults of the arrangement with its number.
 - A site is blamed just when it lacks its device, has a silent or a wrong one, or is a spare that
@@ -118,8 +165,8 @@ Proved:
   it just gives the faults.
 - It names a site missing only if the recorded answer is that it has no device, and silent only if
   the answer is that it has one.
-- If a board's only fault is one missing or silent device, and the recorded answers are true, it
-  names no other fault.
+- If a board's only fault is one missing or silent device, and the recorded answers and probes are
+  true, it names no other fault.
 - Each number from 1 to the count, however large, picks its own arrangement for `list` and `show`.
 
 The proofs about arrangements take the meaning of that word from the code: which steps may follow
@@ -143,9 +190,30 @@ Proved:
 Only tested: reading, trimming and lowering the case of a line, which question is best, which answer
 `undo` withdraws, the loop of `ask`, the commands and reading the bill.
 
+### Probes
+Proved:
+- A probe only scans after a yes, and if that scan fails or is refused, no answer changes. No probe
+  changes the exit code. After that yes, `scan` and `measure` don't run until there's a yes for the
+  output.
+- With a reading, what's recorded is how many devices the probe read, and they're the reading's
+  last.
+- With a reading, each point that `bisect` chooses is new, so they run out, and whatever it sees
+  rules out a remaining arrangement.
+- A point is only recorded as live if its scan succeeded, and as dead if that was stuck. A sound
+  chain within `--max-bits` is never recorded as dead.
+- If the output is dead and the recorded probes are true, a stretch is found and has a break in it,
+  however many there are. It's just the places where the break nearest the input could be.
+- With a broken chain, each point that `bisect` chooses is new and inside the stretch, so either
+  outcome shortens it. While an unskipped one is left there, one is chosen.
+
+Only tested: which point is best, that a useful one isn't passed over when there's a reading, that a
+real break gives a stuck scan, when staying at zero counts, the names of the points and sites that
+are printed for a stretch, the order of `answers`, and the loop of `bisect`.
+
 ### The models in the tests
-On boards of up to five sites, the arrangements, the verdict and the questions are compared with a
-model that tries every placing. So are whole generated sessions, by just the lines that are typed
-and printed. The questions are also tried on generated boards of up to 20 sites, the result on
-boards of up to 24 with one missing or silent device, and scans with ten kinds of mishap, such as a
-lost clock or a garbled reply.
+On boards of up to five sites, the arrangements, the verdict, the questions and the points that are
+offered are compared with a model that tries every placing. So are whole generated sessions, by just
+the lines that are typed and printed. The questions and probes are also tried on generated boards of
+up to 20 sites, the result on boards of up to 24 with one missing or silent device, broken chains
+with up to 255 points and five breaks, and scans with ten kinds of mishap, such as a lost clock or a
+garbled reply.
