@@ -132,9 +132,10 @@ pub fn best_point(
   points: [TestPoint],
   skipped: Set<Size>,
 ) -> Size? {
+  worst = points.map(point => most_kept(evidence, remaining, point))
   for kept in 0..remaining.size {
-    for at, point in points {
-      if not skipped.has(at) and most_kept(evidence, remaining, point) == kept { return at }
+    for at in 0..points.size {
+      if not skipped.has(at) and worst[at] == kept { return at }
     }
   }
 
