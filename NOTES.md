@@ -1,9 +1,7 @@
 # Notes
 
 ## Open questions about the spec
-- Should it be a contradiction if a point sees fewer devices than one below it? No board can do
-  that, but the ticket tests each probe by itself. So for now both are kept, and the devices that
-  they disagree on count as extra.
+None.
 
 The owner has decided these:
 1. A reading has one split at most, although SPEC.md speaks of several. The ambiguity is in the
@@ -15,6 +13,8 @@ The owner has decided these:
 4. A device that's in place may be silent. Each jumper switches one device.
 5. A bit that's wrong in the same way in both readings can't be noticed, so rule 6 doesn't cover it.
 6. The limit of 1,000,000 bits stands.
+7. A point that sees fewer devices than one below it in the bill contradicts that one, even if
+   they're adjacent. Equal counts are no contradiction.
 
 ## Rules that must always hold
 1. The length that I'm told is the number of shifts after which the pattern first came back,
@@ -35,6 +35,8 @@ The owner has decided these:
    said that it has one.
 9. If the lead was where I said and the chain fits in `--max-bits`, a named stretch contains a
    break.
+10. An adapter that has gone quiet ends in an error after two retries, and never hangs the console.
+11. While one recorded point sees fewer devices than another below it, no fault is named.
 
 ## Other rules
 - The length is in bits, so an identity counts 32 and a bypass 1.
@@ -52,7 +54,8 @@ The owner has decided these:
 - A `measure` that finds another length than the reading's drops the reading and the answers, and
   says so. One that finds the same length, or fails, keeps them.
 - Answers that can't all be true are kept, and nothing is listed or named until one is changed. That
-  includes a live point above a dead one.
+  includes a live point above a dead one, and a point that sees fewer devices than one below it.
+- On a broken chain, a probe only records live or dead, so there are no counts to compare.
 - Answering a question again replaces its answer. `undo` then leaves it unanswered.
 - Questions about sites come before any that need the chain to be traced. Among them, the one that
   comes closest to halving the arrangements is asked. A skipped one comes back at the next `ask`.
@@ -77,4 +80,9 @@ The owner has decided these:
 - Commands and names ignore the case of ASCII letters. The history lasts for one session.
 - A bill is refused if it's a device, if it has no sites, or if it has the same name twice among its
   sites, jumpers and points.
-- The adapter has two seconds to reply, plus the time that the line needs. No request is retried.
+- The adapter has two seconds to reply, plus the time that the line needs.
+- A reply that's late or garbled is a miss. Each `measure`, `scan` and probe gets two retries in
+  all, and a third miss gives that miss's error. Nothing else is retried.
+- A retry starts again from the first request, on the line that's already open. Its notice goes to
+  standard output, and nothing else is printed or asked again.
+- A reply that stops short of its line's end is one miss, and doesn't spoil the next reply.
