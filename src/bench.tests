@@ -29,6 +29,16 @@ pub type Mishap =
 // What the return lead is given, wherever it is.
 pub type View = bits(List<Bool>) | stuck(at_one: Bool) | trouble(Mishap)
 
+// What becomes of one request.
+pub type Fate =
+  | answered
+  | dropped     // It never reaches the adapter.
+  | reply_lost  // It's carried out, as are those with the next two fates.
+  | reply_late  // The reply comes just before the next request's.
+  | replied(Text)
+  | never_sent  // The test fails if it is.
+
+// - `fates`: for each scan, probe or measure in turn, those of its first requests.
 // - `views`: one for each scan, probe or measure, in turn. Once they run out, the last one stays.
 // - `view_file`: has the bits to give instead, as digits, for a test that decides as it goes.
 // - `captured`: what the devices load at a capture.
@@ -39,6 +49,7 @@ pub type View = bits(List<Bool>) | stuck(at_one: Bool) | trouble(Mishap)
 // - `next_board`: after this many captures, the devices load these bits.
 // - `next_reply`: replaces the next reply, after its tag.
 pub data Bench {
+  fates: List<List<Fate>> = [],
   views: List<View> = [],
   view_file: Path? = none,
   captured: List<Bool> = [],
@@ -55,6 +66,8 @@ pub data Bench {
   shifts: Int = 0,
   chain: List<Bool> = [],
   unread: List<Text> = [],
+  next_fates: List<Fate> = [],
+  late_reply: Text? = none,
 }
 
 fn Bench.happens(edit self, mishap: Mishap) -> Bool {
@@ -120,6 +133,7 @@ pub Bench is Serial {
     expect not @is_open
     @is_open = true
     if not @views.is_empty() { @switch_to(@views.remove(0)) }
+    @next_fates = if @fates.is_empty() { [] } else { @fates.remove(0) }
     :opened
   }
 
@@ -131,8 +145,19 @@ pub Bench is Serial {
     }
 
     (tag, some(command)) = line.cut(' ') else panic("no tag")
+    fate = if @next_fates.is_empty() { Fate.answered } else { @next_fates.remove(0) }
+    expect fate is not :never_sent
+    if @late_reply.take() is some(late) { @unread.push(late) }
+    if fate is :dropped { return :sent }
+
     reply = @run(command)
-    @unread.push("{tag} {@next_reply.take() else reply}")
+    match fate {
+      :answered => @unread.push("{tag} {@next_reply.take() else reply}")
+      :replied(text) => @unread.push("{tag} {text}")
+      :reply_late => @late_reply = "{tag} {reply}"
+      :reply_lost | :dropped | :never_sent => {}
+    }
+
     :sent
   }
 

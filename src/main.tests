@@ -4,7 +4,7 @@ import server/scenarios {
   CommandResult, HostProcess, becomes_true, run_command, start_command, wait, write_file,
 }
 import ./adapter
-import ./bench { Bench, Mishap, View }
+import ./bench { Bench, Fate, Mishap, View }
 import ./bill { TestPoint }
 import ./model { Chip, Few, Position }
 import ./reading { Code }
@@ -34,8 +34,9 @@ fn on_bench(fake: Bench, scene: fn()) {
 }
 
 // Types the lines, and returns what's printed after the greeting.
-fn converse(lines: [Str]) -> CommandResult {
-  outcome = run_command("board tty --max-bits 200", input: lines.map(line => "{line}\n").join(""))
+fn converse(lines: [Str], max_bits: Int = 200) -> CommandResult {
+  input = lines.map(line => "{line}\n").join("")
+  outcome = run_command("board tty --max-bits {max_bits}", input: input)
   (_, some(stdout)) = outcome.stdout.cut('\n') else panic("no greeting")
   CommandResult { ..outcome, stdout }
 }
@@ -258,9 +259,17 @@ const one_bypass_over: List<Code> = [cpu, :bypass, :bypass, :bypass, :bypass, fp
 test "a scan that goes wrong prints an error and no diagnosis" with scenarios {
   // A scan of this chain is 628 shifts, and these are in each pass of the second scan.
   mishap_at = 628 + each(266, 432, 530)
-  on_bench(Bench { ..chain_of(one_bypass_short), mishap: each(Mishap.all), mishap_at }, () => {
+  mishap = each(Mishap.all)
+  on_bench(Bench { ..chain_of(one_bypass_short), mishap, mishap_at }, () => {
     outcome = after_scan(["scan", "list", "result"])
-    expect outcome.stdout == "" and outcome.exit_code == 1
+    if mishap is :garbles_reply {  // One retry gets past this.
+      stdout = notice + converse(["scan", "list", "result"]).stdout
+      expect outcome == CommandResult { stdout }
+      return
+    }
+
+    expect outcome.stdout == notice.repeat(if mishap is :falls_silent { 2 } else { 0 })
+    expect outcome.exit_code == 1
     errors = outcome.stderr.lines()
     expect errors.size == 3 and errors[0].starts_with("Error: the ")
     expect errors[1..].all(line => line == "Error: there's no reading; type scan first.")
@@ -542,8 +551,10 @@ const board_with_points = """
   """
 
 // Each command that reaches the adapter gets the next of the views.
-fn probing(views: [View], scene: fn()) {
-  on_bench(Bench { views }, () => {
+fn probing(views: [View], scene: fn()) { probing_with_fates([], views, scene) }
+
+fn probing_with_fates(fates: [List<Fate>], views: [View], scene: fn()) {
+  on_bench(Bench { fates, views }, () => {
     write_file("board", board_with_points)
     scene()
   })
@@ -916,6 +927,106 @@ test "without points, a stuck output leaves nothing to work on" with scenarios {
   on_bench(Bench { views: [dead] }, () => {
     expect converse(["scan", each("answers", "undo", "result", "bisect")])
       == CommandResult { exit_code: 1, stderr: stuck_at_one + without_reading }
+  })
+}
+
+const notice = "No good reply from the adapter; trying again.\n"
+const no_reply = "Error: the adapter didn't reply; check its cable and --baud.\n"
+const garbled = "Error: the adapter's reply was garbled.\n"
+const garbage = Fate.replied("O?K")
+const gone_quiet: List<Fate> = [:dropped, :dropped, :dropped, :never_sent]
+
+fn answered(count: Size) -> List<Fate> { List.filled(count, Fate.answered) }
+
+test "a scan tries again after a dropped request" with scenarios {
+  probing_with_fates([[:dropped]], [whole_chain(4)], () => {
+    expect converse(["scan"]) == CommandResult {
+      stdout: notice + """
+        The chain is 68 bits long.
+        One split fits the reading, with 6 devices:
+          device 1: 0x4BA00477
+          device 2: bypass
+          device 3: bypass
+          device 4: bypass
+          device 5: bypass
+          device 6: 0x0362D093
+        1 arrangement remains:
+          1. the chain matches the bill
+        Result: the chain matches the bill.
+
+        """,
+    }
+  })
+}
+
+test "each measure gets past a garbled reply and a dropped request" with scenarios {
+  fates = [garbage] + answered(8) + [:dropped]
+  probing_with_fates([fates, fates], [whole_chain(4)], () => {
+    expect converse(["measure", "measure"], max_bits: 4096)
+      == CommandResult { stdout: "{notice}{notice}The chain is 68 bits long.\n".repeat(2) }
+  })
+}
+
+test "a third miss gives its own error, with no third notice" with scenarios {
+  (fates, error) = each<(List<Fate>, Str)>(
+    (gone_quiet, no_reply),
+    ([:dropped, :dropped, garbage, :never_sent], garbled),
+    ([garbage, garbage, :dropped, :never_sent], no_reply),
+    // These are in the first, second and third pass of their tries.
+    ([Fate.dropped] + answered(3) + [:dropped] + answered(6) + [garbage, :never_sent], garbled),
+  )
+  probing_with_fates([fates], [whole_chain(4)], () => {
+    expect converse([each("scan", "measure"), "result"])
+      == CommandResult { exit_code: 1, stdout: notice.repeat(2), stderr: error + without_reading }
+  })
+}
+
+test "the adapter's own error isn't retried" with scenarios {
+  misses = each(0..=2)
+  fates = List.filled(misses, Fate.dropped) + [:replied("ERR no power"), :never_sent]
+  probing_with_fates([fates], [whole_chain(4)], () => {
+    expect converse([each("scan", "measure")]) == CommandResult {
+      exit_code: 1,
+      stdout: notice.repeat(misses),
+      stderr: "Error: the adapter reported an error: no power.\n",
+    }
+  })
+}
+
+test "each probe in bisect gets two retries, and is asked about once" with scenarios {
+  twice: List<Fate> = [:dropped, :dropped]
+  probing_with_fates([[], twice, twice], [whole_chain(3), last_devices(3)], () => {
+    expect converse(["scan"]).stdout.contains("\n8 arrangements remain:\n")
+    expect after_scan(["bisect", "yes", "yes"]) == CommandResult {
+      stdout: "{lead_on("TP3")}{notice}{notice}TP3 sees 3 devices.\n4 arrangements remain.\n"
+        + "{lead_on("TP2")}{notice}{notice}TP2 sees 3 devices.\n2 arrangements remain.\n"
+        + "Result: ambiguous.\n  In doubt: U3.\n",
+    }
+  })
+}
+
+test "a stuck output isn't retried, and a quiet adapter isn't taken for a dead point"
+    with scenarios {
+  first_pass_only = [Fate.dropped] + answered(3) + [:never_sent]
+  probing_with_fates([first_pass_only, gone_quiet], [dead], () => {
+    expect converse(["scan", "probe TP2", "yes", "answers"]) == CommandResult {
+      exit_code: 1,
+      stdout: "{notice}Type bisect to probe for it.\n{lead_on("TP2")}{notice}{notice}"
+        + "You've given no answers about this reading.\n",
+      stderr: stuck_at_one + no_reply,
+    }
+  })
+}
+
+test "a retry doesn't repeat the question about the lead, or the note on starting over"
+    with scenarios {
+  probing_with_fates([[], [], [garbage]], [whole_chain(3), last_devices(3), whole_chain(3)], () => {
+    probed = after_scan(["probe TP3", "y"]).stdout
+    expect after_scan(["probe TP3", "y", "scan", "y"]) == CommandResult {
+      stdout: "{probed}{lead_on("the output")}"
+        + "Starting over, without the answers about the last reading.\n"
+        + "{notice}{converse(["scan"]).stdout}",
+    }
   })
 }
 

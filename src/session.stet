@@ -32,6 +32,7 @@ const help = """
   quit             leave
   """
 
+const max_retries = 2
 const bisect_advice = "Type bisect to probe for it."
 
 // What the last scan found, with the answers about it.
@@ -168,7 +169,7 @@ fn Session.measure(edit self) {
   claim if succeeds and old @finding is not :reading(_) { @finding is :nothing }
 
   @has_failed = true
-  measured = @adapter.while_open(() => chain.measure(@adapter, @max_bits))
+  measured = @measure_chain()
   print_length(measured)
   @has_failed = false
 
@@ -238,9 +239,26 @@ fn Session.scan(edit self) {
   if @next_point(Set()) is not none { Console.print(bisect_advice) }
 }
 
+fn Session.measure_chain(self) -> Size {
+  @adapter.while_open(() => with_retries(() => chain.measure(@adapter, @max_bits)))
+}
+
 // Scans whatever is between the input and the return lead.
 fn Session.read_chain(self) -> List<Bool> {
-  @adapter.while_open(() => chain.scan(@adapter, @max_bits))
+  @adapter.while_open(() => with_retries(() => chain.scan(@adapter, @max_bits)))
+}
+
+// `work` has to be a whole measure or scan. A request whose reply was missed may have moved the
+// chain, and each reading relies on what the pass before it left there.
+fn with_retries<R: Owned, E>(work: fn() -> R fails E | adapter.Problem) -> R {
+  for _ in 0..max_retries {
+    return work() catch adapter.Problem(:no_reply | :garbled) {
+      Console.print("No good reply from the adapter; trying again.")
+      continue
+    }
+  }
+
+  work()
 }
 
 fn Session.ask(edit self) {
