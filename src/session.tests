@@ -1,0 +1,116 @@
+// These tests try the retries against a fake adapter. Those of whole commands are in main.tests.
+import clock { FakeRandom }
+import ./adapter { Serial }
+import ./bench { Bench, Fate, adapter_on_bench }
+
+with Serial = Bench {}
+
+fn session_up_to(max_bits: MaxBits) -> Session {
+  Session.new(Bill { sites: [] }, adapter_on_bench, max_bits)
+}
+
+table Miss | fate: Fate         | problem: adapter.Problem {
+  dropped  | :dropped           | :no_reply
+  lost     | :reply_lost        | :no_reply
+  late     | :reply_late        | :no_reply
+  garbled  | :replied("O?K")    | :garbled
+  too_long | :replied("OK 0 0") | :garbled
+}
+
+// Each try makes at least six requests, so a miss that comes after fewer always happens.
+type Answered = Int where 0 <= it < 6
+data Try { answered: Answered, miss: Miss }
+type Tries = List<Try> where it.size <= 3
+
+fn fates_of(tries: [Try]) -> List<Fate> {
+  tries.flat_map(one => List.filled(one.answered, Fate.answered) + [one.miss.fate])
+}
+
+// FakeRandom's tags differ, as real ones do. Generated ones often repeat, as in the next test.
+test "two misses of any kind, anywhere, change nothing, and a third is an error" (
+  captured: List<Bool>,
+  spare_bits: u8,
+  tries: Tries,
+) with Random = FakeRandom.new() {
+  Serial.captured = captured
+  Serial.fates = [fates_of(tries), fates_of(tries)]
+  session = session_up_to(captured.size + spare_bits)
+  if tries is [_, _, third] {
+    expect session.read_chain() fails adapter.Problem(third.miss.problem)
+    expect session.measure_chain() fails adapter.Problem(third.miss.problem)
+  } else {
+    expect session.read_chain() == captured
+    expect session.measure_chain() == captured.size
+  }
+
+  expect Console.print.calls.size == 2 * min(tries.size, 2)
+  expect not Serial.is_open
+}
+
+test "a late reply never changes a reading, even if a tag repeats" (
+  captured: List<Bool>,
+  spare_bits: u8,
+  tries: Tries,
+) {
+  Serial.captured = captured
+  Serial.fates = [fates_of(tries)]
+  bits = session_up_to(captured.size + spare_bits).read_chain() catch adapter.Problem(_) {
+    expect tries.size == 3 or tries.any(one => one.miss is :late)
+    expect Console.print.calls.size == 2
+    return
+  }
+
+  expect bits == captured
+}
+
+test "a late shift's reply that has the next capture's tag counts as another miss"
+    with Random = FakeRandom.new() {
+  for tag in [1, 2, 2] { Random.below.answer_next(tag) }
+  Serial.captured = [true, false]
+  Serial.fates = [[:answered, :reply_late]]
+  expect session_up_to(100).read_chain() == [true, false]
+  expect Console.print.calls.size == 2
+}
+
+// If only the request or its pass were repeated, both readings could find the same bit left there.
+test "a miss at any request doesn't hide a bit that isn't loaded" {
+  Serial.captured = List.filled(300, false)
+  Serial.chain = Serial.captured
+  Serial.dead_cell = each(0, 150, 299)
+  Serial.fates = [List.filled(each(0..10), Fate.answered) + [each(Miss.all).fate]]
+  expect session_up_to(300).read_chain() fails chain.Problem.readings_differ
+  expect Console.print.calls.size == 1
+}
+
+test "a quiet adapter gets three requests, and the usual time for each" {
+  Serial.is_silent = true
+  started = Clock.monotonic()
+  expect session_up_to(100).read_chain() fails adapter.Problem.no_reply
+  expect 6s <= Clock.monotonic() - started < 6.2s
+  expect Serial.write_line.calls.size == 3
+}
+
+test "a line that can't be opened isn't retried" {
+  Serial.open.answer_next(:failed(:missing))
+  expect session_up_to(100).read_chain() fails adapter.Problem.cannot_open(:missing)
+  expect Console.print never called
+}
+
+test "a line that's disconnected isn't retried" {
+  if each(true, false) {
+    Serial.write_line.answer_next(:closed)
+  } else {
+    Serial.read_line.answer_next(:closed)
+  }
+
+  expect session_up_to(100).read_chain() fails adapter.Problem.disconnected
+  expect Console.print never called
+}
+
+test "no trouble with the chain is retried" {
+  Serial.captured = List.filled(each(50, 101, 200), false)
+  Serial.chain = Serial.captured
+  Serial.ignores_capture = true
+  expect session_up_to(100).read_chain() fails chain.Problem(_)
+  expect Console.print never called
+}
