@@ -75,7 +75,10 @@ pub SerialDevice is Serial {
       match Net.read(connection, edit @unread, 4096) {
         :ok(_) => {}
         :closed | :malformed => return :closed
-        :timed_out | :canceled => return :canceled
+        :timed_out | :canceled => {
+          @unread.clear()  // A line that was cut off would hide the start of the next reply.
+          return :canceled
+        }
       }
     }
   }

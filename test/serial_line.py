@@ -11,6 +11,8 @@ import time
 from fake_adapter import FakeAdapter
 
 CODES = ["0x4BA00477", "bypass"]
+GREETING = "The bill lists 2 sites. Type scan to begin, or help.\n"
+NOTICE = "No good reply from the adapter; trying again.\n"
 pathlib.Path("board").write_text("U1 0x4BA00477\nU2 bypass\n")
 
 
@@ -19,9 +21,10 @@ def run(device, commands, *options):
     return subprocess.run(command, input=commands, capture_output=True, text=True, timeout=60)
 
 
-def expect_failure(device, message):
+def expect_failure(device, message, retries=0):
     outcome = run(device, "scan\n")
     assert outcome.returncode == 1 and message in outcome.stderr, outcome
+    assert outcome.stdout == GREETING + NOTICE * retries, outcome
 
 
 def speeds(line):
@@ -49,6 +52,24 @@ class Babbling(FakeAdapter):
             time.sleep(0.005)
 
 
+class Stumbling(FakeAdapter):
+    """Sends what `spoil` makes of the reply to its third request, which is a shift."""
+
+    def __init__(self, parts, spoil):
+        self.spoil = spoil
+        self.replies = 0
+        super().__init__(parts)
+
+    def send(self, text):
+        self.replies += 1
+        super().send(self.spoil(text) if self.replies == 3 else text)
+
+
+def delayed(text):
+    time.sleep(2.5)
+    return text
+
+
 class Unplugged(FakeAdapter):
     def serve(self):
         os.read(self.far_end, 1)
@@ -63,9 +84,15 @@ for kind in [FakeAdapter, Dribbling]:
     assert "device 1: 0x4BA00477\n  device 2: bypass\n" in outcome.stdout, outcome
     assert speeds(adapter.line) == (9600, 9600)
 
-expect_failure(Silent(CODES).path, "the adapter didn't reply")
+# A reply that's late, garbled or cut off before its line's end takes one retry.
+scanned = run(FakeAdapter(CODES).path, "scan\n").stdout.removeprefix(GREETING)
+for spoil in [delayed, lambda text: text.replace("OK", "O?K"), lambda text: text[:20]]:
+    outcome = run(Stumbling(CODES, spoil).path, "scan\n")
+    assert outcome.returncode == 0 and outcome.stdout == GREETING + NOTICE + scanned, outcome
+
+expect_failure(Silent(CODES).path, "the adapter didn't reply", retries=2)
 started = time.monotonic()
-expect_failure(Babbling(CODES).path, "the adapter didn't reply")
+expect_failure(Babbling(CODES).path, "the adapter didn't reply", retries=2)
 assert time.monotonic() - started < 9, "noise put off the time limit"
 expect_failure(Unplugged(CODES).path, "the adapter was disconnected")
 expect_failure("absent", "no such file")
