@@ -114,6 +114,15 @@ pub fn Evidence.window_for(self, site: Size) -> Window {
   Window { first, end }
 }
 
+// Whether a point saw fewer devices than one below it, which no board allows.
+pub fn Evidence.has_clashing_probes(self) -> Bool {
+  claim result == not are_probes_in_order(self)
+
+  @probes.any((upper, upper_seen) => {
+    @probes.any((lower, lower_seen) => upper_seen < lower_seen and upper.is_above(lower))
+  })
+}
+
 pub fn Evidence.fault_at(self, step: Step) -> Fault? {
   require @has_room_for(step)
 
@@ -192,6 +201,15 @@ pub spec fn fits_probe(evidence: Evidence, steps: [Step], point: TestPoint, seen
   }
 }
 
+// Whether each point saw at least as many devices as any that's below it.
+pub spec fn are_probes_in_order(evidence: Evidence) -> Bool {
+  every upper, upper_seen in evidence.probes {
+    every lower, lower_seen in evidence.probes {
+      if upper.is_above(lower) { upper_seen >= lower_seen }
+    }
+  }
+}
+
 pub spec fn is_possible(evidence: Evidence, step: Step) -> Bool {
   evidence.has_room_for(step)
     and agrees(step, evidence.answers)
@@ -214,9 +232,11 @@ pub spec fn is_walk(evidence: Evidence, steps: [Step]) -> Bool {
 }
 
 // Whether the steps account for each site and each device, in order, and agree with every answer
-// and probe.
+// and probe. None do if the probes contradict each other.
 pub spec fn fits(evidence: Evidence, steps: [Step]) -> Bool {
-  is_walk(evidence, steps) and evidence.is_end(point_after(evidence, steps, steps.size))
+  are_probes_in_order(evidence)
+    and is_walk(evidence, steps)
+    and evidence.is_end(point_after(evidence, steps, steps.size))
 }
 
 pub spec fn is_faulty(evidence: Evidence, step: Step) -> Bool {

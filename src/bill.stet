@@ -14,7 +14,11 @@ pub data Site { name: Text, codes: List<Code>, mount: Mount = :soldered }
 pub fn Site.is_spare(self) -> Bool { @codes.is_empty() }
 
 // A place where the adapter's return lead can go. It sees the devices below it in the bill.
-pub data TestPoint { name: Text, sites_above: Size }
+pub data TestPoint { name: Text, sites_above: Size, points_above: Size }
+
+pub fn TestPoint.is_above(self, other: TestPoint) -> Bool {
+  @sites_above <= other.sites_above and @points_above < other.points_above
+}
 
 // Both lists start nearest the chain's output.
 pub data Bill { sites: List<Site>, points: List<TestPoint> = [] }
@@ -84,7 +88,7 @@ fn Site.names(self) -> List<Text> {
 fn Bill.add_line(edit self, words: [Str], line: Int) -> List<Text> {
   if words.any(word => word.chars.any(c => c.is_unsafe_to_print())) { fail Problem.malformed(line) }
   if words is [name, "point"] {
-    @points.push(TestPoint { name, sites_above: @sites.size })
+    @points.push(TestPoint { name, sites_above: @sites.size, points_above: @points.size })
     return [name]
   }
 

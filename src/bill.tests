@@ -45,10 +45,10 @@ test "test points may be first, last or adjacent, and aren't sites" {
   expect parse("A point\nU1 bypass\nB point\nC point  # by the CPLD\nX2 spare\nD point") == Bill {
     sites: [Site { name: "U1", codes: [:bypass] }, Site { name: "X2", codes: [] }],
     points: [
-      TestPoint { name: "A", sites_above: 0 },
-      TestPoint { name: "B", sites_above: 1 },
-      TestPoint { name: "C", sites_above: 1 },
-      TestPoint { name: "D", sites_above: 2 },
+      TestPoint { name: "A", sites_above: 0, points_above: 0 },
+      TestPoint { name: "B", sites_above: 1, points_above: 1 },
+      TestPoint { name: "C", sites_above: 1, points_above: 2 },
+      TestPoint { name: "D", sites_above: 2, points_above: 3 },
     ],
   }
 }

@@ -6,7 +6,7 @@ import ./reading { Code }
 test "the fewest faults are those of the model" (board: Board) {
   evidence = board.evidence()
   expected =
-    model.remaining_placings(evidence).first().map(placing => model.faults(evidence, placing).size)
+    model.best_placings(evidence).first().map(placing => model.faults(evidence, placing).size)
   expect Distances.of(evidence).at(start) == expected
 }
 

@@ -120,7 +120,7 @@ test "on a long board, each question divides the arrangements as counted" (
 
 // There's one before each site, and one after the last.
 fn all_points(evidence: Evidence) -> List<TestPoint> {
-  List.filled_by(evidence.sites.size + 1, at => TestPoint { name: "P{at}", sites_above: at })
+  List.filled_by(evidence.sites.size + 1, at => model.point_at(at, 1))
 }
 
 // Expects each point's worst outcome, and the point that's offered, to be the model's.
@@ -184,6 +184,7 @@ test "on a long board, true probes run out, and each rules out something but the
     outcomes = List
       .filled_by(evidence.codes.size + 1, seen => seen)
       .filter(seen => model.fits_probe(evidence, truth, point, seen))
+      .filter(seen => not model.contradicts_a_probe(evidence, point, seen))
     evidence.probes[point] = outcomes[Int(pick) % outcomes.size]
 
     narrowed = remaining_of(evidence)

@@ -766,6 +766,58 @@ test "an error ends bisect, and keeps the earlier probes" with scenarios {
   })
 }
 
+test "nothing is listed or named while a point sees fewer devices than one below it"
+    with scenarios {
+  probing([whole_chain(3), last_devices(3), last_devices(1), last_devices(4)], () => {
+    first = after_scan(["probe TP3", "y"]).stdout
+    expect first.contains("TP3 sees 3 devices.\n4 arrangements remain.\n")
+
+    clash = ["probe TP3", "y", "probe TP2", "y"]
+    printed = "{first}{lead_on("TP2")}TP2 sees 1 device.\n"
+    refused = each("list", "result", "show 1", "ask", "bisect")
+    expect after_scan(clash + ["answers", refused]) == CommandResult {
+      stdout: printed + "TP3 sees 3 devices.\nTP2 sees 1 device.\n",
+      stderr: "{none_fits}\n".repeat(2),
+    }
+
+    expect after_scan(clash + ["undo"]).stdout == printed + """
+      Withdrawn: TP2 sees 1 device.
+      4 arrangements remain.
+      Result: ambiguous.
+        In doubt: U2, U3.
+
+      """
+    expect after_scan(clash + ["probe TP2", "y"]).stdout == printed + lead_on("TP2") + """
+      TP2 sees 4 devices.
+      2 arrangements remain.
+      Result: ambiguous.
+        In doubt: U2.
+
+      """
+  })
+}
+
+test "adjacent points contradict each other only if the upper one sees fewer" with scenarios {
+  (upper, lower, ending) = each<(Size, Size, Str?)>(
+    (1, 2, none),
+    (
+      2,
+      1,
+      "2 arrangements remain.\nResult: ambiguous.\n  All arrangements agree that device 1 (bypass) is extra.\n  In doubt: U1.\n",
+    ),
+    (1, 1, "1 arrangement remains.\nResult: the chain matches the bill.\n"),
+  )
+  probes = each([("TP1", upper), ("TP2", lower)], [("TP2", lower), ("TP1", upper)])
+  views = [2, probes[0].1, probes[1].1].map(seen => View.bits(List.filled(seen, false)))
+  on_bench(Bench { views }, () => {
+    write_file("board", "U1 bypass\nTP1 point\nTP2 point\nU2 bypass")
+    outcome = after_scan(["probe {probes[0].0}", "y", "probe {probes[1].0}", "y"])
+    sighting = "{probes[1].0} sees {probes[1].1.with_noun("device", "devices")}.\n"
+    expect outcome.stdout.ends_with(sighting + (ending else ""))
+    expect outcome.stderr == if ending is none { "{none_fits}\n" } else { "" }
+  })
+}
+
 const stuck_at_one =
   "Error: the pattern never returned, and the output is stuck at one; the chain may be open.\n"
 
@@ -1340,8 +1392,12 @@ test "any session on a board with test points shows what the answers and probes 
   actions: Few<Action>,
 ) with scenarios {
   above = places.map(place => Int(place) % (sites.size + 1)).sorted()
-  points =
-    List.filled_by(above.size, at => TestPoint { name: "TP{at + 1}", sites_above: above[at] })
+  points = List.filled_by(above.size, at => TestPoint {
+    name: "TP{at + 1}",
+    sites_above: above[at],
+    points_above: at,
+  })
+
   run_session(Technician { bill: sites, chain, points }, [Action.bisect(first)] + actions)
 }
 

@@ -24,6 +24,13 @@ pub data Board {
   probes: Probes = [],
 }
 
+// There are three points before each site, and three after the last. A board's probes are at the
+// first or the last of those, and `slot` is 1 for the one between them.
+pub fn point_at(sites_above: Size, slot: Size) -> TestPoint {
+  points_above = 3 * sites_above + slot
+  TestPoint { name: "TP{points_above + 1}", sites_above, points_above }
+}
+
 pub fn Board.evidence(self) -> Evidence {
   var evidence = Evidence { sites: [], codes: @devices.map(chip => chip.code) }
   for at, chips in @sites {
@@ -41,7 +48,7 @@ pub fn Board.evidence(self) -> Evidence {
   }
 
   for at, Probe { sites_above, seen } in @probes {
-    point = TestPoint { name: "TP{at + 1}", sites_above: Int(sites_above) % (@sites.size + 1) }
+    point = point_at(Int(sites_above) % (@sites.size + 1), 2 * at)
     evidence.probes[point] = Int(seen) % (@devices.size + 1)
   }
 
@@ -83,6 +90,18 @@ pub fn fits_probe(evidence: Evidence, placing: Placing, point: TestPoint, seen: 
     and not placing[point.sites_above..].any(content => others.has(content))
 }
 
+// Whether seeing this many devices there would leave a point seeing fewer than one below it.
+pub fn contradicts_a_probe(evidence: Evidence, point: TestPoint, seen: Int) -> Bool {
+  evidence.probes.any((other, count) => {
+    (other.points_above > point.points_above and count > seen)
+      or (other.points_above < point.points_above and count < seen)
+  })
+}
+
+pub fn has_contradiction(evidence: Evidence) -> Bool {
+  evidence.probes.any((point, seen) => contradicts_a_probe(evidence, point, seen))
+}
+
 pub fn faults(evidence: Evidence, placing: Placing) -> Set<Fault> {
   var found = Set<Fault>()
   for at, site in evidence.sites {
@@ -102,6 +121,11 @@ pub fn faults(evidence: Evidence, placing: Placing) -> Set<Fault> {
 }
 
 pub fn remaining_placings(evidence: Evidence) -> List<Placing> {
+  if has_contradiction(evidence) { [] } else { best_placings(evidence) }
+}
+
+// Tests each answer and probe by itself.
+pub fn best_placings(evidence: Evidence) -> List<Placing> {
   fitting = placings(evidence.sites.size, evidence.codes.size).filter(placing => {
     evidence.answers.all((question, is_yes) => true_answer(placing, question) == is_yes)
       and evidence.probes.all((point, seen) => fits_probe(evidence, placing, point, seen))
@@ -119,6 +143,7 @@ pub fn fewest_faults(evidence: Evidence, fitting: [Placing]) -> List<Placing> {
 pub fn most_kept(evidence: Evidence, remaining: [Placing], point: TestPoint) -> Int {
   var most = 0
   for seen in 0..=evidence.codes.size {
+    if contradicts_a_probe(evidence, point, seen) { continue }
     most = max(most, remaining.count(placing => fits_probe(evidence, placing, point, seen)))
   }
 

@@ -3,8 +3,8 @@
 import big { Nat }
 import ./arrangement {
   Arrangement, Evidence, Fault, Move, Point, Question, Step, Walk, Window, all_have, any_has,
-  any_says, fault_count, fits, fits_probe, has_fault, is_faulty, is_in_doubt, is_on_its_side,
-  is_remaining, is_walk, is_worth_probing, rules_out_any, point_after, says, start,
+  any_says, are_probes_in_order, fault_count, fits, fits_probe, has_fault, is_faulty, is_in_doubt,
+  is_on_its_side, is_remaining, is_walk, is_worth_probing, rules_out_any, point_after, says, start,
 }
 import ./bill { TestPoint }
 import ./blame { blames_only_the_lost, has_only_lost, is_confirmed }
@@ -17,6 +17,7 @@ pub type Remaining { distances: Distances, steps: List<Step>, ways_from: Map<Poi
   claim has_all_best_steps(@distances.evidence, @steps)
   claim every step in @steps { leads_to(@steps, step.from) }
   claim fewest_from(@distances.evidence, start) is not none
+  claim are_probes_in_order(@distances.evidence)
   claim every point, ways in @ways_from { ways.value() == ways_to_end(@distances.evidence, point) }
 
 // Whether the point is the start, or one of the steps ends there.
@@ -82,6 +83,8 @@ pub fn Remaining.of(take evidence: Evidence) -> Remaining? {
   claim if result is none {
     every steps: List<Step> { not fits(old evidence, steps) }
   }
+
+  if evidence.has_clashing_probes() { return none }
 
   distances = Distances.of(evidence)
   if distances.at(start) is none {

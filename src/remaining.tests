@@ -1,5 +1,5 @@
 import ./model { Board }
-import ./bill { Site, TestPoint }
+import ./bill { Site }
 import ./reading { Code }
 
 // A chain of bypass devices, of which only some answer.
@@ -83,15 +83,22 @@ test "a bypass device isn't blamed for a wrong device beside it" {
 
 test "a probe keeps the sites on each side of it to their own devices" {
   var evidence = copy lookalikes(3, 2).evidence()
-  evidence.probes[TestPoint { name: "TP1", sites_above: 1 }] = 2
+  evidence.probes[model.point_at(1, 0)] = 2
   expect Remaining.of(evidence)?.verdict()
     == Verdict { certain: [], possible: [:missing(0), :silent(0)] }
 }
 
-test "a device that two adjacent points disagree on is in no site" {
+test "a device that only the upper of two adjacent points sees is in no site" {
   var evidence = copy lookalikes(2, 3).evidence()
-  (upper, lower) = each((2, 1), (1, 2))
-  evidence.probes[TestPoint { name: "TP1", sites_above: 1 }] = upper
-  evidence.probes[TestPoint { name: "TP2", sites_above: 1 }] = lower
+  evidence.probes[model.point_at(1, 0)] = 2
+  evidence.probes[model.point_at(1, 1)] = 1
   expect Remaining.of(evidence)?.verdict() == Verdict { certain: [:unlisted(1)], possible: [] }
+}
+
+test "nothing remains just when a point sees fewer devices than one below it" {
+  var evidence = copy lookalikes(2, 3).evidence()
+  (upper, lower) = (each(0..=3), each(0..=3))
+  evidence.probes[model.point_at(each(1, 2), 1)] = lower
+  evidence.probes[model.point_at(each(0, 1), 0)] = upper
+  expect (Remaining.of(evidence) is none) == (upper < lower)
 }

@@ -91,11 +91,17 @@ fn Technician.evidence(self) -> Evidence {
     codes: if listed.chip is some(chip) { [chip.code] } else { [] },
   })
 
-  Evidence { sites, codes: @chain.map(chip => chip.code) }
+  var evidence = Evidence { sites, codes: @chain.map(chip => chip.code) }
+  for given in @given {
+    if given is :probe(point, seen) { evidence.probes[point] = seen }
+  }
+
+  evidence
 }
 
 pub fn Technician.remaining(self) -> List<Placing> {
   evidence = @evidence()
+  if model.has_contradiction(evidence) { return [] }
   model.fewest_faults(evidence, model.placings(@bill.size, @chain.size).filter(placing => {
     @given.all(given => match given {
       :reply(question, is_yes) => @sees(placing, question) == is_yes
