@@ -99,8 +99,23 @@ fn Bill.add_line(edit self, words: [Str], line: Int) -> List<Text> {
 }
 
 pub fn parse(text: Str) -> Bill {
+  // Each point is above just those that come after it.
+  claim if succeeds {
+    every at, point in result.points {
+      every other_at, other in result.points { point.is_above(other) == (at < other_at) }
+    }
+  }
+
   var bill = Bill { sites: [] }, names = Set<Text>()
   for index, line in text.trim_prefix("\u{FEFF}").lines() {
+    invariant every at, point in bill.points {
+      point.points_above == at and point.sites_above <= bill.sites.size
+    }
+
+    invariant every at, point in bill.points {
+      every other_at, other in bill.points { point.is_above(other) == (at < other_at) }
+    }
+
     (content, _) = line.cut('#')
     if content.is_blank() { continue }
 

@@ -1,8 +1,8 @@
 // What a result may blame, in terms of the board itself. These don't rest on what counts as an
 // arrangement, so they can't be met by leaving the true one out.
 import ./arrangement {
-  Evidence, Fault, Move, Point, Step, Walk, all_have, fault_count, fits, has_fault, is_remaining,
-  is_on_its_side, is_walk, may_hold, point_after,
+  Evidence, Fault, Move, Point, Step, Walk, all_have, are_probes_in_order, fault_count, fits,
+  has_fault, is_remaining, is_on_its_side, is_walk, may_hold, point_after,
 }
 
 // Whether the technician's answer for the site bears the fault out, if a reading alone can't.
@@ -100,6 +100,20 @@ proof fn true_probes_allow(evidence: Evidence, lost: Size, site: Size) {
     } else {
       devices_add_up(evidence, lost, site + 1, point.sites_above)
     }
+  }
+}
+
+// True probes never contradict each other, since the count of devices never falls along the bill.
+pub proof fn true_probes_are_in_order(evidence: Evidence, lost: Size) {
+  claim if has_only_lost(evidence, lost) { are_probes_in_order(evidence) }
+
+  if not has_only_lost(evidence, lost) { return }
+  prove every upper, upper_seen in evidence.probes {
+    every lower, lower_seen in evidence.probes {
+      if upper.is_above(lower) { upper_seen >= lower_seen }
+    }
+  } by {
+    devices_add_up(evidence, lost, upper.sites_above, lower.sites_above)
   }
 }
 

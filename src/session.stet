@@ -4,7 +4,7 @@ import io
 import printf
 import terminal { NoTerminal }
 import ./adapter { Adapter }
-import ./arrangement { Question }
+import ./arrangement { Question, are_probes_in_order }
 import ./bill { Bill, TestPoint }
 import ./broken_chain { BrokenChain, shows_break }
 import ./chain { MaxBits, is_sound_chain }
@@ -72,6 +72,7 @@ pub fn Session.run(edit self) {
   // No command has its own way to reach the chain, to make a diagnosis, to ask, record or withdraw
   // an answer, or to print a result.
   claim never uses Adapter.pass except [Session.measure, Session.scan, Session.offer]
+  claim never uses Adapter.pass except [Session.measure_chain, Session.read_chain]
   claim never uses Diagnosis.new except [Session.scan]
   claim never uses BrokenChain.new except [Session.scan]
   claim never uses keyboard.ask except [Session.put, Session.offer, Session.confirm_output]
@@ -240,11 +241,29 @@ fn Session.scan(edit self) {
 }
 
 fn Session.measure_chain(self) -> Size {
+  // Only a miss is retried, and only twice. A miss only ends it when there's no retry left.
+  claim before chain.measure(_, _) {
+    chain.measure never returned _
+      and every chain.measure failed problem { problem is adapter.Problem(:no_reply | :garbled) }
+  }
+
+  claim chain.measure.calls.size <= 3
+  claim if fails adapter.Problem(:no_reply | :garbled) { chain.measure.calls.size == 3 }
+
   @adapter.while_open(() => with_retries(() => chain.measure(@adapter, @max_bits)))
 }
 
 // Scans whatever is between the input and the return lead.
 fn Session.read_chain(self) -> List<Bool> {
+  // Only a miss is retried, and only twice. A miss only ends it when there's no retry left.
+  claim before chain.scan(_, _) {
+    chain.scan never returned _
+      and every chain.scan failed problem { problem is adapter.Problem(:no_reply | :garbled) }
+  }
+
+  claim chain.scan.calls.size <= 3
+  claim if fails adapter.Problem(:no_reply | :garbled) { chain.scan.calls.size == 3 }
+
   @adapter.while_open(() => with_retries(() => chain.scan(@adapter, @max_bits)))
 }
 
@@ -428,6 +447,9 @@ fn Session.print_result(self) {
   }
 
   claim if fails { Console.print never called }
+
+  // Nothing is named while a point sees fewer devices than one below it.
+  claim if @finding is :reading(current) and not are_probes_in_order(current.evidence) { fails }
 
   if @finding is :broken(broken) and not broken.probes.is_empty() {
     stretch = broken.stretch() else fail Refusal {

@@ -128,7 +128,7 @@ spec fn walk_to(remaining: Remaining, last: Step) -> [Step] {
 // A best walk to the end, which begins with these steps. They lead to `from`.
 spec fn finished(evidence: Evidence, steps: [Step], from: Point) -> [Step] {
   require is_best_walk(evidence, steps), from == point_after(evidence, steps, steps.size)
-  require fewest_from(evidence, from) is not none
+  require fewest_from(evidence, from) is not none, are_probes_in_order(evidence)
   decreases evidence.sites.size - from.site + evidence.codes.size - from.device
   claim is_best_walk(evidence, result) and fits(evidence, result)
   claim every step in steps { result.has(step) }
