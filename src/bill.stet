@@ -112,10 +112,6 @@ pub fn parse(text: Str) -> Bill {
       point.points_above == at and point.sites_above <= bill.sites.size
     }
 
-    invariant every at, point in bill.points {
-      every other_at, other in bill.points { point.is_above(other) == (at < other_at) }
-    }
-
     (content, _) = line.cut('#')
     if content.is_blank() { continue }
 

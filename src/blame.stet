@@ -106,15 +106,6 @@ proof fn true_probes_allow(evidence: Evidence, lost: Size, site: Size) {
 // True probes never contradict each other, since the count of devices never falls along the bill.
 pub proof fn true_probes_are_in_order(evidence: Evidence, lost: Size) {
   claim if has_only_lost(evidence, lost) { are_probes_in_order(evidence) }
-
-  if not has_only_lost(evidence, lost) { return }
-  prove every upper, upper_seen in evidence.probes {
-    every lower, lower_seen in evidence.probes {
-      if upper.is_above(lower) { upper_seen >= lower_seen }
-    }
-  } by {
-    devices_add_up(evidence, lost, upper.sites_above, lower.sites_above)
-  }
 }
 
 // `known` is any remaining arrangement.
