@@ -50,6 +50,18 @@ read.
 Time and memory grow with the number of sites times the number of faults. A bill of 4,096 sites with
 a few faults takes a moment. With half of 4,096 bypass devices missing, it takes 45 s and 4.6 GB.
 
+## If the adapter misses a reply
+If a reply doesn't come in time, or is garbled, the console prints
+`No good reply from the adapter; trying again.` and starts that measurement or scan again from its
+first request. It doesn't repeat any question.
+
+- **Each `measure`, `scan` and probe gets two retries in all,** as does each probe in `bisect`. If
+  they're enough, the misses don't affect the exit code.
+- A third miss ends it in an error. For an adapter that has gone quiet, that takes about 6 s at
+  115,200 baud.
+- Nothing else is retried: an `ERR` reply, a line that can't be opened or is disconnected, a stuck
+  output, or any other error about the chain.
+
 ## Probing test points
 With the adapter's return lead on a test point, it sees only the devices between the input and that
 point: those below it in the bill. `probe TP1` scans there, and `bisect` offers the most useful
@@ -88,6 +100,8 @@ The limits:
 - An output or a point that stays at zero only counts as stuck if the bill's devices, each at its
   longest code, fit in `--max-bits`.
 - With a reading, a lead on the wrong point looks like more faults. `undo` withdraws that probe.
+- If a point sees fewer devices than one below it in the bill, even an adjacent one, they can't both
+  be true. Both are kept, and nothing is listed or named until you `undo` one or probe it again.
 
 With 4,096 sites, a point after each and a few faults, a probe takes under 0.1 s besides its scan.
 A lead that's 2,000 points off counts as 4,000 faults, and takes 25 s and 4.9 GB.
@@ -141,16 +155,19 @@ codes. A *sound* chain is a shift register that loads the same bits at every cap
 - A length or a reading that's given for a sound chain is its own, whatever its devices hold. One
   that's longer than `--max-bits` gets neither. Any other gets both, unless the adapter fails.
 - If one of the three passes gives any bits at all, a chain within `--max-bits` still gets its own
-  length and reading, or an error. A request that fails always ends in an error.
+  length and reading, or an error.
+- A length or a reading only comes from a try in which no request failed. Only a late or garbled
+  reply leads to another try, and there are three at most. Such a miss is only given as the error
+  after the third.
 - A diagnosis only comes from the latest scan, and only if that succeeded. It ends when `measure`
   gives another length.
 - The split that's found fits the reading, no other split does, and one is found if any fits.
 
 These proofs start at a pass. That a pass sends the right requests and gathers their replies is only
-tested, against simulated adapters, as are the serial line, the error messages and the exit code. So
-are troubles that outlast a pass: a stuck output, and a chain that ignores a capture. Each scan
-checks as it runs that the pattern returns cleanly and that its two readings agree. A bit that's
-wrong in the same way in both readings can't be noticed.
+tested, against simulated adapters, as are the serial line, the time limit on a reply, the notice of
+a retry, the error messages and the exit code. So are troubles that outlast a pass: a stuck output,
+and a chain that ignores a capture. Each scan checks as it runs that the pattern returns cleanly and
+that its two readings agree. A bit that's wrong in the same way in both readings can't be noticed.
 
 ### Arrangements and the result
 Proved:
@@ -197,6 +214,8 @@ Proved:
   output.
 - With a reading, what's recorded is how many devices the probe read, and they're the reading's
   last.
+- While one recorded point sees fewer devices than one below it in the bill, no arrangement remains
+  and no result is printed. True probes of a board with one missing or silent device never do that.
 - With a reading, each point that `bisect` chooses is new, so they run out, and whatever it sees
   rules out a remaining arrangement.
 - A point is only recorded as live if its scan succeeded, and as dead if that was stuck. A sound
@@ -216,4 +235,4 @@ offered are compared with a model that tries every placing. So are whole generat
 the lines that are typed and printed. The questions and probes are also tried on generated boards of
 up to 20 sites, the result on boards of up to 24 with one missing or silent device, broken chains
 with up to 255 points and five breaks, and scans with ten kinds of mishap, such as a lost clock or a
-garbled reply.
+garbled reply. Retries are tried with up to three misses of five kinds, in any of the passes.
