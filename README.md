@@ -143,8 +143,9 @@ that begins with a tag, and its reply begins with the same tag. Other lines are 
 | either | `TAG ERR reason` | Reports that it couldn't |
 
 ## What's proved, and what's only tested
-The proofs hold for chains and bills of any size. They're about calls that return: that the console
-doesn't panic or hang is only tested.
+The proofs hold for chains and bills of any size. They don't show that the console never panics or
+hangs, which is only tested. So are reading the bill, which commands print what, the error messages
+and the exit code.
 
 ### Measuring and reading
 `measure` and `scan` make three passes through the chain, each a capture and then a run of shifts.
@@ -154,20 +155,23 @@ codes. A *sound* chain is a shift register that loads the same bits at every cap
   returns.
 - A length or a reading that's given for a sound chain is its own, whatever its devices hold. One
   that's longer than `--max-bits` gets neither. Any other gets both, unless the adapter fails.
-- If one of the three passes gives any bits at all, a chain within `--max-bits` still gets its own
+- However badly noise spoils one of the three passes, a chain within `--max-bits` gets its own
   length and reading, or an error.
-- A length or a reading only comes from a try in which no request failed. Only a late or garbled
-  reply leads to another try, and there are three at most. Such a miss is only given as the error
-  after the third.
-- A diagnosis only comes from the latest scan, and only if that succeeded. It ends when `measure`
-  gives another length.
+- A length or a reading only comes from a try in which no request failed.
+- Only a miss leads to another try, and there are three tries at most. A miss is only reported as an
+  error on the third.
+- Arrangements only come from the latest scan, and only if that succeeded. They're dropped when
+  `measure` gives another length.
 - The split that's found fits the reading, no other split does, and one is found if any fits.
 
-These proofs start at a pass. That a pass sends the right requests and gathers their replies is only
-tested, against simulated adapters, as are the serial line, the time limit on a reply, the notice of
-a retry, the error messages and the exit code. So are troubles that outlast a pass: a stuck output,
-and a chain that ignores a capture. Each scan checks as it runs that the pattern returns cleanly and
-that its two readings agree. A bit that's wrong in the same way in both readings can't be noticed.
+Only tested, against simulated adapters:
+- What happens inside a pass: the serial line, the requests, the replies and their time limit.
+- What counts as a miss: that a late or garbled reply does, and an `ERR` or a disconnection doesn't.
+  The proofs don't say that one bad reply costs just one try, or that the notice is printed.
+- Troubles that outlast a pass: a stuck output, and a chain that ignores a capture.
+
+Each scan checks as it runs that the pattern returns cleanly and that its two readings agree. A bit
+that's wrong in the same way in both readings can't be noticed.
 
 ### Arrangements and the result
 Proved:
@@ -186,13 +190,12 @@ Proved:
   true, it names no other fault.
 - Each number from 1 to the count, however large, picks its own arrangement for `list` and `show`.
 
-The proofs about arrangements take the meaning of that word from the code: which steps may follow
-each other along the bill and the reading. That those steps allow the true arrangement is proved for
-a board with just one missing or silent device. For other boards it's only tested, against the model
-below.
+These proofs use the code's own definition of an arrangement. That it covers what's really on the
+board is proved if just one device is missing or silent. For other boards it's only tested, against
+the model below.
 
-The words for each fault and for the count, the layout of a list and of an ambiguous result, the
-table from `show`, and which commands print what, are only tested.
+Also only tested: the words for each fault and for the count, the layout of a list and of an
+ambiguous result, and the table from `show`.
 
 ### Questions and answers
 Proved:
@@ -201,33 +204,40 @@ Proved:
   been skipped, one is chosen.
 - A line counts as yes or no just when it's `y`, `yes`, `n` or `no`. What's recorded is what that
   means for the question as it was worded: an empty socket, an open jumper and a fitted bridge each
-  mean no device. The question is repeated with the answer that was given.
+  mean no device.
+- When `answers` or `undo` repeats a question, the recorded answer is turned back into the same yes
+  or no.
 - Recording or withdrawing an answer leaves the others alone, and what remains is never out of date.
 
-Only tested: reading, trimming and lowering the case of a line, which question is best, which answer
-`undo` withdraws, the loop of `ask`, the commands and reading the bill.
+Only tested: reading a typed line and ignoring its spaces and case, which question is best, which
+answers `answers` shows and `undo` withdraws, and that `ask` puts each chosen question in turn.
 
 ### Probes
 Proved:
-- A probe only scans after a yes, and if that scan fails or is refused, no answer changes. No probe
-  changes the exit code. After that yes, `scan` and `measure` don't run until there's a yes for the
-  output.
-- With a reading, what's recorded is how many devices the probe read, and they're the reading's
-  last.
+- A probe only scans once you've said that the lead is on the point. After that, `scan` and
+  `measure` don't run until you've said that it's back on the output.
+- A probe that ends in an error changes no answer. No probe counts as a failed scan for the exit
+  code.
+- With a reading, a probe records how many devices it read, and only if they're the reading's last
+  ones.
 - While one recorded point sees fewer devices than one below it in the bill, no arrangement remains
   and no result is printed. True probes of a board with one missing or silent device never do that.
 - With a reading, each point that `bisect` chooses is new, so they run out, and whatever it sees
   rules out a remaining arrangement.
-- A point is only recorded as live if its scan succeeded, and as dead if that was stuck. A sound
-  chain within `--max-bits` is never recorded as dead.
+- With a broken chain, a point is only recorded as live if its scan succeeded, and as dead if its
+  scan was stuck. A point that sees a sound chain within `--max-bits` is never recorded as dead.
 - If the output is dead and the recorded probes are true, a stretch is found and has a break in it,
   however many there are. It's just the places where the break nearest the input could be.
 - With a broken chain, each point that `bisect` chooses is new and inside the stretch, so either
   outcome shortens it. While an unskipped one is left there, one is chosen.
 
-Only tested: which point is best, that a useful one isn't passed over when there's a reading, that a
-real break gives a stuck scan, when staying at zero counts, the names of the points and sites that
-are printed for a stretch, the order of `answers`, and the loop of `bisect`.
+Only tested:
+- That a probe is recorded for the point that you were asked about, and which sites the bill puts
+  above that point.
+- That a real break gives a stuck scan, and when staying at zero counts as stuck.
+- The names of the points and sites that are printed for a stretch.
+- Which point is best, that a useful one isn't passed over when there's a reading, and that `bisect`
+  offers each chosen point in turn.
 
 ### The models in the tests
 On boards of up to five sites, the arrangements, the verdict, the questions and the points that are
