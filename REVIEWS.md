@@ -51,3 +51,61 @@ These follow README.md and NOTES.md, or neither covers them, but they could misl
    `result`, `ask`, and `stop` at the first point all say `there's no reading; type scan first`.
 5. **Ctrl-C during a scan ends the console,** though at a prompt it only discards the line. It also
    leaves a pseudo-terminal, such as the simulated adapter's, marked exclusive.
+
+## 2027-01-07, at 4fbbd4e
+A second look at the same code, where the review above didn't look. One small bug, which is close to
+its bug 1 and gives no wrong diagnosis. Its two bugs and five points are still open.
+
+What was tried, all through the built program on pseudo-terminals, and not on a real serial line:
+- 1,808 random sessions on boards of 17 to 90 sites, with up to nine points and five faults of any
+  kind, against a new model. Every count, and each choice of a question or a point, agreed with it.
+- An adapter that's absent at the start, is replugged, or is behind a link that changes between
+  commands. A line paced at 1,200 baud, noise inside a reply, and a 3 s suspension during `measure`.
+- Bills with odd names, encodings and line ends. Input and output that are closed, full or piped in
+  from another console. A chain with no devices, and a board that changes during a session.
+- At a terminal: the history, filtering the menu, pasting, Ctrl-Z, `TERM=dumb` and a hang-up.
+- `ask` to its end on 4,096 sites (7 ms an answer), the wrong board's bill (5 s for 4,096 sites and
+  128 identities), and three faults in 100,000 sites (5 s).
+
+### Bugs
+**1. A reply that's both garbled and cut off can use up two retries, even if it's on time.**
+- Input: examples/points.bom, a sound chain, and `measure`. In the adapter's third reply, noise
+  turns the 21st byte into a line feed, and nothing comes after the 40th. Every other reply is good.
+  In test/serial_line.py, that's `Stumbling(CODES, lambda text: text[:20] + "\n" + text[21:40])`.
+- Right answer: one notice, and then the length. If the 15th reply is spoiled in the same way too,
+  two notices and then the length. NOTES.md says that a reply which stops short of its line's end
+  "is one miss, and doesn't spoil the next reply".
+- What it did: with one such reply, it printed two notices. With both, it printed two notices and
+  `Error: the adapter's reply was garbled.`, and the exit code was 1. The line feed alone, or the
+  cut alone, costs just one retry.
+
+### For the owner to decide
+These follow README.md and NOTES.md, or neither covers them, but they could mislead a technician.
+1. **A chip that's absent from a site with a jumper is called fitted.** The bill is `U1 0x4BA00477`
+   and `U2 bypass jumper JP1`. JP1 is fitted, but U2 was never soldered on. `ask` only asks about
+   JP1, and a true `yes` gives `Result: U2 is fitted but silent.` Likewise, `check` on an empty
+   spare whose bridge is open says that it `holds a silent device`. Rules 7 and 8 only hold if a
+   jumper's site always has its chip. Should the console ask about the chip too?
+2. **One extra device can be reported as a break.** The bill has 4,096 sites of `bypass`, with a
+   point after each 1,024, and the options are the defaults. The chain is sound, but has an extra
+   0x4BA00477 after U5. `scan` suggests `bisect`, which ends with `Result: the chain is broken
+   between the output and TP1024`. Only the scan's error mentions `--max-bits`. It also happens with
+   40 sites and `--max-bits 40`, where `--max-bits 72` names the extra device.
+3. **One stuck scan of a sound board gets a site named.** With examples/points.bom, the output reads
+   as stuck during `scan`, as with a loose cable, and the fault then clears. `bisect` finds TP2 and
+   TP1 live, and gives `Result: the chain is broken between the output and TP1, at U1.` Should it
+   suggest another scan when no point was dead?
+4. **A `yes` before the lead is moved gets a good device named.** With examples/points.bom, U3
+   silent and the lead still on the output, TP3 sees all 5 devices. `bisect` ends with `All
+   arrangements agree that device 1 (0x4BA00477) is extra.` Nothing warns that one fault has become
+   several.
+5. **`result` can say that the chain matches after `measure` has read otherwise.** Scan a sound
+   board, and swap it for one whose U1 has another identity. `measure` reads the new codes but only
+   compares the length, and `result` still says `the chain matches the bill`. It says so even after
+   a `measure` has found the output stuck.
+6. **A `scan` that never reaches the adapter loses every answer and probe.** With the adapter
+   unplugged, it says that it's starting over, and then that it can't open the line. `undo` doesn't
+   bring them back.
+7. **An identity with a digit left out is accepted.** With `0x0362D93` for `0x0362D093` in
+   examples/points.bom, a sound board gives `Result: U6 is replaced by a wrong device.` Should the
+   bill need all eight digits?
