@@ -317,6 +317,43 @@ test "an empty socket, an open jumper and a fitted bridge each take a device off
   })
 }
 
+test "the question about a site with a jumper or a bridge covers its chip" with scenarios {
+  (mount, question) = each(
+    ("jumper JP1", "Is a device fitted at U2, with jumper JP1 fitted?"),
+    ("bridge JP2", "Is a device fitted at U2, with jumper JP2 open?"),
+  )
+  (reply, fault) = each(("no", "missing"), ("yes", "fitted but silent"))
+  on_bench(chain_of([cpu]), () => {
+    write_file("board", "U1 0x4BA00477\nU2 bypass {mount}")
+    expect converse(["scan"]).stdout.contains("\n2 arrangements remain:\n")
+    expect after_scan(["ask", reply, "answers", "undo"]).stdout == """
+      {question} [yes/no/skip/stop]
+      1 arrangement remains.
+      Result: U2 is {fault}.
+      {question} {reply}
+      Withdrawn: {question} {reply}
+      2 arrangements remain.
+      Result: ambiguous.
+        In doubt: U2.
+
+      """
+  })
+}
+
+test "the question about a spare with a bridge covers its chip" with scenarios {
+  (reply, found) =
+    each(("no", "the chain matches the bill"), ("yes", "spare X2 holds a silent device"))
+  on_bench(chain_of([cpu]), () => {
+    write_file("board", "U1 0x4BA00477\nX2 spare bridge JP2")
+    expect after_scan(["check X2", reply]).stdout == """
+      Is a device fitted at X2, with jumper JP2 open? [yes/no/skip/stop]
+      1 arrangement remains.
+      Result: {found}.
+
+      """
+  })
+}
+
 test "a silent device doesn't get a good one blamed" with scenarios {
   on_bench(chain_of(one_bypass_short), () => {
     expect after_scan(["list"]).stdout == """
