@@ -1444,6 +1444,44 @@ test "each way to answer each kind of question is taken as it's meant" with scen
   run_session(Technician { bill: sites, chain: [:plain] }, [:ask([each(Typed.all)]), :undo])
 }
 
+// What's really at the site U2. The chip and the jumper JP2 may each be there without the other.
+data Look { has_chip: Bool, is_jumper_fitted: Bool }
+
+// Answers just what the words ask, with no thought of what the console will make of it.
+fn Look.reply_to(self, question: Str) -> Str {
+  clauses = question.trim_prefix("Is ").trim_suffix("?{choices}").split_text(", with ")
+  is_true = clauses.all(clause => match clause {
+    "a device fitted at U2" => @has_chip
+    "socket U2 empty" => not @has_chip
+    "jumper JP2 fitted" => @is_jumper_fitted
+    "jumper JP2 open" => not @is_jumper_fitted
+    else => panic("a look at the site can't answer that")
+  })
+
+  if is_true { "yes" } else { "no" }
+}
+
+test "with a true answer, a site is called silent just if it has a chip that's switched in"
+    with scenarios {
+  look = Look { has_chip: each(false, true), is_jumper_fitted: each(false, true) }
+  (mount, is_switched_in) = each(
+    ("", true),
+    ("socket", true),
+    ("jumper JP2", look.is_jumper_fitted),
+    ("bridge JP2", not look.is_jumper_fitted),
+  )
+  (codes, if_silent, otherwise) = each(
+    ("bypass", "U2 is fitted but silent", "U2 is missing"),
+    ("spare", "spare U2 holds a silent device", "the chain matches the bill"),
+  )
+  on_bench(chain_of([cpu]), () => {
+    write_file("board", "U1 0x4BA00477\nU2 {codes} {mount}")
+    question = after_scan(["check U2"]).stdout.trim_end()
+    found = if look.has_chip and is_switched_in { if_silent } else { otherwise }
+    expect after_scan(["check U2", look.reply_to(question)]).stdout.ends_with("Result: {found}.\n")
+  })
+}
+
 test "a list of two pages has each arrangement once" with scenarios {
   spares = List.filled(3, Listed { chip: none, mounting: :soldered })
   person = Technician { bill: spares, chain: List.filled(4, Chip.plain) }
