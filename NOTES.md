@@ -37,6 +37,8 @@ The owner has decided these:
    break.
 10. An adapter that has gone quiet ends in an error after two retries, and never hangs the console.
 11. While one recorded point sees fewer devices than another below it, no fault is named.
+12. With true answers, a site that has no chip is never said to hold a silent one, whatever its
+    mount.
 
 ## Other rules
 - The length is in bits, so an identity counts 32 and a bypass 1.
@@ -44,6 +46,8 @@ The owner has decided these:
 - A scan fails if a device keeps its old bits at a capture. `measure` still gives the length.
 - A missing device, a silent device in any site, a wrong device in a site, a device in a spare site
   and a device in no site are one fault each.
+- A site with a jumper or a bridge, even a spare, has one question, which covers the chip and the
+  jumper. Yes means that it has a device, and no that it has none.
 - Missing and silent are different arrangements, each with its own number, and neither is preferred.
 - `show` gives a silent site `-` under Chain, and its fault.
 - An unlisted device beside an empty or a silent site is shown after it, even if a probe has come

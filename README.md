@@ -37,7 +37,7 @@ Type ask to narrow it down.
 chain> ask
 Is socket U2 empty? [yes/no/skip/stop] no
 5 arrangements remain.
-Is jumper JP1 fitted? [yes/no/skip/stop] no
+Is a device fitted at U3, with jumper JP1 fitted? [yes/no/skip/stop] no
 1 arrangement remains.
 Result: U3 is missing.
 ```
@@ -203,8 +203,8 @@ Proved:
   Either answer rules out an arrangement and keeps another. While such a question is left and hasn't
   been skipped, one is chosen.
 - A line counts as yes or no just when it's `y`, `yes`, `n` or `no`. What's recorded is what that
-  means for the question as it was worded: an empty socket, an open jumper and a fitted bridge each
-  mean no device.
+  means for the question as it was worded: yes means that the site has a device, except that an
+  empty socket has none. The question about a jumper or a bridge asks about the chip too.
 - When `answers` or `undo` repeats a question, the recorded answer is turned back into the same yes
   or no.
 - Recording or withdrawing an answer leaves the others alone, and what remains is never out of date.

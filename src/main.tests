@@ -289,14 +289,14 @@ test "questions lead to the missing device" with scenarios {
   on_bench(chain_of(one_bypass_short), () => {
     expect converse(["scan"]).stdout
       .ends_with("In doubt: U2, U3, U4.\nType ask to narrow it down.\n")
-    expect after_scan(["ask", "n", "", "YES", "y", "list"]).stdout == """
+    expect after_scan(["ask", "n", "", "YES", "n", "list"]).stdout == """
       Is socket U2 empty? [yes/no/skip/stop]
       5 arrangements remain.
-      Is jumper JP1 fitted? [yes/no/skip/stop]
+      Is a device fitted at U3, with jumper JP1 fitted? [yes/no/skip/stop]
       Type yes or no, skip if you can't tell, or stop.
-      Is jumper JP1 fitted? [yes/no/skip/stop]
+      Is a device fitted at U3, with jumper JP1 fitted? [yes/no/skip/stop]
       4 arrangements remain.
-      Is jumper JP2 fitted? [yes/no/skip/stop]
+      Is a device fitted at U4, with jumper JP2 open? [yes/no/skip/stop]
       1 arrangement remains.
       Result: U4 is missing.
       1 arrangement remains:
@@ -311,8 +311,8 @@ test "an empty socket, an open jumper and a fitted bridge each take a device off
   on_bench(chain_of(one_bypass_short), () => {
     expect after_scan(["ask", "y"]).stdout.ends_with("Result: U2 is missing.\n")
     expect after_scan(["ask", "n", "n"]).stdout.ends_with("Result: U3 is missing.\n")
-    expect after_scan(["ask", "n", "skip", "y"]).stdout.ends_with(
-      "Is jumper JP2 fitted? [yes/no/skip/stop]\n1 arrangement remains.\nResult: U4 is missing.\n"
+    expect after_scan(["ask", "n", "skip", "n"]).stdout.ends_with(
+      "Is a device fitted at U4, with jumper JP2 open? [yes/no/skip/stop]\n1 arrangement remains.\nResult: U4 is missing.\n"
     )
   })
 }
@@ -366,12 +366,12 @@ test "a silent device doesn't get a good one blamed" with scenarios {
         6. U2 is fitted but silent
 
       """
-    expect after_scan(["ask", "n", "y", "n", "ask", "list"]).stdout == """
+    expect after_scan(["ask", "n", "y", "y", "ask", "list"]).stdout == """
       Is socket U2 empty? [yes/no/skip/stop]
       5 arrangements remain.
-      Is jumper JP1 fitted? [yes/no/skip/stop]
+      Is a device fitted at U3, with jumper JP1 fitted? [yes/no/skip/stop]
       4 arrangements remain.
-      Is jumper JP2 fitted? [yes/no/skip/stop]
+      Is a device fitted at U4, with jumper JP2 open? [yes/no/skip/stop]
       3 arrangements remain.
       Result: ambiguous.
         In doubt: U2, U3, U4.
@@ -393,10 +393,10 @@ test "a site that's said to have a device may still be the silent one" with scen
       5 arrangements remain.
       Result: ambiguous.
         In doubt: U2, U3, U4.
-      Is jumper JP1 fitted? [yes/no/skip/stop]
+      Is a device fitted at U3, with jumper JP1 fitted? [yes/no/skip/stop]
       1 arrangement remains.
       Result: U3 is missing.
-      Withdrawn: Is jumper JP1 fitted? no
+      Withdrawn: Is a device fitted at U3, with jumper JP1 fitted? no
       5 arrangements remain.
       Result: ambiguous.
         In doubt: U2, U3, U4.
@@ -408,12 +408,12 @@ test "a site that's said to have a device may still be the silent one" with scen
 test "a missing device is named while a silent one stays in doubt" with scenarios {
   on_bench(chain_of([cpu, :bypass, fpga]), () => {
     expect converse(["scan"]).stdout.contains("\n12 arrangements remain:\n")
-    expect after_scan(["ask", "y", "y", "n"]).stdout == """
+    expect after_scan(["ask", "y", "y", "y"]).stdout == """
       Is socket U2 empty? [yes/no/skip/stop]
       4 arrangements remain.
-      Is jumper JP1 fitted? [yes/no/skip/stop]
+      Is a device fitted at U3, with jumper JP1 fitted? [yes/no/skip/stop]
       3 arrangements remain.
-      Is jumper JP2 fitted? [yes/no/skip/stop]
+      Is a device fitted at U4, with jumper JP2 open? [yes/no/skip/stop]
       2 arrangements remain.
       Result: ambiguous.
         All arrangements agree that U2 is missing.
@@ -521,7 +521,7 @@ test "answers are listed as they were given, and undo withdraws the newest" with
   on_bench(chain_of(one_bypass_short), () => {
     expect after_scan(["ask", "n", "y", "stop", "check u2", "n", "answers", "undo"]).stdout
       .ends_with("""
-        Is jumper JP1 fitted? yes
+        Is a device fitted at U3, with jumper JP1 fitted? yes
         Is socket U2 empty? no
         Withdrawn: Is socket U2 empty? no
         5 arrangements remain.
@@ -1143,10 +1143,10 @@ test "at a terminal, Ctrl-C stops the questions, and the history has only comman
   on_bench(chain_of(one_bypass_short), () => {
     console = scanned_at_terminal()
     press(console, "ask\r", "Is socket U2 empty? [yes/no/skip/stop]")
-    press(console, "n\r", "Is jumper JP1 fitted? [yes/no/skip/stop]")
+    press(console, "n\r", "Is a device fitted at U3, with jumper JP1 fitted? [yes/no/skip/stop]")
     press(console, "\u{3}", "In doubt: U2, U3, U4.\nchain>")
     press(console, "\u{1b}[A", "chain> ask")
-    press(console, "\r", "Is jumper JP1 fitted? [yes/no/skip/stop]")
+    press(console, "\r", "Is a device fitted at U3, with jumper JP1 fitted? [yes/no/skip/stop]")
     press(console, "no\r", "Result: U3 is missing.\nchain>")
     press(console, "quit\u{3}", "chain>")
     console.type_text("\u{4}")

@@ -4,13 +4,13 @@ import ./arrangement { Evidence, Fault }
 import ./bill { Site, TestPoint }
 import ./model { Chip, Few, Placing }
 
-// A question about a site is `before`, a name and `after`. The last column says whether a
-// technician who looks at a site that has a device, even a silent one, will answer yes.
-pub table Mounting | word: Str | before: Str               | after: Str | is_yes_if_full: Bool {
-  soldered         | ""        | "Is a device fitted at U" | "?"        | true
-  socket           | "socket"  | "Is socket U"             | " empty?"  | false
-  jumper           | "jumper"  | "Is jumper JP"            | " fitted?" | true
-  bridge           | "bridge"  | "Is jumper JP"            | " fitted?" | false
+// In a question, # stands for the site's number. The last column says whether a technician who
+// looks at a site that has a device, even a silent one, will answer yes.
+pub table Mounting | word: Str | question: Str                                       | is_yes_if_full: Bool {
+  soldered         | ""        | "Is a device fitted at U#?"                         | true
+  socket           | "socket"  | "Is socket U# empty?"                               | false
+  jumper           | "jumper"  | "Is a device fitted at U#, with jumper JP# fitted?" | true
+  bridge           | "bridge"  | "Is a device fitted at U#, with jumper JP# open?"   | true
 }
 
 // `chip` is none for a spare.
@@ -47,8 +47,7 @@ pub fn Technician.bill_text(self) -> Text {
 }
 
 pub fn Technician.site_question(self, site: Size) -> Text {
-  mounting = @bill[site].mounting
-  "{mounting.before}{site + 1}{mounting.after}"
+  @bill[site].mounting.question.replace("#", "{site + 1}")
 }
 
 pub fn Technician.device_question(self, device: Size) -> Text {

@@ -195,9 +195,11 @@ spec fn means_for_site(site: Site, words: Str, said_yes: Bool, has_device: Bool)
     :soldered => words == "Is a device fitted at {site.name}?" and has_device == said_yes
     // An empty socket has no device.
     :socket => words == "Is socket {site.name} empty?" and has_device != said_yes
-    // A jumper that's fitted puts its device on the chain, and a bridge that's fitted takes it off.
-    :jumper(jumper) => words == "Is jumper {jumper} fitted?" and has_device == said_yes
-    :bridge(jumper) => words == "Is jumper {jumper} fitted?" and has_device != said_yes
+    // It takes a chip as well as a fitted jumper, or an open bridge, to put a device on the chain.
+    :jumper(jumper) => words == "Is a device fitted at {site.name}, with jumper {jumper} fitted?"
+      and has_device == said_yes
+    :bridge(jumper) => words == "Is a device fitted at {site.name}, with jumper {jumper} open?"
+      and has_device == said_yes
   }
 }
 
@@ -261,7 +263,11 @@ fn phrase_for_site(site: Site) -> Phrasing {
   match site.mount {
     :soldered => Phrasing { text: "Is a device fitted at {site.name}?" }
     :socket => Phrasing { text: "Is socket {site.name} empty?", is_negated: true }
-    :jumper(jumper) => Phrasing { text: "Is jumper {jumper} fitted?" }
-    :bridge(jumper) => Phrasing { text: "Is jumper {jumper} fitted?", is_negated: true }
+    :jumper(jumper) => Phrasing {
+      text: "Is a device fitted at {site.name}, with jumper {jumper} fitted?",
+    }
+    :bridge(jumper) => Phrasing {
+      text: "Is a device fitted at {site.name}, with jumper {jumper} open?",
+    }
   }
 }
