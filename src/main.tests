@@ -859,6 +859,7 @@ const stuck_at_one =
   "Error: the pattern never returned, and the output is stuck at one; the chain may be open.\n"
 
 const without_reading = "Error: there's no reading; type scan first.\n"
+const lead_warning = "  No point has been live, so check the return lead first.\n"
 const dead = View.stuck(true)
 
 test "bisect finds where a chain is open" with scenarios {
@@ -879,6 +880,25 @@ test "bisect finds where a chain is open" with scenarios {
           """,
         stderr: stuck_at_one + without_reading.repeat(5),
       }
+  })
+}
+
+test "a stretch comes with a warning about the lead, unless a point is live" with scenarios {
+  probing([dead, dead, dead, dead, last_devices(1)], () => {
+    all_dead = "Result: the chain is broken between TP4 and the input, at U6.\n{lead_warning}"
+    bisected = ["bisect", "y", "y", "y", "result"]
+    printed = ["TP2", "TP3", "TP4"].map(point => "{lead_on(point)}{point} is dead.\n").join("")
+      + all_dead.repeat(2)
+    expect after_scan(bisected).stdout == printed
+    expect after_scan(bisected + ["probe TP4", "y", "undo"]).stdout == printed + """
+      Is the return lead on TP4? [yes/no/skip/stop]
+      TP4 is live.
+      Result: the chain is broken between TP3 and TP4, at U4, U5.
+      Withdrawn: TP4 is live.
+      Result: the chain is broken between TP3 and the input, at U4, U5, U6.
+        No point has been live, so check the return lead first.
+
+      """
   })
 }
 
