@@ -434,10 +434,16 @@ fn Session.print_result(self) {
       and io.printed() == wording.conclusion(remaining).bytes + ['\n']
   }
 
-  // For a broken chain, it's the stretch that the probes leave.
+  // For a broken chain, it's the stretch that the probes leave. A warning follows just if none of
+  // them is live, since a lead that touches nothing would give the same.
+  spec warning = "  No point has been live, so check the return lead first.\n"
   claim if succeeds and @finding is :broken(broken) {
     broken.stretch() is some(stretch)
-      and io.printed() == wording.break_location(@bill, stretch).bytes + ['\n']
+      and if (any _, is_live in broken.probes { is_live }) {
+        io.printed() == wording.break_location(@bill, stretch).bytes + ['\n']
+      } else {
+        io.printed() == wording.break_location(@bill, stretch).bytes + ['\n'] + warning.bytes
+      }
   }
 
   claim succeeds == match @finding {
