@@ -39,6 +39,7 @@ The owner has decided these:
 11. While one recorded point sees fewer devices than another below it, no fault is named.
 12. With true answers, a site that has no chip is never said to hold a silent one, whatever its
     mount.
+13. A stretch that's named without any live probe always carries the warning about the return lead.
 
 ## Other rules
 - The length is in bits, so an identity counts 32 and a bypass 1.

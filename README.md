@@ -95,7 +95,9 @@ bypasses after TP3 in the adapter's command, and `bisect` ends with
 `Result: the chain is broken between TP3 and TP4, at U4, U5.`
 
 The limits:
-- **A lead with no contact reads as dead.** If a stretch looks sound, probe its dead end again.
+- **A lead with no contact reads as dead.** So while no recorded probe is live, a stretch is
+  followed by `No point has been live, so check the return lead first.` A lead that only loses
+  contact at some points gets no warning. If a stretch looks sound, probe its dead end again.
 - **Only the break nearest the input is found.** Mend it, and scan again for the next.
 - An output or a point that stays at zero only counts as stuck if the bill's devices, each at its
   longest code, fit in `--max-bits`.
@@ -228,6 +230,8 @@ Proved:
   scan was stuck. A point that sees a sound chain within `--max-bits` is never recorded as dead.
 - If the output is dead and the recorded probes are true, a stretch is found and has a break in it,
   however many there are. It's just the places where the break nearest the input could be.
+- A stretch that's printed is followed by the warning about the lead just if no recorded probe is
+  live.
 - With a broken chain, each point that `bisect` chooses is new and inside the stretch, so either
   outcome shortens it. While an unskipped one is left there, one is chosen.
 

@@ -911,6 +911,7 @@ test "no stretch is named while a live point is above a dead one" with scenarios
         Is the return lead on TP4? [yes/no/skip/stop]
         TP4 is dead.
         Result: the chain is broken between TP4 and the input, at U6.
+          No point has been live, so check the return lead first.
         Is the return lead on TP1? [yes/no/skip/stop]
         TP1 is live.
         Is the return lead on TP4? [yes/no/skip/stop]
@@ -929,16 +930,16 @@ test "no stretch is named while a live point is above a dead one" with scenarios
 }
 
 test "a stretch may have no sites, or a spare" with scenarios {
-  (views, stretch) = each<(List<View>, Str)>(
-    ([last_devices(1)], "the output and A"),
-    ([last_devices(1), dead], "A and B, at U1, X2"),
-    ([dead, :bits([])], "B and C"),
-    ([dead], "C and the input"),
+  (views, stretch, warning) = each<(List<View>, Str, Str)>(
+    ([last_devices(1)], "the output and A", ""),
+    ([last_devices(1), dead], "A and B, at U1, X2", ""),
+    ([dead, :bits([])], "B and C", ""),
+    ([dead], "C and the input", lead_warning),
   )
   on_bench(Bench { views: [dead] + views }, () => {
     write_file("board", "A point\nU1 0x0362D093\nX2 spare\nB point\nC point")
     expect after_scan(["bisect", "y", "y"]).stdout
-      .ends_with("\nResult: the chain is broken between {stretch}.\n")
+      .ends_with("\nResult: the chain is broken between {stretch}.\n{warning}")
   })
 }
 
@@ -995,8 +996,10 @@ test "probes of a broken chain can be skipped and withdrawn" with scenarios {
         Is the return lead on TP4? [yes/no/skip/stop]
         TP4 is dead.
         Result: the chain is broken between TP4 and the input, at U6.
+          No point has been live, so check the return lead first.
         Withdrawn: TP4 is dead.
         Result: the chain is broken between TP3 and the input, at U4, U5, U6.
+          No point has been live, so check the return lead first.
         Withdrawn: TP3 is dead.
         You've given no answers about this reading.
 
@@ -1196,7 +1199,7 @@ test "at a terminal, the advice to bisect comes after the error" with scenarios 
     press(console, "scan\r", "open.\nType bisect to probe for it.\nchain>")
     press(console, "bisect\r", "Is the return lead on TP2? [yes/no/skip/stop]")
     press(console, "y\r", "Is the return lead on TP3? [yes/no/skip/stop]")
-    press(console, "\u{3}", "between TP2 and the input, at U3, U4, U5, U6.\nchain>")
+    press(console, "\u{3}", "between TP2 and the input, at U3, U4, U5, U6.\n{lead_warning}chain>")
     console.type_text("quit\r")
     expect console.wait_for_exit(1s) == 1
   })

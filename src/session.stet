@@ -463,6 +463,9 @@ fn Session.print_result(self) {
     }
 
     Console.print(wording.break_location(@bill, stretch))
+    if not broken.probes.any((_, is_live) => is_live) {
+      Console.print("  No point has been live, so check the return lead first.")
+    }
   } else {
     Console.print(wording.conclusion(@remaining()))
   }
