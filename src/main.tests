@@ -859,6 +859,10 @@ const stuck_at_one =
   "Error: the pattern never returned, and the output is stuck at one; the chain may be open.\n"
 
 const without_reading = "Error: there's no reading; type scan first.\n"
+
+const stuck_without_reading =
+  "Error: the output is stuck, so there's no reading; type bisect to probe for the break.\n"
+
 const lead_warning = "  No point has been live, so check the return lead first.\n"
 const dead = View.stuck(true)
 
@@ -880,6 +884,32 @@ test "bisect finds where a chain is open" with scenarios {
           """,
         stderr: stuck_at_one + without_reading.repeat(5),
       }
+  })
+}
+
+test "while the chain is broken, a command that needs a reading points to bisect" with scenarios {
+  probing([dead], () => {
+    typed = each(
+      "result",
+      "ask",
+      "list",
+      "list 1",
+      "show",
+      "show 1",
+      "check U1",
+      "check device 1",
+      "bisect\nstop",
+    )
+    expect converse(["result", "scan", typed]).stderr
+      == without_reading + stuck_at_one + stuck_without_reading
+  })
+}
+
+test "that advice outlasts a probe, and ends when a measure succeeds" with scenarios {
+  probing([dead, dead, whole_chain(4)], () => {
+    outcome = converse(["scan", "probe TP2", "y", "result", "ask", "measure", "y", "result"])
+    expect outcome.stdout.count("Result: the chain is broken between TP2 and the input") == 2
+    expect outcome.stderr == stuck_at_one + stuck_without_reading + without_reading
   })
 }
 
