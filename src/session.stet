@@ -109,6 +109,11 @@ fn Session.run_command(edit self, words: [Str]) {
   // No command takes the lead to be back on the output without asking.
   claim if old @is_lead_on_point and not @is_lead_on_point { Session.confirm_output returned true }
 
+  // No command advises a scan while there's a finding that the scan would throw away.
+  claim if fails Refusal(refusal) and refusal.reason == "there's no reading; type scan first" {
+    @finding is :nothing
+  }
+
   match words {
     [] => {}
     ["measure"] => if @confirm_output() { @measure() }
