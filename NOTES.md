@@ -72,6 +72,8 @@ The owner has decided these:
 - A chain is broken if its last `scan` found the output stuck at one, until a `measure` succeeds.
   Staying at zero counts, at the output or at a point, only if all of the bill's devices, each at
   its longest code, fit in `--max-bits`.
+- While the chain is broken and the bill has a point, the error that there's no reading says that
+  the output is stuck, and to type `bisect`. At other times it says to scan.
 - A stretch runs from the lowest dead point, or the output, to the highest live one, or the input.
   Its sites include spares. Until a probe is recorded, the result is an error, even in `bisect`.
   `undo` of the only probe gives no result.

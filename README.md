@@ -230,12 +230,14 @@ Proved:
   scan was stuck. A point that sees a sound chain within `--max-bits` is never recorded as dead.
 - If the output is dead and the recorded probes are true, a stretch is found and has a break in it,
   however many there are. It's just the places where the break nearest the input could be.
+- While there's a reading, or a broken chain to probe, no command says to `type scan first`.
 - A stretch that's printed is followed by the warning about the lead just if no recorded probe is
   live.
 - With a broken chain, each point that `bisect` chooses is new and inside the stretch, so either
   outcome shortens it. While an unskipped one is left there, one is chosen.
 
 Only tested:
+- That a command which needs a reading advises `bisect` on a broken chain.
 - That a probe is recorded for the point that you were asked about, and which sites the bill puts
   above that point.
 - That a real break gives a stuck scan, and when staying at zero counts as stuck.

@@ -882,7 +882,7 @@ test "bisect finds where a chain is open" with scenarios {
           Result: the chain is broken between TP3 and TP4, at U4, U5.
 
           """,
-        stderr: stuck_at_one + without_reading.repeat(5),
+        stderr: stuck_at_one + stuck_without_reading.repeat(5),
       }
   })
 }
@@ -1034,7 +1034,7 @@ test "probes of a broken chain can be skipped and withdrawn" with scenarios {
         You've given no answers about this reading.
 
         """,
-      stderr: stuck_at_one + without_reading + "Error: there's no answer to withdraw.\n",
+      stderr: stuck_at_one + stuck_without_reading + "Error: there's no answer to withdraw.\n",
     }
   })
 }

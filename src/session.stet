@@ -60,7 +60,14 @@ pub type Session {
 // Why a command couldn't be carried out, and what to try next.
 type Refusal { reason: Text, advice: Text? = none }
 
+spec fn Refusal.advises_scan(self) -> Bool { @reason == "there's no reading; type scan first" }
+
 const no_reading = Refusal { reason: "there's no reading; type scan first" }
+
+const output_stuck = Refusal {
+  reason: "the output is stuck, so there's no reading; type bisect to probe for the break",
+}
+
 const no_answer = Refusal { reason: "there's no answer to withdraw" }
 
 pub fn Session.new(take bill: Bill, take adapter: Adapter, max_bits: MaxBits) -> Session {
@@ -110,9 +117,7 @@ fn Session.run_command(edit self, words: [Str]) {
   claim if old @is_lead_on_point and not @is_lead_on_point { Session.confirm_output returned true }
 
   // No command advises a scan while there's a finding that the scan would throw away.
-  claim if fails Refusal(refusal) and refusal.reason == "there's no reading; type scan first" {
-    @finding is :nothing
-  }
+  claim if fails Refusal(refusal) and refusal.advises_scan() { @finding is :nothing }
 
   match words {
     [] => {}
@@ -342,6 +347,8 @@ fn Session.offer(edit self, point: Size) -> Reply {
   claim if fails or result is not :yes { identical(@finding, old @finding) }
   claim @has_failed == old @has_failed
 
+  claim if fails Refusal(refusal) and refusal.advises_scan() { @finding is :nothing }
+
   if @finding is :nothing { fail no_reading }
   reply = keyboard.ask("Is the return lead on {@bill.points[point].name}?")
   if reply is not :yes { return reply }
@@ -550,6 +557,7 @@ fn Session.show(self, position: Nat) {
 }
 
 fn Session.current(self) -> edit Diagnosis fails Refusal {
+  if @finding is :broken(_) { fail output_stuck }
   :reading(current) = edit @finding else fail no_reading
   current
 }
