@@ -53,16 +53,17 @@ class Babbling(FakeAdapter):
 
 
 class Stumbling(FakeAdapter):
-    """Sends what `spoil` makes of the reply to its third request, which is a shift."""
+    """Sends what `spoil` makes of the replies that have these numbers. The third is a shift's."""
 
-    def __init__(self, parts, spoil):
+    def __init__(self, parts, spoil, numbers=(3,)):
         self.spoil = spoil
+        self.numbers = numbers
         self.replies = 0
         super().__init__(parts)
 
     def send(self, text):
         self.replies += 1
-        super().send(self.spoil(text) if self.replies == 3 else text)
+        super().send(self.spoil(text) if self.replies in self.numbers else text)
 
 
 def delayed(text):
@@ -89,6 +90,14 @@ scanned = run(FakeAdapter(CODES).path, "scan\n").stdout.removeprefix(GREETING)
 for spoil in [delayed, lambda text: text.replace("OK", "O?K"), lambda text: text[:20]]:
     outcome = run(Stumbling(CODES, spoil).path, "scan\n")
     assert outcome.returncode == 0 and outcome.stdout == GREETING + NOTICE + scanned, outcome
+
+# So does one that's cut off and is also late, or has a stray line feed. The next command is clean.
+parts = ["0x4BA00477", *["bypass"] * 4, "0x0362D093"]
+for spoil in [lambda text: delayed(text)[:20], lambda text: text[:20] + "\n" + text[21:40]]:
+    for numbers in [(3,), (3, 15)]:
+        outcome = run(Stumbling(parts, spoil, numbers).path, "measure\nmeasure\n")
+        printed = GREETING + NOTICE * len(numbers) + "The chain is 68 bits long.\n" * 2
+        assert (outcome.returncode, outcome.stdout, outcome.stderr) == (0, printed, ""), outcome
 
 expect_failure(Silent(CODES).path, "the adapter didn't reply", retries=2)
 started = time.monotonic()
