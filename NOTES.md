@@ -1,7 +1,11 @@
 # Notes
 
 ## Open questions about the spec
-None.
+1. **Should a reply still have to begin its line?** Decision 3 says so, but rule 14 needs an
+   exception, since what's left of a late reply can come just in front of a good one. So each
+   request that fails lets one later reply follow other bytes on its line. Otherwise stray bytes in
+   front of a reply still cost one retry, even if they trail in after an earlier reply that was
+   whole, or are left from an earlier run of the console.
 
 The owner has decided these:
 1. A reading has one split at most, although SPEC.md speaks of several. The ambiguity is in the
@@ -40,6 +44,7 @@ The owner has decided these:
 12. With true answers, a site that has no chip is never said to hold a silent one, whatever its
     mount.
 13. A stretch that's named without any live probe always carries the warning about the return lead.
+14. One spoiled reply never spoils the good replies that follow it.
 
 ## Other rules
 - The length is in bits, so an identity counts 32 and a bypass 1.
@@ -92,4 +97,5 @@ The owner has decided these:
   all, and a third miss gives that miss's error. Nothing else is retried.
 - A retry starts again from the first request, on the line that's already open. Its notice goes to
   standard output, and nothing else is printed or asked again.
-- A reply that stops short of its line's end is one miss, and doesn't spoil the next reply.
+- However one reply is spoiled, even if it's cut off, late and garbled at once, it's one miss at
+  most, and costs the next command nothing.

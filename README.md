@@ -57,6 +57,8 @@ first request. It doesn't repeat any question.
 
 - **Each `measure`, `scan` and probe gets two retries in all,** as does each probe in `bisect`. If
   they're enough, the misses don't affect the exit code.
+- One spoiled reply costs one retry at most, however it's spoiled, if the later ones are good and on
+  time.
 - A third miss ends it in an error. For an adapter that has gone quiet, that takes about 6 s at
   115,200 baud.
 - Nothing else is retried: an `ERR` reply, a line that can't be opened or is disconnected, a stuck
@@ -136,7 +138,9 @@ last or adjacent, and they aren't sites.
 
 ## The adapter's protocol
 The line has eight data bits, no parity, one stop bit and no flow control. A request is one line
-that begins with a tag, and its reply begins with the same tag. Other lines are ignored.
+that begins with a tag, and its reply begins with the same tag. Other lines are ignored. A
+reply that was cut off may leave its line unfinished, so after each request that fails, one reply is
+accepted with other bytes in front of it.
 
 | Request | Reply | What the adapter does |
 |-|-|-|
@@ -251,4 +255,5 @@ offered are compared with a model that tries every placing. So are whole generat
 the lines that are typed and printed. The questions and probes are also tried on generated boards of
 up to 20 sites, the result on boards of up to 24 with one missing or silent device, broken chains
 with up to 255 points and five breaks, and scans with ten kinds of mishap, such as a lost clock or a
-garbled reply. Retries are tried with up to three misses of five kinds, in any of the passes.
+garbled reply. Retries are tried with up to three misses of five kinds, in any of the passes. The
+serial line is tried with a reply that has any mix of noise, line feeds, cuts and lateness.

@@ -10,6 +10,11 @@ pub port Serial {
   write_line(line: Str) within forever -> sent | closed
   read_line() within forever -> line(List<u8>) | closed
   close()
+
+  // What's left of a failed request's reply may still come, even after the line is opened again.
+  // `take_remains` returns true once for each call of `expect_remains`.
+  expect_remains()
+  take_remains() -> Bool
 }
 
 pub data Adapter { device: Path, baud: Baud }
@@ -54,8 +59,13 @@ pub fn Adapter.pass(self, input: [Bool]) -> List<Bool> {
   // A request that went wrong is never passed over.
   claim if succeeds { Adapter.request never failed }
 
-  @capture()
-  @shift(input)
+  {
+    @capture()
+    @shift(input)
+  } catch problem {
+    Serial.expect_remains()
+    fail problem
+  }
 }
 
 // Has every device load its identity or its bypass bit into the chain.
@@ -105,9 +115,18 @@ fn exchange(tag: Str, command: Str) -> List<u8> {
 
   loop {
     match Serial.read_line() {
-      :line(line) => if line.strip_prefix("{tag} ") is some(reply) { return copy reply.trim_end() }
+      :line(line) => if reply_in(line, tag) is some(reply) { return reply }
       :closed | :malformed => fail Problem.disconnected
       :timed_out | :canceled => fail Problem.no_reply
     }
   }
+}
+
+// Returns what follows the tag, if this line has its reply. A reply has to begin its line, unless
+// what's in front of it may be the remains of an earlier one that was cut off.
+fn reply_in(line: [u8], tag: Str) -> List<u8>? {
+  (in_front, rest) = line.cut_bytes("{tag} ")
+  reply = (try rest).trim_end()
+  has_status = reply.starts_with("OK") or reply.starts_with("ERR")
+  if in_front.is_empty() or (has_status and Serial.take_remains()) { copy reply } else { none }
 }

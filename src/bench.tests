@@ -171,4 +171,8 @@ pub Bench is Serial {
   }
 
   fn close(edit self) { @is_open = false }
+
+  // Its lines are always whole. Those that aren't are in serial_device.tests.
+  fn expect_remains(self) {}
+  fn take_remains(self) -> Bool { false }
 }

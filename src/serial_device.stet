@@ -4,8 +4,9 @@ import net { Conn, Net }
 import system { FsError }
 import ./adapter { Baud, Serial }
 
-// `unread` is what has arrived after the last whole line.
-pub type SerialDevice { connection: Conn? = none, unread: List<u8> = [] }
+// - `unread`: what has arrived after the last whole line.
+// - `remains_due`: how many failed requests may yet have part of their reply come.
+pub type SerialDevice { connection: Conn? = none, unread: List<u8> = [], remains_due: Int = 0 }
 
 pub fn SerialDevice.new() -> SerialDevice { SerialDevice {} }
 
@@ -50,11 +51,11 @@ pub SerialDevice is Serial {
 
     set_up(connection, baud) catch FsError(reason) { return :failed(reason) }
     @connection = connection
-    @unread.clear()
     :opened
   }
 
-  fn write_line(self, line: Str) -> Serial.write_line {
+  fn write_line(edit self, line: Str) -> Serial.write_line {
+    @unread.clear()  // Nothing that came before a request is part of its reply.
     connection = @connection else return :closed
     match Net.write(connection, "{line}\n") {
       :sent => :sent
@@ -75,10 +76,7 @@ pub SerialDevice is Serial {
       match Net.read(connection, edit @unread, 4096) {
         :ok(_) => {}
         :closed | :malformed => return :closed
-        :timed_out | :canceled => {
-          @unread.clear()  // A line that was cut off would hide the start of the next reply.
-          return :canceled
-        }
+        :timed_out | :canceled => return :canceled
       }
     }
   }
@@ -89,5 +87,13 @@ pub SerialDevice is Serial {
     // A pseudo-terminal would stay exclusive after it's closed. This only fails if the line is
     // gone.
     _ = Exec.control_line(connection, :exclusive(false))
+  }
+
+  fn expect_remains(edit self) { @remains_due += 1 }
+
+  fn take_remains(edit self) -> Bool {
+    if @remains_due == 0 { return false }
+    @remains_due -= 1
+    true
   }
 }

@@ -66,6 +66,12 @@ class Stumbling(FakeAdapter):
         super().send(self.spoil(text) if self.replies in self.numbers else text)
 
 
+class Logging(Stumbling):
+    def send(self, text):
+        FakeAdapter.send(self, f"request {text.split()[0]} received\n")
+        super().send(text)
+
+
 def delayed(text):
     time.sleep(2.5)
     return text
@@ -98,6 +104,20 @@ for spoil in [lambda text: delayed(text)[:20], lambda text: text[:20] + "\n" + t
         outcome = run(Stumbling(parts, spoil, numbers).path, "measure\nmeasure\n")
         printed = GREETING + NOTICE * len(numbers) + "The chain is 68 bits long.\n" * 2
         assert (outcome.returncode, outcome.stdout, outcome.stderr) == (0, printed, ""), outcome
+
+# Nor do the remains of a third miss reach the next command.
+cut_late = Stumbling(CODES, lambda text: delayed(text)[:20], (3, 6, 9))
+outcome = run(cut_late.path, "measure\nmeasure\n")
+assert outcome.stdout == GREETING + NOTICE * 2 + "The chain is 33 bits long.\n", outcome
+assert outcome.returncode == 0 and outcome.stderr.count("Error") == 1, outcome
+
+# Otherwise a reply still has to begin its line. Each miss only lets one reply off.
+prompting = Stumbling(CODES, lambda text: f"> {text}", range(100))
+expect_failure(prompting.path, "the adapter didn't reply", retries=2)
+
+# A line that only mentions the tag isn't taken for a reply, even after a miss.
+outcome = run(Logging(CODES, lambda text: text[:20]).path, "scan\n")
+assert outcome.returncode == 0 and outcome.stdout == GREETING + NOTICE + scanned, outcome
 
 expect_failure(Silent(CODES).path, "the adapter didn't reply", retries=2)
 started = time.monotonic()
