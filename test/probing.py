@@ -1,5 +1,5 @@
 #!/usr/bin/env python3
-"""Bisects boards of 4,096 sites with a point after each, moving the lead as the console asks."""
+"""Probes boards of about 4,096 sites, moving the lead as the console asks."""
 import os
 import pathlib
 import re
@@ -57,3 +57,40 @@ assert lines[-1] == "  In doubt: device 100, device 101, device 3001, device 300
 lines = bisect({500: ["open"], 3333: ["open"]})
 assert "stuck at one" in lines[1] and lines[2] == "Type bisect to probe for it.", lines[:3]
 assert lines[-1] == "Result: the chain is broken between TP3332 and TP3333, at U3333.", lines[-1]
+
+
+class MovingLead(FakeAdapter):
+    """The lead is on the output for the first scan's three captures, and then on TP0."""
+
+    captures = 0
+
+    def capture(self):
+        self.captures += 1
+        self.lead = lambda: "TP0" if self.captures > 3 else ""
+        super().capture()
+
+
+def processor_seconds():
+    """What the consoles that have ended used. A busy machine doesn't add to it."""
+    return os.times().children_user + os.times().children_system
+
+
+# An answer that contradicts a probe is refused in a moment, whichever of them comes first.
+pathlib.Path("board").write_text("TP0 point\n" + "".join(f"U{n} bypass\n" for n in SITES[:-1]))
+probe, check = "probe TP0\nyes\n", "check device 1\nyes\n"
+for typed, restored in [
+    (probe + check, "1 arrangement remains.\nResult: device 1 (bypass) is extra.\n"),
+    (check + probe, "4095 arrangements remain.\nResult: ambiguous.\n"),
+]:
+    adapter = MovingLead(["bypass", "TP0", *["bypass"] * 4095])
+    started = processor_seconds()
+    outcome = subprocess.run(
+        [os.environ["PROGRAM"], "board", adapter.path],
+        input=f"scan\n{typed}undo\n", capture_output=True, text=True, timeout=120,
+    )
+    seconds = processor_seconds() - started
+    errors = outcome.stderr.splitlines()
+    assert len(errors) == 1 and errors[0].startswith("Error: no arrangement fits"), errors
+    assert restored in outcome.stdout.partition("Withdrawn: ")[2], outcome.stdout[-500:]
+    print(f"refused in {seconds:.2f} s")
+    assert seconds < 1, seconds
