@@ -47,3 +47,28 @@ test "the work for each site grows with the faults, and not with the chain" (
   expect distances.at(start) is some(fewest) and fewest <= faults
   expect distances.fewest.size <= 301 * 10 * (faults + 1)
 }
+
+// The board, then a probed point, and then 300 sites that are as the bill says.
+fn with_sound_tail(board: Board) -> Evidence {
+  var evidence = board.evidence()
+  for _, edit seen in evidence.probes { seen += 300 }
+  evidence.probes[model.point_at(evidence.sites.size, 1)] = 300
+  for at in 0..300 {
+    evidence.sites.push(Site { name: "T{at + 1}", codes: [:bypass] })
+    evidence.codes.push(:bypass)
+  }
+
+  evidence
+}
+
+test "finding that nothing fits the answers and probes takes no more work than having none" (
+  board: Board,
+) {
+  evidence = with_sound_tail(board)
+  distances = Distances.of(evidence)
+  expect (distances.at(start) is none) == model.best_placings(board.evidence()).is_empty()
+  if distances.at(start) is none {
+    unanswered = Distances.of(Evidence { sites: evidence.sites, codes: evidence.codes })
+    expect distances.fewest.size <= unanswered.fewest.size
+  }
+}
