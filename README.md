@@ -49,6 +49,7 @@ read.
 
 Time and memory grow with the number of sites times the number of faults. A bill of 4,096 sites with
 a few faults takes a moment. With half of 4,096 bypass devices missing, it takes 45 s and 4.6 GB.
+Refusing an answer or a probe that contradicts the others takes no longer than accepting a true one.
 
 ## If the adapter misses a reply
 If a reply doesn't come in time, or is garbled, the console prints
@@ -201,7 +202,7 @@ board is proved if just one device is missing or silent. For other boards it's o
 the model below.
 
 Also only tested: the words for each fault and for the count, the layout of a list and of an
-ambiguous result, and the table from `show`.
+ambiguous result, the table from `show`, and that a contradiction is found quickly.
 
 ### Questions and answers
 Proved:
