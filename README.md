@@ -125,6 +125,16 @@ them can. `ask` then ends, and the result is ambiguous and gives the sites in do
 chip moved to the next socket, are reported as that one until you `check` the other site. Faults
 that don't change the reading, such as a silent device in a spare, also need `check`.
 
+## Other limits
+- **The console assumes that the lead starts on the output, and has been moved before each yes.** If
+  it's somewhere else, a good device can be named.
+- **A loose cable, or a chain longer than `--max-bits`, can pass for a break.**
+- **Two faults can cancel out,** and the chain is then said to match the bill.
+- `measure` only compares the length, so `result` is always about the last `scan`.
+- Every `scan` drops the answers, even one that can't reach the adapter.
+- An identity in the bill may have fewer than eight digits, so a digit that's left out isn't noticed.
+- Ctrl-C during a scan ends the console.
+
 ## The bill of materials
 Each line is `NAME CODES [MOUNT]` for one site, starting with the one nearest the chain's output, as
 in examples/board.bom. `#` starts a comment.
