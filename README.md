@@ -49,7 +49,7 @@ read.
 
 Time and memory grow with the number of sites times the number of faults. A bill of 4,096 sites with
 a few faults takes a moment. With half of 4,096 bypass devices missing, it takes 45 s and 4.6 GB.
-Refusing an answer or a probe that contradicts the others takes no longer than accepting a true one.
+Refusing an answer or a probe that contradicts the others is about as quick as taking a true one.
 
 ## If the adapter misses a reply
 If a reply doesn't come in time, or is garbled, the console prints
@@ -227,7 +227,8 @@ Proved:
 - Recording or withdrawing an answer leaves the others alone, and what remains is never out of date.
 
 Only tested: reading a typed line and ignoring its spaces and case, which question is best, which
-answers `answers` shows and `undo` withdraws, and that `ask` puts each chosen question in turn.
+answers `answers` shows and `undo` withdraws, and that `ask` puts each chosen question in turn. So
+is that each question's words get the right result for a site with or without its chip and jumper.
 
 ### Probes
 Proved:

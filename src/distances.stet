@@ -133,6 +133,7 @@ fn Distances.runs_out_of_sites(self) -> Bool {
   // Each takes the last site that it can, which leaves the most for those before it.
   var taken = @evidence.sites.size
   for device in reverse 0..@evidence.codes.size {
+    // A walk that has passed the site last taken has left too few for the devices that are done.
     invariant is_too_late(@evidence, taken + 1, device)
 
     if @evidence.answers.get(:is_listed(device)) != true { continue }
