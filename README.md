@@ -132,7 +132,7 @@ that don't change the reading, such as a silent device in a spare, also need `ch
 - **Two faults can cancel out,** and the chain is then said to match the bill.
 - `measure` only compares the length, so `result` is always about the last `scan`.
 - Every `scan` drops the answers, even one that can't reach the adapter.
-- An identity in the bill may have fewer than eight digits, so a digit that's left out isn't noticed.
+- An identity in the bill may have fewer than eight digits, so a dropped digit isn't noticed.
 - Ctrl-C during a scan ends the console.
 
 ## The bill of materials
