@@ -1,11 +1,7 @@
 # Notes
 
 ## Open questions about the spec
-1. **Should a reply still have to begin its line?** Decision 3 says so, but rule 14 needs an
-   exception, since what's left of a late reply can come just in front of a good one. So each
-   request that fails lets one later reply follow other bytes on its line. Otherwise stray bytes in
-   front of a reply still cost one retry, even if they trail in after an earlier reply that was
-   whole, or are left from an earlier run of the console.
+None.
 
 The owner has decided these:
 1. A reading has one split at most, although SPEC.md speaks of several. The ambiguity is in the
@@ -13,7 +9,7 @@ The owner has decided these:
 2. The arrangements that fit are those with the fewest faults, among all that agree with the
    answers.
 3. The adapter's protocol and the bill's format stand as README.md gives them, and a reply has to
-   begin its line.
+   begin its line, except that each failed request lets one later reply follow other bytes.
 4. A device that's in place may be silent. Each jumper switches one device.
 5. A bit that's wrong in the same way in both readings can't be noticed, so rule 6 doesn't cover it.
 6. The limit of 1,000,000 bits stands.
