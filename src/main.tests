@@ -8,44 +8,20 @@ import ./bench { Bench, Fate, Mishap, View }
 import ./bill { TestPoint }
 import ./model { Chip, Few, Position }
 import ./reading { Code }
+import ./scenes/console {
+  after_scan, board, board_with_points, chain_of, converse, cpu, dead, fpga, last_devices, lead_on,
+  lead_warning, no_answer, no_reading, none_fits, notice, one_bypass_over, one_bypass_short,
+  output_stuck, probing, probing_with_fates, stuck_at_one, whole_chain,
+}
 import ./technician { Listed, Technician }
 
-const cpu = Code.identity(0x4BA0_0477)
-const fpga = Code.identity(0x0362_D093)
-
-const board = """
-  U1 0x4BA00477
-  U2 bypass     socket
-  U3 bypass     jumper JP1
-  U4 bypass     bridge JP2
-  U5 0x0362D093
-  X6 spare      socket
-  """
-
-fn chain_of(codes: [Code]) -> Bench { Bench { captured: bench.bits_of(codes) } }
-
-fn on_bench(fake: Bench, scene: fn()) {
+pub fn on_bench(fake: Bench, scene: fn()) {
   scenarios.run(
     () => with Serial = copy fake { run_console() },
     autostart: false,
     files: [("board", board)],
     scene,
   )
-}
-
-// Types the lines, and returns what's printed after the greeting.
-fn converse(lines: [Str], max_bits: Int = 200) -> CommandResult {
-  input = lines.map(line => "{line}\n").join("")
-  outcome = run_command("board tty --max-bits {max_bits}", input: input)
-  (_, some(stdout)) = outcome.stdout.cut('\n') else panic("no greeting")
-  CommandResult { ..outcome, stdout }
-}
-
-// Returns what the lines print, after a scan.
-fn after_scan(lines: [Str]) -> CommandResult {
-  outcome = converse(["scan"] + lines)
-  stdout = outcome.stdout.strip_prefix(converse(["scan"]).stdout) else panic("the scans differ")
-  CommandResult { ..outcome, stdout }
 }
 
 test "scan prints the length and the split" with scenarios {
@@ -246,15 +222,11 @@ test "a list can be read to its end, however long it is" with scenarios {
 
 test "there's no diagnosis before a scan, or after one that failed" with scenarios {
   on_bench(Bench { mishap: :flips_output, mishap_at: 800 }, () => {
-    no_reading = "Error: there's no reading; type scan first.\n"
     expect converse([each("list", "show 1", "result")]) == CommandResult { stderr: no_reading }
     outcome = after_scan(["scan", "result"])
     expect outcome.stdout == "" and outcome.exit_code == 1 and outcome.stderr.ends_with(no_reading)
   })
 }
-
-const one_bypass_short: List<Code> = [cpu, :bypass, :bypass, fpga]
-const one_bypass_over: List<Code> = [cpu, :bypass, :bypass, :bypass, :bypass, fpga]
 
 test "a scan that goes wrong prints an error and no diagnosis" with scenarios {
   // A scan of this chain is 628 shifts, and these are in each pass of the second scan.
@@ -272,7 +244,7 @@ test "a scan that goes wrong prints an error and no diagnosis" with scenarios {
     expect outcome.exit_code == 1
     errors = outcome.stderr.lines()
     expect errors.size == 3 and errors[0].starts_with("Error: the ")
-    expect errors[1..].all(line => line == "Error: there's no reading; type scan first.")
+    expect errors[1..].all(line => "{line}\n" == no_reading)
   })
 }
 
@@ -502,7 +474,7 @@ test "a measure that finds another length ends the diagnosis" with scenarios {
   repaired = bench.bits_of([cpu, :bypass, :bypass, :bypass, fpga])
   on_bench(Bench { ..chain_of(one_bypass_short), next_board: (3, repaired) }, () => {
     outcome = after_scan(["check U2", "y", "measure", each("result", "list", "answers")])
-    expect outcome.stderr == "Error: there's no reading; type scan first.\n"
+    expect outcome.stderr == no_reading
     expect outcome.stdout.ends_with(
       "The chain is 67 bits long.\nThe chain has changed, so the last reading and its answers no longer apply.\n"
     )
@@ -531,7 +503,7 @@ test "answers are listed as they were given, and undo withdraws the newest" with
         """)
     expect after_scan(["answers", "undo"]) == CommandResult {
       stdout: "You've given no answers about this reading.\n",
-      stderr: "Error: there's no answer to withdraw.\n",
+      stderr: no_answer,
     }
   })
 }
@@ -573,40 +545,6 @@ test "without a terminal, show needs a number if there's a choice" with scenario
     expect after_scan(["ask", "y", "show"]).stdout.contains("Site  Bill")
   })
 }
-
-const board_with_points = """
-  U1  0x4BA00477
-  TP1 point
-  U2  bypass
-  TP2 point
-  U3  bypass
-  TP3 point
-  U4  bypass
-  U5  bypass
-  TP4 point
-  U6  0x0362D093
-  """
-
-// Each command that reaches the adapter gets the next of the views.
-fn probing(views: [View], scene: fn()) { probing_with_fates([], views, scene) }
-
-fn probing_with_fates(fates: [List<Fate>], views: [View], scene: fn()) {
-  on_bench(Bench { fates, views }, () => {
-    write_file("board", board_with_points)
-    scene()
-  })
-}
-
-fn whole_chain(bypasses: Size) -> View {
-  :bits(bench.bits_of([cpu] + List.filled(bypasses, Code.bypass) + [fpga]))
-}
-
-// The last devices of such a chain.
-fn last_devices(count: Size) -> View {
-  :bits(bench.bits_of(List.filled(count - 1, Code.bypass) + [fpga]))
-}
-
-fn lead_on(place: Str) -> Text { "Is the return lead on {place}? [yes/no/skip/stop]\n" }
 
 test "a probe narrows down an extra device, and probing again replaces it" with scenarios {
   probing([whole_chain(5), last_devices(3), last_devices(4)], () => {
@@ -690,8 +628,7 @@ test "after a probe, scan and measure ask for the lead until it's on the output"
 
 test "a probe needs a test point and a reading, and a check needs a site" with scenarios {
   probing([whole_chain(3)], () => {
-    expect converse(["probe TP1"])
-      == CommandResult { stderr: "Error: there's no reading; type scan first.\n" }
+    expect converse(["probe TP1"]) == CommandResult { stderr: no_reading }
     expect after_scan(["probe U3", "probe TP9", "check TP3"]) == CommandResult {
       stderr: """
         Error: the bill has no test point named u3.
@@ -814,7 +751,7 @@ test "nothing is listed or named while a point sees fewer devices than one below
     refused = each("list", "result", "show 1", "ask", "bisect")
     expect after_scan(clash + ["answers", refused]) == CommandResult {
       stdout: printed + "TP3 sees 3 devices.\nTP2 sees 1 device.\n",
-      stderr: "{none_fits}\n".repeat(2),
+      stderr: none_fits.repeat(2),
     }
 
     expect after_scan(clash + ["undo"]).stdout == printed + """
@@ -851,20 +788,9 @@ test "adjacent points contradict each other only if the upper one sees fewer" wi
     outcome = after_scan(["probe {probes[0].0}", "y", "probe {probes[1].0}", "y"])
     sighting = "{probes[1].0} sees {probes[1].1.with_noun("device", "devices")}.\n"
     expect outcome.stdout.ends_with(sighting + (ending else ""))
-    expect outcome.stderr == if ending is none { "{none_fits}\n" } else { "" }
+    expect outcome.stderr == if ending is none { none_fits } else { "" }
   })
 }
-
-const stuck_at_one =
-  "Error: the pattern never returned, and the output is stuck at one; the chain may be open.\n"
-
-const without_reading = "Error: there's no reading; type scan first.\n"
-
-const stuck_without_reading =
-  "Error: the output is stuck, so there's no reading; type bisect to probe for the break.\n"
-
-const lead_warning = "  No point has been live, so check the return lead first.\n"
-const dead = View.stuck(true)
 
 test "bisect finds where a chain is open" with scenarios {
   probing([dead, dead, dead, last_devices(2)], () => {
@@ -882,7 +808,7 @@ test "bisect finds where a chain is open" with scenarios {
           Result: the chain is broken between TP3 and TP4, at U4, U5.
 
           """,
-        stderr: stuck_at_one + stuck_without_reading.repeat(5),
+        stderr: stuck_at_one + output_stuck.repeat(5),
       }
   })
 }
@@ -900,8 +826,7 @@ test "while the chain is broken, a command that needs a reading points to bisect
       "check device 1",
       "bisect\nstop",
     )
-    expect converse(["result", "scan", typed]).stderr
-      == without_reading + stuck_at_one + stuck_without_reading
+    expect converse(["result", "scan", typed]).stderr == no_reading + stuck_at_one + output_stuck
   })
 }
 
@@ -909,7 +834,7 @@ test "that advice outlasts a probe, and ends when a measure succeeds" with scena
   probing([dead, dead, whole_chain(4)], () => {
     outcome = converse(["scan", "probe TP2", "y", "result", "ask", "measure", "y", "result"])
     expect outcome.stdout.count("Result: the chain is broken between TP2 and the input") == 2
-    expect outcome.stderr == stuck_at_one + stuck_without_reading + without_reading
+    expect outcome.stderr == stuck_at_one + output_stuck + no_reading
   })
 }
 
@@ -980,7 +905,7 @@ test "an output that stays at zero is only probed if the bill fits in --max-bits
 
     too_long = run_command("board tty --max-bits 67", input: "scan\nprobe TP1\nbisect\n")
     expect too_long.stdout.lines().size == 1
-    expect too_long.stderr == fitting.stderr + without_reading.repeat(2)
+    expect too_long.stderr == fitting.stderr + no_reading.repeat(2)
   })
 }
 
@@ -989,13 +914,13 @@ test "there's no break to probe for before a scan, or after another kind of fail
   on_bench(Bench { chain: bench.bits_of([cpu]), ignores_capture: true }, () => {
     write_file("board", board_with_points)
     outcome = converse(["probe TP1", "bisect", "scan", "probe TP1", "bisect"])
-    expect outcome.stdout == "" and outcome.stderr.count(without_reading) == 4
+    expect outcome.stdout == "" and outcome.stderr.count(no_reading) == 4
     expect outcome.stderr.contains("the two readings differ")
   })
 
   probing([dead, :trouble(:reports_error)], () => {
     outcome = converse([each("measure", "scan\nscan"), "probe TP1", "bisect"])
-    expect not outcome.stdout.contains("lead") and outcome.stderr.count(without_reading) == 2
+    expect not outcome.stdout.contains("lead") and outcome.stderr.count(no_reading) == 2
   })
 }
 
@@ -1034,7 +959,7 @@ test "probes of a broken chain can be skipped and withdrawn" with scenarios {
         You've given no answers about this reading.
 
         """,
-      stderr: stuck_at_one + stuck_without_reading + "Error: there's no answer to withdraw.\n",
+      stderr: stuck_at_one + output_stuck + no_answer,
     }
   })
 }
@@ -1068,11 +993,10 @@ test "a chain stays broken until a measure succeeds, and a scan starts over" wit
 test "without points, a stuck output leaves nothing to work on" with scenarios {
   on_bench(Bench { views: [dead] }, () => {
     expect converse(["scan", each("answers", "undo", "result", "bisect")])
-      == CommandResult { exit_code: 1, stderr: stuck_at_one + without_reading }
+      == CommandResult { exit_code: 1, stderr: stuck_at_one + no_reading }
   })
 }
 
-const notice = "No good reply from the adapter; trying again.\n"
 const no_reply = "Error: the adapter didn't reply; check its cable and --baud.\n"
 const garbled = "Error: the adapter's reply was garbled.\n"
 const garbage = Fate.replied("O?K")
@@ -1119,7 +1043,7 @@ test "a third miss gives its own error, with no third notice" with scenarios {
   )
   probing_with_fates([fates], [whole_chain(4)], () => {
     expect converse([each("scan", "measure"), "result"])
-      == CommandResult { exit_code: 1, stdout: notice.repeat(2), stderr: error + without_reading }
+      == CommandResult { exit_code: 1, stdout: notice.repeat(2), stderr: error + no_reading }
   })
 }
 
@@ -1260,19 +1184,18 @@ table Typed | line: Str | is_yes: Bool? {
 }
 
 // The reply about the lead, and how many of the chain's last devices it then sees.
-data Probing { typed: Typed, seen: u8 }
+data ProbeReply { typed: Typed, seen: u8 }
 
 type Action =
   | ask(Few<Typed>)
   | check_site(Position, Typed)
   | check_device(Position, Typed)
-  | probe(Position, Probing)
-  | bisect(Few<Probing>)
+  | probe(Position, ProbeReply)
+  | bisect(Few<ProbeReply>)
   | undo
   | scan
 
 const choices = " [yes/no/skip/stop]"
-const none_fits = "Error: no arrangement fits the reading and your answers; see answers, and then undo or check one."
 
 // Types a line, and returns the lines that it prints, with any errors last.
 fn type_line(console: HostProcess, line: Str) -> List<Text> {
@@ -1298,7 +1221,7 @@ fn list_every_page(console: HostProcess) -> List<Text> {
 fn answer_questions(console: HostProcess, edit person: Technician, replies: [Typed]) {
   var lines = type_line(console, "ask")
   if person.remaining().is_empty() {
-    expect lines == [none_fits]
+    expect lines == [none_fits.trim_end()]
     return
   }
 
@@ -1318,7 +1241,7 @@ fn answer_questions(console: HostProcess, edit person: Technician, replies: [Typ
 
 fn expect_progress(person: Technician, lines: [Text]) {
   if person.remaining().is_empty() {
-    expect lines == [none_fits]
+    expect lines == [none_fits.trim_end()]
   } else {
     expect lines[0] == "{person.count_in_words()}."
     person.expect_result(lines[1..])
@@ -1351,12 +1274,12 @@ fn probe_one(
   console: HostProcess,
   edit person: Technician,
   at: Size,
-  probing: Probing,
+  reply: ProbeReply,
 ) -> List<Text> {
-  seen = Int(probing.seen) % (person.chain.size + 1)
+  seen = Int(reply.seen) % (person.chain.size + 1)
   show_to_lead(person.chain.last_items(seen))
-  var lines = type_line(console, probing.typed.line)
-  if probing.typed.is_yes == true {
+  var lines = type_line(console, reply.typed.line)
+  if reply.typed.is_yes == true {
     person.probe(person.points[at], seen)
     expect person.answers_in_words().last() == lines.remove(0)
   }
@@ -1364,18 +1287,18 @@ fn probe_one(
   lines
 }
 
-fn bisect(console: HostProcess, edit person: Technician, probings: [Probing]) {
-  var lines = type_line(console, "bisect"), skipped = Set<Size>(), left = copy probings
+fn bisect(console: HostProcess, edit person: Technician, replies: [ProbeReply]) {
+  var lines = type_line(console, "bisect"), skipped = Set<Size>(), left = copy replies
   while person.best_point(skipped) is some(at) {
     expect lines == ["Is the return lead on {person.points[at].name}?{choices}"]
-    probing = left.pop() else {
+    reply = left.pop() else {
       lines = type_line(console, "stop")
       break
     }
 
     earlier = person.remaining()
-    lines = probe_one(console, edit person, at, probing)
-    if probing.typed.is_yes != true {
+    lines = probe_one(console, edit person, at, reply)
+    if reply.typed.is_yes != true {
       skipped.add(at)
     } else if not person.remaining().is_empty() {
       expect not Set.of(person.remaining()).has_all(Set.of(earlier))
@@ -1384,7 +1307,7 @@ fn bisect(console: HostProcess, edit person: Technician, probings: [Probing]) {
   }
 
   if person.remaining().is_empty() {
-    expect lines == [none_fits]
+    expect lines == [none_fits.trim_end()]
   } else {
     person.expect_result(lines)
   }
@@ -1417,18 +1340,18 @@ fn carry_out(console: HostProcess, edit person: Technician, action: Action) {
       device = position % person.chain.size
       check_one(console, edit person, "device {device + 1}", person.device_question(device), typed)
     }
-    :probe(position, probing) => if not person.points.is_empty() {
+    :probe(position, reply) => if not person.points.is_empty() {
       at = position % person.points.size
       name = person.points[at].name
       expect type_line(console, "probe {name}") == ["Is the return lead on {name}?{choices}"]
-      lines = probe_one(console, edit person, at, probing)
-      if probing.typed.is_yes == true {
+      lines = probe_one(console, edit person, at, reply)
+      if reply.typed.is_yes == true {
         expect_progress(person, lines)
       } else {
         expect lines.is_empty()
       }
     }
-    :bisect(probings) => bisect(console, edit person, probings)
+    :bisect(replies) => bisect(console, edit person, replies)
     :undo => if person.answers_in_words().last() is some(newest) {
       lines = type_line(console, "undo")
       expect lines[0] == "Withdrawn: {newest}"
@@ -1447,8 +1370,8 @@ fn run_session(take person: Technician, actions: [Action]) {
     for action in [Action.scan] + actions {
       carry_out(console, edit person, action)
       if person.remaining().is_empty() {
-        expect type_line(console, "list") == [none_fits]
-        expect type_line(console, "result") == [none_fits]
+        expect type_line(console, "list") == [none_fits.trim_end()]
+        expect type_line(console, "result") == [none_fits.trim_end()]
       } else {
         person.expect_list(list_every_page(console))
         person.expect_result(type_line(console, "result"))
@@ -1478,7 +1401,7 @@ test "any session on a board with test points shows what the answers and probes 
   sites: Bill,
   chain: Few<Chip>,
   places: Few<u8>,
-  first: Few<Probing>,
+  first: Few<ProbeReply>,
   actions: Few<Action>,
 ) with scenarios {
   above = places.map(place => Int(place) % (sites.size + 1)).sorted()
