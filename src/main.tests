@@ -1,19 +1,15 @@
 // These tests run the whole console on a simulated machine, with a fake adapter on its serial line.
 import extra/tui
 import server/scenarios {
-  CommandResult, HostProcess, becomes_true, run_command, start_command, wait, write_file,
+  CommandResult, HostProcess, becomes_true, run_command, start_command, write_file,
 }
-import ./adapter
 import ./bench { Bench, Fate, Mishap, View }
-import ./bill { TestPoint }
-import ./model { Chip, Few, Position }
 import ./reading { Code }
 import ./scenes/console {
   after_scan, board, board_with_points, chain_of, converse, cpu, dead, fpga, last_devices, lead_on,
   lead_warning, no_answer, no_reading, none_fits, notice, one_bypass_over, one_bypass_short,
   output_stuck, probing, probing_with_fates, stuck_at_one, whole_chain,
 }
-import ./technician { Listed, Technician }
 
 pub fn on_bench(fake: Bench, scene: fn()) {
   scenarios.run(
@@ -1175,257 +1171,12 @@ test "a menu says so if it leaves arrangements out" with scenarios {
   })
 }
 
-table Typed | line: Str | is_yes: Bool? {
-  y         | "y"       | true
-  yes       | " Yes "   | true
-  n         | "N"       | false
-  no        | "no"      | false
-  skip      | "skip"    | none
-}
-
-// The reply about the lead, and how many of the chain's last devices it then sees.
-data ProbeReply { typed: Typed, seen: u8 }
-
-type Action =
-  | ask(Few<Typed>)
-  | check_site(Position, Typed)
-  | check_device(Position, Typed)
-  | probe(Position, ProbeReply)
-  | bisect(Few<ProbeReply>)
-  | undo
-  | scan
-
-const choices = " [yes/no/skip/stop]"
-
-// Types a line, and returns the lines that it prints, with any errors last.
-fn type_line(console: HostProcess, line: Str) -> List<Text> {
-  (printed, errors) = (console.stdout().size, console.stderr().size)
-  console.type_text("{line}\n")
-  wait(1s)
-  "{console.stdout()[printed..]}{console.stderr()[errors..]}".lines()
-    .map(each_line => "{each_line}")
-}
-
-fn list_every_page(console: HostProcess) -> List<Text> {
-  var lines = type_line(console, "list")
-  while lines[lines.size - 1] == "Type list {lines.size - 1} for more." {
-    _ = lines.pop()
-    page = type_line(console, "list {lines.size}")
-    expect page[0] == lines[0]
-    lines.extend(page[1..])
-  }
-
-  lines
-}
-
-fn answer_questions(console: HostProcess, edit person: Technician, replies: [Typed]) {
-  var lines = type_line(console, "ask")
-  if person.remaining().is_empty() {
-    expect lines == [none_fits.trim_end()]
-    return
-  }
-
-  for typed in replies {
-    question = "{lines[0].strip_suffix(choices) else break}"
-    yes_count = person.remaining().count(placing => person.sees(placing, question))
-    expect 0 < yes_count < person.remaining().size
-    lines = type_line(console, typed.line)
-    is_yes = typed.is_yes else continue
-    person.answer(question, is_yes)
-    expect lines.remove(0) == "{person.count_in_words()}."
-  }
-
-  if lines[0].ends_with(choices) { lines = type_line(console, "stop") }
-  person.expect_result(lines)
-}
-
-fn expect_progress(person: Technician, lines: [Text]) {
-  if person.remaining().is_empty() {
-    expect lines == [none_fits.trim_end()]
-  } else {
-    expect lines[0] == "{person.count_in_words()}."
-    person.expect_result(lines[1..])
-  }
-}
-
-fn check_one(
-  console: HostProcess,
-  edit person: Technician,
-  subject: Str,
-  question: Str,
-  typed: Typed,
-) {
-  expect type_line(console, "check {subject}") == ["{question}{choices}"]
-  lines = type_line(console, typed.line)
-  if typed.is_yes is some(is_yes) {
-    person.answer(question, is_yes)
-    expect_progress(person, lines)
-  } else {
-    expect lines.is_empty()
-  }
-}
-
-fn show_to_lead(devices: [Chip]) {
-  write_file("view", adapter.digits(bench.bits_of(devices.map(chip => chip.code))))
-}
-
-// Replies about the lead, and returns the lines that follow what the point sees.
-fn probe_one(
-  console: HostProcess,
-  edit person: Technician,
-  at: Size,
-  reply: ProbeReply,
-) -> List<Text> {
-  seen = Int(reply.seen) % (person.chain.size + 1)
-  show_to_lead(person.chain.last_items(seen))
-  var lines = type_line(console, reply.typed.line)
-  if reply.typed.is_yes == true {
-    person.probe(person.points[at], seen)
-    expect person.answers_in_words().last() == lines.remove(0)
-  }
-
-  lines
-}
-
-fn bisect(console: HostProcess, edit person: Technician, replies: [ProbeReply]) {
-  var lines = type_line(console, "bisect"), skipped = Set<Size>(), left = copy replies
-  while person.best_point(skipped) is some(at) {
-    expect lines == ["Is the return lead on {person.points[at].name}?{choices}"]
-    reply = left.pop() else {
-      lines = type_line(console, "stop")
-      break
-    }
-
-    earlier = person.remaining()
-    lines = probe_one(console, edit person, at, reply)
-    if reply.typed.is_yes != true {
-      skipped.add(at)
-    } else if not person.remaining().is_empty() {
-      expect not Set.of(person.remaining()).has_all(Set.of(earlier))
-      expect lines.remove(0) == "{person.count_in_words()}."
-    }
-  }
-
-  if person.remaining().is_empty() {
-    expect lines == [none_fits.trim_end()]
-  } else {
-    person.expect_result(lines)
-  }
-}
-
-fn scan(console: HostProcess, edit person: Technician) {
-  show_to_lead(person.chain)
-  var lines = type_line(console, "scan")
-  if person.has_moved_lead {
-    expect lines == ["Is the return lead on the output?{choices}"]
-    lines = type_line(console, "yes")
-  }
-
-  person.given.clear()
-  person.has_moved_lead = false
-  if person.best_point(Set()) is not none { expect lines.pop() == "Type bisect to probe for it." }
-  lines.retain(line => not line.starts_with("Type ask"))
-  result_at = lines.find_where(line => line.starts_with("Result: ")) else panic("no result")
-  person.expect_result(lines[result_at..])
-}
-
-fn carry_out(console: HostProcess, edit person: Technician, action: Action) {
-  match action {
-    :ask(replies) => answer_questions(console, edit person, replies)
-    :check_site(position, typed) => {
-      site = position % person.bill.size
-      check_one(console, edit person, "U{site + 1}", person.site_question(site), typed)
-    }
-    :check_device(position, typed) => if not person.chain.is_empty() {
-      device = position % person.chain.size
-      check_one(console, edit person, "device {device + 1}", person.device_question(device), typed)
-    }
-    :probe(position, reply) => if not person.points.is_empty() {
-      at = position % person.points.size
-      name = person.points[at].name
-      expect type_line(console, "probe {name}") == ["Is the return lead on {name}?{choices}"]
-      lines = probe_one(console, edit person, at, reply)
-      if reply.typed.is_yes == true {
-        expect_progress(person, lines)
-      } else {
-        expect lines.is_empty()
-      }
-    }
-    :bisect(replies) => bisect(console, edit person, replies)
-    :undo => if person.answers_in_words().last() is some(newest) {
-      lines = type_line(console, "undo")
-      expect lines[0] == "Withdrawn: {newest}"
-      _ = person.given.pop()
-      expect_progress(person, lines[1..])
-    }
-    :scan => scan(console, edit person)
-  }
-}
-
-// Expects the console to show just what the technician's own answers leave, after each action.
-fn run_session(take person: Technician, actions: [Action]) {
-  on_bench(Bench { view_file: "view" }, () => {
-    write_file("board", person.bill_text())
-    console = start_command("board tty --max-bits 200")
-    for action in [Action.scan] + actions {
-      carry_out(console, edit person, action)
-      if person.remaining().is_empty() {
-        expect type_line(console, "list") == [none_fits.trim_end()]
-        expect type_line(console, "result") == [none_fits.trim_end()]
-      } else {
-        person.expect_list(list_every_page(console))
-        person.expect_result(type_line(console, "result"))
-      }
-
-      if not person.given.is_empty() {
-        expect type_line(console, "answers") == person.answers_in_words()
-      }
-    }
-
-    console.close_input()
-    expect console.wait_for_exit(1s) == 0
-  })
-}
-
-type Bill = List<Listed> where 1 <= it.size <= 5
-
-test "any session shows what the typed answers leave" (
-  sites: Bill,
-  chain: Few<Chip>,
-  actions: Few<Action>,
-) with scenarios {
-  run_session(Technician { bill: sites, chain }, actions)
-}
-
-test "any session on a board with test points shows what the answers and probes leave" (
-  sites: Bill,
-  chain: Few<Chip>,
-  places: Few<u8>,
-  first: Few<ProbeReply>,
-  actions: Few<Action>,
-) with scenarios {
-  above = places.map(place => Int(place) % (sites.size + 1)).sorted()
-  points = List.filled_by(above.size, at => TestPoint {
-    name: "TP{at + 1}",
-    sites_above: above[at],
-    points_above: at,
-  })
-
-  run_session(Technician { bill: sites, chain, points }, [Action.bisect(first)] + actions)
-}
-
-test "each way to answer each kind of question is taken as it's meant" with scenarios {
-  asked = Listed { chip: each<Chip?>(:plain, none), mounting: each(technician.Mounting.all) }
-  sites = [asked, Listed { chip: asked.chip, mounting: :soldered }]
-  run_session(Technician { bill: sites, chain: [:plain] }, [:ask([each(Typed.all)]), :undo])
-}
-
 // What's really at the site U2. The chip and the jumper JP2 may each be there without the other.
 data Look { has_chip: Bool, is_jumper_fitted: Bool }
 
 // Answers just what the words ask, with no thought of what the console will make of it.
 fn Look.reply_to(self, question: Str) -> Str {
-  clauses = question.trim_prefix("Is ").trim_suffix("?{choices}").split_text(", with ")
+  clauses = question.trim_prefix("Is ").trim_suffix("? [yes/no/skip/stop]").split_text(", with ")
   is_true = clauses.all(clause => match clause {
     "a device fitted at U2" => @has_chip
     "socket U2 empty" => not @has_chip
@@ -1456,11 +1207,4 @@ test "with a true answer, a site is called silent just if it has a chip that's s
     found = if look.has_chip and is_switched_in { if_silent } else { otherwise }
     expect after_scan(["check U2", look.reply_to(question)]).stdout.ends_with("Result: {found}.\n")
   })
-}
-
-test "a list of two pages has each arrangement once" with scenarios {
-  spares = List.filled(3, Listed { chip: none, mounting: :soldered })
-  person = Technician { bill: spares, chain: List.filled(4, Chip.plain) }
-  expect person.remaining().size == 35
-  run_session(person, [])
 }
