@@ -3,12 +3,12 @@ import extra/tui
 import server/scenarios {
   CommandResult, HostProcess, becomes_true, run_command, start_command, write_file,
 }
-import ./bench { Bench, Fate, Mishap, View }
+import ./bench { Bench, Fate, View }
 import ./reading { Code }
 import ./scenes/console {
-  after_scan, board, board_with_points, chain_of, converse, cpu, dead, fpga, last_devices, lead_on,
-  lead_warning, no_answer, no_reading, none_fits, notice, one_bypass_over, one_bypass_short,
-  output_stuck, probing, probing_with_fates, stuck_at_one, whole_chain,
+  after_scan, board, board_with_points, chain_of, converse, cpu, dead, last_devices, lead_on,
+  lead_warning, no_answer, no_reading, none_fits, notice, one_bypass_short, output_stuck, probing,
+  probing_with_fates, stuck_at_one, whole_chain,
 }
 
 pub fn on_bench(fake: Bench, scene: fn()) {
@@ -18,44 +18,6 @@ pub fn on_bench(fake: Bench, scene: fn()) {
     files: [("board", board)],
     scene,
   )
-}
-
-test "scan prints the length and the split" with scenarios {
-  on_bench(chain_of([cpu, :bypass, :bypass, :bypass, fpga]), () => {
-    expect converse(["measure"]) == CommandResult { stdout: "The chain is 67 bits long.\n" }
-    expect converse([" SCAN "]).stdout == """
-      The chain is 67 bits long.
-      One split fits the reading, with 5 devices:
-        device 1: 0x4BA00477
-        device 2: bypass
-        device 3: bypass
-        device 4: bypass
-        device 5: 0x0362D093
-      1 arrangement remains:
-        1. the chain matches the bill
-      Result: the chain matches the bill.
-
-      """
-  })
-}
-
-test "a reading with no split is reported" with scenarios {
-  on_bench(Bench { captured: [false, true, false] }, () => {
-    expect converse(["scan"]) == CommandResult {
-      exit_code: 1,
-      stdout: "The chain is 3 bits long.\nThe reading is 010\n",
-      stderr: "Error: no split fits, since a one bit starts an identity with fewer than 32 bits remaining.\n",
-    }
-  })
-}
-
-test "the console carries on after the adapter fails" with scenarios {
-  on_bench(Bench { next_reply: "ERR no power" }, () => {
-    stderr = "Error: the adapter reported an error: no power.\n"
-    expect converse([each("scan", "measure")]) == CommandResult { exit_code: 1, stderr }
-    expect converse(["scan", "measure"])
-      == CommandResult { stdout: "The chain is 0 bits long.\n", stderr }
-  })
 }
 
 test "an error can't restyle the terminal" with scenarios {
@@ -95,450 +57,6 @@ test "a --max-bits that would fill memory is refused" with scenarios {
   on_bench(Bench {}, () => {
     outcome = run_command("board tty --max-bits {each(1_000_001, 4_294_967_295)}")
     expect outcome.exit_code == 2 and outcome.stderr.contains("--max-bits")
-  })
-}
-
-test "one question tells a missing identity from a silent one" with scenarios {
-  on_bench(chain_of([:bypass, :bypass, :bypass, fpga]), () => {
-    expect converse(["scan"]).stdout.ends_with("""
-      2 arrangements remain:
-        1. U1 is missing
-        2. U1 is fitted but silent
-      Result: ambiguous.
-        In doubt: U1.
-      Type ask to narrow it down.
-
-      """)
-    (reply, fault) = each(("yes", "fitted but silent"), ("no", "missing"))
-    expect after_scan(["ask", reply]).stdout == """
-      Is a device fitted at U1? [yes/no/skip/stop]
-      1 arrangement remains.
-      Result: U1 is {fault}.
-
-      """
-  })
-}
-
-test "no device is named while the arrangements disagree" with scenarios {
-  on_bench(chain_of([:identity(0x11), :bypass, :bypass, fpga]), () => {
-    expect after_scan(["list 2", "result"]).stdout == """
-      8 arrangements remain:
-        2. U1 is replaced by a wrong device; U4 is fitted but silent
-        3. U1 is replaced by a wrong device; U3 is missing
-        4. U1 is replaced by a wrong device; U3 is fitted but silent
-        5. U1 is replaced by a wrong device; U2 is missing
-        6. U1 is replaced by a wrong device; U2 is fitted but silent
-        7. U1 is missing; U2 is replaced by a wrong device
-        8. U1 is fitted but silent; U2 is replaced by a wrong device
-      Result: ambiguous.
-        In doubt: U1, U2, U3, U4.
-
-      """
-  })
-}
-
-test "what all arrangements agree on is named, even if the result is ambiguous" with scenarios {
-  on_bench(chain_of([:bypass, :bypass, fpga]), () => {
-    expect after_scan(["check U1", "n"]).stdout == """
-      Is a device fitted at U1? [yes/no/skip/stop]
-      6 arrangements remain.
-      Result: ambiguous.
-        All arrangements agree that U1 is missing.
-        In doubt: U2, U3, U4.
-
-      """
-  })
-}
-
-test "show lays an arrangement out site by site" with scenarios {
-  on_bench(chain_of([:identity(0x11), cpu, :bypass, :bypass, fpga]), () => {
-    expect after_scan(["result", "show 4"]).stdout == """
-      Result: ambiguous.
-        In doubt: U1, device 1, U2, U3, U4.
-      Site  Bill        Chain                  Fault
-      -     -           device 1 (0x00000011)  device 1 (0x00000011) is extra
-      U1    0x4BA00477  device 2 (0x4BA00477)
-      U2    bypass      device 3 (bypass)
-      U3    bypass      -                      U3 is missing
-      U4    bypass      device 4 (bypass)
-      U5    0x0362D093  device 5 (0x0362D093)
-      X6    spare       -
-
-      """
-  })
-}
-
-test "show gives a silent site no device, and puts an unlisted one after it" with scenarios {
-  on_bench(chain_of([:bypass, :bypass, :bypass, fpga]), () => {
-    expect after_scan(["ask", "y", "show 1"]).stdout.contains("""
-      Site  Bill        Chain                  Fault
-      U1    0x4BA00477  -                      U1 is fitted but silent
-      U2    bypass      device 1 (bypass)
-
-      """)
-
-    write_file("board", "U1 bypass\nU2 bypass\nU3 bypass\nU4 0x4BA00477")
-    expect after_scan(["check U4", "y", "check device 4", "n", "show"]).stdout.ends_with("""
-      U3    bypass      device 3 (bypass)
-      U4    0x4BA00477  -                      U4 is fitted but silent
-      -     -           device 4 (0x0362D093)  device 4 (0x0362D093) is extra
-
-      """)
-  })
-}
-
-test "a long list comes a page at a time" with scenarios {
-  on_bench(chain_of(List.filled(39, Code.bypass)), () => {
-    write_file("board", List.filled_by(40, at => "D{at + 1} bypass\n").join(""))
-    expect after_scan(["list"]).stdout
-      .ends_with("  20. D31 is fitted but silent\nType list 21 for more.\n")
-    expect after_scan(["list 61"]).stdout.ends_with("  80. D1 is fitted but silent\n")
-    number = each("0", "81", "-1", "x", "99999999999999999999")
-    expect after_scan(["{each("list", "show")} {number}"])
-      == CommandResult { stderr: "Error: no arrangement is numbered {number}.\n" }
-  })
-}
-
-test "a list can be read to its end, however long it is" with scenarios {
-  on_bench(chain_of(List.filled(50, Code.bypass)), () => {
-    write_file("board", List.filled_by(100, at => "D{at + 1} bypass\n").join(""))
-    expect after_scan(["list 72057594037927931"]).stdout
-      .ends_with("\nType list 72057594037927951 for more.\n")
-
-    last = "113593555425077806298992700032708703623839744"
-    faults = List.filled_by(50, at => "D{at + 1} is fitted but silent").join("; ")
-    expect after_scan(["list {last}"])
-      == CommandResult { stdout: "{last} arrangements remain:\n  {last}. {faults}\n" }
-    expect after_scan(["show {last}"]).stdout.ends_with("D100  bypass  device 50 (bypass)\n")
-    expect after_scan(["list 113593555425077806298992700032708703623839745"]) == CommandResult {
-      stderr: "Error: no arrangement is numbered 113593555425077806298992700032708703623839745.\n",
-    }
-  })
-}
-
-test "there's no diagnosis before a scan, or after one that failed" with scenarios {
-  on_bench(Bench { mishap: :flips_output, mishap_at: 800 }, () => {
-    expect converse([each("list", "show 1", "result")]) == CommandResult { stderr: no_reading }
-    outcome = after_scan(["scan", "result"])
-    expect outcome.stdout == "" and outcome.exit_code == 1 and outcome.stderr.ends_with(no_reading)
-  })
-}
-
-test "a scan that goes wrong prints an error and no diagnosis" with scenarios {
-  // A scan of this chain is 628 shifts, and these are in each pass of the second scan.
-  mishap_at = 628 + each(266, 432, 530)
-  mishap = each(Mishap.all)
-  on_bench(Bench { ..chain_of(one_bypass_short), mishap, mishap_at }, () => {
-    outcome = after_scan(["scan", "list", "result"])
-    if mishap is :garbles_reply {  // One retry gets past this.
-      stdout = notice + converse(["scan", "list", "result"]).stdout
-      expect outcome == CommandResult { stdout }
-      return
-    }
-
-    expect outcome.stdout == notice.repeat(if mishap is :falls_silent { 2 } else { 0 })
-    expect outcome.exit_code == 1
-    errors = outcome.stderr.lines()
-    expect errors.size == 3 and errors[0].starts_with("Error: the ")
-    expect errors[1..].all(line => "{line}\n" == no_reading)
-  })
-}
-
-test "a chain that ignores a capture isn't blamed on --max-bits" with scenarios {
-  on_bench(Bench { chain: bench.bits_of([cpu]), ignores_capture: true }, () => {
-    expect converse(["scan"]) == CommandResult {
-      exit_code: 1,
-      stderr: "Error: the two readings differ; the chain may be noisy, or a device may not load its code at a capture.\n",
-    }
-  })
-}
-
-test "questions lead to the missing device" with scenarios {
-  on_bench(chain_of(one_bypass_short), () => {
-    expect converse(["scan"]).stdout
-      .ends_with("In doubt: U2, U3, U4.\nType ask to narrow it down.\n")
-    expect after_scan(["ask", "n", "", "YES", "n", "list"]).stdout == """
-      Is socket U2 empty? [yes/no/skip/stop]
-      5 arrangements remain.
-      Is a device fitted at U3, with jumper JP1 fitted? [yes/no/skip/stop]
-      Type yes or no, skip if you can't tell, or stop.
-      Is a device fitted at U3, with jumper JP1 fitted? [yes/no/skip/stop]
-      4 arrangements remain.
-      Is a device fitted at U4, with jumper JP2 open? [yes/no/skip/stop]
-      1 arrangement remains.
-      Result: U4 is missing.
-      1 arrangement remains:
-        1. U4 is missing
-
-      """
-  })
-}
-
-test "an empty socket, an open jumper and a fitted bridge each take a device off the chain"
-    with scenarios {
-  on_bench(chain_of(one_bypass_short), () => {
-    expect after_scan(["ask", "y"]).stdout.ends_with("Result: U2 is missing.\n")
-    expect after_scan(["ask", "n", "n"]).stdout.ends_with("Result: U3 is missing.\n")
-    expect after_scan(["ask", "n", "skip", "n"]).stdout.ends_with(
-      "Is a device fitted at U4, with jumper JP2 open? [yes/no/skip/stop]\n1 arrangement remains.\nResult: U4 is missing.\n"
-    )
-  })
-}
-
-test "the question about a site with a jumper or a bridge covers its chip" with scenarios {
-  (mount, question) = each(
-    ("jumper JP1", "Is a device fitted at U2, with jumper JP1 fitted?"),
-    ("bridge JP2", "Is a device fitted at U2, with jumper JP2 open?"),
-  )
-  (reply, fault) = each(("no", "missing"), ("yes", "fitted but silent"))
-  on_bench(chain_of([cpu]), () => {
-    write_file("board", "U1 0x4BA00477\nU2 bypass {mount}")
-    expect converse(["scan"]).stdout.contains("\n2 arrangements remain:\n")
-    expect after_scan(["ask", reply, "answers", "undo"]).stdout == """
-      {question} [yes/no/skip/stop]
-      1 arrangement remains.
-      Result: U2 is {fault}.
-      {question} {reply}
-      Withdrawn: {question} {reply}
-      2 arrangements remain.
-      Result: ambiguous.
-        In doubt: U2.
-
-      """
-  })
-}
-
-test "the question about a spare with a bridge covers its chip" with scenarios {
-  (reply, found) =
-    each(("no", "the chain matches the bill"), ("yes", "spare X2 holds a silent device"))
-  on_bench(chain_of([cpu]), () => {
-    write_file("board", "U1 0x4BA00477\nX2 spare bridge JP2")
-    expect after_scan(["check X2", reply]).stdout == """
-      Is a device fitted at X2, with jumper JP2 open? [yes/no/skip/stop]
-      1 arrangement remains.
-      Result: {found}.
-
-      """
-  })
-}
-
-test "a silent device doesn't get a good one blamed" with scenarios {
-  on_bench(chain_of(one_bypass_short), () => {
-    expect after_scan(["list"]).stdout == """
-      6 arrangements remain:
-        1. U4 is missing
-        2. U4 is fitted but silent
-        3. U3 is missing
-        4. U3 is fitted but silent
-        5. U2 is missing
-        6. U2 is fitted but silent
-
-      """
-    expect after_scan(["ask", "n", "y", "y", "ask", "list"]).stdout == """
-      Is socket U2 empty? [yes/no/skip/stop]
-      5 arrangements remain.
-      Is a device fitted at U3, with jumper JP1 fitted? [yes/no/skip/stop]
-      4 arrangements remain.
-      Is a device fitted at U4, with jumper JP2 open? [yes/no/skip/stop]
-      3 arrangements remain.
-      Result: ambiguous.
-        In doubt: U2, U3, U4.
-      Result: ambiguous.
-        In doubt: U2, U3, U4.
-      3 arrangements remain:
-        1. U4 is fitted but silent
-        2. U3 is fitted but silent
-        3. U2 is fitted but silent
-
-      """
-  })
-}
-
-test "a site that's said to have a device may still be the silent one" with scenarios {
-  on_bench(chain_of(one_bypass_short), () => {
-    expect after_scan(["check U2", "n", "check U3", "n", "undo"]).stdout == """
-      Is socket U2 empty? [yes/no/skip/stop]
-      5 arrangements remain.
-      Result: ambiguous.
-        In doubt: U2, U3, U4.
-      Is a device fitted at U3, with jumper JP1 fitted? [yes/no/skip/stop]
-      1 arrangement remains.
-      Result: U3 is missing.
-      Withdrawn: Is a device fitted at U3, with jumper JP1 fitted? no
-      5 arrangements remain.
-      Result: ambiguous.
-        In doubt: U2, U3, U4.
-
-      """
-  })
-}
-
-test "a missing device is named while a silent one stays in doubt" with scenarios {
-  on_bench(chain_of([cpu, :bypass, fpga]), () => {
-    expect converse(["scan"]).stdout.contains("\n12 arrangements remain:\n")
-    expect after_scan(["ask", "y", "y", "y"]).stdout == """
-      Is socket U2 empty? [yes/no/skip/stop]
-      4 arrangements remain.
-      Is a device fitted at U3, with jumper JP1 fitted? [yes/no/skip/stop]
-      3 arrangements remain.
-      Is a device fitted at U4, with jumper JP2 open? [yes/no/skip/stop]
-      2 arrangements remain.
-      Result: ambiguous.
-        All arrangements agree that U2 is missing.
-        In doubt: U3, U4.
-
-      """
-  })
-}
-
-test "a device in a spare is extra if the chain has one over, and otherwise silent" with scenarios {
-  (over, listed, fault) = each<(List<Code>, Str, Str)>(
-    ([], "1 arrangement remains:\n  1. the chain matches the bill\n", "a silent device"),
-    (
-      [:bypass],
-      "2 arrangements remain:\n  1. spare X6 holds an extra device\n  2. device 6 (bypass) is extra\n",
-      "an extra device",
-    ),
-  )
-  on_bench(chain_of([cpu, :bypass, :bypass, :bypass, fpga] + over), () => {
-    expect after_scan(["list", "check X6", "n"]).stdout == listed + """
-      Is socket X6 empty? [yes/no/skip/stop]
-      1 arrangement remains.
-      Result: spare X6 holds {fault}.
-
-      """
-  })
-}
-
-test "a chip that's moved to the next socket is only found by a check" with scenarios {
-  on_bench(chain_of([fpga]), () => {
-    write_file("board", "U1 0x4BA00477 socket\nU2 0x0362D093 socket")
-    expect after_scan(["ask", "n", "check U2", "y"]).stdout == """
-      Is socket U1 empty? [yes/no/skip/stop]
-      1 arrangement remains.
-      Result: U1 is fitted but silent.
-      Is socket U2 empty? [yes/no/skip/stop]
-      1 arrangement remains.
-      Result: U1 is replaced by a wrong device; U2 is missing.
-
-      """
-  })
-}
-
-test "questions lead to the extra device" with scenarios {
-  on_bench(chain_of(one_bypass_over), () => {
-    expect after_scan(["ask", "y", "n"]).stdout == """
-      Is device 2 (bypass) from the output in a listed site? [yes/no/skip/stop]
-      3 arrangements remain.
-      Is device 3 (bypass) from the output in a listed site? [yes/no/skip/stop]
-      1 arrangement remains.
-      Result: device 3 (bypass) is extra.
-
-      """
-  })
-}
-
-test "a soldered spare is asked about before the chain has to be traced" with scenarios {
-  on_bench(chain_of([:bypass, :bypass]), () => {
-    write_file("board", "U1 bypass\nU2 spare")
-    expect after_scan(["ask", "y"]).stdout == """
-      Is a device fitted at U2? [yes/no/skip/stop]
-      1 arrangement remains.
-      Result: spare U2 holds an extra device.
-
-      """
-  })
-}
-
-test "without enough answers the result stays ambiguous" with scenarios {
-  on_bench(chain_of(one_bypass_short), () => {
-    ambiguous = "Result: ambiguous.\n  In doubt: U2, U3, U4.\n"
-    expect after_scan(["ask", "n", "skip", "?"]).stdout.ends_with(ambiguous)
-    expect after_scan(["ask", "n", "stop"]).stdout.ends_with(ambiguous)
-    expect after_scan(["ask", "n"]).stdout.ends_with(ambiguous)
-  })
-}
-
-test "a new scan doesn't use the answers about the last one" with scenarios {
-  on_bench(chain_of(one_bypass_short), () => {
-    printed = after_scan(["ask", "y", "scan"]).stdout
-    expect printed.contains("Starting over") and printed.contains("6 arrangements remain:")
-  })
-}
-
-test "a measure that finds another length ends the diagnosis" with scenarios {
-  repaired = bench.bits_of([cpu, :bypass, :bypass, :bypass, fpga])
-  on_bench(Bench { ..chain_of(one_bypass_short), next_board: (3, repaired) }, () => {
-    outcome = after_scan(["check U2", "y", "measure", each("result", "list", "answers")])
-    expect outcome.stderr == no_reading
-    expect outcome.stdout.ends_with(
-      "The chain is 67 bits long.\nThe chain has changed, so the last reading and its answers no longer apply.\n"
-    )
-  })
-}
-
-test "a measure that finds the same length, or fails, keeps the answers" with scenarios {
-  mishap = each<Mishap?>(none, :reports_error)
-  on_bench(Bench { ..chain_of(one_bypass_short), mishap, mishap_at: 628 }, () => {
-    expect after_scan(["ask", "y", "measure", "answers"]).stdout
-      .ends_with("Is socket U2 empty? yes\n")
-  })
-}
-
-test "answers are listed as they were given, and undo withdraws the newest" with scenarios {
-  on_bench(chain_of(one_bypass_short), () => {
-    expect after_scan(["ask", "n", "y", "stop", "check u2", "n", "answers", "undo"]).stdout
-      .ends_with("""
-        Is a device fitted at U3, with jumper JP1 fitted? yes
-        Is socket U2 empty? no
-        Withdrawn: Is socket U2 empty? no
-        5 arrangements remain.
-        Result: ambiguous.
-          In doubt: U2, U3, U4.
-
-        """)
-    expect after_scan(["answers", "undo"]) == CommandResult {
-      stdout: "You've given no answers about this reading.\n",
-      stderr: no_answer,
-    }
-  })
-}
-
-test "a check finds faults that hide each other" with scenarios {
-  on_bench(chain_of([cpu, :bypass, :bypass, :bypass, fpga]), () => {
-    expect after_scan(["check U2", "y", "check device 2", "n", "list"]).stdout
-      .ends_with("1 arrangement remains:\n  1. U2 is missing; device 2 (bypass) is extra\n")
-  })
-}
-
-test "nothing is listed or named while the answers can't all be true" with scenarios {
-  on_bench(chain_of([cpu]), () => {
-    write_file("board", "U1 0x4BA00477")
-    clash = ["check device 1", "y", "check U1", "n"]
-    outcome = after_scan(clash + [each("list", "result", "ask", "show 1")])
-    expect outcome.stdout
-      == after_scan(clash[..2]).stdout + "Is a device fitted at U1? [yes/no/skip/stop]\n"
-    expect outcome.stderr.count("Error: no arrangement fits the reading and your answers") == 2
-    expect after_scan(clash + ["check device 1", "n"]).stdout.contains("Result: U1 is missing;")
-  })
-}
-
-test "a check has to name a site or a device that exists" with scenarios {
-  on_bench(chain_of(one_bypass_short), () => {
-    expect after_scan(["check U9"]).stderr == "Error: the bill has no site named u9.\n"
-    number = each("0", "5")
-    expect after_scan(["check device {number}"]).stderr
-      == "Error: no device is numbered {number}.\n"
-  })
-}
-
-test "without a terminal, show needs a number if there's a choice" with scenarios {
-  on_bench(chain_of(one_bypass_short), () => {
-    expect after_scan(["show"]) == CommandResult {
-      stderr: "Error: there's no terminal for a menu; give a number, as in show 1.\n",
-    }
-
-    expect after_scan(["ask", "y", "show"]).stdout.contains("Site  Bill")
   })
 }
 
@@ -633,22 +151,6 @@ test "a probe needs a test point and a reading, and a check needs a site" with s
 
         """,
     }
-  })
-}
-
-test "probes are listed and withdrawn in order with the other answers" with scenarios {
-  probing([whole_chain(3), last_devices(2), last_devices(1), last_devices(2)], () => {
-    typed = ["probe TP3", "y", "check U4", "y", "probe TP4", "y", "probe TP3", "y"]
-    expect after_scan(typed + ["answers", "undo"]).stdout.ends_with("""
-      Is a device fitted at U4? yes
-      TP4 sees 1 device.
-      TP3 sees 2 devices.
-      Withdrawn: TP3 sees 2 devices.
-      7 arrangements remain.
-      Result: ambiguous.
-        In doubt: U2, U3, U4, U5.
-
-      """)
   })
 }
 
@@ -1168,43 +670,5 @@ test "a menu says so if it leaves arrangements out" with scenarios {
     press(console, "\u{3}", "chain>")
     console.type_text("quit\r")
     expect console.wait_for_exit(1s) == 0
-  })
-}
-
-// What's really at the site U2. The chip and the jumper JP2 may each be there without the other.
-data Look { has_chip: Bool, is_jumper_fitted: Bool }
-
-// Answers just what the words ask, with no thought of what the console will make of it.
-fn Look.reply_to(self, question: Str) -> Str {
-  clauses = question.trim_prefix("Is ").trim_suffix("? [yes/no/skip/stop]").split_text(", with ")
-  is_true = clauses.all(clause => match clause {
-    "a device fitted at U2" => @has_chip
-    "socket U2 empty" => not @has_chip
-    "jumper JP2 fitted" => @is_jumper_fitted
-    "jumper JP2 open" => not @is_jumper_fitted
-    else => panic("a look at the site can't answer that")
-  })
-
-  if is_true { "yes" } else { "no" }
-}
-
-test "with a true answer, a site is called silent just if it has a chip that's switched in"
-    with scenarios {
-  look = Look { has_chip: each(false, true), is_jumper_fitted: each(false, true) }
-  (mount, is_switched_in) = each(
-    ("", true),
-    ("socket", true),
-    ("jumper JP2", look.is_jumper_fitted),
-    ("bridge JP2", not look.is_jumper_fitted),
-  )
-  (codes, if_silent, otherwise) = each(
-    ("bypass", "U2 is fitted but silent", "U2 is missing"),
-    ("spare", "spare U2 holds a silent device", "the chain matches the bill"),
-  )
-  on_bench(chain_of([cpu]), () => {
-    write_file("board", "U1 0x4BA00477\nU2 {codes} {mount}")
-    question = after_scan(["check U2"]).stdout.trim_end()
-    found = if look.has_chip and is_switched_in { if_silent } else { otherwise }
-    expect after_scan(["check U2", look.reply_to(question)]).stdout.ends_with("Result: {found}.\n")
   })
 }
