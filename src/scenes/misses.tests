@@ -1,0 +1,106 @@
+// What the commands print when the adapter misses a reply.
+import server/scenarios { CommandResult }
+import ../bench { Fate }
+import ./console {
+  after_scan, converse, dead, last_devices, lead_on, no_reading, notice, probing_with_fates,
+  stuck_at_one, whole_chain,
+}
+
+const no_reply = "Error: the adapter didn't reply; check its cable and --baud.\n"
+const garbled = "Error: the adapter's reply was garbled.\n"
+const garbage = Fate.replied("O?K")
+const gone_quiet: List<Fate> = [:dropped, :dropped, :dropped, :never_sent]
+
+fn answered(count: Size) -> List<Fate> { List.filled(count, Fate.answered) }
+
+test "a scan tries again after a dropped request" with scenarios {
+  probing_with_fates([[:dropped]], [whole_chain(4)], () => {
+    expect converse(["scan"]) == CommandResult {
+      stdout: notice + """
+        The chain is 68 bits long.
+        One split fits the reading, with 6 devices:
+          device 1: 0x4BA00477
+          device 2: bypass
+          device 3: bypass
+          device 4: bypass
+          device 5: bypass
+          device 6: 0x0362D093
+        1 arrangement remains:
+          1. the chain matches the bill
+        Result: the chain matches the bill.
+
+        """,
+    }
+  })
+}
+
+test "each measure gets past a garbled reply and a dropped request" with scenarios {
+  fates = [garbage] + answered(8) + [:dropped]
+  probing_with_fates([fates, fates], [whole_chain(4)], () => {
+    expect converse(["measure", "measure"], max_bits: 4096)
+      == CommandResult { stdout: "{notice}{notice}The chain is 68 bits long.\n".repeat(2) }
+  })
+}
+
+test "a third miss gives its own error, with no third notice" with scenarios {
+  (fates, error) = each<(List<Fate>, Str)>(
+    (gone_quiet, no_reply),
+    ([:dropped, :dropped, garbage, :never_sent], garbled),
+    ([garbage, garbage, :dropped, :never_sent], no_reply),
+    // These are in the first, second and third pass of their tries.
+    ([Fate.dropped] + answered(3) + [:dropped] + answered(6) + [garbage, :never_sent], garbled),
+  )
+  probing_with_fates([fates], [whole_chain(4)], () => {
+    expect converse([each("scan", "measure"), "result"])
+      == CommandResult { exit_code: 1, stdout: notice.repeat(2), stderr: error + no_reading }
+  })
+}
+
+test "the adapter's own error isn't retried" with scenarios {
+  misses = each(0..=2)
+  fates = List.filled(misses, Fate.dropped) + [:replied("ERR no power"), :never_sent]
+  probing_with_fates([fates], [whole_chain(4)], () => {
+    expect converse([each("scan", "measure")]) == CommandResult {
+      exit_code: 1,
+      stdout: notice.repeat(misses),
+      stderr: "Error: the adapter reported an error: no power.\n",
+    }
+  })
+}
+
+test "each probe in bisect gets two retries, and is asked about once" with scenarios {
+  twice: List<Fate> = [:dropped, :dropped]
+  probing_with_fates([[], twice, twice], [whole_chain(3), last_devices(3)], () => {
+    expect converse(["scan"]).stdout.contains("\n8 arrangements remain:\n")
+    expect after_scan(["bisect", "yes", "yes"]) == CommandResult {
+      stdout: "{lead_on("TP3")}{notice}{notice}TP3 sees 3 devices.\n4 arrangements remain.\n"
+        + "{lead_on("TP2")}{notice}{notice}TP2 sees 3 devices.\n2 arrangements remain.\n"
+        + "Result: ambiguous.\n  In doubt: U3.\n",
+    }
+  })
+}
+
+test "a stuck output isn't retried, and a quiet adapter isn't taken for a dead point"
+    with scenarios {
+  first_pass_only = [Fate.dropped] + answered(3) + [:never_sent]
+  probing_with_fates([first_pass_only, gone_quiet], [dead], () => {
+    expect converse(["scan", "probe TP2", "yes", "answers"]) == CommandResult {
+      exit_code: 1,
+      stdout: "{notice}Type bisect to probe for it.\n{lead_on("TP2")}{notice}{notice}"
+        + "You've given no answers about this reading.\n",
+      stderr: stuck_at_one + no_reply,
+    }
+  })
+}
+
+test "a retry doesn't repeat the question about the lead, or the note on starting over"
+    with scenarios {
+  probing_with_fates([[], [], [garbage]], [whole_chain(3), last_devices(3), whole_chain(3)], () => {
+    probed = after_scan(["probe TP3", "y"]).stdout
+    expect after_scan(["probe TP3", "y", "scan", "y"]) == CommandResult {
+      stdout: "{probed}{lead_on("the output")}"
+        + "Starting over, without the answers about the last reading.\n"
+        + "{notice}{converse(["scan"]).stdout}",
+    }
+  })
+}
