@@ -2,16 +2,8 @@
 import io
 import tasks
 import ./adapter { Adapter, Baud, Serial }
-import ./reading { Code }
 
 pub const adapter_on_bench = Adapter { device: "tty", baud: 115_200 }
-
-pub fn bits_of(codes: [Code]) -> List<Bool> {
-  codes.flat_map(code => match code {
-    :bypass => [false]
-    :identity(identity) => List.filled_by(32, at => ((identity >> at) & 1) == 1)
-  })
-}
 
 // Something that goes wrong in the middle of a scan.
 pub type Mishap =

@@ -1,6 +1,7 @@
 import sim
 import ./adapter { Serial }
 import ./bench { Bench, Mishap, adapter_on_bench }
+import ./reading { bits_of }
 
 with Serial = Bench { is_open: true }
 
@@ -53,7 +54,7 @@ test "a chain that changes its length after it was measured isn't read" {
 }
 
 test "one wrong bit never changes a reading" {
-  Serial.captured = bench.bits_of([:bypass, :identity(0x4BA0_0477), :bypass])
+  Serial.captured = bits_of([:bypass, :identity(0x4BA0_0477), :bypass])
   flipped = each(0..244)
   Serial.mishap = :flips_output
   Serial.mishap_at = flipped
@@ -75,7 +76,7 @@ fn bits_in(pieces: [Piece]) -> List<Bool> {
     :pattern => pattern
     :opposite => pattern.map(bit => not bit)
     :ones => List.filled(32, true)
-    :other(identity) => bench.bits_of([:identity(identity | 1)])
+    :other(identity) => bits_of([:identity(identity | 1)])
   })
 }
 

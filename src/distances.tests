@@ -17,7 +17,7 @@ test "both of two bypass sites may be the one that's empty or silent" {
 }
 
 // A board of 300 sites, some of them spares, with at most this many faults.
-fn long_board(seed: u32, faults: Size) -> Evidence {
+fn board_with_faults(seed: u32, faults: Size) -> Evidence {
   var rng = random.new(seed)
   sites = List.filled_by(300, at => Site {
     name: "U{at + 1}",
@@ -43,7 +43,7 @@ test "the work for each site grows with the faults, and not with the chain" (
   seed: u32,
   faults: FewFaults,
 ) {
-  distances = Distances.of(long_board(seed, faults))
+  distances = Distances.of(board_with_faults(seed, faults))
   expect distances.at(start) is some(fewest) and fewest <= faults
   expect distances.fewest.size <= 301 * 10 * (faults + 1)
 }

@@ -1,10 +1,11 @@
 fn bits(digits: Str) -> List<Bool> { digits.bytes.map(digit => digit == '1') }
 
-fn bits_of(code: Code) -> List<Bool> {
-  match code {
+// Returns the reading that these devices give.
+pub fn bits_of(codes: [Code]) -> List<Bool> {
+  codes.flat_map(code => match code {
     :bypass => [false]
     :identity(identity) => List.filled_by(32, at => ((identity >> at) & 1) == 1)
-  }
+  })
 }
 
 test "an identity is read lowest bit first, and the zeros inside it aren't bypasses" {
@@ -23,9 +24,9 @@ test "a one bit needs 32 bits remaining" {
 }
 
 test "any chain's reading splits into its own devices" (codes: List<Code>) {
-  expect split(codes.flat_map(code => bits_of(code))) == codes
+  expect split(bits_of(codes)) == codes
 }
 
 test "a split accounts for every bit" (reading: List<Bool>) {
-  if split(reading) is some(codes) { expect codes.flat_map(code => bits_of(code)) == reading }
+  if split(reading) is some(codes) { expect bits_of(codes) == reading }
 }

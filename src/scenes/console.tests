@@ -3,7 +3,7 @@
 import server/scenarios { CommandResult, run_command, write_file }
 import ../bench { Bench, Fate, View }
 import ../main { on_bench }
-import ../reading { Code }
+import ../reading { Code, bits_of }
 
 pub const cpu = Code.identity(0x4BA0_0477)
 pub const fpga = Code.identity(0x0362_D093)
@@ -33,15 +33,15 @@ pub const board_with_points = """
 pub const one_bypass_short: List<Code> = [cpu, :bypass, :bypass, fpga]
 pub const one_bypass_over: List<Code> = [cpu, :bypass, :bypass, :bypass, :bypass, fpga]
 
-pub fn chain_of(codes: [Code]) -> Bench { Bench { captured: bench.bits_of(codes) } }
+pub fn chain_of(codes: [Code]) -> Bench { Bench { captured: bits_of(codes) } }
 
 pub fn whole_chain(bypasses: Size) -> View {
-  :bits(bench.bits_of([cpu] + List.filled(bypasses, Code.bypass) + [fpga]))
+  :bits(bits_of([cpu] + List.filled(bypasses, Code.bypass) + [fpga]))
 }
 
 // The last devices of such a chain.
 pub fn last_devices(count: Size) -> View {
-  :bits(bench.bits_of(List.filled(count - 1, Code.bypass) + [fpga]))
+  :bits(bits_of(List.filled(count - 1, Code.bypass) + [fpga]))
 }
 
 pub const dead = View.stuck(true)

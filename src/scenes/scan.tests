@@ -2,6 +2,7 @@
 import server/scenarios { CommandResult }
 import ../bench { Bench, Mishap }
 import ../main { on_bench }
+import ../reading { bits_of }
 import ./console { after_scan, chain_of, converse, cpu, fpga, no_reading, notice, one_bypass_short }
 
 test "scan prints the length and the split" with scenarios {
@@ -71,7 +72,7 @@ test "a scan that goes wrong prints an error and no diagnosis" with scenarios {
 }
 
 test "a chain that ignores a capture isn't blamed on --max-bits" with scenarios {
-  on_bench(Bench { chain: bench.bits_of([cpu]), ignores_capture: true }, () => {
+  on_bench(Bench { chain: bits_of([cpu]), ignores_capture: true }, () => {
     expect converse(["scan"]) == CommandResult {
       exit_code: 1,
       stderr: "Error: the two readings differ; the chain may be noisy, or a device may not load its code at a capture.\n",
@@ -87,7 +88,7 @@ test "a new scan doesn't use the answers about the last one" with scenarios {
 }
 
 test "a measure that finds another length ends the diagnosis" with scenarios {
-  repaired = bench.bits_of([cpu, :bypass, :bypass, :bypass, fpga])
+  repaired = bits_of([cpu, :bypass, :bypass, :bypass, fpga])
   on_bench(Bench { ..chain_of(one_bypass_short), next_board: (3, repaired) }, () => {
     outcome = after_scan(["check U2", "y", "measure", each("result", "list", "answers")])
     expect outcome.stderr == no_reading

@@ -2,6 +2,7 @@
 import server/scenarios { CommandResult, run_command, write_file }
 import ../bench { Bench, View }
 import ../main { on_bench }
+import ../reading { bits_of }
 import ./console {
   after_scan, board_with_points, converse, cpu, dead, last_devices, lead_on, lead_warning,
   no_answer, no_reading, output_stuck, probing, stuck_at_one, whole_chain,
@@ -126,7 +127,7 @@ test "an output that stays at zero is only probed if the bill fits in --max-bits
 
 test "there's no break to probe for before a scan, or after another kind of failure"
     with scenarios {
-  on_bench(Bench { chain: bench.bits_of([cpu]), ignores_capture: true }, () => {
+  on_bench(Bench { chain: bits_of([cpu]), ignores_capture: true }, () => {
     write_file("board", board_with_points)
     outcome = converse(["probe TP1", "bisect", "scan", "probe TP1", "bisect"])
     expect outcome.stdout == "" and outcome.stderr.count(no_reading) == 4

@@ -7,6 +7,7 @@ import ../bench { Bench }
 import ../bill { Site, TestPoint }
 import ../main { on_bench }
 import ../model { Chip, Few, Placing, Position }
+import ../reading { bits_of }
 import ./console { none_fits }
 
 // In a question, # stands for the site's number. The last column says whether a technician who
@@ -278,7 +279,7 @@ fn check_one(
 }
 
 fn show_to_lead(devices: [Chip]) {
-  write_file("view", adapter.digits(bench.bits_of(devices.map(chip => chip.code))))
+  write_file("view", adapter.digits(bits_of(devices.map(chip => chip.code))))
 }
 
 // Replies about the lead, and returns the lines that follow what the point sees.
