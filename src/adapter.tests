@@ -1,6 +1,8 @@
-import ./bench { Bench, adapter_on_bench }
+import ./bench { Bench, Turn, adapter_on_bench }
 
-with Serial = Bench { captured: [true, false, true] }
+const captured: List<Bool> = [true, false, true]
+
+with Serial = Bench { turns: [Turn { view: :bits(captured) }] }
 
 fn capture_and_shift(input: [Bool]) -> List<Bool> {
   adapter_on_bench.while_open(() => adapter_on_bench.pass(input))
@@ -8,21 +10,21 @@ fn capture_and_shift(input: [Bool]) -> List<Bool> {
 
 test "a shift of any length gives the captured bits, and then its own" {
   input = List.filled_by(each(0, 1, 256, 257, 600), at => at % 3 == 0)
-  expect capture_and_shift(input) == (Serial.captured + input)[..input.size]
+  expect capture_and_shift(input) == (captured + input)[..input.size]
   expect not Serial.is_open
 }
 
 test "a reply that comes too late isn't taken for a later request's" {
-  Serial.is_silent = true
+  Serial.turns[0].fates = [:reply_late]
   expect capture_and_shift([false]) fails Problem.no_reply
 
-  Serial.is_silent = false
   Serial.unread.push("adapter v2 ready")
   expect capture_and_shift([false, false]) == [true, false]
 }
 
 test "a reply that isn't one bit for each shift is garbled" {
-  Serial.next_reply = each("OK 0", "OK 011", "OK 0x", "OK", "", "SHIFT 00", "OKAY 00")
+  reply = each("OK 0", "OK 011", "OK 0x", "OK", "", "SHIFT 00", "OKAY 00")
+  Serial.turns[0].fates = [:replied(reply)]
   expect adapter_on_bench.while_open(() => adapter_on_bench.shift([
     false,
     false,
@@ -31,7 +33,7 @@ test "a reply that isn't one bit for each shift is garbled" {
 }
 
 test "the adapter's own error is passed on" {
-  Serial.next_reply = "ERR board has no power"
+  Serial.turns[0].fates = [:replied("ERR board has no power")]
   expect capture_and_shift([]) fails Problem.refused("board has no power")
 }
 

@@ -1,7 +1,8 @@
 // These tests try the retries against a fake adapter. Those of whole commands are in main.tests.
 import clock { FakeRandom }
 import ./adapter { Serial }
-import ./bench { Bench, Fate, adapter_on_bench }
+import ./bench { Bench, Fate, Turn, adapter_on_bench, after, gone_quiet }
+import ./fake_chain { View }
 
 with Serial = Bench {}
 
@@ -23,7 +24,7 @@ data Try { answered: Answered, miss: Miss }
 type Tries = List<Try> where it.size <= 3
 
 fn fates_of(tries: [Try]) -> List<Fate> {
-  tries.flat_map(one => List.filled(one.answered, Fate.answered) + [one.miss.fate])
+  tries.flat_map(one => after(one.answered, one.miss.fate))
 }
 
 // FakeRandom's tags differ, as real ones do. Generated ones often repeat, as in the next test.
@@ -32,8 +33,7 @@ test "two misses of any kind, anywhere, change nothing, and a third is an error"
   spare_bits: u8,
   tries: Tries,
 ) with Random = FakeRandom.new() {
-  Serial.captured = captured
-  Serial.fates = [fates_of(tries), fates_of(tries)]
+  Serial.turns = List.filled(2, Turn { view: :bits(captured), fates: fates_of(tries) })
   session = session_up_to(captured.size + spare_bits)
   if tries is [_, _, third] {
     expect session.read_chain() fails adapter.Problem(third.miss.problem)
@@ -52,8 +52,7 @@ test "a late reply never changes a reading, even if a tag repeats" (
   spare_bits: u8,
   tries: Tries,
 ) {
-  Serial.captured = captured
-  Serial.fates = [fates_of(tries)]
+  Serial.turns = [Turn { view: :bits(captured), fates: fates_of(tries) }]
   bits = session_up_to(captured.size + spare_bits).read_chain() catch adapter.Problem(_) {
     expect tries.size == 3 or tries.any(one => one.miss is :late)
     expect Console.print.calls.size == 2
@@ -66,24 +65,21 @@ test "a late reply never changes a reading, even if a tag repeats" (
 test "a late shift's reply that has the next capture's tag counts as another miss"
     with Random = FakeRandom.new() {
   for tag in [1, 2, 2] { Random.below.answer_next(tag) }
-  Serial.captured = [true, false]
-  Serial.fates = [[:answered, :reply_late]]
+  Serial.turns = [Turn { view: :bits([true, false]), fates: after(1, :reply_late) }]
   expect session_up_to(100).read_chain() == [true, false]
   expect Console.print.calls.size == 2
 }
 
 // If only the request or its pass were repeated, both readings could find the same bit left there.
 test "a miss at any request doesn't hide a bit that isn't loaded" {
-  Serial.captured = List.filled(300, false)
-  Serial.chain = Serial.captured
-  Serial.dead_cell = each(0, 150, 299)
-  Serial.fates = [List.filled(each(0..10), Fate.answered) + [each(Miss.all).fate]]
+  view = View.dead_cell(List.filled(300, false), each(0, 150, 299))
+  Serial.turns = [Turn { view, fates: after(each(0..10), each(Miss.all).fate) }]
   expect session_up_to(300).read_chain() fails chain.Problem.readings_differ
   expect Console.print.calls.size == 1
 }
 
 test "a quiet adapter gets three requests, and the usual time for each" {
-  Serial.is_silent = true
+  Serial.turns = [Turn { fates: gone_quiet }]
   started = Clock.monotonic()
   expect session_up_to(100).read_chain() fails adapter.Problem.no_reply
   expect 6s <= Clock.monotonic() - started < 6.2s
@@ -108,9 +104,7 @@ test "a line that's disconnected isn't retried" {
 }
 
 test "no trouble with the chain is retried" {
-  Serial.captured = List.filled(each(50, 101, 200), false)
-  Serial.chain = Serial.captured
-  Serial.ignores_capture = true
+  Serial.turns = [Turn { view: :ignores_captures(List.filled(each(50, 101, 200), false)) }]
   expect session_up_to(100).read_chain() fails chain.Problem(_)
   expect Console.print never called
 }

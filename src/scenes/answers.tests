@@ -1,12 +1,13 @@
 // `answers` and `undo`, and answers that can't all be true.
-import server/scenarios { CommandResult, write_file }
+import server/scenarios { CommandResult }
 import ../main { on_bench }
 import ./console {
-  after_scan, chain_of, cpu, last_devices, no_answer, one_bypass_short, probing, whole_chain,
+  after_scan, board, board_with_points, chain_of, cpu, last_devices, no_answer, one_bypass_short,
+  whole_chain,
 }
 
 test "answers are listed as they were given, and undo withdraws the newest" with scenarios {
-  on_bench(chain_of(one_bypass_short), () => {
+  on_bench(board, [chain_of(one_bypass_short)], () => {
     expect after_scan(["ask", "n", "y", "stop", "check u2", "n", "answers", "undo"]).stdout
       .ends_with("""
         Is a device fitted at U3, with jumper JP1 fitted? yes
@@ -25,7 +26,8 @@ test "answers are listed as they were given, and undo withdraws the newest" with
 }
 
 test "probes are listed and withdrawn in order with the other answers" with scenarios {
-  probing([whole_chain(3), last_devices(2), last_devices(1), last_devices(2)], () => {
+  turns = [whole_chain(3), last_devices(2), last_devices(1), last_devices(2)]
+  on_bench(board_with_points, turns, () => {
     typed = ["probe TP3", "y", "check U4", "y", "probe TP4", "y", "probe TP3", "y"]
     expect after_scan(typed + ["answers", "undo"]).stdout.ends_with("""
       Is a device fitted at U4? yes
@@ -41,8 +43,7 @@ test "probes are listed and withdrawn in order with the other answers" with scen
 }
 
 test "nothing is listed or named while the answers can't all be true" with scenarios {
-  on_bench(chain_of([cpu]), () => {
-    write_file("board", "U1 0x4BA00477")
+  on_bench("U1 0x4BA00477", [chain_of([cpu])], () => {
     clash = ["check device 1", "y", "check U1", "n"]
     outcome = after_scan(clash + [each("list", "result", "ask", "show 1")])
     expect outcome.stdout

@@ -1,10 +1,12 @@
 // `ask`, and the words of its questions.
-import server/scenarios { write_file }
+import server/scenarios
 import ../main { on_bench }
-import ./console { after_scan, chain_of, converse, cpu, fpga, one_bypass_over, one_bypass_short }
+import ./console {
+  after_scan, board, chain_of, converse, cpu, fpga, one_bypass_over, one_bypass_short,
+}
 
 test "one question tells a missing identity from a silent one" with scenarios {
-  on_bench(chain_of([:bypass, :bypass, :bypass, fpga]), () => {
+  on_bench(board, [chain_of([:bypass, :bypass, :bypass, fpga])], () => {
     expect converse(["scan"]).stdout.ends_with("""
       2 arrangements remain:
         1. U1 is missing
@@ -25,7 +27,7 @@ test "one question tells a missing identity from a silent one" with scenarios {
 }
 
 test "questions lead to the missing device" with scenarios {
-  on_bench(chain_of(one_bypass_short), () => {
+  on_bench(board, [chain_of(one_bypass_short)], () => {
     expect converse(["scan"]).stdout
       .ends_with("In doubt: U2, U3, U4.\nType ask to narrow it down.\n")
     expect after_scan(["ask", "n", "", "YES", "n", "list"]).stdout == """
@@ -47,7 +49,7 @@ test "questions lead to the missing device" with scenarios {
 
 test "an empty socket, an open jumper and a fitted bridge each take a device off the chain"
     with scenarios {
-  on_bench(chain_of(one_bypass_short), () => {
+  on_bench(board, [chain_of(one_bypass_short)], () => {
     expect after_scan(["ask", "y"]).stdout.ends_with("Result: U2 is missing.\n")
     expect after_scan(["ask", "n", "n"]).stdout.ends_with("Result: U3 is missing.\n")
     expect after_scan(["ask", "n", "skip", "n"]).stdout.ends_with(
@@ -62,8 +64,7 @@ test "the question about a site with a jumper or a bridge covers its chip" with 
     ("bridge JP2", "Is a device fitted at U2, with jumper JP2 open?"),
   )
   (reply, fault) = each(("no", "missing"), ("yes", "fitted but silent"))
-  on_bench(chain_of([cpu]), () => {
-    write_file("board", "U1 0x4BA00477\nU2 bypass {mount}")
+  on_bench("U1 0x4BA00477\nU2 bypass {mount}", [chain_of([cpu])], () => {
     expect converse(["scan"]).stdout.contains("\n2 arrangements remain:\n")
     expect after_scan(["ask", reply, "answers", "undo"]).stdout == """
       {question} [yes/no/skip/stop]
@@ -80,7 +81,7 @@ test "the question about a site with a jumper or a bridge covers its chip" with 
 }
 
 test "a silent device doesn't get a good one blamed" with scenarios {
-  on_bench(chain_of(one_bypass_short), () => {
+  on_bench(board, [chain_of(one_bypass_short)], () => {
     expect after_scan(["list"]).stdout == """
       6 arrangements remain:
         1. U4 is missing
@@ -112,7 +113,7 @@ test "a silent device doesn't get a good one blamed" with scenarios {
 }
 
 test "a missing device is named while a silent one stays in doubt" with scenarios {
-  on_bench(chain_of([cpu, :bypass, fpga]), () => {
+  on_bench(board, [chain_of([cpu, :bypass, fpga])], () => {
     expect converse(["scan"]).stdout.contains("\n12 arrangements remain:\n")
     expect after_scan(["ask", "y", "y", "y"]).stdout == """
       Is socket U2 empty? [yes/no/skip/stop]
@@ -130,7 +131,7 @@ test "a missing device is named while a silent one stays in doubt" with scenario
 }
 
 test "questions lead to the extra device" with scenarios {
-  on_bench(chain_of(one_bypass_over), () => {
+  on_bench(board, [chain_of(one_bypass_over)], () => {
     expect after_scan(["ask", "y", "n"]).stdout == """
       Is device 2 (bypass) from the output in a listed site? [yes/no/skip/stop]
       3 arrangements remain.
@@ -143,8 +144,7 @@ test "questions lead to the extra device" with scenarios {
 }
 
 test "a soldered spare is asked about before the chain has to be traced" with scenarios {
-  on_bench(chain_of([:bypass, :bypass]), () => {
-    write_file("board", "U1 bypass\nU2 spare")
+  on_bench("U1 bypass\nU2 spare", [chain_of([:bypass, :bypass])], () => {
     expect after_scan(["ask", "y"]).stdout == """
       Is a device fitted at U2? [yes/no/skip/stop]
       1 arrangement remains.
@@ -155,7 +155,7 @@ test "a soldered spare is asked about before the chain has to be traced" with sc
 }
 
 test "without enough answers the result stays ambiguous" with scenarios {
-  on_bench(chain_of(one_bypass_short), () => {
+  on_bench(board, [chain_of(one_bypass_short)], () => {
     ambiguous = "Result: ambiguous.\n  In doubt: U2, U3, U4.\n"
     expect after_scan(["ask", "n", "skip", "?"]).stdout.ends_with(ambiguous)
     expect after_scan(["ask", "n", "stop"]).stdout.ends_with(ambiguous)

@@ -1,9 +1,9 @@
 // The line editor, the history and the menu, which only a terminal has.
 import extra/tui
-import server/scenarios { HostProcess, becomes_true, start_command, write_file }
+import server/scenarios { HostProcess, becomes_true, start_command }
 import ../main { on_bench }
 import ../reading { Code }
-import ./console { chain_of, dead, lead_warning, one_bypass_short, probing }
+import ./console { board, board_with_points, chain_of, dead, lead_warning, one_bypass_short }
 
 fn screen(console: HostProcess) -> Text {
   var pane = tui.Pane.new(80, 60, 0)
@@ -26,7 +26,7 @@ fn scanned_at_terminal() -> HostProcess {
 }
 
 test "at a terminal, Ctrl-C stops the questions, and the history has only commands" with scenarios {
-  on_bench(chain_of(one_bypass_short), () => {
+  on_bench(board, [chain_of(one_bypass_short)], () => {
     console = scanned_at_terminal()
     press(console, "ask\r", "Is socket U2 empty? [yes/no/skip/stop]")
     press(console, "n\r", "Is a device fitted at U3, with jumper JP1 fitted? [yes/no/skip/stop]")
@@ -41,7 +41,7 @@ test "at a terminal, Ctrl-C stops the questions, and the history has only comman
 }
 
 test "at a terminal, show offers a menu of the arrangements" with scenarios {
-  on_bench(chain_of(one_bypass_short), () => {
+  on_bench(board, [chain_of(one_bypass_short)], () => {
     console = scanned_at_terminal()
     press(console, "show\r", "6. U2 is fitted but silent")
     press(console, each("\u{1b}", "\u{3}"), "chain>")
@@ -56,7 +56,7 @@ test "at a terminal, show offers a menu of the arrangements" with scenarios {
 }
 
 test "at a terminal, the advice to bisect comes after the error" with scenarios {
-  probing([dead], () => {
+  on_bench(board_with_points, [dead], () => {
     console = start_command("board tty --max-bits 200", has_terminal: true)
     press(console, "", "chain>")
     press(console, "scan\r", "open.\nType bisect to probe for it.\nchain>")
@@ -73,8 +73,8 @@ test "a menu says so if it leaves arrangements out" with scenarios {
     (20, "Arrangement   20/20"),
     (21, "Arrangement (the first 20 of 21; show N gives any)   20/20"),
   )
-  on_bench(chain_of(List.filled(devices, Code.bypass)), () => {
-    write_file("board", List.filled_by(devices - 1, at => "D{at + 1} bypass\n").join(""))
+  bill_text = List.filled_by(devices - 1, at => "D{at + 1} bypass\n").join("")
+  on_bench(bill_text, [chain_of(List.filled(devices, Code.bypass))], () => {
     console = scanned_at_terminal()
     press(console, "show\r", "10. device {devices - 9} (bypass) is extra")
     expect screen(console).lines().has(title)

@@ -2,11 +2,12 @@
 import server/scenarios { CommandResult }
 import ../main { on_bench }
 import ./console {
-  after_scan, chain_of, converse, last_devices, lead_on, one_bypass_short, probing, whole_chain,
+  after_scan, board, board_with_points, brownout, chain_of, converse, last_devices, lead_on,
+  one_bypass_short, whole_chain,
 }
 
 test "bisect and one question find a silent device" with scenarios {
-  probing([whole_chain(3), last_devices(3)], () => {
+  on_bench(board_with_points, [whole_chain(3), last_devices(3)], () => {
     scanned = converse(["scan"]).stdout
     expect scanned.contains("\n8 arrangements remain:\n")
     expect scanned.ends_with("Type ask to narrow it down.\nType bisect to probe for it.\n")
@@ -30,7 +31,7 @@ test "bisect and one question find a silent device" with scenarios {
 }
 
 test "bisect ends when no point would tell more, and passes over a skipped one" with scenarios {
-  probing([whole_chain(3), last_devices(2)], () => {
+  on_bench(board_with_points, [whole_chain(3), last_devices(2)], () => {
     expect after_scan(["bisect", "y", "answers", "undo", "bisect", each("skip", "no"), "stop"])
       == CommandResult {
         stdout: """
@@ -56,19 +57,19 @@ test "bisect ends when no point would tell more, and passes over a skipped one" 
 
 test "bisect offers nothing if the chain matches the bill, or the bill has no points"
     with scenarios {
-  probing([whole_chain(4)], () => {
+  on_bench(board_with_points, [whole_chain(4)], () => {
     matches = "Result: the chain matches the bill.\n"
     expect converse(["scan"]).stdout.ends_with(matches)
     expect after_scan(["bisect"]) == CommandResult { stdout: matches }
   })
 
-  on_bench(chain_of(one_bypass_short), () => {
+  on_bench(board, [chain_of(one_bypass_short)], () => {
     expect after_scan(["bisect"]) == after_scan(["result"])
   })
 }
 
 test "an error ends bisect, and keeps the earlier probes" with scenarios {
-  probing([whole_chain(3), last_devices(3), :trouble(:reports_error)], () => {
+  on_bench(board_with_points, [whole_chain(3), last_devices(3), brownout], () => {
     expect after_scan(["bisect", "y", "y", "answers"]) == CommandResult {
       stdout: "{lead_on("TP3")}TP3 sees 3 devices.\n4 arrangements remain.\n"
         + "{lead_on("TP2")}TP3 sees 3 devices.\n",

@@ -1,8 +1,8 @@
 // `check`, which asks about one site or device.
-import server/scenarios { write_file }
+import server/scenarios
 import ../main { on_bench }
 import ../reading { Code }
-import ./console { after_scan, chain_of, cpu, fpga, one_bypass_short }
+import ./console { after_scan, board, chain_of, cpu, fpga, one_bypass_short }
 
 // What's really at the site U2. The chip and the jumper JP2 may each be there without the other.
 data Look { has_chip: Bool, is_jumper_fitted: Bool }
@@ -22,7 +22,7 @@ fn Look.reply_to(self, question: Str) -> Str {
 }
 
 test "a check has to name a site or a device that exists" with scenarios {
-  on_bench(chain_of(one_bypass_short), () => {
+  on_bench(board, [chain_of(one_bypass_short)], () => {
     expect after_scan(["check U9"]).stderr == "Error: the bill has no site named u9.\n"
     number = each("0", "5")
     expect after_scan(["check device {number}"]).stderr
@@ -33,8 +33,7 @@ test "a check has to name a site or a device that exists" with scenarios {
 test "the question about a spare with a bridge covers its chip" with scenarios {
   (reply, found) =
     each(("no", "the chain matches the bill"), ("yes", "spare X2 holds a silent device"))
-  on_bench(chain_of([cpu]), () => {
-    write_file("board", "U1 0x4BA00477\nX2 spare bridge JP2")
+  on_bench("U1 0x4BA00477\nX2 spare bridge JP2", [chain_of([cpu])], () => {
     expect after_scan(["check X2", reply]).stdout == """
       Is a device fitted at X2, with jumper JP2 open? [yes/no/skip/stop]
       1 arrangement remains.
@@ -45,7 +44,7 @@ test "the question about a spare with a bridge covers its chip" with scenarios {
 }
 
 test "a site that's said to have a device may still be the silent one" with scenarios {
-  on_bench(chain_of(one_bypass_short), () => {
+  on_bench(board, [chain_of(one_bypass_short)], () => {
     expect after_scan(["check U2", "n", "check U3", "n", "undo"]).stdout == """
       Is socket U2 empty? [yes/no/skip/stop]
       5 arrangements remain.
@@ -72,7 +71,7 @@ test "a device in a spare is extra if the chain has one over, and otherwise sile
       "an extra device",
     ),
   )
-  on_bench(chain_of([cpu, :bypass, :bypass, :bypass, fpga] + over), () => {
+  on_bench(board, [chain_of([cpu, :bypass, :bypass, :bypass, fpga] + over)], () => {
     expect after_scan(["list", "check X6", "n"]).stdout == listed + """
       Is socket X6 empty? [yes/no/skip/stop]
       1 arrangement remains.
@@ -83,8 +82,7 @@ test "a device in a spare is extra if the chain has one over, and otherwise sile
 }
 
 test "a chip that's moved to the next socket is only found by a check" with scenarios {
-  on_bench(chain_of([fpga]), () => {
-    write_file("board", "U1 0x4BA00477 socket\nU2 0x0362D093 socket")
+  on_bench("U1 0x4BA00477 socket\nU2 0x0362D093 socket", [chain_of([fpga])], () => {
     expect after_scan(["ask", "n", "check U2", "y"]).stdout == """
       Is socket U1 empty? [yes/no/skip/stop]
       1 arrangement remains.
@@ -98,7 +96,7 @@ test "a chip that's moved to the next socket is only found by a check" with scen
 }
 
 test "a check finds faults that hide each other" with scenarios {
-  on_bench(chain_of([cpu, :bypass, :bypass, :bypass, fpga]), () => {
+  on_bench(board, [chain_of([cpu, :bypass, :bypass, :bypass, fpga])], () => {
     expect after_scan(["check U2", "y", "check device 2", "n", "list"]).stdout
       .ends_with("1 arrangement remains:\n  1. U2 is missing; device 2 (bypass) is extra\n")
   })
@@ -117,8 +115,7 @@ test "with a true answer, a site is called silent just if it has a chip that's s
     ("bypass", "U2 is fitted but silent", "U2 is missing"),
     ("spare", "spare U2 holds a silent device", "the chain matches the bill"),
   )
-  on_bench(chain_of([cpu]), () => {
-    write_file("board", "U1 0x4BA00477\nU2 {codes} {mount}")
+  on_bench("U1 0x4BA00477\nU2 {codes} {mount}", [chain_of([cpu])], () => {
     question = after_scan(["check U2"]).stdout.trim_end()
     found = if look.has_chip and is_switched_in { if_silent } else { otherwise }
     expect after_scan(["check U2", look.reply_to(question)]).stdout.ends_with("Result: {found}.\n")

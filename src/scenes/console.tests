@@ -1,8 +1,7 @@
 // What the tests of the whole console share: boards, chains, a way to type commands, and the lines
 // that several commands print.
-import server/scenarios { CommandResult, run_command, write_file }
-import ../bench { Bench, Fate, View }
-import ../main { on_bench }
+import server/scenarios { CommandResult, run_command }
+import ../bench { Turn }
 import ../reading { Code, bits_of }
 
 pub const cpu = Code.identity(0x4BA0_0477)
@@ -33,28 +32,18 @@ pub const board_with_points = """
 pub const one_bypass_short: List<Code> = [cpu, :bypass, :bypass, fpga]
 pub const one_bypass_over: List<Code> = [cpu, :bypass, :bypass, :bypass, :bypass, fpga]
 
-pub fn chain_of(codes: [Code]) -> Bench { Bench { captured: bits_of(codes) } }
+pub fn chain_of(codes: [Code]) -> Turn { Turn { view: :bits(bits_of(codes)) } }
 
-pub fn whole_chain(bypasses: Size) -> View {
-  :bits(bits_of([cpu] + List.filled(bypasses, Code.bypass) + [fpga]))
+// With four bypasses, this is what `board_with_points` should have.
+pub fn whole_chain(bypasses: Size) -> Turn {
+  chain_of([cpu] + List.filled(bypasses, Code.bypass) + [fpga])
 }
 
 // The last devices of such a chain.
-pub fn last_devices(count: Size) -> View {
-  :bits(bits_of(List.filled(count - 1, Code.bypass) + [fpga]))
-}
+pub fn last_devices(count: Size) -> Turn { chain_of(List.filled(count - 1, Code.bypass) + [fpga]) }
 
-pub const dead = View.stuck(true)
-
-// Each command that reaches the adapter gets the next of the views.
-pub fn probing(views: [View], scene: fn()) { probing_with_fates([], views, scene) }
-
-pub fn probing_with_fates(fates: [List<Fate>], views: [View], scene: fn()) {
-  on_bench(Bench { fates, views }, () => {
-    write_file("board", board_with_points)
-    scene()
-  })
-}
+pub const dead = Turn { view: :stuck(true) }
+pub const brownout = Turn { fates: [:replied("ERR brownout")] }
 
 // Types the lines, and returns what's printed after the greeting.
 pub fn converse(lines: [Str], max_bits: Int = 200) -> CommandResult {

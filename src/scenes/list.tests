@@ -2,10 +2,10 @@
 import server/scenarios { CommandResult, write_file }
 import ../main { on_bench }
 import ../reading { Code }
-import ./console { after_scan, chain_of, cpu, fpga, one_bypass_short }
+import ./console { after_scan, board, chain_of, cpu, fpga, one_bypass_short }
 
 test "no device is named while the arrangements disagree" with scenarios {
-  on_bench(chain_of([:identity(0x11), :bypass, :bypass, fpga]), () => {
+  on_bench(board, [chain_of([:identity(0x11), :bypass, :bypass, fpga])], () => {
     expect after_scan(["list 2", "result"]).stdout == """
       8 arrangements remain:
         2. U1 is replaced by a wrong device; U4 is fitted but silent
@@ -23,7 +23,7 @@ test "no device is named while the arrangements disagree" with scenarios {
 }
 
 test "what all arrangements agree on is named, even if the result is ambiguous" with scenarios {
-  on_bench(chain_of([:bypass, :bypass, fpga]), () => {
+  on_bench(board, [chain_of([:bypass, :bypass, fpga])], () => {
     expect after_scan(["check U1", "n"]).stdout == """
       Is a device fitted at U1? [yes/no/skip/stop]
       6 arrangements remain.
@@ -36,8 +36,8 @@ test "what all arrangements agree on is named, even if the result is ambiguous" 
 }
 
 test "a long list comes a page at a time" with scenarios {
-  on_bench(chain_of(List.filled(39, Code.bypass)), () => {
-    write_file("board", List.filled_by(40, at => "D{at + 1} bypass\n").join(""))
+  bill_text = List.filled_by(40, at => "D{at + 1} bypass\n").join("")
+  on_bench(bill_text, [chain_of(List.filled(39, Code.bypass))], () => {
     expect after_scan(["list"]).stdout
       .ends_with("  20. D31 is fitted but silent\nType list 21 for more.\n")
     expect after_scan(["list 61"]).stdout.ends_with("  80. D1 is fitted but silent\n")
@@ -48,8 +48,8 @@ test "a long list comes a page at a time" with scenarios {
 }
 
 test "a list can be read to its end, however long it is" with scenarios {
-  on_bench(chain_of(List.filled(50, Code.bypass)), () => {
-    write_file("board", List.filled_by(100, at => "D{at + 1} bypass\n").join(""))
+  bill_text = List.filled_by(100, at => "D{at + 1} bypass\n").join("")
+  on_bench(bill_text, [chain_of(List.filled(50, Code.bypass))], () => {
     expect after_scan(["list 72057594037927931"]).stdout
       .ends_with("\nType list 72057594037927951 for more.\n")
 
@@ -65,7 +65,7 @@ test "a list can be read to its end, however long it is" with scenarios {
 }
 
 test "show lays an arrangement out site by site" with scenarios {
-  on_bench(chain_of([:identity(0x11), cpu, :bypass, :bypass, fpga]), () => {
+  on_bench(board, [chain_of([:identity(0x11), cpu, :bypass, :bypass, fpga])], () => {
     expect after_scan(["result", "show 4"]).stdout == """
       Result: ambiguous.
         In doubt: U1, device 1, U2, U3, U4.
@@ -83,7 +83,7 @@ test "show lays an arrangement out site by site" with scenarios {
 }
 
 test "show gives a silent site no device, and puts an unlisted one after it" with scenarios {
-  on_bench(chain_of([:bypass, :bypass, :bypass, fpga]), () => {
+  on_bench(board, [chain_of([:bypass, :bypass, :bypass, fpga])], () => {
     expect after_scan(["ask", "y", "show 1"]).stdout.contains("""
       Site  Bill        Chain                  Fault
       U1    0x4BA00477  -                      U1 is fitted but silent
@@ -102,7 +102,7 @@ test "show gives a silent site no device, and puts an unlisted one after it" wit
 }
 
 test "without a terminal, show needs a number if there's a choice" with scenarios {
-  on_bench(chain_of(one_bypass_short), () => {
+  on_bench(board, [chain_of(one_bypass_short)], () => {
     expect after_scan(["show"]) == CommandResult {
       stderr: "Error: there's no terminal for a menu; give a number, as in show 1.\n",
     }

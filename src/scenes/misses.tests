@@ -1,20 +1,18 @@
 // What the commands print when the adapter misses a reply.
 import server/scenarios { CommandResult }
-import ../bench { Fate }
+import ../bench { Fate, Turn, after, gone_quiet }
+import ../main { on_bench }
 import ./console {
-  after_scan, converse, dead, last_devices, lead_on, no_reading, notice, probing_with_fates,
-  stuck_at_one, whole_chain,
+  after_scan, board, board_with_points, chain_of, converse, dead, last_devices, lead_on, no_reading,
+  notice, one_bypass_short, stuck_at_one, whole_chain,
 }
 
 const no_reply = "Error: the adapter didn't reply; check its cable and --baud.\n"
 const garbled = "Error: the adapter's reply was garbled.\n"
 const garbage = Fate.replied("O?K")
-const gone_quiet: List<Fate> = [:dropped, :dropped, :dropped, :never_sent]
-
-fn answered(count: Size) -> List<Fate> { List.filled(count, Fate.answered) }
 
 test "a scan tries again after a dropped request" with scenarios {
-  probing_with_fates([[:dropped]], [whole_chain(4)], () => {
+  on_bench(board_with_points, [Turn { ..whole_chain(4), fates: [:dropped] }], () => {
     expect converse(["scan"]) == CommandResult {
       stdout: notice + """
         The chain is 68 bits long.
@@ -34,9 +32,17 @@ test "a scan tries again after a dropped request" with scenarios {
   })
 }
 
+test "a scan gets past a garbled reply to any of its seven requests" with scenarios {
+  short = chain_of(one_bypass_short)
+  on_bench(board, [short, Turn { ..short, fates: after(each(0..7), :replied("OK ?")) }], () => {
+    typed = ["scan", "list", "result"]
+    expect after_scan(typed) == CommandResult { stdout: notice + converse(typed).stdout }
+  })
+}
+
 test "each measure gets past a garbled reply and a dropped request" with scenarios {
-  fates = [garbage] + answered(8) + [:dropped]
-  probing_with_fates([fates, fates], [whole_chain(4)], () => {
+  fates = [garbage] + after(8, :dropped)
+  on_bench(board_with_points, List.filled(2, Turn { ..whole_chain(4), fates }), () => {
     expect converse(["measure", "measure"], max_bits: 4096)
       == CommandResult { stdout: "{notice}{notice}The chain is 68 bits long.\n".repeat(2) }
   })
@@ -48,9 +54,9 @@ test "a third miss gives its own error, with no third notice" with scenarios {
     ([:dropped, :dropped, garbage, :never_sent], garbled),
     ([garbage, garbage, :dropped, :never_sent], no_reply),
     // These are in the first, second and third pass of their tries.
-    ([Fate.dropped] + answered(3) + [:dropped] + answered(6) + [garbage, :never_sent], garbled),
+    (after(0, :dropped) + after(3, :dropped) + after(6, garbage) + [:never_sent], garbled),
   )
-  probing_with_fates([fates], [whole_chain(4)], () => {
+  on_bench(board_with_points, [Turn { ..whole_chain(4), fates }], () => {
     expect converse([each("scan", "measure"), "result"])
       == CommandResult { exit_code: 1, stdout: notice.repeat(2), stderr: error + no_reading }
   })
@@ -59,7 +65,7 @@ test "a third miss gives its own error, with no third notice" with scenarios {
 test "the adapter's own error isn't retried" with scenarios {
   misses = each(0..=2)
   fates = List.filled(misses, Fate.dropped) + [:replied("ERR no power"), :never_sent]
-  probing_with_fates([fates], [whole_chain(4)], () => {
+  on_bench(board_with_points, [Turn { ..whole_chain(4), fates }], () => {
     expect converse([each("scan", "measure")]) == CommandResult {
       exit_code: 1,
       stdout: notice.repeat(misses),
@@ -69,8 +75,8 @@ test "the adapter's own error isn't retried" with scenarios {
 }
 
 test "each probe in bisect gets two retries, and is asked about once" with scenarios {
-  twice: List<Fate> = [:dropped, :dropped]
-  probing_with_fates([[], twice, twice], [whole_chain(3), last_devices(3)], () => {
+  missed_twice = Turn { ..last_devices(3), fates: [:dropped, :dropped] }
+  on_bench(board_with_points, [whole_chain(3), missed_twice, missed_twice], () => {
     expect converse(["scan"]).stdout.contains("\n8 arrangements remain:\n")
     expect after_scan(["bisect", "yes", "yes"]) == CommandResult {
       stdout: "{lead_on("TP3")}{notice}{notice}TP3 sees 3 devices.\n4 arrangements remain.\n"
@@ -82,8 +88,8 @@ test "each probe in bisect gets two retries, and is asked about once" with scena
 
 test "a stuck output isn't retried, and a quiet adapter isn't taken for a dead point"
     with scenarios {
-  first_pass_only = [Fate.dropped] + answered(3) + [:never_sent]
-  probing_with_fates([first_pass_only, gone_quiet], [dead], () => {
+  first_pass_only = Turn { ..dead, fates: [Fate.dropped] + after(3, :never_sent) }
+  on_bench(board_with_points, [first_pass_only, Turn { ..dead, fates: gone_quiet }], () => {
     expect converse(["scan", "probe TP2", "yes", "answers"]) == CommandResult {
       exit_code: 1,
       stdout: "{notice}Type bisect to probe for it.\n{lead_on("TP2")}{notice}{notice}"
@@ -95,7 +101,8 @@ test "a stuck output isn't retried, and a quiet adapter isn't taken for a dead p
 
 test "a retry doesn't repeat the question about the lead, or the note on starting over"
     with scenarios {
-  probing_with_fates([[], [], [garbage]], [whole_chain(3), last_devices(3), whole_chain(3)], () => {
+  missed_once = Turn { ..whole_chain(3), fates: [garbage] }
+  on_bench(board_with_points, [whole_chain(3), last_devices(3), missed_once], () => {
     probed = after_scan(["probe TP3", "y"]).stdout
     expect after_scan(["probe TP3", "y", "scan", "y"]) == CommandResult {
       stdout: "{probed}{lead_on("the output")}"

@@ -1,13 +1,15 @@
 // `probe`, when there's a reading.
-import server/scenarios { CommandResult, run_command, write_file }
-import ../bench { Bench, View }
+import server/scenarios { CommandResult, run_command }
+import ../bench { Turn }
 import ../main { on_bench }
+import ../reading { Code }
 import ./console {
-  after_scan, converse, last_devices, lead_on, no_reading, none_fits, probing, whole_chain,
+  after_scan, board_with_points, brownout, chain_of, converse, dead, last_devices, lead_on,
+  no_reading, none_fits, whole_chain,
 }
 
 test "a probe needs a test point and a reading, and a check needs a site" with scenarios {
-  probing([whole_chain(3)], () => {
+  on_bench(board_with_points, [whole_chain(3)], () => {
     expect converse(["probe TP1"]) == CommandResult { stderr: no_reading }
     expect after_scan(["probe U3", "probe TP9", "check TP3"]) == CommandResult {
       stderr: """
@@ -21,7 +23,7 @@ test "a probe needs a test point and a reading, and a check needs a site" with s
 }
 
 test "a probe narrows down an extra device, and probing again replaces it" with scenarios {
-  probing([whole_chain(5), last_devices(3), last_devices(4)], () => {
+  on_bench(board_with_points, [whole_chain(5), last_devices(3), last_devices(4)], () => {
     expect run_command("board tty").stdout.starts_with("The bill lists 6 sites.")
     expect converse(["scan"]).stdout.contains("\n5 arrangements remain:\n")
     expect after_scan(["probe TP3", "yes", "probe tp3", "yes", "answers"]) == CommandResult {
@@ -44,7 +46,7 @@ test "a probe narrows down an extra device, and probing again replaces it" with 
 }
 
 test "a probe finds faults that hide each other" with scenarios {
-  probing([whole_chain(4), last_devices(2)], () => {
+  on_bench(board_with_points, [whole_chain(4), last_devices(2)], () => {
     lines = after_scan(["probe TP3", "y", "list"]).stdout.lines().map(line => "{line}")
     expect lines[2] == "12 arrangements remain." and lines[5] == "12 arrangements remain:"
     lost = "U{each(4, 5)} is {each("missing", "fitted but silent")}"
@@ -54,7 +56,7 @@ test "a probe finds faults that hide each other" with scenarios {
 }
 
 test "only yes goes on to a probe" with scenarios {
-  probing([whole_chain(3)], () => {
+  on_bench(board_with_points, [whole_chain(3)], () => {
     outcome = after_scan(["probe TP3", each("no", "skip", "stop"), "answers", "measure"])
     expect outcome == CommandResult {
       stdout: lead_on("TP3")
@@ -64,15 +66,15 @@ test "only yes goes on to a probe" with scenarios {
 }
 
 test "a probe that ends in an error records nothing, and loses nothing" with scenarios {
-  (view, printed, reason) = each<(View, Str, Str)>(
+  (probed, printed, reason) = each<(Turn, Str, Str)>(
     // These are the last two bits of the reading, but not its last two devices.
-    (:bits([false, false]), "", "the devices that TP3 sees aren't the reading's last ones"),
+    (chain_of([:bypass, :bypass]), "", "the devices that TP3 sees aren't the reading's last ones"),
     (whole_chain(4), "", "the devices that TP3 sees aren't the reading's last ones"),
-    (:bits([true]), "The reading is 1\n", "no split fits"),
-    (:stuck(true), "", "the pattern never returned, and the output is stuck at one"),
-    (:trouble(:reports_error), "", "the adapter reported an error"),
+    (Turn { view: :bits([true]) }, "The reading is 1\n", "no split fits"),
+    (dead, "", "the pattern never returned, and the output is stuck at one"),
+    (brownout, "", "the adapter reported an error"),
   )
-  probing([whole_chain(3), view], () => {
+  on_bench(board_with_points, [whole_chain(3), probed], () => {
     listed = after_scan(["list"]).stdout
     expect listed.starts_with("8 arrangements remain:")
     outcome = after_scan(["probe TP3", "y", "list", "answers", "scan", "n", "list"])
@@ -83,14 +85,14 @@ test "a probe that ends in an error records nothing, and loses nothing" with sce
     expect outcome.stderr.lines().size == 1
   })
 
-  probing([whole_chain(3), last_devices(2), view], () => {
+  on_bench(board_with_points, [whole_chain(3), last_devices(2), probed], () => {
     expect after_scan(["probe TP3", "y", "probe TP3", "y", "answers"]).stdout
       .ends_with("{lead_on("TP3")}{printed}TP3 sees 2 devices.\n")
   })
 }
 
 test "after a probe, scan and measure ask for the lead until it's on the output" with scenarios {
-  probing([whole_chain(3), :stuck(true), whole_chain(3)], () => {
+  on_bench(board_with_points, [whole_chain(3), dead, whole_chain(3)], () => {
     command = each("scan", "measure")
     printed = converse([command]).stdout
     typed = ["probe TP3", "y", command, each("no", "skip", "stop"), command, "y", command]
@@ -106,7 +108,7 @@ test "probes are dropped when answers are" with scenarios {
     ("measure", 4, "so the last reading and its answers no longer apply.\n"),
     ("scan", 3, "You've given no answers about this reading.\n"),
   )
-  probing([whole_chain(3), last_devices(2), whole_chain(bypasses)], () => {
+  on_bench(board_with_points, [whole_chain(3), last_devices(2), whole_chain(bypasses)], () => {
     printed = after_scan(["probe TP3", "y", command, "y", "answers"]).stdout
     expect printed.ends_with(ending) and printed.contains("Starting over") == (command == "scan")
   })
@@ -114,7 +116,8 @@ test "probes are dropped when answers are" with scenarios {
 
 test "nothing is listed or named while a point sees fewer devices than one below it"
     with scenarios {
-  probing([whole_chain(3), last_devices(3), last_devices(1), last_devices(4)], () => {
+  turns = [whole_chain(3), last_devices(3), last_devices(1), last_devices(4)]
+  on_bench(board_with_points, turns, () => {
     first = after_scan(["probe TP3", "y"]).stdout
     expect first.contains("TP3 sees 3 devices.\n4 arrangements remain.\n")
 
@@ -154,9 +157,8 @@ test "adjacent points contradict each other only if the upper one sees fewer" wi
     (1, 1, "1 arrangement remains.\nResult: the chain matches the bill.\n"),
   )
   probes = each([("TP1", upper), ("TP2", lower)], [("TP2", lower), ("TP1", upper)])
-  views = [2, probes[0].1, probes[1].1].map(seen => View.bits(List.filled(seen, false)))
-  on_bench(Bench { views }, () => {
-    write_file("board", "U1 bypass\nTP1 point\nTP2 point\nU2 bypass")
+  turns = [2, probes[0].1, probes[1].1].map(seen => chain_of(List.filled(seen, Code.bypass)))
+  on_bench("U1 bypass\nTP1 point\nTP2 point\nU2 bypass", turns, () => {
     outcome = after_scan(["probe {probes[0].0}", "y", "probe {probes[1].0}", "y"])
     sighting = "{probes[1].0} sees {probes[1].1.with_noun("device", "devices")}.\n"
     expect outcome.stdout.ends_with(sighting + (ending else ""))

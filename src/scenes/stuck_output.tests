@@ -1,15 +1,15 @@
 // Every command, after a scan has found the output stuck.
-import server/scenarios { CommandResult, run_command, write_file }
-import ../bench { Bench, View }
+import server/scenarios { CommandResult, run_command }
+import ../bench { Turn }
 import ../main { on_bench }
 import ../reading { bits_of }
 import ./console {
-  after_scan, board_with_points, converse, cpu, dead, last_devices, lead_on, lead_warning,
-  no_answer, no_reading, output_stuck, probing, stuck_at_one, whole_chain,
+  after_scan, board, board_with_points, brownout, chain_of, converse, cpu, dead, last_devices,
+  lead_on, lead_warning, no_answer, no_reading, output_stuck, stuck_at_one, whole_chain,
 }
 
 test "bisect finds where a chain is open" with scenarios {
-  probing([dead, dead, dead, last_devices(2)], () => {
+  on_bench(board_with_points, [dead, dead, dead, last_devices(2)], () => {
     expect converse(["scan", "result", "bisect", "y", "y", "y", "list", "show", "show 1", "ask"])
       == CommandResult {
         exit_code: 1,
@@ -30,7 +30,7 @@ test "bisect finds where a chain is open" with scenarios {
 }
 
 test "while the chain is broken, a command that needs a reading points to bisect" with scenarios {
-  probing([dead], () => {
+  on_bench(board_with_points, [dead], () => {
     typed = each(
       "result",
       "ask",
@@ -47,7 +47,7 @@ test "while the chain is broken, a command that needs a reading points to bisect
 }
 
 test "that advice outlasts a probe, and ends when a measure succeeds" with scenarios {
-  probing([dead, dead, whole_chain(4)], () => {
+  on_bench(board_with_points, [dead, dead, whole_chain(4)], () => {
     outcome = converse(["scan", "probe TP2", "y", "result", "ask", "measure", "y", "result"])
     expect outcome.stdout.count("Result: the chain is broken between TP2 and the input") == 2
     expect outcome.stderr == stuck_at_one + output_stuck + no_reading
@@ -55,7 +55,7 @@ test "that advice outlasts a probe, and ends when a measure succeeds" with scena
 }
 
 test "a stretch comes with a warning about the lead, unless a point is live" with scenarios {
-  probing([dead, dead, dead, dead, last_devices(1)], () => {
+  on_bench(board_with_points, [dead, dead, dead, dead, last_devices(1)], () => {
     all_dead = "Result: the chain is broken between TP4 and the input, at U6.\n{lead_warning}"
     bisected = ["bisect", "y", "y", "y", "result"]
     printed = ["TP2", "TP3", "TP4"].map(point => "{lead_on(point)}{point} is dead.\n").join("")
@@ -74,7 +74,7 @@ test "a stretch comes with a warning about the lead, unless a point is live" wit
 }
 
 test "no stretch is named while a live point is above a dead one" with scenarios {
-  probing([dead, dead, last_devices(5), last_devices(1)], () => {
+  on_bench(board_with_points, [dead, dead, last_devices(5), last_devices(1)], () => {
     typed = ["probe TP4", "y", "probe TP1", "y", "result", "bisect", "probe TP4", "y", "answers"]
     expect after_scan(typed) == CommandResult {
       exit_code: 1,
@@ -101,21 +101,20 @@ test "no stretch is named while a live point is above a dead one" with scenarios
 }
 
 test "a stretch may have no sites, or a spare" with scenarios {
-  (views, stretch, warning) = each<(List<View>, Str, Str)>(
+  (probes, stretch, warning) = each<(List<Turn>, Str, Str)>(
     ([last_devices(1)], "the output and A", ""),
     ([last_devices(1), dead], "A and B, at U1, X2", ""),
-    ([dead, :bits([])], "B and C", ""),
+    ([dead, chain_of([])], "B and C", ""),
     ([dead], "C and the input", lead_warning),
   )
-  on_bench(Bench { views: [dead] + views }, () => {
-    write_file("board", "A point\nU1 0x0362D093\nX2 spare\nB point\nC point")
+  on_bench("A point\nU1 0x0362D093\nX2 spare\nB point\nC point", [dead] + probes, () => {
     expect after_scan(["bisect", "y", "y"]).stdout
       .ends_with("\nResult: the chain is broken between {stretch}.\n{warning}")
   })
 }
 
 test "an output that stays at zero is only probed if the bill fits in --max-bits" with scenarios {
-  probing([:stuck(false)], () => {
+  on_bench(board_with_points, [Turn { view: :stuck(false) }], () => {
     fitting = run_command("board tty --max-bits 68", input: "scan\nprobe TP1\ny\n")
     expect fitting.stdout.contains("Type bisect to probe for it.\n{lead_on("TP1")}TP1 is dead.\n")
 
@@ -127,27 +126,26 @@ test "an output that stays at zero is only probed if the bill fits in --max-bits
 
 test "there's no break to probe for before a scan, or after another kind of failure"
     with scenarios {
-  on_bench(Bench { chain: bits_of([cpu]), ignores_capture: true }, () => {
-    write_file("board", board_with_points)
+  on_bench(board_with_points, [Turn { view: :ignores_captures(bits_of([cpu])) }], () => {
     outcome = converse(["probe TP1", "bisect", "scan", "probe TP1", "bisect"])
     expect outcome.stdout == "" and outcome.stderr.count(no_reading) == 4
     expect outcome.stderr.contains("the two readings differ")
   })
 
-  probing([dead, :trouble(:reports_error)], () => {
+  on_bench(board_with_points, [dead, brownout], () => {
     outcome = converse([each("measure", "scan\nscan"), "probe TP1", "bisect"])
     expect not outcome.stdout.contains("lead") and outcome.stderr.count(no_reading) == 2
   })
 }
 
 test "on a broken chain, any other failure of a probe is an error" with scenarios {
-  view = each<View>(
-    :stuck(false),  // The bill doesn't fit.
-    :bits([true]),
-    :bits(List.filled(70, false)),
-    :trouble(:reports_error),
+  failing = each(
+    Turn { view: :stuck(false) },  // The bill doesn't fit.
+    Turn { view: :bits([true]) },
+    Turn { view: :bits(List.filled(70, false)) },
+    brownout,
   )
-  probing([dead, last_devices(1), view], () => {
+  on_bench(board_with_points, [dead, last_devices(1), failing], () => {
     typed = "scan\nprobe TP4\ny\n{each("probe TP4", "bisect")}\ny\nanswers\n"
     outcome = run_command("board tty --max-bits 67", input: typed)
     expect outcome.stderr.lines().size == 2 and outcome.stdout.count("Result") == 1
@@ -157,7 +155,7 @@ test "on a broken chain, any other failure of a probe is an error" with scenario
 }
 
 test "probes of a broken chain can be skipped and withdrawn" with scenarios {
-  probing([dead], () => {
+  on_bench(board_with_points, [dead], () => {
     typed = ["bisect", "stop", "bisect", "no", "y", "y", "undo", "undo", "undo", "answers"]
     expect after_scan(typed) == CommandResult {
       exit_code: 1,
@@ -181,7 +179,7 @@ test "probes of a broken chain can be skipped and withdrawn" with scenarios {
 }
 
 test "a chain stays broken until a measure succeeds, and a scan starts over" with scenarios {
-  (command, reply, view, printed, exit_code) = each<(Str, Str, View, Str, u8)>(
+  (command, reply, turn, printed, exit_code) = each<(Str, Str, Turn, Str, u8)>(
     ("measure", "n", whole_chain(4), "TP4 is dead.\n", 1),
     ("measure", "y", dead, "TP4 is dead.\n", 1),
     (
@@ -199,7 +197,7 @@ test "a chain stays broken until a measure succeeds, and a scan starts over" wit
       1,
     ),
   )
-  probing([dead, dead, view], () => {
+  on_bench(board_with_points, [dead, dead, turn], () => {
     outcome = after_scan(["probe TP4", "y", command, reply, "answers"])
     expect outcome.stdout.ends_with(lead_on("the output") + printed)
     expect outcome.exit_code == exit_code
@@ -207,7 +205,7 @@ test "a chain stays broken until a measure succeeds, and a scan starts over" wit
 }
 
 test "without points, a stuck output leaves nothing to work on" with scenarios {
-  on_bench(Bench { views: [dead] }, () => {
+  on_bench(board, [dead], () => {
     expect converse(["scan", each("answers", "undo", "result", "bisect")])
       == CommandResult { exit_code: 1, stderr: stuck_at_one + no_reading }
   })

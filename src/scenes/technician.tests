@@ -3,7 +3,7 @@
 import server/scenarios { HostProcess, start_command, wait, write_file }
 import ../adapter
 import ../arrangement { Evidence, Fault }
-import ../bench { Bench }
+import ../bench { Turn }
 import ../bill { Site, TestPoint }
 import ../main { on_bench }
 import ../model { Chip, Few, Placing, Position }
@@ -377,8 +377,7 @@ fn carry_out(console: HostProcess, edit person: Technician, action: Action) {
 
 // Expects the console to show just what the technician's own answers leave, after each action.
 fn run_session(take person: Technician, actions: [Action]) {
-  on_bench(Bench { view_file: "view" }, () => {
-    write_file("board", person.bill_text())
+  on_bench(person.bill_text(), [Turn { view: :in_file("view") }], () => {
     console = start_command("board tty --max-bits 200")
     for action in [Action.scan] + actions {
       carry_out(console, edit person, action)
