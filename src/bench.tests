@@ -22,7 +22,12 @@ pub fn after(answered: Size, take fate: Fate) -> List<Fate> {
 pub const gone_quiet: List<Fate> = [:dropped, :dropped, :dropped, :never_sent]
 
 // What happens from one opening of the line to the next. Requests beyond `fates` are answered.
-pub data Turn { view: View = :bits([]), mishap: Mishap? = none, fates: List<Fate> = [] }
+pub data Turn {
+  view: View = :bits([]),
+  mishap: Mishap? = none,
+  fates: List<Fate> = [],
+  is_unplugged: Bool = false,
+}
 
 // `turns` and `fates` have those still to come. Once the turns run out, the last chain stays.
 pub data Bench {
@@ -55,7 +60,8 @@ pub Bench is Serial {
     expect not @is_open
     @fates = []
     if not @turns.is_empty() {
-      Turn { view, mishap, fates } = @turns.remove(0)
+      Turn { view, mishap, fates, is_unplugged } = @turns.remove(0)
+      if is_unplugged { return :failed(:missing) }
       @chain = FakeChain { view, mishap }
       @fates = fates
     }

@@ -1,8 +1,9 @@
 // `ask`, and the words of its questions.
-import server/scenarios
+import server/scenarios { CommandResult }
 import ../main { on_bench }
 import ./console {
-  after_scan, board, chain_of, converse, cpu, fpga, one_bypass_over, one_bypass_short,
+  after_scan, board, board_with_points, chain_of, converse, cpu, fpga, one_bypass_over,
+  one_bypass_short, whole_chain,
 }
 
 test "one question tells a missing identity from a silent one" with scenarios {
@@ -160,5 +161,19 @@ test "without enough answers the result stays ambiguous" with scenarios {
     expect after_scan(["ask", "n", "skip", "?"]).stdout.ends_with(ambiguous)
     expect after_scan(["ask", "n", "stop"]).stdout.ends_with(ambiguous)
     expect after_scan(["ask", "n"]).stdout.ends_with(ambiguous)
+  })
+}
+
+test "the reply quit only stops the questions" with scenarios {
+  on_bench(board_with_points, [whole_chain(3)], () => {
+    expect after_scan(["ask", "quit", "answers"]) == CommandResult {
+      stdout: """
+        Is a device fitted at U2? [yes/no/skip/stop]
+        Result: ambiguous.
+          In doubt: U2, U3, U4, U5.
+        You've given no answers about this reading.
+
+        """,
+    }
   })
 }

@@ -101,6 +101,17 @@ test "show gives a silent site no device, and puts an unlisted one after it" wit
   })
 }
 
+test "show gives each code that a site allows, with eight digits" with scenarios {
+  on_bench("U1 0x4BA00477\nU2 0x362d093,bypass", [chain_of([cpu, :bypass])], () => {
+    expect after_scan(["show"]).stdout == """
+      Site  Bill               Chain                  Fault
+      U1    0x4BA00477         device 1 (0x4BA00477)
+      U2    0x0362D093,bypass  device 2 (bypass)
+
+      """
+  })
+}
+
 test "without a terminal, show needs a number if there's a choice" with scenarios {
   on_bench(board, [chain_of(one_bypass_short)], () => {
     expect after_scan(["show"]) == CommandResult {

@@ -5,7 +5,8 @@ import ../fake_chain { Glitch, Mishap }
 import ../main { on_bench }
 import ../reading { bits_of }
 import ./console {
-  after_scan, board, brownout, chain_of, converse, cpu, fpga, no_reading, notice, one_bypass_short,
+  after_scan, board, board_with_points, brownout, chain_of, converse, cpu, fpga, no_reading, notice,
+  one_bypass_short, whole_chain,
 }
 
 test "scan prints the length and the split" with scenarios {
@@ -109,5 +110,51 @@ test "a measure that finds the same length, or fails, keeps the answers" with sc
   on_bench(board, [short, each(short, brownout)], () => {
     expect after_scan(["ask", "y", "measure", "answers"]).stdout
       .ends_with("Is socket U2 empty? yes\n")
+  })
+}
+
+test "a scan that can't open the line still drops the reading and the answers" with scenarios {
+  on_bench(board_with_points, [whole_chain(3), Turn { is_unplugged: true }], () => {
+    expect after_scan(["check U2", "no", "scan", "answers"]) == CommandResult {
+      exit_code: 1,
+      stdout: """
+        Is a device fitted at U2? [yes/no/skip/stop]
+        1 arrangement remains.
+        Result: U2 is missing.
+        Starting over, without the answers about the last reading.
+
+        """,
+      stderr: "Error: can't open the adapter's serial line: no such file or folder.\n" + no_reading,
+    }
+  })
+}
+
+test "only a scan notices a device that's swapped for one of the same length" with scenarios {
+  swapped = chain_of([:identity(0x0641_3041), :bypass, :bypass, :bypass, :bypass, fpga])
+  on_bench(board_with_points, [whole_chain(4), swapped], () => {
+    expect after_scan(["measure", "result"]) == CommandResult {
+      stdout: "The chain is 68 bits long.\nResult: the chain matches the bill.\n",
+    }
+
+    expect after_scan(["measure", "scan"]).stdout
+      .ends_with("\nResult: U1 is replaced by a wrong device.\n")
+  })
+}
+
+test "a chain with no devices is diagnosed like any other" with scenarios {
+  on_bench("U1 bypass socket", [chain_of([])], () => {
+    expect converse(["scan"]) == CommandResult {
+      stdout: """
+        The chain is 0 bits long.
+        One split fits the reading, with 0 devices:
+        2 arrangements remain:
+          1. U1 is missing
+          2. U1 is fitted but silent
+        Result: ambiguous.
+          In doubt: U1.
+        Type ask to narrow it down.
+
+        """,
+    }
   })
 }

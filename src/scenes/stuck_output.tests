@@ -210,3 +210,27 @@ test "without points, a stuck output leaves nothing to work on" with scenarios {
       == CommandResult { exit_code: 1, stderr: stuck_at_one + no_reading }
   })
 }
+
+test "a name is checked even with no reading, but a number isn't" with scenarios {
+  (typed, before_scan, when_stuck) = each<(Str, Str, Str?)>(
+    ("check U9", "Error: the bill has no site named u9.\n", none),
+    ("probe TP9", "Error: the bill has no test point named tp9.\n", none),
+    ("check device 9", no_reading, output_stuck),
+    ("list x", no_reading, output_stuck),
+    ("undo", no_reading, no_answer),
+  )
+  on_bench(board_with_points, [dead], () => {
+    expect converse([typed, "scan", typed]).stderr
+      == before_scan + stuck_at_one + (when_stuck else before_scan)
+  })
+}
+
+test "skipping every point gives no stretch, and leaves the lead on the output" with scenarios {
+  on_bench(board_with_points, [dead, whole_chain(4)], () => {
+    offers = ["TP2", "TP3", "TP1", "TP4"].map(point => lead_on(point)).join("")
+    expect after_scan(["bisect", "skip", "skip", "skip", "skip", "measure"]) == CommandResult {
+      stdout: offers + "The chain is 68 bits long.\n",
+      stderr: stuck_at_one + output_stuck,
+    }
+  })
+}
