@@ -2,6 +2,7 @@
 // each, and begin with the same tag.
 import system { FsError }
 import tasks
+import ./replies { Replies }
 
 pub type Baud = Int where it > 0
 
@@ -10,14 +11,13 @@ pub port Serial {
   write_line(line: Str) within forever -> sent | closed
   read_line() within forever -> line(List<u8>) | closed
   close()
-
-  // What's left of a failed request's reply may still come, even after the line is opened again.
-  // `take_remains` returns true once for each call of `expect_remains`.
-  expect_remains()
-  take_remains() -> Bool
 }
 
-pub data Adapter { device: Path, baud: Baud }
+pub type Adapter { device: Path, baud: Baud, replies: Replies }
+
+pub fn Adapter.new(take device: Path, baud: Baud) -> Adapter {
+  Adapter { device, baud, replies: Replies.new() }
+}
 
 pub type Problem = cannot_open(FsError) | disconnected | no_reply | garbled | refused(Text)
 
@@ -40,9 +40,12 @@ const max_shift_bits = 256
 const max_line_bytes = max_shift_bits + 20
 
 // Holds the line only while `work` runs, so that the adapter can be unplugged between scans.
-pub fn Adapter.while_open<R: Owned, E>(self, work: fn() -> R fails E | Problem) -> R {
+pub fn Adapter.while_open<R: Owned, E>(
+  edit self,
+  work: fn(edit Adapter) -> R fails E | Problem,
+) -> R {
   if Serial.open(@device, @baud) is :failed(reason) { fail Problem.cannot_open(reason) }
-  outcome = work() catch problem {
+  outcome = work(edit self) catch problem {
     Serial.close()
     fail problem
   }
@@ -53,7 +56,7 @@ pub fn Adapter.while_open<R: Owned, E>(self, work: fn() -> R fails E | Problem) 
 
 // One pass through the chain: a capture, and then a shift for each bit of the input. Returns the
 // bit that came out at each shift.
-pub fn Adapter.pass(self, input: [Bool]) -> List<Bool> {
+pub fn Adapter.pass(edit self, input: [Bool]) -> List<Bool> {
   claim if succeeds { result.size == input.size }
 
   // A request that went wrong is never passed over.
@@ -63,13 +66,13 @@ pub fn Adapter.pass(self, input: [Bool]) -> List<Bool> {
     @capture()
     @shift(input)
   } catch problem {
-    Serial.expect_remains()
+    @replies.note_failed_request()
     fail problem
   }
 }
 
 // Has every device load its identity or its bypass bit into the chain.
-fn Adapter.capture(self) {
+fn Adapter.capture(edit self) {
   if not @request("CAPTURE").is_empty() { fail Problem.garbled }
 }
 
@@ -77,7 +80,7 @@ pub fn digits(bits: [Bool]) -> Text {
   bits.map(bit => if bit { "1" } else { "0" }).join("")
 }
 
-fn Adapter.shift(self, input: [Bool]) -> List<Bool> {
+fn Adapter.shift(edit self, input: [Bool]) -> List<Bool> {
   var output = List<Bool>()
   for chunk in input.chunks(max_shift_bits) {
     reply = @request("SHIFT {digits(chunk)}")
@@ -96,17 +99,17 @@ fn Adapter.timeout(self) -> Duration { 2s + 1s * (2 * max_line_bytes * 10) / @ba
 
 // Returns what follows OK in the reply. A request is never repeated, since a shift whose reply was
 // lost has still moved the chain.
-fn Adapter.request(self, command: Str) -> List<u8> {
+fn Adapter.request(edit self, command: Str) -> List<u8> {
   // The tag is random, so that a late reply can't be taken for this one, even from an earlier run.
   tag = Random.below(1 << 32).hex(8)
-  reply = tasks.limit_waits(@timeout(), () => exchange(tag, command))
+  reply = tasks.limit_waits(@timeout(), () => @exchange(tag, command))
   (status, rest) = reply.cut(' ')
   if status == "ERR".bytes { fail Problem.refused((rest else []).utf8_lossy()) }
   if status != "OK".bytes { fail Problem.garbled }
   copy (rest else [])
 }
 
-fn exchange(tag: Str, command: Str) -> List<u8> {
+fn Adapter.exchange(edit self, tag: Str, command: Str) -> List<u8> {
   match Serial.write_line("{tag} {command}") {
     :sent => {}
     :closed | :malformed => fail Problem.disconnected
@@ -115,18 +118,9 @@ fn exchange(tag: Str, command: Str) -> List<u8> {
 
   loop {
     match Serial.read_line() {
-      :line(line) => if reply_in(line, tag) is some(reply) { return reply }
+      :line(line) => if @replies.accept(line, tag) is some(reply) { return reply }
       :closed | :malformed => fail Problem.disconnected
       :timed_out | :canceled => fail Problem.no_reply
     }
   }
-}
-
-// Returns what follows the tag, if this line has its reply. A reply has to begin its line, unless
-// what's in front of it may be the remains of an earlier one that was cut off.
-fn reply_in(line: [u8], tag: Str) -> List<u8>? {
-  (in_front, rest) = line.cut_bytes("{tag} ")
-  reply = (try rest).trim_end()
-  has_status = reply.starts_with("OK") or reply.starts_with("ERR")
-  if in_front.is_empty() or (has_status and Serial.take_remains()) { copy reply } else { none }
 }

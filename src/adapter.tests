@@ -5,7 +5,8 @@ const captured: List<Bool> = [true, false, true]
 with Serial = Bench { turns: [Turn { view: :bits(captured) }] }
 
 fn capture_and_shift(input: [Bool]) -> List<Bool> {
-  adapter_on_bench.while_open(() => adapter_on_bench.pass(input))
+  var adapter = adapter_on_bench()
+  adapter.while_open((edit opened) => opened.pass(input))
 }
 
 test "a shift of any length gives the captured bits, and then its own" {
@@ -25,10 +26,8 @@ test "a reply that comes too late isn't taken for a later request's" {
 test "a reply that isn't one bit for each shift is garbled" {
   reply = each("OK 0", "OK 011", "OK 0x", "OK", "", "SHIFT 00", "OKAY 00")
   Serial.turns[0].fates = [:replied(reply)]
-  expect adapter_on_bench.while_open(() => adapter_on_bench.shift([
-    false,
-    false,
-  ])) fails Problem.garbled
+  var adapter = adapter_on_bench()
+  expect adapter.while_open((edit opened) => opened.shift([false, false])) fails Problem.garbled
   expect not Serial.is_open
 }
 
@@ -47,6 +46,6 @@ test "a line that's missing or unplugged is reported" {
 }
 
 test "a slow line gets longer to reply" {
-  expect Adapter { device: "tty", baud: 300 }.timeout() > 20s
-  expect adapter_on_bench.timeout() < 3s
+  expect Adapter.new("tty", 300).timeout() > 20s
+  expect adapter_on_bench().timeout() < 3s
 }

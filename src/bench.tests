@@ -3,16 +3,17 @@ import tasks
 import ./adapter { Adapter, Baud, Serial }
 import ./fake_chain { FakeChain, Mishap, View }
 
-pub const adapter_on_bench = Adapter { device: "tty", baud: 115_200 }
+pub fn adapter_on_bench() -> Adapter { Adapter.new("tty", 115_200) }
 
 // What becomes of one request.
 pub type Fate =
   | answered
-  | dropped     // It never reaches the adapter.
-  | reply_lost  // It's carried out, as are those with the next two fates.
-  | reply_late  // The reply comes just before the next request's.
-  | replied(Text)
-  | never_sent  // The test fails if it is.
+  | dropped         // It never reaches the adapter.
+  | reply_lost      // It's carried out, as are those with the next three fates.
+  | reply_late      // The reply comes just before the next request's.
+  | replied(Text)   // This follows the tag, in place of the reply.
+  | prefixed(Text)  // This comes in front of the reply, on its line.
+  | never_sent      // The test fails if it is.
 
 // Returns the fates of requests that are all answered, until one has this fate.
 pub fn after(answered: Size, take fate: Fate) -> List<Fate> {
@@ -82,6 +83,7 @@ pub Bench is Serial {
     match fate {
       :answered => @unread.push("{tag} {reply}")
       :replied(text) => @unread.push("{tag} {text}")
+      :prefixed(text) => @unread.push("{text}{tag} {reply}")
       :reply_late => @late_reply = "{tag} {reply}"
       :reply_lost | :dropped | :never_sent => {}
     }
@@ -99,8 +101,4 @@ pub Bench is Serial {
   }
 
   fn close(edit self) { @is_open = false }
-
-  // Its lines are always whole. Those that aren't are in serial_device.tests.
-  fn expect_remains(self) {}
-  fn take_remains(self) -> Bool { false }
 }

@@ -88,7 +88,7 @@ spec fn is_sound_but_for(captured: [Bool], spoiled_input: [Bool]) -> Bool {
 }
 
 // Returns the chain's length in bits, and fails if that's more than `max_bits`.
-pub fn measure(adapter: Adapter, max_bits: MaxBits) -> Size {
+pub fn measure(edit adapter: Adapter, max_bits: MaxBits) -> Size {
   // A length that's given is the chain's own, however long it is and whatever its devices hold.
   claim every captured: List<Bool> {
     if succeeds and is_sound_chain(captured) { result == captured.size }
@@ -108,14 +108,14 @@ pub fn measure(adapter: Adapter, max_bits: MaxBits) -> Size {
 
   claim if succeeds { result <= max_bits and Adapter.pass never failed }
 
-  length = apparent_length(adapter, max_bits)
-  _ = read_twice(adapter, length)
+  length = apparent_length(edit adapter, max_bits)
+  _ = read_twice(edit adapter, length)
   length
 }
 
 // Measures the chain, and returns what the devices give at a capture. Two readings have to agree,
 // since one wrong bit in an identity would be blamed on a good device.
-pub fn scan(adapter: Adapter, max_bits: MaxBits) -> List<Bool> {
+pub fn scan(edit adapter: Adapter, max_bits: MaxBits) -> List<Bool> {
   // A reading that's given is the chain's own, however long it is and whatever its devices hold.
   claim every captured: List<Bool> {
     if succeeds and is_sound_chain(captured) { result == captured }
@@ -138,14 +138,15 @@ pub fn scan(adapter: Adapter, max_bits: MaxBits) -> List<Bool> {
   // The adapter's trouble is never put down to the chain.
   claim if fails Problem(_) { Adapter.pass never failed }
 
-  (first, second) = read_twice(adapter, apparent_length(adapter, max_bits))
+  length = apparent_length(edit adapter, max_bits)
+  (first, second) = read_twice(edit adapter, length)
   if first != second { fail Problem.readings_differ }
   first
 }
 
 // A chain that's longer than `max_bits` isn't flushed, so one of its identities can pass for the
 // pattern. The length can't be trusted until `read_twice` has confirmed it.
-fn apparent_length(adapter: Adapter, max_bits: MaxBits) -> Size {
+fn apparent_length(edit adapter: Adapter, max_bits: MaxBits) -> Size {
   claim every captured: List<Bool> {
     if is_sound_chain(captured) and captured.size <= max_bits {
       if succeeds { result == captured.size } else { Adapter.pass failed _ }
@@ -166,14 +167,14 @@ fn apparent_length(adapter: Adapter, max_bits: MaxBits) -> Size {
 
 // The two inputs are opposites. No identity can pass for both, and a device that doesn't load its
 // code at a capture gives zeros the first time and ones the second.
-fn read_twice(adapter: Adapter, length: Size) -> (List<Bool>, List<Bool>) {
+fn read_twice(edit adapter: Adapter, length: Size) -> (List<Bool>, List<Bool>) {
   input = pattern + zeros(length)
-  first = read_once(adapter, length, input.map(bit => not bit))
-  (first, read_once(adapter, length, input))
+  first = read_once(edit adapter, length, input.map(bit => not bit))
+  (first, read_once(edit adapter, length, input))
 }
 
 // The input follows the codes through the chain, and has to return after `length` shifts.
-fn read_once(adapter: Adapter, length: Size, input: [Bool]) -> List<Bool> {
+fn read_once(edit adapter: Adapter, length: Size, input: [Bool]) -> List<Bool> {
   output = adapter.pass(input)
   if output[length..] != input[..pattern.size] { fail Problem.unsteady }
   output[..length]

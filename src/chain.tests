@@ -6,26 +6,36 @@ import ./reading { bits_of }
 
 with Serial = Bench { is_open: true }
 
+fn measure_up_to(max_bits: MaxBits) -> Size {
+  var on_line = adapter_on_bench()
+  measure(edit on_line, max_bits)
+}
+
+fn scan_up_to(max_bits: MaxBits) -> List<Bool> {
+  var on_line = adapter_on_bench()
+  scan(edit on_line, max_bits)
+}
+
 test "a chain is measured and read, whatever it holds" (captured: List<Bool>, spare_bits: u8) {
   Serial.chain.view = :bits(captured)
-  expect scan(adapter_on_bench, captured.size + spare_bits) == captured
+  expect scan_up_to(captured.size + spare_bits) == captured
 }
 
 test "an identity that equals the pattern doesn't shorten the chain" {
   captured = zeros(each(0, 1)) + pattern + pattern + zeros(3)
   Serial.chain.view = :bits(captured)
-  expect measure(adapter_on_bench, 100) == captured.size
+  expect measure_up_to(100) == captured.size
 }
 
-test "a chain with no devices has no length" { expect measure(adapter_on_bench, 100) == 0 }
+test "a chain with no devices has no length" { expect measure_up_to(100) == 0 }
 
 test "a chain that's too long isn't given a length" {
   Serial.chain.view = :bits(zeros(101))
-  expect scan(adapter_on_bench, 100) fails Problem.no_return
+  expect scan_up_to(100) fails Problem.no_return
   Serial.chain.view = :bits(zeros(200))
-  expect scan(adapter_on_bench, 100) fails Problem.stuck(false)
+  expect scan_up_to(100) fails Problem.stuck(false)
   Serial.chain.view = :bits(zeros(100) + pattern + [true])
-  expect measure(adapter_on_bench, 100) fails Problem.unsteady
+  expect measure_up_to(100) fails Problem.unsteady
 }
 
 test "an identity that's left in a chain that's too long doesn't pass for the pattern" {
@@ -34,25 +44,26 @@ test "an identity that's left in a chain that's too long doesn't pass for the pa
   gap = each(0, 1, 7)
   flushed = (zeros(gap) + lookalike + zeros(max_bits))[..max_bits]
   Serial.chain.view = :bits(flushed + zeros(gap) + pattern)
-  expect measure(adapter_on_bench, max_bits) fails Problem(_)
-  expect scan(adapter_on_bench, max_bits) fails Problem(_)
+  expect measure_up_to(max_bits) fails Problem(_)
+  expect scan_up_to(max_bits) fails Problem(_)
 }
 
 test "a chain that ignores a capture isn't read as bypass devices" {
   Serial.chain.view = :ignores_captures(pattern + zeros(1))
-  expect scan(adapter_on_bench, 100) fails Problem.readings_differ
-  expect measure(adapter_on_bench, 100) == 33
+  expect scan_up_to(100) fails Problem.readings_differ
+  expect measure_up_to(100) == 33
 }
 
 test "an output that's stuck is reported" {
   level = each(false, true)
   Serial.chain.view = :stuck(level)
-  expect scan(adapter_on_bench, 100) fails Problem.stuck(level)
+  expect scan_up_to(100) fails Problem.stuck(level)
 }
 
 test "a chain that changes its length after it was measured isn't read" {
   Serial.chain.view = :bits(zeros(each(4, 6)))
-  expect read_twice(adapter_on_bench, 5) fails Problem.unsteady
+  var on_line = adapter_on_bench()
+  expect read_twice(edit on_line, 5) fails Problem.unsteady
 }
 
 test "one wrong bit never changes a reading" {
@@ -60,7 +71,7 @@ test "one wrong bit never changes a reading" {
   flipped = each(0..244)
   Serial.chain.view = :bits(captured)
   Serial.chain.mishap = Mishap { glitch: :flips_output, after_shifts: flipped }
-  reading = scan(adapter_on_bench, 40) catch Problem(_) {
+  reading = scan_up_to(40) catch Problem(_) {
     expect flipped >= 40  // What's flushed out isn't looked at.
     return
   }
@@ -86,20 +97,20 @@ test "a chain is read just when it's within the limit" (pieces: Pieces, max_bits
   captured = bits_in(pieces)
   Serial.chain.view = :bits(captured)
   if captured.size <= max_bits {
-    expect measure(adapter_on_bench, max_bits) == captured.size
-    expect scan(adapter_on_bench, max_bits) == captured
+    expect measure_up_to(max_bits) == captured.size
+    expect scan_up_to(max_bits) == captured
   } else {
-    expect measure(adapter_on_bench, max_bits) fails Problem(_)
-    expect scan(adapter_on_bench, max_bits) fails Problem(_)
+    expect measure_up_to(max_bits) fails Problem(_)
+    expect scan_up_to(max_bits) fails Problem(_)
   }
 }
 
 test "any bit that isn't loaded is put down to the capture" (pieces: Pieces, pick: u8) {
   captured = bits_in(pieces) + zeros(1)
   Serial.chain.view = :dead_cell(captured, Int(pick) % captured.size)
-  expect measure(adapter_on_bench, 200) == captured.size
+  expect measure_up_to(200) == captured.size
 
-  _ = scan(adapter_on_bench, 200) catch Problem(problem) {
+  _ = scan_up_to(200) catch Problem(problem) {
     expect problem.text().contains("capture") and not problem.text().contains("--max-bits")
     return
   }
@@ -112,7 +123,7 @@ fn shifts_in_scan(length: Int, max_bits: Int) -> Int { 2 * max_bits + 2 * length
 // A mishap may be harmless, as when it only spoils what's flushed out.
 fn expect_failure_or_truth(captured: [Bool], max_bits: Size, mishap: Mishap) {
   with Serial = Bench { is_open: true, chain: FakeChain { view: :bits(captured), mishap } } {
-    reading = scan(adapter_on_bench, max_bits) catch _ {
+    reading = scan_up_to(max_bits) catch _ {
       expect Serial.chain.mishap is none  // It has happened.
       return
     }
@@ -151,7 +162,7 @@ test "an error, a garbled reply or a lost one fails a scan, at any request" (
   for fate in [Fate.replied("ERR brownout"), :replied("OK ?"), :reply_lost] {
     for answered in 0..requests_in_scan(captured.size, max_bits) {
       Serial.fates = after(answered, fate)
-      expect scan(adapter_on_bench, max_bits) fails adapter.Problem(_)
+      expect scan_up_to(max_bits) fails adapter.Problem(_)
       expect Serial.fates.is_empty()
     }
   }
@@ -163,11 +174,11 @@ test "a board that's swapped between the readings isn't read" (first: Pieces, se
   length = bits_in(first).size
   last_pass = bits_in(second) + pattern + zeros(128)
   if last_pass[length..length + 32] != pattern {
-    expect scan(adapter_on_bench, 128) fails Problem.unsteady
+    expect scan_up_to(128) fails Problem.unsteady
   } else if last_pass[..length] != bits_in(first) {
-    expect scan(adapter_on_bench, 128) fails Problem.readings_differ
+    expect scan_up_to(128) fails Problem.readings_differ
   } else {
     // No console can tell a board that gives the very same bits in the last pass.
-    expect scan(adapter_on_bench, 128) == bits_in(first)
+    expect scan_up_to(128) == bits_in(first)
   }
 }

@@ -4,9 +4,8 @@ import net { Conn, Net }
 import system { FsError }
 import ./adapter { Baud, Serial }
 
-// - `unread`: what has arrived after the last whole line.
-// - `remains_due`: how many failed requests may yet have part of their reply come.
-pub type SerialDevice { connection: Conn? = none, unread: List<u8> = [], remains_due: Int = 0 }
+// `unread` is what has arrived after the last whole line.
+pub type SerialDevice { connection: Conn? = none, unread: List<u8> = [] }
 
 pub fn SerialDevice.new() -> SerialDevice { SerialDevice {} }
 
@@ -87,13 +86,5 @@ pub SerialDevice is Serial {
     // A pseudo-terminal would stay exclusive after it's closed. This only fails if the line is
     // gone.
     _ = Exec.control_line(connection, :exclusive(false))
-  }
-
-  fn expect_remains(edit self) { @remains_due += 1 }
-
-  fn take_remains(edit self) -> Bool {
-    if @remains_due == 0 { return false }
-    @remains_due -= 1
-    true
   }
 }

@@ -58,12 +58,12 @@ test "however one reply is spoiled, every other pass succeeds" (spoiling: Spoili
   listener = net.listen("127.0.0.1", 7000)
   :ok(near_end) = Net.connect("127.0.0.1", 7000) else panic("it's listening")
   :ok(far_end) = Net.accept(listener) else panic("it has been called")
-  var device = SerialDevice { connection: near_end }
+  var device = SerialDevice { connection: near_end }, on_line = adapter_on_bench()
 
   bits: List<Bool> = [true, false, false, true, true]
   outputs = tasks.cancel_when(
     () => with Serial = edit device {
-      List.filled_by(5, _ => adapter_on_bench.pass(bits) catch adapter.Problem(_) { [] })
+      List.filled_by(5, _ => on_line.pass(bits) catch adapter.Problem(_) { [] })
     },
     () => serve(far_end, spoiling),
   )

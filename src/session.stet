@@ -250,7 +250,7 @@ fn Session.scan(edit self) {
   if @next_point(Set()) is not none { Console.print(bisect_advice) }
 }
 
-fn Session.measure_chain(self) -> Size {
+fn Session.measure_chain(edit self) -> Size {
   // Only a miss is retried, and only twice. A miss only ends it when there's no retry left.
   claim before chain.measure(_, _) {
     chain.measure never returned _
@@ -260,11 +260,12 @@ fn Session.measure_chain(self) -> Size {
   claim chain.measure.calls.size <= 3
   claim if fails adapter.Problem(:no_reply | :garbled) { chain.measure.calls.size == 3 }
 
-  @adapter.while_open(() => with_retries(() => chain.measure(@adapter, @max_bits)))
+  max_bits = @max_bits
+  @adapter.while_open((edit opened) => with_retries(() => chain.measure(edit opened, max_bits)))
 }
 
 // Scans whatever is between the input and the return lead.
-fn Session.read_chain(self) -> List<Bool> {
+fn Session.read_chain(edit self) -> List<Bool> {
   // Only a miss is retried, and only twice. A miss only ends it when there's no retry left.
   claim before chain.scan(_, _) {
     chain.scan never returned _
@@ -274,7 +275,8 @@ fn Session.read_chain(self) -> List<Bool> {
   claim chain.scan.calls.size <= 3
   claim if fails adapter.Problem(:no_reply | :garbled) { chain.scan.calls.size == 3 }
 
-  @adapter.while_open(() => with_retries(() => chain.scan(@adapter, @max_bits)))
+  max_bits = @max_bits
+  @adapter.while_open((edit opened) => with_retries(() => chain.scan(edit opened, max_bits)))
 }
 
 // `work` has to be a whole measure or scan. A request whose reply was missed may have moved the
@@ -394,7 +396,7 @@ fn Session.test_liveness(edit self, point: Size) {
   broken.record_probe(point, is_live)
 }
 
-fn Session.is_live_at_lead(self) -> Bool {
+fn Session.is_live_at_lead(edit self) -> Bool {
   claim if succeeds and result { last chain.scan returned _ }
   claim if succeeds and not result {
     any chain.scan failed chain.Problem(problem) { shows_break(problem, @bill, @max_bits) }

@@ -7,7 +7,12 @@ import ./fake_chain { View }
 with Serial = Bench {}
 
 fn session_up_to(max_bits: MaxBits) -> Session {
-  Session.new(Bill { sites: [] }, adapter_on_bench, max_bits)
+  Session.new(Bill { sites: [] }, adapter_on_bench(), max_bits)
+}
+
+fn read_up_to(max_bits: MaxBits) -> List<Bool> {
+  var session = session_up_to(max_bits)
+  session.read_chain()
 }
 
 table Miss | fate: Fate         | problem: adapter.Problem {
@@ -34,7 +39,7 @@ test "two misses of any kind, anywhere, change nothing, and a third is an error"
   tries: Tries,
 ) with Random = FakeRandom.new() {
   Serial.turns = List.filled(2, Turn { view: :bits(captured), fates: fates_of(tries) })
-  session = session_up_to(captured.size + spare_bits)
+  var session = session_up_to(captured.size + spare_bits)
   if tries is [_, _, third] {
     expect session.read_chain() fails adapter.Problem(third.miss.problem)
     expect session.measure_chain() fails adapter.Problem(third.miss.problem)
@@ -53,7 +58,7 @@ test "a late reply never changes a reading, even if a tag repeats" (
   tries: Tries,
 ) {
   Serial.turns = [Turn { view: :bits(captured), fates: fates_of(tries) }]
-  bits = session_up_to(captured.size + spare_bits).read_chain() catch adapter.Problem(_) {
+  bits = read_up_to(captured.size + spare_bits) catch adapter.Problem(_) {
     expect tries.size == 3 or tries.any(one => one.miss is :late)
     expect Console.print.calls.size == 2
     return
@@ -66,7 +71,7 @@ test "a late shift's reply that has the next capture's tag counts as another mis
     with Random = FakeRandom.new() {
   for tag in [1, 2, 2] { Random.below.answer_next(tag) }
   Serial.turns = [Turn { view: :bits([true, false]), fates: after(1, :reply_late) }]
-  expect session_up_to(100).read_chain() == [true, false]
+  expect read_up_to(100) == [true, false]
   expect Console.print.calls.size == 2
 }
 
@@ -74,21 +79,21 @@ test "a late shift's reply that has the next capture's tag counts as another mis
 test "a miss at any request doesn't hide a bit that isn't loaded" {
   view = View.dead_cell(List.filled(300, false), each(0, 150, 299))
   Serial.turns = [Turn { view, fates: after(each(0..10), each(Miss.all).fate) }]
-  expect session_up_to(300).read_chain() fails chain.Problem.readings_differ
+  expect read_up_to(300) fails chain.Problem.readings_differ
   expect Console.print.calls.size == 1
 }
 
 test "a quiet adapter gets three requests, and the usual time for each" {
   Serial.turns = [Turn { fates: gone_quiet }]
   started = Clock.monotonic()
-  expect session_up_to(100).read_chain() fails adapter.Problem.no_reply
+  expect read_up_to(100) fails adapter.Problem.no_reply
   expect 6s <= Clock.monotonic() - started < 6.2s
   expect Serial.write_line.calls.size == 3
 }
 
 test "a line that can't be opened isn't retried" {
   Serial.open.answer_next(:failed(:missing))
-  expect session_up_to(100).read_chain() fails adapter.Problem.cannot_open(:missing)
+  expect read_up_to(100) fails adapter.Problem.cannot_open(:missing)
   expect Console.print never called
 }
 
@@ -99,12 +104,12 @@ test "a line that's disconnected isn't retried" {
     Serial.read_line.answer_next(:closed)
   }
 
-  expect session_up_to(100).read_chain() fails adapter.Problem.disconnected
+  expect read_up_to(100) fails adapter.Problem.disconnected
   expect Console.print never called
 }
 
 test "no trouble with the chain is retried" {
   Serial.turns = [Turn { view: :ignores_captures(List.filled(each(50, 101, 200), false)) }]
-  expect session_up_to(100).read_chain() fails chain.Problem(_)
+  expect read_up_to(100) fails chain.Problem(_)
   expect Console.print never called
 }

@@ -48,6 +48,27 @@ test "each measure gets past a garbled reply and a dropped request" with scenari
   })
 }
 
+test "a miss lets one later reply follow other bytes on its line" with scenarios {
+  (numbers, notices) = each<(List<Int>, Size)>(([3], 1), ([3, 15], 1), ([3, 15, 20], 2))
+  fates =
+    List.filled_by(20, at => if numbers.has(at + 1) { Fate.prefixed("> ") } else { :answered })
+  on_bench(board_with_points, [Turn { ..whole_chain(4), fates }], () => {
+    expect converse(["measure"], max_bits: 4096)
+      == CommandResult { stdout: notice.repeat(notices) + "The chain is 68 bits long.\n" }
+  })
+}
+
+test "a miss in one command does that for a reply in the next" with scenarios {
+  turns = [
+    Turn { ..whole_chain(4), fates: [:dropped] },
+    Turn { ..whole_chain(4), fates: [:prefixed("> ")] },
+  ]
+  on_bench(board_with_points, turns, () => {
+    expect converse(["measure", "measure"])
+      == CommandResult { stdout: notice + "The chain is 68 bits long.\n".repeat(2) }
+  })
+}
+
 test "a third miss gives its own error, with no third notice" with scenarios {
   (fates, error) = each<(List<Fate>, Str)>(
     (gone_quiet, no_reply),
