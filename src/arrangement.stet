@@ -32,10 +32,10 @@ pub fn Fault.question(self) -> Question {
   }
 }
 
-// The next site and the next device that a walk has to account for.
-pub data Point { site: Size = 0, device: Size = 0, follows_unlisted: Bool = false }
+// How far a walk has got: the next site and the next device that it has to account for.
+pub data Stage { site: Size = 0, device: Size = 0, follows_unlisted: Bool = false }
 
-pub const start = Point {}
+pub const start = Stage {}
 
 pub type Move =
   | holds     // The site holds the device.
@@ -45,15 +45,15 @@ pub type Move =
 
 pub fn Move.takes_device(self) -> Bool { self is :holds | :unlisted }
 
-pub data Step { from: Point, move: Move }
+pub data Step { from: Stage, move: Move }
 
 pub type Arrangement = List<Step>
 
-pub fn Step.to(self) -> Point {
+pub fn Step.to(self) -> Stage {
   match @move {
-    :holds => Point { site: @from.site + 1, device: @from.device + 1 }
-    :empty | :silent => Point { site: @from.site + 1, device: @from.device }
-    :unlisted => Point { site: @from.site, device: @from.device + 1, follows_unlisted: true }
+    :holds => Stage { site: @from.site + 1, device: @from.device + 1 }
+    :empty | :silent => Stage { site: @from.site + 1, device: @from.device }
+    :unlisted => Stage { site: @from.site, device: @from.device + 1, follows_unlisted: true }
   }
 }
 
@@ -66,11 +66,11 @@ pub fn Step.answer_to(self, question: Question) -> Bool? {
   }
 }
 
-// Returns the questions that a step from this point may answer.
-pub fn Point.questions(self) -> [Question; 2] { [:has_device(@site), :is_listed(@device)] }
+// Returns the questions that a step from this stage may answer.
+pub fn Stage.questions(self) -> [Question; 2] { [:has_device(@site), :is_listed(@device)] }
 
-pub fn Evidence.is_end(self, point: Point) -> Bool {
-  point.site == @sites.size and point.device == @codes.size
+pub fn Evidence.is_end(self, stage: Stage) -> Bool {
+  stage.site == @sites.size and stage.device == @codes.size
 }
 
 // Whether the step has a site and a device left to use, as far as it needs them.
@@ -144,7 +144,7 @@ pub fn Evidence.fault_at(self, step: Step) -> Fault? {
       or (step.move is :empty and @sites[at].codes.size == 0)
   }
 
-  Point { site, device, .. } = step.from
+  Stage { site, device, .. } = step.from
   match step.move {
     :holds if @sites[site].is_spare() => :filled_spare(site)
     :holds if not @sites[site].codes.has(@codes[device]) => :replaced(site)
@@ -217,7 +217,7 @@ pub spec fn is_possible(evidence: Evidence, step: Step) -> Bool {
 }
 
 // Returns where a walk is after its first `count` steps.
-pub spec fn point_after(evidence: Evidence, steps: [Step], count: Int) -> Point {
+pub spec fn stage_after(evidence: Evidence, steps: [Step], count: Int) -> Stage {
   if 0 < count <= steps.size and evidence.has_room_for(steps[count - 1]) {
     steps[count - 1].to()
   } else {
@@ -227,7 +227,7 @@ pub spec fn point_after(evidence: Evidence, steps: [Step], count: Int) -> Point 
 
 pub spec fn is_walk(evidence: Evidence, steps: [Step]) -> Bool {
   every at, step in steps {
-    step.from == point_after(evidence, steps, at) and is_possible(evidence, step)
+    step.from == stage_after(evidence, steps, at) and is_possible(evidence, step)
   }
 }
 
@@ -236,7 +236,7 @@ pub spec fn is_walk(evidence: Evidence, steps: [Step]) -> Bool {
 pub spec fn fits(evidence: Evidence, steps: [Step]) -> Bool {
   are_probes_in_order(evidence)
     and is_walk(evidence, steps)
-    and evidence.is_end(point_after(evidence, steps, steps.size))
+    and evidence.is_end(stage_after(evidence, steps, steps.size))
 }
 
 pub spec fn is_faulty(evidence: Evidence, step: Step) -> Bool {

@@ -2,7 +2,7 @@ const chip = Code.identity(0x11)
 const other_chip = Code.identity(0x21)
 
 fn step(site: Size, device: Size, move: Move) -> Step {
-  Step { from: Point { site, device }, move }
+  Step { from: Stage { site, device }, move }
 }
 
 fn board() -> Evidence {

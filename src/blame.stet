@@ -1,8 +1,8 @@
 // What a result may blame, in terms of the board itself. These don't rest on what counts as an
 // arrangement, so they can't be met by leaving the true one out.
 import ./arrangement {
-  Evidence, Fault, Move, Point, Step, Walk, all_have, are_probes_in_order, fault_count, fits,
-  has_fault, is_remaining, is_on_its_side, is_walk, may_hold, point_after,
+  Evidence, Fault, Move, Stage, Step, Walk, all_have, are_probes_in_order, fault_count, fits,
+  has_fault, is_remaining, is_on_its_side, is_walk, may_hold, stage_after,
 }
 
 // Whether the technician's answer for the site bears the fault out, if a reading alone can't.
@@ -50,7 +50,7 @@ spec fn true_steps(evidence: Evidence, lost: Size, count: Int) -> [Step] {
   require has_only_lost(evidence, lost), 0 <= count <= evidence.sites.size
   decreases count
   claim is_walk(evidence, result) and result.size == count
-  claim point_after(evidence, result, count) is Point { site, device, follows_unlisted: false }
+  claim stage_after(evidence, result, count) is Stage { site, device, follows_unlisted: false }
     and site == count
     and device == devices_before(evidence, lost, count)
   claim fault_count(evidence, result) <= if lost < count { 1 } else { 0 }
@@ -76,7 +76,7 @@ spec fn true_steps(evidence: Evidence, lost: Size, count: Int) -> [Step] {
     true_probes_allow(evidence, lost, site)
   }
 
-  earlier + [Step { from: point_after(evidence, earlier, site), move }]
+  earlier + [Step { from: stage_after(evidence, earlier, site), move }]
 }
 
 proof fn devices_add_up(evidence: Evidence, lost: Size, site: Int, later: Int) {

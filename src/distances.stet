@@ -1,26 +1,26 @@
 // Finds the remaining arrangements: those with the fewest faults, among all that fit the evidence.
 //
 // There can be far too many to store, as when half of a long run of bypass devices is missing. So
-// this works out the fewest faults from each point to the end, as an edit distance is worked out.
+// this works out the fewest faults from each stage to the end, as an edit distance is worked out.
 // The remaining arrangements are then the walks that only take steps which keep to that number.
 //
-// Most points can't be reached without many faults, since they've passed far more sites than
-// devices, or far fewer. So it sets a limit on the faults, leaves out the points that are beyond
+// Most stages can't be reached without many faults, since they've passed far more sites than
+// devices, or far fewer. So it sets a limit on the faults, leaves out the stages that are beyond
 // it, and doubles it until an arrangement is found, unless it's plain that there is none.
 import ./arrangement {
-  Evidence, Move, Point, Step, Window, is_faulty, is_possible, may_hold, start,
+  Evidence, Move, Stage, Step, Window, is_faulty, is_possible, may_hold, start,
 }
 
 // - `expected`: for each site, and for the end, how many devices the bill has before it.
 // - `windows`: for each site, the devices that the probes let it hold.
-// - `fewest`: for each point, the fewest faults on the way to the end, or none if there's no way
+// - `fewest`: for each stage, the fewest faults on the way to the end, or none if there's no way
 //   within the limit.
 pub type Distances {
   pub readonly evidence: Evidence,
   pub readonly limit: Int,
   expected: List<Size>,
   windows: List<Window>,
-  fewest: Map<Point, Int?>,
+  fewest: Map<Stage, Int?>,
 }
   claim @expected.size == @evidence.sites.size + 1
   claim every site, devices in @expected { devices == expected_before(@evidence, site) }
@@ -30,7 +30,7 @@ pub type Distances {
       window.has(device) == may_hold(@evidence, site, device)
     }
   }
-  claim every point, faults in @fewest { faults == fewest_within(@evidence, @limit, point) }
+  claim every stage, faults in @fewest { faults == fewest_within(@evidence, @limit, stage) }
 
 spec fn expected_before(evidence: Evidence, site: Int) -> Int {
   decreases site
@@ -39,12 +39,12 @@ spec fn expected_before(evidence: Evidence, site: Int) -> Int {
   expected_before(evidence, site - 1) + if evidence.sites[site - 1].codes.size > 0 { 1 } else { 0 }
 }
 
-// A walk to this point has a fault for each device that it's ahead of the bill, or behind it.
-spec fn drift(evidence: Evidence, point: Point) -> Int {
-  (point.device - expected_before(evidence, point.site)).abs()
+// A walk to this stage has a fault for each device that it's ahead of the bill, or behind it.
+spec fn drift(evidence: Evidence, stage: Stage) -> Int {
+  (stage.device - expected_before(evidence, stage.site)).abs()
 }
 
-pub spec fn fewest_within(evidence: Evidence, limit: Int, from: Point) -> Int? {
+pub spec fn fewest_within(evidence: Evidence, limit: Int, from: Stage) -> Int? {
   faults = try fewest_from(evidence, from)
   if drift(evidence, from) + faults <= limit { faults } else { none }
 }
@@ -59,7 +59,7 @@ pub spec fn cost(evidence: Evidence, step: Step) -> Int {
   if is_faulty(evidence, step) { 1 } else { 0 }
 }
 
-pub spec fn fewest_from(evidence: Evidence, from: Point) -> Int? {
+pub spec fn fewest_from(evidence: Evidence, from: Stage) -> Int? {
   decreases evidence.sites.size - from.site + evidence.codes.size - from.device
   claim if result is some(faults) {
     0 <= faults <= evidence.sites.size - from.site + evidence.codes.size - from.device
@@ -120,7 +120,7 @@ pub fn Distances.of(take evidence: Evidence) -> Distances {
     if distances.at(start) is not none or limit >= most_faults { return distances }
     if distances.runs_out_of_sites() { return distances }
 
-    // Once a round takes in a good part of the points, it's cheaper to do them all.
+    // Once a round takes in a good part of the stages, it's cheaper to do them all.
     limit = if limit < evidence.codes.size / 16 { 2 * limit + 1 } else { most_faults }
   }
 }
@@ -139,7 +139,7 @@ fn Distances.runs_out_of_sites(self) -> Bool {
     if @evidence.answers.get(:is_listed(device)) != true { continue }
     site = @last_site_for(device, taken)
     spec first = if site is some(found) { found + 1 } else { 0 }
-    prove every from: Point {
+    prove every from: Stage {
       if from.site >= first and from.device <= device { fewest_from(@evidence, from) is none }
     } by {
       cannot_get_past(@evidence, device, first, taken, from)
@@ -169,18 +169,18 @@ fn Distances.last_site_for(self, device: Size, end: Size) -> Size? {
 }
 
 spec fn can_hold(evidence: Evidence, site: Size, device: Size) -> Bool {
-  is_possible(evidence, Step { from: Point { site, device }, move: :holds })
+  is_possible(evidence, Step { from: Stage { site, device }, move: :holds })
 }
 
 // Whether no walk can end that has reached this site, and hasn't passed this device.
 spec fn is_too_late(evidence: Evidence, site: Int, device: Int) -> Bool {
-  every from: Point {
+  every from: Stage {
     if from.site >= site and from.device <= device { fewest_from(evidence, from) is none }
   }
 }
 
 // A listed device has to be held, and from `first` on, any site that could hold it is too late.
-proof fn cannot_get_past(evidence: Evidence, device: Size, first: Size, end: Size, from: Point) {
+proof fn cannot_get_past(evidence: Evidence, device: Size, first: Size, end: Size, from: Stage) {
   require device < evidence.codes.size, evidence.answers.get(:is_listed(device)) == true
   require is_too_late(evidence, end + 1, device + 1)
   require every site in first..end { not can_hold(evidence, site, device) }
@@ -212,7 +212,7 @@ fn Distances.within(evidence: Evidence, limit: Int) -> Distances {
     expected = distances.expected[site]
     for device in reverse max(expected - limit, 0)..=min(expected + limit, evidence.codes.size) {
       for follows_unlisted in [false, true] {
-        distances.work_out(Point { site, device, follows_unlisted })
+        distances.work_out(Stage { site, device, follows_unlisted })
       }
     }
   }
@@ -232,7 +232,7 @@ fn expected_counts(evidence: Evidence) -> List<Size> {
   counts
 }
 
-fn Distances.work_out(edit self, from: Point) {
+fn Distances.work_out(edit self, from: Stage) {
   claim identical(@evidence, old @evidence) and @limit == old @limit
 
   var fewest: Int? = if @evidence.is_end(from) { 0 } else { none }
@@ -244,18 +244,18 @@ fn Distances.work_out(edit self, from: Point) {
   @fewest[from] = if fewest is some(faults) and faults <= @allowance(from) { faults } else { none }
 }
 
-// Returns how many faults the limit leaves, at most, for the way from this point to the end.
-fn Distances.allowance(self, point: Point) -> Int {
-  claim result == @limit - drift(@evidence, point)
+// Returns how many faults the limit leaves, at most, for the way from this stage to the end.
+fn Distances.allowance(self, stage: Stage) -> Int {
+  claim result == @limit - drift(@evidence, stage)
 
-  @limit - (point.device - @expected[point.site]).abs()
+  @limit - (stage.device - @expected[stage.site]).abs()
 }
 
-pub fn Distances.at(self, point: Point) -> Int? {
-  claim result == fewest_within(@evidence, @limit, point)
+pub fn Distances.at(self, stage: Stage) -> Int? {
+  claim result == fewest_within(@evidence, @limit, stage)
 
-  if @allowance(point) < 0 { return none }
-  @fewest.get(point) else panic("a point is worked out before any that leads to it")
+  if @allowance(stage) < 0 { return none }
+  @fewest.get(stage) else panic("a stage is worked out before any that leads to it")
 }
 
 // Returns the fewest faults on the way to the end, for a walk that takes this step next.
@@ -266,8 +266,8 @@ fn Distances.fewest_by(self, step: Step) -> Int? {
   if @evidence.fault_at(step) is none { rest } else { rest + 1 }
 }
 
-// `from` has to be a point of a remaining arrangement.
-pub fn Distances.best_steps(self, from: Point) -> List<Step> {
+// `from` has to be a stage of a remaining arrangement.
+pub fn Distances.best_steps(self, from: Stage) -> List<Step> {
   claim every step in result { step.from == from and is_best(@evidence, step) }
   claim every move: Move {
     if is_best(@evidence, Step { from, move }) { result.has(Step { from, move }) }
@@ -288,8 +288,8 @@ pub fn Distances.devices_at(self, site: Size) -> Window {
 // Whether the fewest faults from here to the end can be had with this device in no site. Unlike a
 // step, that leaves the next sites free to be empty or silent.
 pub fn Distances.can_pass_over(self, site: Size, device: Size) -> Bool {
-  from = Point { site, device }
+  from = Stage { site, device }
   @evidence.allows(Step { from, move: :unlisted })
-    and @at(Point { site, device: device + 1 }) is some(rest)
+    and @at(Stage { site, device: device + 1 }) is some(rest)
     and @at(from) == rest + 1
 }

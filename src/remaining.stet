@@ -2,9 +2,9 @@
 // them takes, which stays small however many of them there are.
 import big { Nat }
 import ./arrangement {
-  Arrangement, Evidence, Fault, Move, Point, Question, Step, Walk, Window, all_have, any_has,
+  Arrangement, Evidence, Fault, Move, Stage, Question, Step, Walk, Window, all_have, any_has,
   any_says, are_probes_in_order, fault_count, fits, fits_probe, has_fault, is_faulty, is_in_doubt,
-  is_on_its_side, is_remaining, is_walk, is_worth_probing, rules_out_any, point_after, says, start,
+  is_on_its_side, is_remaining, is_walk, is_worth_probing, rules_out_any, stage_after, says, start,
 }
 import ./bill { TestPoint }
 import ./blame { blames_only_the_lost, has_only_lost, is_confirmed }
@@ -12,17 +12,17 @@ import ./distances { Distances, cost, fewest_from, is_best }
 
 part proofs/remaining, proofs/listing
 
-// `ways_from` counts the ways to finish a remaining arrangement, from each point that one passes.
-pub type Remaining { distances: Distances, steps: List<Step>, ways_from: Map<Point, Nat> }
+// `ways_from` counts the ways to finish a remaining arrangement, from each stage that one passes.
+pub type Remaining { distances: Distances, steps: List<Step>, ways_from: Map<Stage, Nat> }
   claim has_all_best_steps(@distances.evidence, @steps)
   claim every step in @steps { leads_to(@steps, step.from) }
   claim fewest_from(@distances.evidence, start) is not none
   claim are_probes_in_order(@distances.evidence)
-  claim every point, ways in @ways_from { ways.value() == ways_to_end(@distances.evidence, point) }
+  claim every stage, ways in @ways_from { ways.value() == ways_to_end(@distances.evidence, stage) }
 
-// Whether the point is the start, or one of the steps ends there.
-spec fn leads_to(steps: [Step], point: Point) -> Bool {
-  point == start or any step in steps { step.to() == point }
+// Whether the stage is the start, or one of the steps ends there.
+spec fn leads_to(steps: [Step], stage: Stage) -> Bool {
+  stage == start or any step in steps { step.to() == stage }
 }
 
 // Whether the list has every best step from the start, and from wherever its own steps lead.
@@ -32,14 +32,14 @@ spec fn has_all_best_steps(evidence: Evidence, steps: [Step]) -> Bool {
   }
 }
 
-spec fn has_best_steps_from(evidence: Evidence, steps: [Step], from: Point) -> Bool {
+spec fn has_best_steps_from(evidence: Evidence, steps: [Step], from: Stage) -> Bool {
   every move: Move {
     if is_best(evidence, Step { from, move }) { steps.has(Step { from, move }) }
   }
 }
 
-// How many ways there are from this point to the end, by best steps.
-spec fn ways_to_end(evidence: Evidence, from: Point) -> Int {
+// How many ways there are from this stage to the end, by best steps.
+spec fn ways_to_end(evidence: Evidence, from: Stage) -> Int {
   decreases evidence.sites.size - from.site + evidence.codes.size - from.device
   claim result >= 0
 
@@ -55,7 +55,7 @@ spec fn ways_to_end(evidence: Evidence, from: Point) -> Int {
   by_holds + by_empty + by_silent + by_unlisted
 }
 
-spec fn ways_by(evidence: Evidence, from: Point, move: Move) -> Int {
+spec fn ways_by(evidence: Evidence, from: Stage, move: Move) -> Int {
   step = Step { from, move }
   if is_best(evidence, step) { ways_to_end(evidence, step.to()) } else { 0 }
 }
@@ -110,8 +110,8 @@ fn reachable_steps(distances: Distances) -> List<Step> {
   claim every step in result { leads_to(result, step.from) }
   claim has_no_repeats(result)
 
-  var steps = List<Step>(), pending: List<Point> = [start], reached = Set.of([start])
-  while pending.pop() is some(point) {
+  var steps = List<Step>(), pending: List<Stage> = [start], reached = Set.of([start])
+  while pending.pop() is some(stage) {
     invariant reached.has(start)
     invariant has_no_repeats(steps) and has_no_repeats(pending)
     invariant every next in pending { reached.has(next) }
@@ -123,7 +123,7 @@ fn reachable_steps(distances: Distances) -> List<Step> {
       pending.has(known) or has_best_steps_from(distances.evidence, steps, known)
     }
 
-    best = distances.best_steps(point)
+    best = distances.best_steps(stage)
     for step in best {
       if reached.add(step.to()) { pending.push(step.to()) }
     }
@@ -134,24 +134,24 @@ fn reachable_steps(distances: Distances) -> List<Step> {
   steps
 }
 
-fn count_ways_to_end(evidence: Evidence, steps: [Step]) -> Map<Point, Nat> {
+fn count_ways_to_end(evidence: Evidence, steps: [Step]) -> Map<Stage, Nat> {
   proved require has_all_best_steps(evidence, steps), has_no_repeats(steps), is_in_order(steps)
   proved require every step in steps { leads_to(steps, step.from) }
-  claim every point, ways in result { ways.value() == ways_to_end(evidence, point) }
+  claim every stage, ways in result { ways.value() == ways_to_end(evidence, stage) }
 
-  var ways = Map<Point, Nat>()
+  var ways = Map<Stage, Nat>()
   for follows_unlisted in [false, true] {
-    end = Point { site: evidence.sites.size, device: evidence.codes.size, follows_unlisted }
+    end = Stage { site: evidence.sites.size, device: evidence.codes.size, follows_unlisted }
     ways[end] = Nat.from_u64(1)
   }
 
   for at, step in reverse steps {
-    invariant every point: Point {
-      value_at(ways, point) == ways_among(evidence, steps[at..], point)
+    invariant every stage: Stage {
+      value_at(ways, stage) == ways_among(evidence, steps[at..], stage)
     }
 
-    invariant every point, _ in ways {
-      evidence.is_end(point) or has_best_steps_from(evidence, steps, point)
+    invariant every stage, _ in ways {
+      evidence.is_end(stage) or has_best_steps_from(evidence, steps, stage)
     }
 
     proof is_fully_counted(evidence, steps, at)
@@ -159,8 +159,8 @@ fn count_ways_to_end(evidence: Evidence, steps: [Step]) -> Map<Point, Nat> {
     add_ways(edit ways, step.from, ways_at(ways, step.to()))
   }
 
-  prove every point, counted in ways { counted.value() == ways_to_end(evidence, point) } by {
-    among_all(evidence, steps, point)
+  prove every stage, counted in ways { counted.value() == ways_to_end(evidence, stage) } by {
+    among_all(evidence, steps, stage)
   }
 
   ways
@@ -171,8 +171,8 @@ fn add_ways<K: Key + Copy + Owned>(edit ways: Map<K, Nat>, key: K, more: Nat) {
   total = total.add(more)
 }
 
-fn ways_at(ways: Map<Point, Nat>, point: Point) -> Nat {
-  ways.get(point) else panic("each point of a remaining arrangement has been counted")
+fn ways_at(ways: Map<Stage, Nat>, stage: Stage) -> Nat {
+  ways.get(stage) else panic("each stage of a remaining arrangement has been counted")
 }
 
 pub fn Remaining.evidence(self) -> read Evidence { @distances.evidence }
@@ -219,18 +219,18 @@ pub fn Remaining.get(self, index: Nat) -> Arrangement? {
   var to_skip = copy index
   if to_skip.compare(@count()) >= 0 { return none }
 
-  var steps = List<Step>(), point = start
-  while not @evidence().is_end(point) {
-    invariant is_walk(@evidence(), steps) and point == point_after(@evidence(), steps, steps.size)
+  var steps = List<Step>(), stage = start
+  while not @evidence().is_end(stage) {
+    invariant is_walk(@evidence(), steps) and stage == stage_after(@evidence(), steps, steps.size)
     invariant fewest_from(@evidence(), start) is some(all)
-      and fewest_from(@evidence(), point) is some(rest)
+      and fewest_from(@evidence(), stage) is some(rest)
       and all == fault_count(@evidence(), steps) + rest
     invariant index.value() == position_of(@evidence(), steps) + to_skip.value()
-    invariant to_skip.value() < ways_to_end(@evidence(), point)
+    invariant to_skip.value() < ways_to_end(@evidence(), stage)
 
-    step = @next_step(point, edit to_skip)
+    step = @next_step(stage, edit to_skip)
     steps.push(step)
-    point = step.to()
+    stage = step.to()
   }
 
   proof fewest_is_remaining(@evidence(), steps)
@@ -264,7 +264,7 @@ pub proof fn faults_tell_apart(evidence: Evidence, a: [Step], b: [Step]) {
 }
 
 // Passes over `to_skip` arrangements, and returns the step that the next one takes from here.
-fn Remaining.next_step(self, from: Point, edit to_skip: Nat) -> Step {
+fn Remaining.next_step(self, from: Stage, edit to_skip: Nat) -> Step {
   claim result.from == from and is_best(@evidence(), result)
   claim to_skip.value() == (old to_skip).value() - passed_over(@evidence(), result)
   claim to_skip.value() < ways_to_end(@evidence(), result.to())
@@ -278,11 +278,11 @@ fn Remaining.next_step(self, from: Point, edit to_skip: Nat) -> Step {
     to_skip = to_skip.checked_sub(ways_at(@ways_from, step.to())) else return step
   }
 
-  panic("the ways from a point are the sum of the ways after each of its steps")
+  panic("the ways from a stage are the sum of the ways after each of its steps")
 }
 
-// Counts the ways to begin a remaining arrangement, up to each point that one passes.
-fn Remaining.ways_to(self) -> Map<Point, Nat> {
+// Counts the ways to begin a remaining arrangement, up to each stage that one passes.
+fn Remaining.ways_to(self) -> Map<Stage, Nat> {
   var ways = Map.of_pairs([(start, Nat.from_u64(1))])
   for step in @steps { add_ways(edit ways, step.to(), ways_at(ways, step.from)) }
   ways
@@ -351,13 +351,13 @@ pub fn Remaining.most_kept(self, points: [TestPoint]) -> List<Nat> {
 // A walk gets to `site` just after the last device that a site above holds. If unlisted devices
 // come next, it also fits the outcomes that put those above the point, so its ways are carried past
 // them. An outcome at which no walk arrives only keeps some of those that the one before it keeps.
-fn Remaining.most_kept_at(self, site: Size, ways_to: Map<Point, Nat>) -> Nat {
+fn Remaining.most_kept_at(self, site: Size, ways_to: Map<Stage, Nat>) -> Nat {
   var most = Nat.zero(), ways_above = Nat.zero()
   Window { first, end } = @distances.devices_at(site)
   for device in first..end {
-    if ways_to.get(Point { site, device }) is some(arriving) {
+    if ways_to.get(Stage { site, device }) is some(arriving) {
       ways_above = ways_above.add(arriving)
-      kept = ways_above.mul(ways_at(@ways_from, Point { site, device }))
+      kept = ways_above.mul(ways_at(@ways_from, Stage { site, device }))
       if kept.compare(most) > 0 { most = kept }
     }
 
@@ -466,55 +466,57 @@ fn Remaining.unanimous_among(self, faults: [Fault]) -> List<Fault> {
     result.has(fault) == (faults.has(fault) and are_unanimous(self, fault))
   }
 
-  findings = @findings()
-  faults.filter(fault => @is_unanimous(findings, fault))
+  attributions = @attributions()
+  faults.filter(fault => @is_unanimous(attributions, fault))
 }
 
 // Whether each step that accounts for the fault's site or device has that fault.
-fn Remaining.is_unanimous(self, findings: Set<Finding>, fault: Fault) -> Bool {
-  proved require every finding: Finding {
-    findings.has(finding) == any_finds(@evidence(), @steps, finding)
+fn Remaining.is_unanimous(self, attributions: Set<Attribution>, fault: Fault) -> Bool {
+  proved require every attribution: Attribution {
+    attributions.has(attribution) == any_attributes(@evidence(), @steps, attribution)
   }
 
   claim result == are_unanimous(self, fault)
 
   prove every step in @steps {
     if step.answer_to(fault.question()) is not none {
-      findings.has(Finding.of(fault.question(), @evidence().fault_at(step)))
+      attributions.has(Attribution.of(fault.question(), @evidence().fault_at(step)))
     }
   }
 
-  findings.all(finding => finding.question != fault.question() or finding.fault == fault)
+  attributions.all(
+    attribution => attribution.question != fault.question() or attribution.fault == fault
+  )
 }
 
 // The fault, if any, that a step blames on the question's site or device.
-data Finding { question: Question, fault: Fault? }
+data Attribution { question: Question, fault: Fault? }
 
-fn Finding.of(question: Question, fault: Fault?) -> Finding {
-  Finding { question, fault: if fault?.question() == question { fault } else { none } }
+fn Attribution.of(question: Question, fault: Fault?) -> Attribution {
+  Attribution { question, fault: if fault?.question() == question { fault } else { none } }
 }
 
 // There are only a few for each site and device, however many steps there are.
-fn Remaining.findings(self) -> Set<Finding> {
-  claim every finding: Finding {
-    result.has(finding) == any_finds(@evidence(), @steps, finding)
+fn Remaining.attributions(self) -> Set<Attribution> {
+  claim every attribution: Attribution {
+    result.has(attribution) == any_attributes(@evidence(), @steps, attribution)
   }
 
-  var findings = Set<Finding>()
+  var attributions = Set<Attribution>()
   for step in @steps {
     fault = @evidence().fault_at(step)
     for question in step.from.questions() {
-      if step.answer_to(question) is not none { findings.add(Finding.of(question, fault)) }
+      if step.answer_to(question) is not none { attributions.add(Attribution.of(question, fault)) }
     }
   }
 
-  findings
+  attributions
 }
 
-spec fn any_finds(evidence: Evidence, steps: [Step], finding: Finding) -> Bool {
+spec fn any_attributes(evidence: Evidence, steps: [Step], attribution: Attribution) -> Bool {
   any step in steps {
-    step.answer_to(finding.question) is not none
+    step.answer_to(attribution.question) is not none
       and evidence.has_room_for(step)
-      and Finding.of(finding.question, evidence.fault_at(step)) == finding
+      and Attribution.of(attribution.question, evidence.fault_at(step)) == attribution
   }
 }

@@ -7,7 +7,7 @@ spec fn has_no_repeats<T: Exact + Equal>(items: [T]) -> Bool {
   }
 }
 
-spec fn depth(point: Point) -> Int { point.site + point.device }
+spec fn depth(stage: Stage) -> Int { stage.site + stage.device }
 
 spec fn is_in_order(steps: [Step]) -> Bool {
   every later in 0..steps.size {
@@ -15,16 +15,16 @@ spec fn is_in_order(steps: [Step]) -> Bool {
   }
 }
 
-spec fn value_at(ways: Map<Point, Nat>, point: Point) -> Int {
-  if ways.get(point) is some(counted) { counted.value() } else { 0 }
+spec fn value_at(ways: Map<Stage, Nat>, stage: Stage) -> Int {
+  if ways.get(stage) is some(counted) { counted.value() } else { 0 }
 }
 
-spec fn ways_if_among(evidence: Evidence, steps: [Step], from: Point, move: Move) -> Int {
+spec fn ways_if_among(evidence: Evidence, steps: [Step], from: Stage, move: Move) -> Int {
   if steps.has(Step { from, move }) { ways_by(evidence, from, move) } else { 0 }
 }
 
-// The ways from a point to the end whose first step is among these.
-spec fn ways_among(evidence: Evidence, steps: [Step], from: Point) -> Int {
+// The ways from a stage to the end whose first step is among these.
+spec fn ways_among(evidence: Evidence, steps: [Step], from: Stage) -> Int {
   if evidence.is_end(from) { return 1 }
   ways_if_among(evidence, steps, from, :holds)
     + ways_if_among(evidence, steps, from, :empty)
@@ -32,7 +32,7 @@ spec fn ways_among(evidence: Evidence, steps: [Step], from: Point) -> Int {
     + ways_if_among(evidence, steps, from, :unlisted)
 }
 
-proof fn among_all(evidence: Evidence, steps: [Step], from: Point) {
+proof fn among_all(evidence: Evidence, steps: [Step], from: Stage) {
   require evidence.is_end(from) or has_best_steps_from(evidence, steps, from)
   claim ways_among(evidence, steps, from) == ways_to_end(evidence, from)
 }
@@ -48,10 +48,10 @@ proof fn is_fully_counted(evidence: Evidence, steps: [Step], at: Int) {
 
 proof fn counts_one_more(evidence: Evidence, steps: [Step], at: Int) {
   require 0 <= at < steps.size, has_no_repeats(steps), is_best(evidence, steps[at])
-  claim every point: Point {
-    ways_among(evidence, steps[at..], point)
-      == ways_among(evidence, steps[at + 1..], point)
-        + if point == steps[at].from { ways_to_end(evidence, steps[at].to()) } else { 0 }
+  claim every stage: Stage {
+    ways_among(evidence, steps[at..], stage)
+      == ways_among(evidence, steps[at + 1..], stage)
+        + if stage == steps[at].from { ways_to_end(evidence, steps[at].to()) } else { 0 }
   }
 
   prove not steps[at + 1..].has(steps[at])
@@ -63,7 +63,7 @@ proof fn rest_has_a_position(evidence: Evidence, steps: [Step], at: Int) {
   decreases steps.size - at
   claim 0
     <= position_of(evidence, steps[at..])
-    < ways_to_end(evidence, point_after(evidence, steps, at))
+    < ways_to_end(evidence, stage_after(evidence, steps, at))
 
   if at < steps.size {
     rest_has_a_position(evidence, steps, at + 1)
@@ -87,7 +87,7 @@ proof fn rests_differ(evidence: Evidence, a: [Step], b: [Step], at: Int) {
   require is_best_walk(evidence, a), fits(evidence, a), is_best_walk(evidence, b), fits(evidence, b)
   require 0 <= at <= a.size,
     at <= b.size,
-    point_after(evidence, a, at) == point_after(evidence, b, at)
+    stage_after(evidence, a, at) == stage_after(evidence, b, at)
   require position_of(evidence, a[at..]) == position_of(evidence, b[at..])
   decreases a.size - at
   claim a[at..] == b[at..]
@@ -134,7 +134,7 @@ spec fn settles(steps: [Step], question: Question, move: Move) -> Bool {
 proof fn fills_the_next_site(evidence: Evidence, steps: [Step], at: Int) {
   require fits(evidence, steps), 0 <= at <= steps.size
 
-  spec from = point_after(evidence, steps, at)
+  spec from = stage_after(evidence, steps, at)
 
   require from.follows_unlisted, from.site < evidence.sites.size
   decreases steps.size - at
@@ -182,7 +182,7 @@ proof fn same_moves_give_same_steps(evidence: Evidence, a: [Step], b: [Step], at
   require every question: Question { settle_alike(a, b, question) }
   require 0 <= at <= a.size,
     at <= b.size,
-    point_after(evidence, a, at) == point_after(evidence, b, at)
+    stage_after(evidence, a, at) == stage_after(evidence, b, at)
   decreases a.size - at
   claim a[at..] == b[at..]
 

@@ -1,11 +1,11 @@
 part of remaining
 
-// From any of its points on, an arrangement has at least the faults that `fewest_from` gives.
+// From any of its stages on, an arrangement has at least the faults that `fewest_from` gives.
 proof fn none_has_fewer(evidence: Evidence, steps: [Step], at: Int) {
   require 0 <= at <= steps.size
   decreases steps.size - at
   claim if fits(evidence, steps) {
-    fewest_from(evidence, point_after(evidence, steps, at)) is some(fewest)
+    fewest_from(evidence, stage_after(evidence, steps, at)) is some(fewest)
       and fewest <= fault_count(evidence, steps[at..])
   }
 
@@ -31,7 +31,7 @@ proof fn takes_only_best_steps(evidence: Evidence, best: [Step], steps: [Step], 
   require fewest_from(evidence, start) is some(fewest) and fault_count(evidence, steps) <= fewest
   decreases count
   claim every at in 0..count { best.has(steps[at]) }
-  claim fewest_from(evidence, point_after(evidence, steps, count))
+  claim fewest_from(evidence, stage_after(evidence, steps, count))
     == fault_count(evidence, steps[count..])
 
   none_has_fewer(evidence, steps, count)
@@ -46,17 +46,17 @@ proof fn takes_only_best_steps(evidence: Evidence, best: [Step], steps: [Step], 
 proof fn answers_what_it_passes(evidence: Evidence, steps: [Step], question: Question, count: Int) {
   require is_walk(evidence, steps), 0 <= count <= steps.size
   decreases count
-  claim if is_behind(question, point_after(evidence, steps, count)) {
+  claim if is_behind(question, stage_after(evidence, steps, count)) {
     any step in steps { step.answer_to(question) is not none }
   }
 
   if count > 0 { answers_what_it_passes(evidence, steps, question, count - 1) }
 }
 
-spec fn is_behind(question: Question, point: Point) -> Bool {
+spec fn is_behind(question: Question, stage: Stage) -> Bool {
   match question {
-    :has_device(site) => site < point.site
-    :is_listed(device) => device < point.device
+    :has_device(site) => site < stage.site
+    :is_listed(device) => device < stage.device
   }
 }
 
@@ -90,7 +90,7 @@ proof fn best_walk_keeps_to_fewest(evidence: Evidence, steps: [Step], count: Int
   require is_best_walk(evidence, steps), 0 <= count <= steps.size
   require fewest_from(evidence, start) is not none
   decreases count
-  claim fewest_from(evidence, point_after(evidence, steps, count)) is some(rest)
+  claim fewest_from(evidence, stage_after(evidence, steps, count)) is some(rest)
     and fewest_from(evidence, start) == fault_count(evidence, steps[..count]) + rest
 
   if count > 0 { best_walk_keeps_to_fewest(evidence, steps, count - 1) }
@@ -107,9 +107,9 @@ proof fn best_walk_remains(evidence: Evidence, steps: [Step]) {
 
 proof fn best_walk_goes_on(evidence: Evidence, steps: [Step], step: Step) {
   require is_best_walk(evidence, steps), is_best(evidence, step)
-  require step.from == point_after(evidence, steps, steps.size)
+  require step.from == stage_after(evidence, steps, steps.size)
   claim is_best_walk(evidence, steps + [step])
-  claim point_after(evidence, steps + [step], steps.size + 1) == step.to()
+  claim stage_after(evidence, steps + [step], steps.size + 1) == step.to()
 }
 
 // A best walk from the start that ends with this step.
@@ -117,7 +117,7 @@ spec fn walk_to(remaining: Remaining, last: Step) -> [Step] {
   require remaining.steps.has(last)
   decreases last.from.site + last.from.device
   claim is_best_walk(remaining.evidence(), result) and result.has(last)
-  claim point_after(remaining.evidence(), result, result.size) == last.to()
+  claim stage_after(remaining.evidence(), result, result.size) == last.to()
 
   previous = remaining.steps.first_where(step => step.to() == last.from) else return [last]
   steps = walk_to(remaining, previous)
@@ -126,8 +126,8 @@ spec fn walk_to(remaining: Remaining, last: Step) -> [Step] {
 }
 
 // A best walk to the end, which begins with these steps. They lead to `from`.
-spec fn finished(evidence: Evidence, steps: [Step], from: Point) -> [Step] {
-  require is_best_walk(evidence, steps), from == point_after(evidence, steps, steps.size)
+spec fn finished(evidence: Evidence, steps: [Step], from: Stage) -> [Step] {
+  require is_best_walk(evidence, steps), from == stage_after(evidence, steps, steps.size)
   require fewest_from(evidence, from) is not none, are_probes_in_order(evidence)
   decreases evidence.sites.size - from.site + evidence.codes.size - from.device
   claim is_best_walk(evidence, result) and fits(evidence, result)
