@@ -1,9 +1,8 @@
 // Narrows down where a chain is broken, from which of its test points are live.
 //
-// Points are numbered by their positions in the bill, and so are the gaps between them: a gap has
-// the number of the point just below it. The first begins at the output, and the last ends at the
-// input.
-import ./bill { Bill }
+// A break is in one of the gaps between the points, and a gap is numbered by how many points are
+// above it. The first begins at the output, and the last ends at the input.
+import ./bill { Bill, TestPoint }
 import ./chain { MaxBits }
 
 // Whether a scan that failed in this way shows a break. A sound chain that's too long can stay at
@@ -15,18 +14,14 @@ pub fn shows_break(problem: chain.Problem, bill: Bill, max_bits: MaxBits) -> Boo
 }
 
 // `probes` says whether each point that has been probed is live, and has the oldest first.
-pub type BrokenChain { pub readonly point_count: Size, pub readonly probes: Map<Size, Bool> }
-  claim every point, _ in @probes { point < @point_count }
+pub type BrokenChain { pub readonly probes: Map<TestPoint, Bool> }
 
-pub fn BrokenChain.new(point_count: Size) -> BrokenChain {
-  BrokenChain { point_count, probes: Map() }
-}
+pub fn BrokenChain.new() -> BrokenChain { BrokenChain { probes: Map() } }
 
 // Records a probe, in place of any earlier one there.
-pub fn BrokenChain.record_probe(edit self, point: Size, is_live: Bool) {
-  require point < @point_count
-  claim @probes.get(point) == is_live and @point_count == old @point_count
-  claim every other: Size {
+pub fn BrokenChain.record_probe(edit self, point: TestPoint, is_live: Bool) {
+  claim @probes.get(point) == is_live
+  claim every other: TestPoint {
     if other != point { @probes.get(other) == (old @probes).get(other) }
   }
 
@@ -34,74 +29,98 @@ pub fn BrokenChain.record_probe(edit self, point: Size, is_live: Bool) {
   @probes[point] = is_live
 }
 
-pub fn BrokenChain.withdraw(edit self, point: Size) {
-  claim not @probes.has(point) and @point_count == old @point_count
-  claim every other: Size {
+pub fn BrokenChain.withdraw(edit self, point: TestPoint) {
+  claim not @probes.has(point)
+  claim every other: TestPoint {
     if other != point { @probes.get(other) == (old @probes).get(other) }
   }
 
   @probes.retain((probed, _) => probed != point)
 }
 
-// The gaps from `first` to `last`, and the points between them.
-pub data Stretch { first: Size, last: Size } where first <= last
+// The part of the chain from a dead point, or else the output, to a live one, or else the input.
+pub data Stretch { dead: TestPoint?, live: TestPoint? }
+
+fn Stretch.has_gap(self, gap: Int) -> Bool {
+  (@dead is not some(dead) or dead.points_above < gap)
+    and (@live is not some(live) or gap <= live.points_above)
+}
+
+fn Stretch.surrounds(self, point: TestPoint) -> Bool {
+  @has_gap(point.points_above) and @has_gap(point.points_above + 1)
+}
 
 // Whether the probes are those of a chain whose break nearest the input is in this gap.
 pub spec fn BrokenChain.may_be_at(self, gap: Int) -> Bool {
-  0 <= gap <= @point_count and every point, is_live in @probes { is_live == (point >= gap) }
+  every point, is_live in @probes { is_live == (point.points_above >= gap) }
+}
+
+// Whether a break may be just above the point or just below it, so that a probe would rule one out.
+spec fn BrokenChain.is_worth_probing(self, point: TestPoint) -> Bool {
+  @may_be_at(point.points_above) and @may_be_at(point.points_above + 1)
 }
 
 // Whether the output is dead, and the probes are true, if the chain is broken in just these gaps.
 pub spec fn BrokenChain.is_true_of(self, breaks: [Size]) -> Bool {
-  breaks.size > 0
-    and (every gap in breaks { gap <= @point_count })
-    and every point, is_live in @probes {
-      is_live == not (any gap in breaks { gap > point })
-    }
+  breaks.size > 0 and every point, is_live in @probes {
+    is_live == not (any gap in breaks { gap > point.points_above })
+  }
 }
 
 // Returns the stretch from the lowest dead point to the highest live one, or none if a live point
 // is above a dead one.
 pub fn BrokenChain.stretch(self) -> Stretch? {
-  claim every gap: Size {
-    @may_be_at(gap) == (result is some(found) and found.first <= gap <= found.last)
+  claim every gap: Int {
+    @may_be_at(gap) == (result is some(found) and found.has_gap(gap))
   }
 
   // However many breaks there are, true probes name a stretch, and it has one of them.
   claim every breaks: List<Size> {
     if @is_true_of(breaks) {
-      result is some(found) and any gap in breaks { found.first <= gap <= found.last }
+      result is some(found) and any gap in breaks { found.has_gap(gap) }
     }
   }
 
-  var first = 0, last = @point_count
-  for point, is_live in @probes {
-    if is_live { last = min(last, point) } else { first = max(first, point + 1) }
+  // Its ends are points that were found so, and it only lacks a live one if no probe is live.
+  claim if result is some(found) {
+    (found.dead is not some(dead) or @probes.get(dead) == false)
+      and (found.live is not some(live) or @probes.get(live) == true)
+      and (found.live is not none) == any _, is_live in @probes { is_live }
   }
 
-  if first <= last { Stretch { first, last } } else { none }
+  var dead: TestPoint? = none, live: TestPoint? = none
+  for point, is_live in @probes {
+    if is_live {
+      if live is not some(highest) or point.points_above < highest.points_above { live = point }
+    } else if dead is not some(lowest) or point.points_above > lowest.points_above {
+      dead = point
+    }
+  }
+
+  if dead is some(lowest)
+      and live is some(highest)
+      and highest.points_above <= lowest.points_above {
+    return none
+  }
+
+  Stretch { dead, live }
 }
 
-// Returns the middle one of the unskipped points inside the stretch, or the first of two.
-pub fn BrokenChain.next_point(self, skipped: Set<Size>) -> Size? {
-  // A break may be just above the point or just below it, and the probe rules one of those out.
-  claim if result is some(point) { @may_be_at(point) and @may_be_at(point + 1) }
+// Returns the middle one of these points that are inside the stretch, or the first of two.
+pub fn BrokenChain.next_point(self, points: [TestPoint]) -> TestPoint? {
+  claim if result is some(point) { @is_worth_probing(point) }
   claim if result is none {
-    every point: Size {
-      skipped.has(point) or not (@may_be_at(point) and @may_be_at(point + 1))
-    }
+    every point in points { not @is_worth_probing(point) }
   }
 
   // The probes come to an end, since each is new.
-  claim if result is some(point) {
-    point < @point_count and not skipped.has(point) and not @probes.has(point)
-  }
+  claim if result is some(point) { points.has(point) and not @probes.has(point) }
 
-  Stretch { first, last } = try @stretch()
+  stretch = try @stretch()
   var inside = List<Size>()
-  for point in first..last {
-    if not skipped.has(point) { inside.push(point) }
+  for at, point in points {
+    if stretch.surrounds(point) { inside.push(at) }
   }
 
-  if inside.is_empty() { none } else { inside[(inside.size - 1) / 2] }
+  if inside.is_empty() { none } else { points[inside[(inside.size - 1) / 2]] }
 }

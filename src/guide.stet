@@ -46,27 +46,22 @@ pub fn next_question(remaining: Remaining, skipped: Set<Question>) -> Question? 
   best?.question
 }
 
-// Returns the position of the unskipped point whose worst outcome keeps the fewest arrangements, or
-// none if that would keep them all. Ties go to the first.
-pub fn next_point(remaining: Remaining, points: [TestPoint], skipped: Set<Size>) -> Size? {
+// Returns the one of these points whose worst outcome keeps the fewest arrangements, or none if
+// that would keep them all. Ties go to the first.
+pub fn next_point(remaining: Remaining, points: [TestPoint]) -> TestPoint? {
   spec evidence = remaining.evidence()
 
   // Each probe rules something out, whatever it sees. They come to an end, since each is new.
-  claim if result is some(at) {
-    at < points.size
-      and not skipped.has(at)
-      and is_worth_probing(evidence, points[at])
-      and not evidence.probes.has(points[at])
+  claim if result is some(point) {
+    points.has(point) and is_worth_probing(evidence, point) and not evidence.probes.has(point)
   }
 
   if points.is_empty() { return none }  // Counting takes a pass over every step.
   kept = remaining.most_kept(points)
-  var best: Size? = none
+  var best = 0
   for at, count in kept {
-    if skipped.has(at) or (best is some(so_far) and count.compare(kept[so_far]) >= 0) { continue }
-    best = at
+    if count.compare(kept[best]) < 0 { best = at }
   }
 
-  chosen = try best
-  if remaining.disagree_at(points[chosen]) { chosen } else { none }
+  if remaining.disagree_at(points[best]) { points[best] } else { none }
 }

@@ -131,8 +131,9 @@ fn expect_best_point(remaining: Remaining, placings: [Placing], skipped: Set<Siz
   expect remaining.most_kept(points) == expected.map(kept => Nat.from_u64(u64(kept)))
   expect points.map(point => remaining.disagree_at(point))
     == expected.map(kept => kept < placings.size)
-  expect next_point(remaining, points, skipped)
-    == model.best_point(evidence, placings, points, skipped)
+  unskipped = points.filter(point => not skipped.has(point.sites_above))
+  expect next_point(remaining, unskipped)
+    == model.best_point(evidence, placings, points, skipped).map(at => points[at])
 }
 
 test "the point that's offered is the one whose worst outcome keeps the fewest" (
@@ -179,7 +180,7 @@ test "on a long board, true probes run out, and each rules out something but the
       expect_best_point(remaining, placings, Set())
     }
 
-    point = points[next_point(remaining, points, Set()) else return]
+    point = next_point(remaining, points) else return
     expect not evidence.probes.has(point)
     outcomes = List
       .filled_by(evidence.codes.size + 1, seen => seen)

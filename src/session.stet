@@ -218,7 +218,6 @@ fn Session.scan(edit self) {
   // A chain is only taken to be broken if this scan showed a break, and starts with no probes.
   claim if @finding is :broken(broken) {
     broken.probes.is_empty()
-      and broken.point_count == @bill.points.size
       and any chain.scan failed chain.Problem(problem) { shows_break(problem, @bill, @max_bits) }
   }
 
@@ -230,7 +229,7 @@ fn Session.scan(edit self) {
   @has_failed = true
   bits = @read_chain() catch chain.Problem(problem) {
     if @bill.points.is_empty() or not shows_break(problem, @bill, @max_bits) { fail problem }
-    @finding = :broken(BrokenChain.new(@bill.points.size))
+    @finding = :broken(BrokenChain.new())
     fail Refusal { reason: problem.text(), advice: bisect_advice }
   }
 
@@ -247,7 +246,7 @@ fn Session.scan(edit self) {
     Console.print("Type ask to narrow it down.")
   }
 
-  if @next_point(Set()) is not none { Console.print(bisect_advice) }
+  if @next_point(@bill.points) is not none { Console.print(bisect_advice) }
 }
 
 fn Session.measure_chain(edit self) -> Size {
@@ -309,7 +308,7 @@ fn Session.check(edit self, question: Question) {
   if @put(question) is :yes | :no { @print_progress() }
 }
 
-fn Session.probe(edit self, point: Size) {
+fn Session.probe(edit self, point: TestPoint) {
   claim @has_failed == old @has_failed
 
   if @offer(point) is :yes { @print_progress() }
@@ -318,11 +317,11 @@ fn Session.probe(edit self, point: Size) {
 fn Session.bisect(edit self) {
   claim @has_failed == old @has_failed
 
-  var skipped = Set<Size>()
-  while @next_point(skipped) is some(point) {
+  var unskipped = copy @bill.points
+  while @next_point(unskipped) is some(point) {
     match @offer(point) {
       :yes => @print_count()
-      :no | :skip => skipped.add(point)
+      :no | :skip => unskipped.retain(other => other != point)
       :stop => break
     }
   }
@@ -330,16 +329,14 @@ fn Session.bisect(edit self) {
   @print_result()
 }
 
-fn Session.next_point(self, skipped: Set<Size>) -> Size? {
-  if @finding is :broken(broken) { return broken.next_point(skipped) }
-  guide.next_point(@remaining(), @bill.points, skipped)
+fn Session.next_point(self, points: [TestPoint]) -> TestPoint? {
+  if @finding is :broken(broken) { return broken.next_point(points) }
+  guide.next_point(@remaining(), points)
 }
 
-// Asks whether the return lead is on this point of the bill, and if so, records what it sees.
-fn Session.offer(edit self, point: Size) -> Reply {
-  claim before keyboard.ask(words) {
-    words == "Is the return lead on {(old @bill).points[point].name}?"
-  }
+// Asks whether the return lead is on this point, and if so, records what it sees.
+fn Session.offer(edit self, point: TestPoint) -> Reply {
+  claim before keyboard.ask(words) { words == "Is the return lead on {point.name}?" }
 
   // Only a yes goes on, and it's remembered even if the scan fails.
   claim before chain.scan(_, _) { last keyboard.ask returned :yes }
@@ -352,11 +349,11 @@ fn Session.offer(edit self, point: Size) -> Reply {
   claim if fails Refusal(refusal) and refusal.advises_scan() { @finding is :nothing }
 
   if @finding is :nothing { fail no_reading }
-  reply = keyboard.ask("Is the return lead on {@bill.points[point].name}?")
+  reply = keyboard.ask("Is the return lead on {point.name}?")
   if reply is not :yes { return reply }
   @is_lead_on_point = true
 
-  if @finding is :broken(_) { @test_liveness(point) } else { @count_devices(@bill.points[point]) }
+  if @finding is :broken(_) { @test_liveness(point) } else { @count_devices(point) }
   reply
 }
 
@@ -383,7 +380,7 @@ fn Session.count_devices(edit self, probed: TestPoint) {
   current.record_probe(probed, seen.size)
 }
 
-fn Session.test_liveness(edit self, point: Size) {
+fn Session.test_liveness(edit self, point: TestPoint) {
   claim if succeeds {
     last Session.is_live_at_lead returned found
       and @finding is :broken(recorded)
@@ -391,7 +388,7 @@ fn Session.test_liveness(edit self, point: Size) {
   }
 
   is_live = @is_live_at_lead()
-  Console.print(wording.liveness(@bill.points[point], is_live))
+  Console.print(wording.liveness(point, is_live))
   :broken(broken) = edit @finding else panic("the chain is broken")
   broken.record_probe(point, is_live)
 }
@@ -419,7 +416,7 @@ fn Session.is_live_at_lead(edit self) -> Bool {
 fn Session.undo(edit self) {
   if edit @finding is :broken(broken) {
     last = broken.probes.entry_list().last() else fail no_answer
-    Console.print("Withdrawn: {wording.liveness(@bill.points[last.key], last.value)}")
+    Console.print("Withdrawn: {wording.liveness(last.key, last.value)}")
     broken.withdraw(last.key)
     if broken.probes.is_empty() { return }  // There's no result without one.
   } else {
@@ -492,7 +489,7 @@ fn Session.print_answers(self) {
       Console.print(wording.recalled(current.evidence, topic))
     }
     :broken(broken) => for point, is_live in broken.probes {
-      Console.print(wording.liveness(@bill.points[point], is_live))
+      Console.print(wording.liveness(point, is_live))
     }
   }
 
@@ -608,8 +605,8 @@ fn Session.question_about_site(self, name: Str) -> Question {
   :has_device(site else fail Refusal { reason: "the bill has no site named {name}" })
 }
 
-fn Session.point_named(self, name: Str) -> Size {
-  @bill.points.find_where(listed => listed.name.equals_no_case_ascii(name))
+fn Session.point_named(self, name: Str) -> TestPoint {
+  @bill.points.first_where(listed => listed.name.equals_no_case_ascii(name))
     else fail Refusal { reason: "the bill has no test point named {name}" }
 }
 

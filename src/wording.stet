@@ -238,8 +238,7 @@ pub fn liveness(point: TestPoint, is_live: Bool) -> Text {
 }
 
 pub fn break_location(bill: Bill, stretch: Stretch) -> Text {
-  dead = bill.points[..stretch.first].last()
-  live = bill.points[stretch.last..].first()
+  Stretch { dead, live } = stretch
   between = "between {dead?.name else "the output"} and {live?.name else "the input"}"
   sites = bill.sites[(dead?.sites_above else 0)..(live?.sites_above else bill.sites.size)]
   at = if sites.is_empty() { "" } else { ", at {sites.map(site => site.name).join(", ")}" }
