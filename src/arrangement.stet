@@ -86,7 +86,9 @@ pub fn Evidence.has_room_for(self, step: Step) -> Bool {
   }
 }
 
-pub fn Evidence.allows(self, step: Step) -> Bool {
+// Whether there's room for the step, and no answer contradicts it. The probes have their say in
+// `window_for`.
+pub fn Evidence.answers_allow(self, step: Step) -> Bool {
   claim result == (@has_room_for(step) and agrees(step, @answers))
 
   @has_room_for(step) and step.from.questions().all(question => {

@@ -34,5 +34,5 @@ test "an answer rules out the steps that contradict it" {
   (question, answer, allowed) = each(cases)
   var evidence = board()
   evidence.answers[question] = answer
-  expect Move.all.filter(move => evidence.allows(step(0, 1, move))) == allowed
+  expect Move.all.filter(move => evidence.answers_allow(step(0, 1, move))) == allowed
 }

@@ -5,11 +5,15 @@
 // The remaining arrangements are then the walks that only take steps which keep to that number.
 //
 // Most stages can't be reached without many faults, since they've passed far more sites than
-// devices, or far fewer. So it sets a limit on the faults, leaves out the stages that are beyond
-// it, and doubles it until an arrangement is found, unless it's plain that there is none.
+// devices, or far fewer. So it works in rounds, each of which sets a limit on the faults and leaves
+// out the stages that are beyond it. The limit doubles from one round to the next while it's small,
+// and then jumps to one that leaves nothing out. The rounds end when an arrangement is found, or
+// when distances/shortcut.stet shows that there is none.
 import ./arrangement {
   Evidence, Move, Stage, Step, Window, is_faulty, is_possible, may_hold, start,
 }
+
+part distances/shortcut
 
 // - `expected`: for each site, and for the end, how many devices the bill has before it.
 // - `windows`: for each site, the devices that the probes let it hold.
@@ -31,6 +35,130 @@ pub type Distances {
     }
   }
   claim every stage, faults in @fewest { faults == fewest_within(@evidence, @limit, stage) }
+
+pub fn Distances.of(take evidence: Evidence) -> Distances {
+  claim identical(result.evidence, old evidence)
+
+  // The limit never hides an arrangement that has the fewest faults.
+  claim fewest_within(result.evidence, result.limit, start) == fewest_from(result.evidence, start)
+
+  var limit = (evidence.sites.count(site => not site.is_spare()) - evidence.codes.size).abs()
+  most_faults = evidence.sites.size + evidence.codes.size
+  loop {
+    distances = Distances.within(evidence, limit)
+    if distances.at(start) is not none or limit >= most_faults { return distances }
+    if distances.runs_out_of_sites() { return distances }
+
+    // Once a round takes in a good part of the stages, it's cheaper to do them all.
+    limit = if limit < evidence.codes.size / 16 { 2 * limit + 1 } else { most_faults }
+  }
+}
+
+fn Distances.within(evidence: Evidence, limit: Int) -> Distances {
+  claim identical(result.evidence, evidence) and result.limit == limit
+
+  var distances = Distances {
+    evidence,
+    limit,
+    expected: expected_counts(evidence),
+    windows: List.filled_by(evidence.sites.size, site => evidence.window_for(site)),
+    fewest: Map(),
+  }
+
+  for site in reverse 0..=evidence.sites.size {
+    expected = distances.expected[site]
+    for device in reverse max(expected - limit, 0)..=min(expected + limit, evidence.codes.size) {
+      for follows_unlisted in [false, true] {
+        distances.work_out(Stage { site, device, follows_unlisted })
+      }
+    }
+  }
+
+  distances
+}
+
+fn expected_counts(evidence: Evidence) -> List<Size> {
+  claim result.size == evidence.sites.size + 1
+  claim every site, devices in result { devices == expected_before(evidence, site) }
+
+  var counts: List<Size> = [0]
+  for at, site in evidence.sites {
+    counts.push(counts[at] + if site.is_spare() { 0 } else { 1 })
+  }
+
+  counts
+}
+
+fn Distances.work_out(edit self, from: Stage) {
+  claim identical(@evidence, old @evidence) and @limit == old @limit
+
+  var fewest: Int? = if @evidence.is_end(from) { 0 } else { none }
+  for move in Move.all {
+    faults = @fewest_by(Step { from, move }) else continue
+    fewest = min(faults, fewest else faults)
+  }
+
+  @fewest[from] = if fewest is some(faults) and faults <= @allowance(from) { faults } else { none }
+}
+
+// Returns how many faults the limit leaves, at most, for the way from this stage to the end.
+fn Distances.allowance(self, stage: Stage) -> Int {
+  claim result == @limit - drift(@evidence, stage)
+
+  @limit - (stage.device - @expected[stage.site]).abs()
+}
+
+pub fn Distances.at(self, stage: Stage) -> Int? {
+  claim result == fewest_within(@evidence, @limit, stage)
+
+  if @allowance(stage) < 0 { return none }
+  @fewest.get(stage) else panic("a stage is worked out before any that leads to it")
+}
+
+// Whether the answers and the probes allow this step.
+fn Distances.allows(self, step: Step) -> Bool {
+  claim result == is_possible(@evidence, step)
+
+  @evidence.answers_allow(step)
+    and (step.move is not :holds or @windows[step.from.site].has(step.from.device))
+}
+
+// Returns the fewest faults on the way to the end, for a walk that takes this step next.
+fn Distances.fewest_by(self, step: Step) -> Int? {
+  if not @allows(step) { return none }
+  rest = try @at(step.to())
+  if @evidence.fault_at(step) is none { rest } else { rest + 1 }
+}
+
+// `from` has to be a stage of a remaining arrangement.
+pub fn Distances.best_steps(self, from: Stage) -> List<Step> {
+  claim every step in result { step.from == from and is_best(@evidence, step) }
+  claim every move: Move {
+    if is_best(@evidence, Step { from, move }) { result.has(Step { from, move }) }
+  }
+
+  claim every at in 1..result.size { Int(result[at - 1].move) < Int(result[at].move) }
+
+  fewest = @at(from) else panic("a remaining arrangement stays within the limit")
+  Move.all.map(move => Step { from, move }).filter(step => @fewest_by(step) == fewest)
+}
+
+// Returns the devices that a walk within the limit may have got to, when it's at this site.
+pub fn Distances.devices_at(self, site: Size) -> Window {
+  expected = @expected[site]
+  Window { first: max(expected - @limit, 0), end: min(expected + @limit, @evidence.codes.size) + 1 }
+}
+
+// Whether the fewest faults from here to the end can be had with this device in no site. Unlike a
+// step, that leaves the next sites free to be empty or silent.
+pub fn Distances.can_pass_over(self, site: Size, device: Size) -> Bool {
+  from = Stage { site, device }
+  @allows(Step { from, move: :unlisted })
+    and @at(Stage { site, device: device + 1 }) is some(rest)
+    and @at(from) == rest + 1
+}
+
+// The rest of this file defines the terms that the claims about distances use.
 
 spec fn expected_before(evidence: Evidence, site: Int) -> Int {
   decreases site
@@ -105,191 +233,4 @@ pub spec fn is_best(evidence: Evidence, step: Step) -> Bool {
   is_possible(evidence, step)
     and fewest_from(evidence, step.to()) is some(rest)
     and fewest_from(evidence, step.from) == cost(evidence, step) + rest
-}
-
-pub fn Distances.of(take evidence: Evidence) -> Distances {
-  claim identical(result.evidence, old evidence)
-
-  // The limit never hides an arrangement that has the fewest faults.
-  claim fewest_within(result.evidence, result.limit, start) == fewest_from(result.evidence, start)
-
-  var limit = (evidence.sites.count(site => not site.is_spare()) - evidence.codes.size).abs()
-  most_faults = evidence.sites.size + evidence.codes.size
-  loop {
-    distances = Distances.within(evidence, limit)
-    if distances.at(start) is not none or limit >= most_faults { return distances }
-    if distances.runs_out_of_sites() { return distances }
-
-    // Once a round takes in a good part of the stages, it's cheaper to do them all.
-    limit = if limit < evidence.codes.size / 16 { 2 * limit + 1 } else { most_faults }
-  }
-}
-
-// Whether the devices that are said to be listed can't each be given a site, in order. Nothing else
-// rules out every walk, since any other device may be unlisted, and any site empty or silent.
-fn Distances.runs_out_of_sites(self) -> Bool {
-  claim if result { fewest_from(@evidence, start) is none }
-
-  // Each takes the last site that it can, which leaves the most for those before it.
-  var taken = @evidence.sites.size
-  for device in reverse 0..@evidence.codes.size {
-    // A walk that has passed the site last taken has left too few for the devices that are done.
-    invariant is_too_late(@evidence, taken + 1, device)
-
-    if @evidence.answers.get(:is_listed(device)) != true { continue }
-    site = @last_site_for(device, taken)
-    spec first = if site is some(found) { found + 1 } else { 0 }
-    prove every from: Stage {
-      if from.site >= first and from.device <= device { fewest_from(@evidence, from) is none }
-    } by {
-      cannot_get_past(@evidence, device, first, taken, from)
-    }
-
-    taken = site else return true
-  }
-
-  false
-}
-
-// Returns the last site before `end` that the answers and probes let hold this device.
-fn Distances.last_site_for(self, device: Size, end: Size) -> Size? {
-  require device < @evidence.codes.size, end <= @evidence.sites.size
-  claim if result is some(site) { site < end }
-  claim every site in 0..end {
-    if can_hold(@evidence, site, device) { result is some(last) and site <= last }
-  }
-
-  for site in reverse 0..end {
-    if @windows[site].has(device) and @evidence.answers.get(:has_device(site)) != false {
-      return site
-    }
-  }
-
-  none
-}
-
-spec fn can_hold(evidence: Evidence, site: Size, device: Size) -> Bool {
-  is_possible(evidence, Step { from: Stage { site, device }, move: :holds })
-}
-
-// Whether no walk can end that has reached this site, and hasn't passed this device.
-spec fn is_too_late(evidence: Evidence, site: Int, device: Int) -> Bool {
-  every from: Stage {
-    if from.site >= site and from.device <= device { fewest_from(evidence, from) is none }
-  }
-}
-
-// A listed device has to be held, and from `first` on, any site that could hold it is too late.
-proof fn cannot_get_past(evidence: Evidence, device: Size, first: Size, end: Size, from: Stage) {
-  require device < evidence.codes.size, evidence.answers.get(:is_listed(device)) == true
-  require is_too_late(evidence, end + 1, device + 1)
-  require every site in first..end { not can_hold(evidence, site, device) }
-  decreases evidence.sites.size - from.site + evidence.codes.size - from.device
-  claim if from.site >= first and from.device <= device { fewest_from(evidence, from) is none }
-
-  holds = Step { from, move: :holds }
-  empty = Step { from, move: :empty }
-  unlisted = Step { from, move: :unlisted }
-  if evidence.has_room_for(holds) { cannot_get_past(evidence, device, first, end, holds.to()) }
-  if evidence.has_room_for(empty) { cannot_get_past(evidence, device, first, end, empty.to()) }
-  if evidence.has_room_for(unlisted) {
-    cannot_get_past(evidence, device, first, end, unlisted.to())
-  }
-}
-
-fn Distances.within(evidence: Evidence, limit: Int) -> Distances {
-  claim identical(result.evidence, evidence) and result.limit == limit
-
-  var distances = Distances {
-    evidence,
-    limit,
-    expected: expected_counts(evidence),
-    windows: List.filled_by(evidence.sites.size, site => evidence.window_for(site)),
-    fewest: Map(),
-  }
-
-  for site in reverse 0..=evidence.sites.size {
-    expected = distances.expected[site]
-    for device in reverse max(expected - limit, 0)..=min(expected + limit, evidence.codes.size) {
-      for follows_unlisted in [false, true] {
-        distances.work_out(Stage { site, device, follows_unlisted })
-      }
-    }
-  }
-
-  distances
-}
-
-fn expected_counts(evidence: Evidence) -> List<Size> {
-  claim result.size == evidence.sites.size + 1
-  claim every site, devices in result { devices == expected_before(evidence, site) }
-
-  var counts: List<Size> = [0]
-  for at, site in evidence.sites {
-    counts.push(counts[at] + if site.is_spare() { 0 } else { 1 })
-  }
-
-  counts
-}
-
-fn Distances.work_out(edit self, from: Stage) {
-  claim identical(@evidence, old @evidence) and @limit == old @limit
-
-  var fewest: Int? = if @evidence.is_end(from) { 0 } else { none }
-  for move in Move.all {
-    faults = @fewest_by(Step { from, move }) else continue
-    fewest = min(faults, fewest else faults)
-  }
-
-  @fewest[from] = if fewest is some(faults) and faults <= @allowance(from) { faults } else { none }
-}
-
-// Returns how many faults the limit leaves, at most, for the way from this stage to the end.
-fn Distances.allowance(self, stage: Stage) -> Int {
-  claim result == @limit - drift(@evidence, stage)
-
-  @limit - (stage.device - @expected[stage.site]).abs()
-}
-
-pub fn Distances.at(self, stage: Stage) -> Int? {
-  claim result == fewest_within(@evidence, @limit, stage)
-
-  if @allowance(stage) < 0 { return none }
-  @fewest.get(stage) else panic("a stage is worked out before any that leads to it")
-}
-
-// Returns the fewest faults on the way to the end, for a walk that takes this step next.
-fn Distances.fewest_by(self, step: Step) -> Int? {
-  if not @evidence.allows(step) { return none }
-  if step.move is :holds and not @windows[step.from.site].has(step.from.device) { return none }
-  rest = try @at(step.to())
-  if @evidence.fault_at(step) is none { rest } else { rest + 1 }
-}
-
-// `from` has to be a stage of a remaining arrangement.
-pub fn Distances.best_steps(self, from: Stage) -> List<Step> {
-  claim every step in result { step.from == from and is_best(@evidence, step) }
-  claim every move: Move {
-    if is_best(@evidence, Step { from, move }) { result.has(Step { from, move }) }
-  }
-
-  claim every at in 1..result.size { Int(result[at - 1].move) < Int(result[at].move) }
-
-  fewest = @at(from) else panic("a remaining arrangement stays within the limit")
-  Move.all.map(move => Step { from, move }).filter(step => @fewest_by(step) == fewest)
-}
-
-// Returns the devices that a walk within the limit may have got to, when it's at this site.
-pub fn Distances.devices_at(self, site: Size) -> Window {
-  expected = @expected[site]
-  Window { first: max(expected - @limit, 0), end: min(expected + @limit, @evidence.codes.size) + 1 }
-}
-
-// Whether the fewest faults from here to the end can be had with this device in no site. Unlike a
-// step, that leaves the next sites free to be empty or silent.
-pub fn Distances.can_pass_over(self, site: Size, device: Size) -> Bool {
-  from = Stage { site, device }
-  @evidence.allows(Step { from, move: :unlisted })
-    and @at(Stage { site, device: device + 1 }) is some(rest)
-    and @at(from) == rest + 1
 }
