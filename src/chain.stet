@@ -87,61 +87,47 @@ spec fn is_sound_but_for(captured: [Bool], spoiled_input: [Bool]) -> Bool {
   }
 }
 
-// Returns the chain's length in bits, and fails if that's more than `max_bits`.
-pub fn measure(edit adapter: Adapter, max_bits: MaxBits) -> Size {
-  // A length that's given is the chain's own, however long it is and whatever its devices hold.
-  claim every captured: List<Bool> {
-    if succeeds and is_sound_chain(captured) { result == captured.size }
-  }
+// The chain's length in bits, and what its devices give at a capture. That's read twice, since one
+// wrong bit in an identity would be blamed on a good device, and `reading` is none if they differ.
+pub data Measurement { length: Size, reading: List<Bool>? }
 
-  // Only the adapter can keep a sound chain within the limit from being measured.
-  claim every captured: List<Bool> {
-    if is_sound_chain(captured) and captured.size <= max_bits { succeeds or Adapter.pass failed _ }
-  }
+pub fn Measurement.agreed_reading(take self) -> List<Bool> {
+  claim if @reading is some(bits) { succeeds and result == bits } else { fails }
 
-  // No noise in one of the passes, however bad, gives a chain within the limit a wrong length.
-  claim every captured: List<Bool>, spoiled_input: List<Bool> {
-    if succeeds and is_sound_but_for(captured, spoiled_input) and captured.size <= max_bits {
-      result == captured.size
-    }
-  }
-
-  claim if succeeds { result <= max_bits and Adapter.pass never failed }
-
-  length = apparent_length(edit adapter, max_bits)
-  _ = read_twice(edit adapter, length)
-  length
+  @reading else fail Problem.readings_differ
 }
 
-// Measures the chain, and returns what the devices give at a capture. Two readings have to agree,
-// since one wrong bit in an identity would be blamed on a good device.
-pub fn scan(edit adapter: Adapter, max_bits: MaxBits) -> List<Bool> {
-  // A reading that's given is the chain's own, however long it is and whatever its devices hold.
+// Fails if the chain is longer than `max_bits`.
+pub fn measure(edit adapter: Adapter, max_bits: MaxBits) -> Measurement {
+  // What's given is the chain's own, however long it is and whatever its devices hold.
   claim every captured: List<Bool> {
-    if succeeds and is_sound_chain(captured) { result == captured }
+    if succeeds and is_sound_chain(captured) {
+      result.length == captured.size and result.reading == captured
+    }
   }
 
-  // Only the adapter can keep a sound chain within the limit from being read.
+  // Only the adapter can keep a sound chain within the limit from being measured and read.
   claim every captured: List<Bool> {
     if is_sound_chain(captured) and captured.size <= max_bits { succeeds or Adapter.pass failed _ }
   }
 
-  // No noise in one of the passes, however bad, gives a chain within the limit a wrong reading.
+  // No noise in one of the passes, however bad, gives a chain within the limit a wrong length or a
+  // wrong reading.
   claim every captured: List<Bool>, spoiled_input: List<Bool> {
     if succeeds and is_sound_but_for(captured, spoiled_input) and captured.size <= max_bits {
-      result == captured
+      result.length == captured.size and (result.reading is none or result.reading == captured)
     }
   }
 
-  claim if succeeds { result.size <= max_bits and Adapter.pass never failed }
+  claim if succeeds { result.length <= max_bits and Adapter.pass never failed }
+  claim if succeeds and result.reading is some(bits) { bits.size == result.length }
 
   // The adapter's trouble is never put down to the chain.
   claim if fails Problem(_) { Adapter.pass never failed }
 
   length = apparent_length(edit adapter, max_bits)
   (first, second) = read_twice(edit adapter, length)
-  if first != second { fail Problem.readings_differ }
-  first
+  Measurement { length, reading: if first == second { first } else { none } }
 }
 
 // A chain that's longer than `max_bits` isn't flushed, so one of its identities can pass for the

@@ -8,12 +8,12 @@ with Serial = Bench { is_open: true }
 
 fn measure_up_to(max_bits: MaxBits) -> Size {
   var on_line = adapter_on_bench()
-  measure(edit on_line, max_bits)
+  measure(edit on_line, max_bits).length
 }
 
 fn scan_up_to(max_bits: MaxBits) -> List<Bool> {
   var on_line = adapter_on_bench()
-  scan(edit on_line, max_bits)
+  measure(edit on_line, max_bits).agreed_reading()
 }
 
 test "a chain is measured and read, whatever it holds" (captured: List<Bool>, spare_bits: u8) {

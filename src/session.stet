@@ -13,6 +13,7 @@ import ./guide
 import ./keyboard { Keyboard, Reply }
 import ./reading { Code, is_split }
 import ./remaining { Remaining }
+import ./retries
 import ./wording
 
 const help = """
@@ -32,7 +33,6 @@ const help = """
   quit             leave
   """
 
-const max_retries = 2
 const bisect_advice = "Type bisect to probe for it."
 
 // What the last scan found, with the answers about it.
@@ -79,7 +79,7 @@ pub fn Session.run(edit self) {
   // No command has its own way to reach the chain, to make a diagnosis, to ask, record or withdraw
   // an answer, or to print a result.
   claim never uses Adapter.pass except [Session.measure, Session.scan, Session.offer]
-  claim never uses Adapter.pass except [Session.measure_chain, Session.read_chain]
+  claim never uses Adapter.pass except [retries.measure]
   claim never uses Diagnosis.new except [Session.scan]
   claim never uses BrokenChain.new except [Session.scan]
   claim never uses keyboard.ask except [Session.put, Session.offer, Session.confirm_output]
@@ -157,7 +157,7 @@ fn Session.confirm_output(edit self) -> Bool {
 
 fn Session.measure(edit self) {
   proved require not @is_lead_on_point
-  claim before print_length(bits) { last chain.measure returned length and length == bits }
+  claim before print_length(bits) { last chain.measure returned found and found.length == bits }
   claim @has_failed == fails
 
   // No arrangement is kept that doesn't fit the length just given, and no answer is lost otherwise.
@@ -165,8 +165,8 @@ fn Session.measure(edit self) {
     if succeeds
         and old @finding is :reading(earlier)
         and is_split(bits, 0, earlier.evidence.codes) {
-      last chain.measure returned length
-        and if length == bits.size {
+      last chain.measure returned found
+        and if found.length == bits.size {
           identical(@finding, old @finding)
         } else {
           @finding is :nothing
@@ -180,7 +180,7 @@ fn Session.measure(edit self) {
   claim if succeeds and old @finding is not :reading(_) { @finding is :nothing }
 
   @has_failed = true
-  measured = @measure_chain()
+  measured = retries.measure(edit @adapter, @max_bits).length
   print_length(measured)
   @has_failed = false
 
@@ -200,11 +200,14 @@ fn Session.measure(edit self) {
 
 fn Session.scan(edit self) {
   proved require not @is_lead_on_point
-  claim before print_length(length) { last chain.scan returned bits and bits.size == length }
+  claim before print_length(length) {
+    last chain.measure returned found and found.reading?.size == length
+  }
 
   // A diagnosis is only ever about what this scan read, and starts with no answers.
   claim if @finding is :reading(current) {
-    last chain.scan returned bits
+    last chain.measure returned found
+      and found.reading is some(bits)
       and is_split(bits, 0, current.evidence.codes)
       and current.evidence.sites == @bill.sites
       and current.evidence.answers.is_empty()
@@ -218,7 +221,7 @@ fn Session.scan(edit self) {
   // A chain is only taken to be broken if this scan showed a break, and starts with no probes.
   claim if @finding is :broken(broken) {
     broken.probes.is_empty()
-      and any chain.scan failed chain.Problem(problem) { shows_break(problem, @bill, @max_bits) }
+      and any chain.measure failed chain.Problem(problem) { shows_break(problem, @bill, @max_bits) }
   }
 
   // The board may have been repaired or swapped, even if it reads the same.
@@ -249,46 +252,9 @@ fn Session.scan(edit self) {
   if @next_point(@bill.points) is not none { Console.print(bisect_advice) }
 }
 
-fn Session.measure_chain(edit self) -> Size {
-  // Only a miss is retried, and only twice. A miss only ends it when there's no retry left.
-  claim before chain.measure(_, _) {
-    chain.measure never returned _
-      and every chain.measure failed problem { problem is adapter.Problem(:no_reply | :garbled) }
-  }
-
-  claim chain.measure.calls.size <= 3
-  claim if fails adapter.Problem(:no_reply | :garbled) { chain.measure.calls.size == 3 }
-
-  max_bits = @max_bits
-  @adapter.while_open((edit opened) => with_retries(() => chain.measure(edit opened, max_bits)))
-}
-
 // Scans whatever is between the input and the return lead.
 fn Session.read_chain(edit self) -> List<Bool> {
-  // Only a miss is retried, and only twice. A miss only ends it when there's no retry left.
-  claim before chain.scan(_, _) {
-    chain.scan never returned _
-      and every chain.scan failed problem { problem is adapter.Problem(:no_reply | :garbled) }
-  }
-
-  claim chain.scan.calls.size <= 3
-  claim if fails adapter.Problem(:no_reply | :garbled) { chain.scan.calls.size == 3 }
-
-  max_bits = @max_bits
-  @adapter.while_open((edit opened) => with_retries(() => chain.scan(edit opened, max_bits)))
-}
-
-// `work` has to be a whole measure or scan. A request whose reply was missed may have moved the
-// chain, and each reading relies on what the pass before it left there.
-fn with_retries<R: Owned, E>(work: fn() -> R fails E | adapter.Problem) -> R {
-  for _ in 0..max_retries {
-    return work() catch adapter.Problem(:no_reply | :garbled) {
-      Console.print("No good reply from the adapter; trying again.")
-      continue
-    }
-  }
-
-  work()
+  retries.measure(edit @adapter, @max_bits).agreed_reading()
 }
 
 fn Session.ask(edit self) {
@@ -339,7 +305,7 @@ fn Session.offer(edit self, point: TestPoint) -> Reply {
   claim before keyboard.ask(words) { words == "Is the return lead on {point.name}?" }
 
   // Only a yes goes on, and it's remembered even if the scan fails.
-  claim before chain.scan(_, _) { last keyboard.ask returned :yes }
+  claim before chain.measure(_, _) { last keyboard.ask returned :yes }
   claim @is_lead_on_point == (old @is_lead_on_point or keyboard.ask returned :yes)
 
   // Nothing is recorded or lost without a yes and a good scan, and the exit code never changes.
@@ -360,7 +326,8 @@ fn Session.offer(edit self, point: TestPoint) -> Reply {
 fn Session.count_devices(edit self, probed: TestPoint) {
   // What's recorded is how many of the reading's last devices this scan read.
   claim if succeeds {
-    last chain.scan returned bits
+    last chain.measure returned found
+      and found.reading is some(bits)
       and @finding is :reading(current)
       and current.evidence.probes.get(probed) is some(count)
       and count <= current.evidence.codes.size
@@ -394,9 +361,12 @@ fn Session.test_liveness(edit self, point: TestPoint) {
 }
 
 fn Session.is_live_at_lead(edit self) -> Bool {
-  claim if succeeds and result { last chain.scan returned _ }
+  claim if succeeds and result {
+    last chain.measure returned found and found.reading is not none
+  }
+
   claim if succeeds and not result {
-    any chain.scan failed chain.Problem(problem) { shows_break(problem, @bill, @max_bits) }
+    any chain.measure failed chain.Problem(problem) { shows_break(problem, @bill, @max_bits) }
   }
 
   // A sound chain within the limit is never taken for a dead one.

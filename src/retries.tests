@@ -1,4 +1,4 @@
-// These tests try the retries against a fake adapter. Those of whole commands are in main.tests.
+// These tests try the retries against a fake adapter. Those of whole commands are in scenes/.
 import clock { FakeRandom }
 import ./adapter { Serial }
 import ./bench { Bench, Fate, Turn, adapter_on_bench, after, gone_quiet }
@@ -6,16 +6,14 @@ import ./fake_chain { View }
 
 with Serial = Bench {}
 
-fn session_up_to(max_bits: MaxBits) -> Session {
-  Session.new(Bill { sites: [] }, adapter_on_bench(), max_bits)
+fn measure_up_to(max_bits: MaxBits) -> Measurement {
+  var on_line = adapter_on_bench()
+  measure(edit on_line, max_bits)
 }
 
-fn read_up_to(max_bits: MaxBits) -> List<Bool> {
-  var session = session_up_to(max_bits)
-  session.read_chain()
-}
+fn read_up_to(max_bits: MaxBits) -> List<Bool> { measure_up_to(max_bits).agreed_reading() }
 
-table Miss | fate: Fate         | problem: adapter.Problem {
+table Miss | fate: Fate         | problem: Problem {
   dropped  | :dropped           | :no_reply
   lost     | :reply_lost        | :no_reply
   late     | :reply_late        | :no_reply
@@ -39,13 +37,13 @@ test "two misses of any kind, anywhere, change nothing, and a third is an error"
   tries: Tries,
 ) with Random = FakeRandom.new() {
   Serial.turns = List.filled(2, Turn { view: :bits(captured), fates: fates_of(tries) })
-  var session = session_up_to(captured.size + spare_bits)
+  max_bits = captured.size + spare_bits
   if tries is [_, _, third] {
-    expect session.read_chain() fails adapter.Problem(third.miss.problem)
-    expect session.measure_chain() fails adapter.Problem(third.miss.problem)
+    expect read_up_to(max_bits) fails Problem(third.miss.problem)
+    expect measure_up_to(max_bits) fails Problem(third.miss.problem)
   } else {
-    expect session.read_chain() == captured
-    expect session.measure_chain() == captured.size
+    expect read_up_to(max_bits) == captured
+    expect measure_up_to(max_bits).length == captured.size
   }
 
   expect Console.print.calls.size == 2 * min(tries.size, 2)
@@ -58,7 +56,7 @@ test "a late reply never changes a reading, even if a tag repeats" (
   tries: Tries,
 ) {
   Serial.turns = [Turn { view: :bits(captured), fates: fates_of(tries) }]
-  bits = read_up_to(captured.size + spare_bits) catch adapter.Problem(_) {
+  bits = read_up_to(captured.size + spare_bits) catch Problem(_) {
     expect tries.size == 3 or tries.any(one => one.miss is :late)
     expect Console.print.calls.size == 2
     return
@@ -86,14 +84,14 @@ test "a miss at any request doesn't hide a bit that isn't loaded" {
 test "a quiet adapter gets three requests, and the usual time for each" {
   Serial.turns = [Turn { fates: gone_quiet }]
   started = Clock.monotonic()
-  expect read_up_to(100) fails adapter.Problem.no_reply
+  expect read_up_to(100) fails Problem.no_reply
   expect 6s <= Clock.monotonic() - started < 6.2s
   expect Serial.write_line.calls.size == 3
 }
 
 test "a line that can't be opened isn't retried" {
   Serial.open.answer_next(:failed(:missing))
-  expect read_up_to(100) fails adapter.Problem.cannot_open(:missing)
+  expect read_up_to(100) fails Problem.cannot_open(:missing)
   expect Console.print never called
 }
 
@@ -104,7 +102,7 @@ test "a line that's disconnected isn't retried" {
     Serial.read_line.answer_next(:closed)
   }
 
-  expect read_up_to(100) fails adapter.Problem.disconnected
+  expect read_up_to(100) fails Problem.disconnected
   expect Console.print never called
 }
 
