@@ -4,6 +4,7 @@ import system
 import ./adapter { Adapter, Baud, Serial }
 import ./bill
 import ./chain { MaxBits }
+import ./rig { Rig }
 import ./serial_device { SerialDevice }
 import ./session { Session }
 
@@ -36,8 +37,8 @@ fn run_console() -> u8 {
   text = io.read_text(options.bill.path()) catch e { return report(2, e.unquoted()) }
   listed = bill.parse(text) catch problem { return report(2, "can't use the bill: {problem}") }
 
-  var console =
-    Session.new(listed, Adapter.new(options.device.path(), options.baud), options.max_bits)
+  rig = Rig.new(Adapter.new(options.device.path(), options.baud), options.max_bits)
+  var console = Session.new(listed, rig)
   console.run() catch e { return report(2, "can't read the input: {e}") }
   if console.has_failed { 1 } else { 0 }
 }

@@ -7,13 +7,15 @@ import ./adapter { Adapter }
 import ./arrangement { Question, are_probes_in_order }
 import ./bill { Bill, TestPoint }
 import ./broken_chain { BrokenChain, shows_break }
-import ./chain { MaxBits, is_sound_chain }
+import ./chain { is_sound_chain }
 import ./diagnosis { Diagnosis, differ_only_on }
 import ./guide
 import ./keyboard { Keyboard, Reply }
-import ./reading { Code, is_split }
+import ./reading { is_split }
+import ./refusal { Refusal, no_answer, no_reading, output_stuck }
 import ./remaining { Remaining }
 import ./retries
+import ./rig { Rig, devices_in }
 import ./wording
 
 const help = """
@@ -46,33 +48,15 @@ fn Finding.has_answers(self) -> Bool {
   }
 }
 
-// - `is_lead_on_point`: whether the technician last said that the return lead is on a test point.
-// - `has_failed`: whether the last attempt to measure or scan the whole chain went wrong.
+// `has_failed` is whether the last attempt to measure or scan the whole chain went wrong.
 pub type Session {
   bill: Bill,
-  adapter: Adapter,
-  max_bits: MaxBits,
+  rig: Rig,
   finding: Finding = :nothing,
-  is_lead_on_point: Bool = false,
   pub readonly has_failed: Bool = false,
 }
 
-// Why a command couldn't be carried out, and what to try next.
-type Refusal { reason: Text, advice: Text? = none }
-
-spec fn Refusal.advises_scan(self) -> Bool { @reason == "there's no reading; type scan first" }
-
-const no_reading = Refusal { reason: "there's no reading; type scan first" }
-
-const output_stuck = Refusal {
-  reason: "the output is stuck, so there's no reading; type bisect to probe for the break",
-}
-
-const no_answer = Refusal { reason: "there's no answer to withdraw" }
-
-pub fn Session.new(take bill: Bill, take adapter: Adapter, max_bits: MaxBits) -> Session {
-  Session { bill, adapter, max_bits }
-}
+pub fn Session.new(take bill: Bill, take rig: Rig) -> Session { Session { bill, rig } }
 
 // Runs commands until the technician quits or the input ends.
 pub fn Session.run(edit self) {
@@ -82,7 +66,7 @@ pub fn Session.run(edit self) {
   claim never uses Adapter.pass except [retries.measure]
   claim never uses Diagnosis.new except [Session.scan]
   claim never uses BrokenChain.new except [Session.scan]
-  claim never uses keyboard.ask except [Session.put, Session.offer, Session.confirm_output]
+  claim never uses keyboard.ask except [Session.put, Rig.confirm_point, Rig.confirm_output]
   claim never uses Diagnosis.answer except [Session.put]
   claim never uses Diagnosis.record_probe except [Session.offer]
   claim never uses BrokenChain.record_probe except [Session.offer]
@@ -114,15 +98,17 @@ pub fn Session.run(edit self) {
 
 fn Session.run_command(edit self, words: [Str]) {
   // No command takes the lead to be back on the output without asking.
-  claim if old @is_lead_on_point and not @is_lead_on_point { Session.confirm_output returned true }
+  claim if old @rig.is_lead_on_point and not @rig.is_lead_on_point {
+    Rig.confirm_output returned true
+  }
 
   // No command advises a scan while there's a finding that the scan would throw away.
   claim if fails Refusal(refusal) and refusal.advises_scan() { @finding is :nothing }
 
   match words {
     [] => {}
-    ["measure"] => if @confirm_output() { @measure() }
-    ["scan"] => if @confirm_output() { @scan() }
+    ["measure"] => if @rig.confirm_output() { @measure() }
+    ["scan"] => if @rig.confirm_output() { @scan() }
     ["ask"] => @ask()
     ["check", name] => @check(@question_about_site(name))
     ["check", "device", number] => @check(@question_about_device(number))
@@ -140,23 +126,8 @@ fn Session.run_command(edit self, words: [Str]) {
   }
 }
 
-// Returns whether the return lead is on the output, and asks if it has been moved.
-fn Session.confirm_output(edit self) -> Bool {
-  claim if succeeds { result == not @is_lead_on_point }
-  claim identical(self, Session { ..old self, is_lead_on_point: @is_lead_on_point })
-  claim if old @is_lead_on_point and not @is_lead_on_point {
-    last keyboard.ask(words) returned :yes and words == "Is the return lead on the output?"
-  }
-
-  if @is_lead_on_point and keyboard.ask("Is the return lead on the output?") is :yes {
-    @is_lead_on_point = false
-  }
-
-  not @is_lead_on_point
-}
-
 fn Session.measure(edit self) {
-  proved require not @is_lead_on_point
+  proved require not @rig.is_lead_on_point
   claim before print_length(bits) { last chain.measure returned found and found.length == bits }
   claim @has_failed == fails
 
@@ -180,7 +151,7 @@ fn Session.measure(edit self) {
   claim if succeeds and old @finding is not :reading(_) { @finding is :nothing }
 
   @has_failed = true
-  measured = retries.measure(edit @adapter, @max_bits).length
+  measured = @rig.measure().length
   print_length(measured)
   @has_failed = false
 
@@ -199,7 +170,7 @@ fn Session.measure(edit self) {
 }
 
 fn Session.scan(edit self) {
-  proved require not @is_lead_on_point
+  proved require not @rig.is_lead_on_point
   claim before print_length(length) {
     last chain.measure returned found and found.reading?.size == length
   }
@@ -220,8 +191,9 @@ fn Session.scan(edit self) {
 
   // A chain is only taken to be broken if this scan showed a break, and starts with no probes.
   claim if @finding is :broken(broken) {
-    broken.probes.is_empty()
-      and any chain.measure failed chain.Problem(problem) { shows_break(problem, @bill, @max_bits) }
+    broken.probes.is_empty() and any chain.measure failed chain.Problem(problem) {
+      shows_break(problem, @bill, @rig.max_bits)
+    }
   }
 
   // The board may have been repaired or swapped, even if it reads the same.
@@ -230,8 +202,8 @@ fn Session.scan(edit self) {
   }
 
   @has_failed = true
-  bits = @read_chain() catch chain.Problem(problem) {
-    if @bill.points.is_empty() or not shows_break(problem, @bill, @max_bits) { fail problem }
+  bits = @rig.measure().agreed_reading() catch chain.Problem(problem) {
+    if @bill.points.is_empty() or not shows_break(problem, @bill, @rig.max_bits) { fail problem }
     @finding = :broken(BrokenChain.new())
     fail Refusal { reason: problem.text(), advice: bisect_advice }
   }
@@ -250,11 +222,6 @@ fn Session.scan(edit self) {
   }
 
   if @next_point(@bill.points) is not none { Console.print(bisect_advice) }
-}
-
-// Scans whatever is between the input and the return lead.
-fn Session.read_chain(edit self) -> List<Bool> {
-  retries.measure(edit @adapter, @max_bits).agreed_reading()
 }
 
 fn Session.ask(edit self) {
@@ -302,11 +269,9 @@ fn Session.next_point(self, points: [TestPoint]) -> TestPoint? {
 
 // Asks whether the return lead is on this point, and if so, records what it sees.
 fn Session.offer(edit self, point: TestPoint) -> Reply {
-  claim before keyboard.ask(words) { words == "Is the return lead on {point.name}?" }
-
   // Only a yes goes on, and it's remembered even if the scan fails.
   claim before chain.measure(_, _) { last keyboard.ask returned :yes }
-  claim @is_lead_on_point == (old @is_lead_on_point or keyboard.ask returned :yes)
+  claim @rig.is_lead_on_point == (old @rig.is_lead_on_point or keyboard.ask returned :yes)
 
   // Nothing is recorded or lost without a yes and a good scan, and the exit code never changes.
   claim if fails or result is not :yes { identical(@finding, old @finding) }
@@ -315,9 +280,8 @@ fn Session.offer(edit self, point: TestPoint) -> Reply {
   claim if fails Refusal(refusal) and refusal.advises_scan() { @finding is :nothing }
 
   if @finding is :nothing { fail no_reading }
-  reply = keyboard.ask("Is the return lead on {point.name}?")
+  reply = @rig.confirm_point(point)
   if reply is not :yes { return reply }
-  @is_lead_on_point = true
 
   if @finding is :broken(_) { @test_liveness(point) } else { @count_devices(point) }
   reply
@@ -335,7 +299,7 @@ fn Session.count_devices(edit self, probed: TestPoint) {
   }
 
   // These are compared as devices, since the last bits of an identity can look like bypasses.
-  seen = devices_in(@read_chain())
+  seen = devices_in(@rig.measure().agreed_reading())
   edit current = @current()
   if current.evidence.codes.last_items(seen.size) != seen {
     fail Refusal {
@@ -366,16 +330,16 @@ fn Session.is_live_at_lead(edit self) -> Bool {
   }
 
   claim if succeeds and not result {
-    any chain.measure failed chain.Problem(problem) { shows_break(problem, @bill, @max_bits) }
+    any chain.measure failed chain.Problem(problem) { shows_break(problem, @bill, @rig.max_bits) }
   }
 
   // A sound chain within the limit is never taken for a dead one.
   claim every captured: List<Bool> {
-    if succeeds and is_sound_chain(captured) and captured.size <= @max_bits { result }
+    if succeeds and is_sound_chain(captured) and captured.size <= @rig.max_bits { result }
   }
 
-  bits = @read_chain() catch chain.Problem(problem) {
-    if shows_break(problem, @bill, @max_bits) { return false }
+  bits = @rig.measure().agreed_reading() catch chain.Problem(problem) {
+    if shows_break(problem, @bill, @rig.max_bits) { return false }
     fail problem
   }
 
@@ -578,15 +542,6 @@ fn Session.question_about_site(self, name: Str) -> Question {
 fn Session.point_named(self, name: Str) -> TestPoint {
   @bill.points.first_where(listed => listed.name.equals_no_case_ascii(name))
     else fail Refusal { reason: "the bill has no test point named {name}" }
-}
-
-fn devices_in(bits: [Bool]) -> List<Code> {
-  reading.split(bits) else {
-    Console.print("The reading is {adapter.digits(bits)}")
-    fail Refusal {
-      reason: "no split fits, since a one bit starts an identity with fewer than 32 bits remaining",
-    }
-  }
 }
 
 fn print_error(reason: Str) {
