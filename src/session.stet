@@ -8,6 +8,7 @@ import ./arrangement { Question, are_probes_in_order }
 import ./bill { Bill, TestPoint }
 import ./broken_chain { BrokenChain, shows_break }
 import ./chain { is_sound_chain }
+import ./command { Inquiry, arrangement_numbered, device_numbered }
 import ./diagnosis { Diagnosis, differ_only_on }
 import ./guide
 import ./keyboard { Keyboard, Reply }
@@ -17,23 +18,6 @@ import ./remaining { Remaining }
 import ./retries
 import ./rig { Rig, devices_in }
 import ./wording
-
-const help = """
-  measure          measure the chain's length
-  scan             measure and read the chain, and list the arrangements that fit
-  ask              answer questions until none is left that would narrow it down
-  check SITE       answer the question about one site, even if it isn't in doubt
-  check device N   do the same for a device of the reading
-  probe POINT      scan with the return lead on a test point
-  bisect           probe one point after another, while that would narrow it down
-  answers          list your answers and probes
-  undo             withdraw your last answer or probe
-  list [N]         list the remaining arrangements, from number N on
-  show [N]         lay out arrangement N site by site, or one from a menu
-  result           name what's missing, silent or extra, or where the chain is broken
-  help             show this
-  quit             leave
-  """
 
 const bisect_advice = "Type bisect to probe for it."
 
@@ -79,8 +63,8 @@ pub fn Session.run(edit self) {
     "The bill lists {@bill.sites.size.with_noun("site", "sites")}. Type scan to begin, or help."
   )
   var keys = Keyboard.new()
-  while keys.read_command() is some(command) {
-    words = command.words().list()
+  while keys.read_command() is some(line) {
+    words = line.words().list()
     if words is ["quit"] { return }
     @run_command(words) catch problem {
       match problem {
@@ -105,24 +89,30 @@ fn Session.run_command(edit self, words: [Str]) {
   // No command advises a scan while there's a finding that the scan would throw away.
   claim if fails Refusal(refusal) and refusal.advises_scan() { @finding is :nothing }
 
-  match words {
-    [] => {}
-    ["measure"] => if @rig.confirm_output() { @measure() }
-    ["scan"] => if @rig.confirm_output() { @scan() }
-    ["ask"] => @ask()
-    ["check", name] => @check(@question_about_site(name))
-    ["check", "device", number] => @check(@question_about_device(number))
-    ["probe", name] => @probe(@point_named(name))
-    ["bisect"] => @bisect()
-    ["answers"] => @print_answers()
-    ["undo"] => @undo()
-    ["list"] => Console.print(wording.listing(@remaining(), Nat.zero()))
-    ["list", number] => Console.print(wording.listing(@remaining(), @arrangement_numbered(number)))
-    ["show"] => @show_from_menu()
-    ["show", number] => @show(@arrangement_numbered(number))
-    ["result"] => @print_result()
-    ["help"] => Console.print(help)
-    else => fail Refusal { reason: "that isn't a command; type help to list them" }
+  if words.is_empty() { return }
+  match command.parse(words, @bill) {
+    :measure => if @rig.confirm_output() { @measure() }
+    :scan => if @rig.confirm_output() { @scan() }
+    :help => Console.print(command.help)
+    :inquiry(inquiry) => @inquire(inquiry)
+  }
+}
+
+fn Session.inquire(edit self, inquiry: Inquiry) {
+  match inquiry {
+    :ask => @ask()
+    :check_site(site) => @check(:has_device(site))
+    :check_device(number) => @check(:is_listed(device_numbered(@current().evidence, number)))
+    :probe(point) => @probe(point)
+    :bisect => @bisect()
+    :answers => @print_answers()
+    :undo => @undo()
+    :list(none) => Console.print(wording.listing(@remaining(), Nat.zero()))
+    :list(some(number)) =>
+      Console.print(wording.listing(@remaining(), arrangement_numbered(@remaining(), number)))
+    :show(none) => @show_from_menu()
+    :show(some(number)) => @show(arrangement_numbered(@remaining(), number))
+    :result => @print_result()
   }
 }
 
@@ -499,49 +489,6 @@ fn Session.remaining(self) -> read Remaining {
   @current().remaining else fail Refusal {
     reason: "no arrangement fits the reading and your answers; see answers, and then undo or check one",
   }
-}
-
-// Turns a number as it's printed, counting from 1, into a position.
-fn parse_position(number: Str) -> Nat? {
-  (try Nat.parse_decimal(number, max_digits: number.size)).checked_sub(Nat.from_u64(1))
-}
-
-fn Session.arrangement_numbered(self, number: Str) -> Nat {
-  // Each number from 1 to the count stands for the arrangement at that place in the list.
-  claim every typed: Nat {
-    if number == decimal(typed.value())
-        and @finding is :reading(current)
-        and current.remaining is some(listed) {
-      succeeds == (1 <= typed.value() <= listed.count().value())
-        and if succeeds { result.value() == typed.value() - 1 }
-    }
-  }
-
-  remaining = @remaining()
-  if parse_position(number) is some(position) and position.compare(remaining.count()) < 0 {
-    return position
-  }
-
-  fail Refusal { reason: "no arrangement is numbered {number}" }
-}
-
-fn Session.question_about_device(self, number: Str) -> Question {
-  device_count = @current().evidence.codes.size
-  if parse_position(number)?.to_u64() is some(device) and device < u64(device_count) {
-    return :is_listed(Int(device))
-  }
-
-  fail Refusal { reason: "no device is numbered {number}" }
-}
-
-fn Session.question_about_site(self, name: Str) -> Question {
-  site = @bill.sites.find_where(listed => listed.name.equals_no_case_ascii(name))
-  :has_device(site else fail Refusal { reason: "the bill has no site named {name}" })
-}
-
-fn Session.point_named(self, name: Str) -> TestPoint {
-  @bill.points.first_where(listed => listed.name.equals_no_case_ascii(name))
-    else fail Refusal { reason: "the bill has no test point named {name}" }
 }
 
 fn print_error(reason: Str) {
