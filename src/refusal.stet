@@ -1,6 +1,7 @@
 // Why a command couldn't be carried out, and what to try next.
 pub data Refusal { reason: Text, advice: Text? = none }
 
+// A scan would throw a reading or a broken chain away, so this advice is only for having neither.
 pub spec fn Refusal.advises_scan(self) -> Bool { @reason == "there's no reading; type scan first" }
 
 pub const no_reading = Refusal { reason: "there's no reading; type scan first" }

@@ -1,25 +1,21 @@
-// The console's commands.
-import big { Nat }
+// The console's loop, and the two commands that decide what it has found: `scan` and `measure`. The
+// others are in reading_commands.stet and break_commands.stet.
 import io
 import printf
-import terminal { NoTerminal }
 import ./adapter { Adapter }
-import ./arrangement { Question, are_probes_in_order }
-import ./bill { Bill, TestPoint }
+import ./bill { Bill }
+import ./break_commands
 import ./broken_chain { BrokenChain, shows_break }
-import ./chain { is_sound_chain }
-import ./command { Inquiry, arrangement_numbered, device_numbered }
-import ./diagnosis { Diagnosis, differ_only_on }
-import ./guide
-import ./keyboard { Keyboard, Reply }
+import ./chain
+import ./command { Inquiry }
+import ./diagnosis { Diagnosis }
+import ./keyboard { Keyboard }
 import ./reading { is_split }
-import ./refusal { Refusal, no_answer, no_reading, output_stuck }
-import ./remaining { Remaining }
+import ./reading_commands
+import ./refusal { Refusal, no_reading }
 import ./retries
 import ./rig { Rig, devices_in }
 import ./wording
-
-const bisect_advice = "Type bisect to probe for it."
 
 // What the last scan found, with the answers about it.
 type Finding = nothing | reading(Diagnosis) | broken(BrokenChain)
@@ -46,18 +42,23 @@ pub fn Session.new(take bill: Bill, take rig: Rig) -> Session { Session { bill, 
 pub fn Session.run(edit self) {
   // No command has its own way to reach the chain, to make a diagnosis, to ask, record or withdraw
   // an answer, or to print a result.
-  claim never uses Adapter.pass except [Session.measure, Session.scan, Session.offer]
+  claim never uses Adapter.pass except [
+    Session.measure,
+    Session.scan,
+    reading_commands.count_devices,
+    break_commands.test_liveness,
+  ]
   claim never uses Adapter.pass except [retries.measure]
   claim never uses Diagnosis.new except [Session.scan]
   claim never uses BrokenChain.new except [Session.scan]
-  claim never uses keyboard.ask except [Session.put, Rig.confirm_point, Rig.confirm_output]
-  claim never uses Diagnosis.answer except [Session.put]
-  claim never uses Diagnosis.record_probe except [Session.offer]
-  claim never uses BrokenChain.record_probe except [Session.offer]
-  claim never uses Diagnosis.withdraw except [Session.undo]
-  claim never uses BrokenChain.withdraw except [Session.undo, BrokenChain.record_probe]
-  claim never uses wording.conclusion except [Session.print_result]
-  claim never uses wording.break_location except [Session.print_result]
+  claim never uses keyboard.ask except [reading_commands.put, Rig.confirm_point, Rig.confirm_output]
+  claim never uses Diagnosis.answer except [reading_commands.put]
+  claim never uses Diagnosis.record_probe except [reading_commands.count_devices]
+  claim never uses BrokenChain.record_probe except [break_commands.test_liveness]
+  claim never uses Diagnosis.withdraw except [reading_commands.undo]
+  claim never uses BrokenChain.withdraw except [break_commands.undo, BrokenChain.record_probe]
+  claim never uses wording.conclusion except [reading_commands.print_result]
+  claim never uses wording.break_location except [break_commands.print_result]
 
   Console.print(
     "The bill lists {@bill.sites.size.with_noun("site", "sites")}. Type scan to begin, or help."
@@ -99,20 +100,25 @@ fn Session.run_command(edit self, words: [Str]) {
 }
 
 fn Session.inquire(edit self, inquiry: Inquiry) {
-  match inquiry {
-    :ask => @ask()
-    :check_site(site) => @check(:has_device(site))
-    :check_device(number) => @check(:is_listed(device_numbered(@current().evidence, number)))
-    :probe(point) => @probe(point)
-    :bisect => @bisect()
-    :answers => @print_answers()
-    :undo => @undo()
-    :list(none) => Console.print(wording.listing(@remaining(), Nat.zero()))
-    :list(some(number)) =>
-      Console.print(wording.listing(@remaining(), arrangement_numbered(@remaining(), number)))
-    :show(none) => @show_from_menu()
-    :show(some(number)) => @show(arrangement_numbered(@remaining(), number))
-    :result => @print_result()
+  spec is_probing = inquiry is :probe(_) | :bisect
+
+  // A probe only scans after a yes, which is remembered even if the scan fails.
+  claim before chain.measure(_, _) { last keyboard.ask returned :yes }
+  claim @rig.is_lead_on_point
+    == (old @rig.is_lead_on_point or (is_probing and keyboard.ask returned :yes))
+
+  // Without a yes, a probe records nothing and loses nothing. The exit code never changes.
+  claim if is_probing and keyboard.ask never returned :yes { identical(@finding, old @finding) }
+  claim @has_failed == old @has_failed
+
+  // There's no result without a finding, and no advice to scan with one.
+  claim if old @finding is :nothing { fails and Console.print never called }
+  claim if fails Refusal(refusal) and refusal.advises_scan() { @finding is :nothing }
+
+  match edit @finding {
+    :nothing => fail no_reading
+    :reading(current) => reading_commands.run(edit current, edit @rig, @bill, inquiry)
+    :broken(broken) => break_commands.run(edit broken, edit @rig, @bill, inquiry)
   }
 }
 
@@ -195,300 +201,18 @@ fn Session.scan(edit self) {
   bits = @rig.measure().agreed_reading() catch chain.Problem(problem) {
     if @bill.points.is_empty() or not shows_break(problem, @bill, @rig.max_bits) { fail problem }
     @finding = :broken(BrokenChain.new())
-    fail Refusal { reason: problem.text(), advice: bisect_advice }
+    fail Refusal { reason: problem.text(), advice: wording.bisect_advice }
   }
 
   print_length(bits.size)
   codes = devices_in(bits)
   Console.print("One split fits the reading, with {codes.size.with_noun("device", "devices")}:")
   for device, code in codes { Console.print("  device {device + 1}: {code}") }
+
+  current = Diagnosis.new(@bill.sites, codes)
+  reading_commands.print_overview(current, @bill)
+  @finding = :reading(current)
   @has_failed = false
-
-  @finding = :reading(Diagnosis.new(@bill.sites, codes))
-  Console.print(wording.listing(@remaining(), Nat.zero()))
-  @print_result()
-  if guide.next_question(@remaining(), Set()) is not none {
-    Console.print("Type ask to narrow it down.")
-  }
-
-  if @next_point(@bill.points) is not none { Console.print(bisect_advice) }
-}
-
-fn Session.ask(edit self) {
-  var skipped = Set<Question>()
-  while guide.next_question(@remaining(), skipped) is some(question) {
-    match @put(question) {
-      :yes | :no => @print_count()
-      :skip => skipped.add(question)
-      :stop => break
-    }
-  }
-
-  @print_result()
-}
-
-fn Session.check(edit self, question: Question) {
-  if @put(question) is :yes | :no { @print_progress() }
-}
-
-fn Session.probe(edit self, point: TestPoint) {
-  claim @has_failed == old @has_failed
-
-  if @offer(point) is :yes { @print_progress() }
-}
-
-fn Session.bisect(edit self) {
-  claim @has_failed == old @has_failed
-
-  var unskipped = copy @bill.points
-  while @next_point(unskipped) is some(point) {
-    match @offer(point) {
-      :yes => @print_count()
-      :no | :skip => unskipped.retain(other => other != point)
-      :stop => break
-    }
-  }
-
-  @print_result()
-}
-
-fn Session.next_point(self, points: [TestPoint]) -> TestPoint? {
-  if @finding is :broken(broken) { return broken.next_point(points) }
-  guide.next_point(@remaining(), points)
-}
-
-// Asks whether the return lead is on this point, and if so, records what it sees.
-fn Session.offer(edit self, point: TestPoint) -> Reply {
-  // Only a yes goes on, and it's remembered even if the scan fails.
-  claim before chain.measure(_, _) { last keyboard.ask returned :yes }
-  claim @rig.is_lead_on_point == (old @rig.is_lead_on_point or keyboard.ask returned :yes)
-
-  // Nothing is recorded or lost without a yes and a good scan, and the exit code never changes.
-  claim if fails or result is not :yes { identical(@finding, old @finding) }
-  claim @has_failed == old @has_failed
-
-  claim if fails Refusal(refusal) and refusal.advises_scan() { @finding is :nothing }
-
-  if @finding is :nothing { fail no_reading }
-  reply = @rig.confirm_point(point)
-  if reply is not :yes { return reply }
-
-  if @finding is :broken(_) { @test_liveness(point) } else { @count_devices(point) }
-  reply
-}
-
-fn Session.count_devices(edit self, probed: TestPoint) {
-  // What's recorded is how many of the reading's last devices this scan read.
-  claim if succeeds {
-    last chain.measure returned found
-      and found.reading is some(bits)
-      and @finding is :reading(current)
-      and current.evidence.probes.get(probed) is some(count)
-      and count <= current.evidence.codes.size
-      and is_split(bits, 0, current.evidence.codes[current.evidence.codes.size - count..])
-  }
-
-  // These are compared as devices, since the last bits of an identity can look like bypasses.
-  seen = devices_in(@rig.measure().agreed_reading())
-  edit current = @current()
-  if current.evidence.codes.last_items(seen.size) != seen {
-    fail Refusal {
-      reason: "the devices that {probed.name} sees aren't the reading's last ones; check the lead, or scan again",
-    }
-  }
-
-  Console.print(wording.sighting(probed, seen.size))
-  current.record_probe(probed, seen.size)
-}
-
-fn Session.test_liveness(edit self, point: TestPoint) {
-  claim if succeeds {
-    last Session.is_live_at_lead returned found
-      and @finding is :broken(recorded)
-      and recorded.probes.get(point) == found
-  }
-
-  is_live = @is_live_at_lead()
-  Console.print(wording.liveness(point, is_live))
-  :broken(broken) = edit @finding else panic("the chain is broken")
-  broken.record_probe(point, is_live)
-}
-
-fn Session.is_live_at_lead(edit self) -> Bool {
-  claim if succeeds and result {
-    last chain.measure returned found and found.reading is not none
-  }
-
-  claim if succeeds and not result {
-    any chain.measure failed chain.Problem(problem) { shows_break(problem, @bill, @rig.max_bits) }
-  }
-
-  // A sound chain within the limit is never taken for a dead one.
-  claim every captured: List<Bool> {
-    if succeeds and is_sound_chain(captured) and captured.size <= @rig.max_bits { result }
-  }
-
-  bits = @rig.measure().agreed_reading() catch chain.Problem(problem) {
-    if shows_break(problem, @bill, @rig.max_bits) { return false }
-    fail problem
-  }
-
-  _ = devices_in(bits)  // Bits that have no split fail a probe, as they do a scan.
-  true
-}
-
-fn Session.undo(edit self) {
-  if edit @finding is :broken(broken) {
-    last = broken.probes.entry_list().last() else fail no_answer
-    Console.print("Withdrawn: {wording.liveness(last.key, last.value)}")
-    broken.withdraw(last.key)
-    if broken.probes.is_empty() { return }  // There's no result without one.
-  } else {
-    edit current = @current()
-    last = current.topics.last() else fail no_answer
-    Console.print("Withdrawn: {wording.recalled(current.evidence, last)}")
-    current.withdraw(last)
-  }
-
-  @print_progress()
-}
-
-fn Session.print_count(self) {
-  if @finding is :reading(_) { Console.print("{wording.count(@remaining())}.") }
-}
-
-fn Session.print_progress(self) {
-  @print_count()
-  @print_result()
-}
-
-fn Session.print_result(self) {
-  // What's printed is the conclusion from this reading and the answers as they now stand.
-  claim if succeeds and @finding is :reading(current) {
-    current.remaining is some(remaining)
-      and io.printed() == wording.conclusion(remaining).bytes + ['\n']
-  }
-
-  // For a broken chain, it's the stretch that the probes leave. A warning follows just if none of
-  // them is live, since a lead that touches nothing would give the same.
-  spec warning = "  No point has been live, so check the return lead first.\n"
-  claim if succeeds and @finding is :broken(broken) {
-    broken.stretch() is some(stretch)
-      and if (any _, is_live in broken.probes { is_live }) {
-        io.printed() == wording.break_location(@bill, stretch).bytes + ['\n']
-      } else {
-        io.printed() == wording.break_location(@bill, stretch).bytes + ['\n'] + warning.bytes
-      }
-  }
-
-  claim succeeds == match @finding {
-    :nothing => false
-    :reading(current) => current.remaining is not none
-    :broken(broken) => not broken.probes.is_empty() and broken.stretch() is not none
-  }
-
-  claim if fails { Console.print never called }
-
-  // Nothing is named while a point sees fewer devices than one below it.
-  claim if @finding is :reading(current) and not are_probes_in_order(current.evidence) { fails }
-
-  if @finding is :broken(broken) and not broken.probes.is_empty() {
-    stretch = broken.stretch() else fail Refusal {
-      reason: "no break fits your answers, since a live point is above a dead one; see answers, and then undo or probe one",
-    }
-
-    Console.print(wording.break_location(@bill, stretch))
-    if not broken.probes.any((_, is_live) => is_live) {
-      Console.print("  No point has been live, so check the return lead first.")
-    }
-  } else {
-    Console.print(wording.conclusion(@remaining()))
-  }
-}
-
-fn Session.print_answers(self) {
-  match @finding {
-    :nothing => fail no_reading
-    :reading(current) => for topic in current.topics {
-      Console.print(wording.recalled(current.evidence, topic))
-    }
-    :broken(broken) => for point, is_live in broken.probes {
-      Console.print(wording.liveness(point, is_live))
-    }
-  }
-
-  if not @finding.has_answers() { Console.print("You've given no answers about this reading.") }
-}
-
-// Puts a question to the technician, and records the answer if there is one.
-fn Session.put(edit self, question: Question) -> Reply {
-  claim keyboard.ask.calls.size <= 1
-
-  // What's recorded is what the reply means, for the question as it was worded.
-  claim if succeeds and result is :yes | :no {
-    last keyboard.ask(words) returned reply
-      and @finding is :reading(current)
-      and current.evidence.answers.get(question) is some(recorded)
-      and wording.means(current.evidence, words, reply is :yes, question, recorded)
-  }
-
-  // No yes or no is dropped, and nothing else is taken for one.
-  claim if succeeds { last keyboard.ask returned reply and reply == result }
-  claim if fails or result is :skip | :stop { identical(@finding, old @finding) }
-
-  // The reading and the other answers stay as they were.
-  claim if old @finding is :reading(earlier) {
-    @finding is :reading(current)
-      and differ_only_on(:question(question), earlier.evidence, current.evidence)
-  }
-
-  edit current = @current()
-  phrasing = wording.phrase(current.evidence, question)
-  reply = keyboard.ask(phrasing.text)
-  if reply is :yes | :no {
-    current.answer(question, (reply is :yes) != phrasing.is_negated)
-  }
-
-  reply
-}
-
-fn Session.show_from_menu(self) {
-  // A menu has every arrangement, or else it says how many there are.
-  claim before keyboard.choose(title, offered) {
-    @finding is :reading(current)
-      and current.remaining is some(listed)
-      and (offered.size == listed.count().value()
-        or title.contains(decimal(listed.count().value())))
-  }
-
-  choices = wording.page(@remaining(), Nat.zero())
-  if choices.size == 1 { return @show(Nat.zero()) }
-  chosen = keyboard.choose(
-    wording.menu_title(@remaining(), choices.size),
-    choices,
-  ) catch NoTerminal(_) {
-    fail Refusal { reason: "there's no terminal for a menu; give a number, as in show 1" }
-  }
-
-  if chosen is some(position) { @show(Nat.from_u64(u64(position))) }
-}
-
-fn Session.show(self, position: Nat) {
-  remaining = @remaining()
-  steps = remaining.get(position) else panic("the position has been checked")
-  Console.print(wording.layout(remaining.evidence(), steps))
-}
-
-fn Session.current(self) -> edit Diagnosis fails Refusal {
-  if @finding is :broken(_) { fail output_stuck }
-  :reading(current) = edit @finding else fail no_reading
-  current
-}
-
-fn Session.remaining(self) -> read Remaining {
-  @current().remaining else fail Refusal {
-    reason: "no arrangement fits the reading and your answers; see answers, and then undo or check one",
-  }
 }
 
 fn print_error(reason: Str) {

@@ -4,11 +4,15 @@ import unicode
 import ./arrangement { Evidence, Fault, Question, Step, all_have, is_in_doubt }
 import ./bill { Bill, Site, TestPoint }
 import ./blame { has_only_lost, is_confirmed }
-import ./broken_chain { Stretch }
+import ./broken_chain { BrokenChain, Stretch }
 import ./diagnosis { Topic }
 import ./remaining { Remaining }
 
 pub const page_size = 20
+
+pub const ask_advice = "Type ask to narrow it down."
+pub const bisect_advice = "Type bisect to probe for it."
+pub const no_answers = "You've given no answers about this reading."
 
 fn device_name(evidence: Evidence, device: Size) -> Text {
   "device {device + 1} ({evidence.codes[device]})"
@@ -237,7 +241,28 @@ pub fn liveness(point: TestPoint, is_live: Bool) -> Text {
   "{point.name} is {if is_live { "live" } else { "dead" }}."
 }
 
-pub fn break_location(bill: Bill, stretch: Stretch) -> Text {
+// Returns none if the probes contradict each other.
+pub fn break_conclusion(bill: Bill, broken: BrokenChain) -> Text? {
+  claim (result is none) == (broken.stretch() is none)
+
+  // It's the stretch that the probes leave. A warning follows just if none of them is live, since a
+  // lead that touches nothing would give the same.
+  spec warning = "\n  No point has been live, so check the return lead first."
+  claim if broken.stretch() is some(stretch) {
+    if (any _, is_live in broken.probes { is_live }) {
+      result == break_location(bill, stretch)
+    } else {
+      result == break_location(bill, stretch) + warning
+    }
+  }
+
+  stretch = try broken.stretch()
+  location = break_location(bill, stretch)
+  if stretch.live is not none { return location }
+  location + "\n  No point has been live, so check the return lead first."
+}
+
+fn break_location(bill: Bill, stretch: Stretch) -> Text {
   Stretch { dead, live } = stretch
   between = "between {dead?.name else "the output"} and {live?.name else "the input"}"
   sites = bill.sites[(dead?.sites_above else 0)..(live?.sites_above else bill.sites.size)]
