@@ -40,6 +40,9 @@ pub fn BrokenChain.withdraw(edit self, point: TestPoint) {
 
 // The part of the chain from a dead point, or else the output, to a live one, or else the input.
 pub data Stretch { dead: TestPoint?, live: TestPoint? }
+  where dead is not some(upper)
+    or live is not some(lower)
+    or upper.points_above < lower.points_above
 
 fn Stretch.has_gap(self, gap: Int) -> Bool {
   (@dead is not some(dead) or dead.points_above < gap)
