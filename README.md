@@ -1,19 +1,59 @@
 # Broken chain bisection console
 
-A console for a board whose test chain doesn't match its bill of materials. It measures the chain
-through the bench adapter, reads the devices' codes, lists the arrangements that fit, and asks about
-sockets and jumpers until it can name what's missing, silent or extra. If the board has test points,
-it can probe those too, and find where a chain is broken. NOTES.md has its rules.
+This is a console for a technician who repairs boards whose devices sit on a daisy-chained test bus.
+When a board's chain doesn't match its bill of materials, the console reads the chain through the
+bench adapter, and asks about sockets and jumpers until it can name the device that's missing,
+silent or extra. If the board has test points, it can probe those too, and find where a chain is
+broken.
 
-## Running it
+The console and this page use these words:
+- A **site** is a place on the board for one device. The **bill** lists the sites in order.
+- A device answers with its 32-bit **identity**, or else with a **bypass**, which is one zero bit.
+  All bypasses look alike, which is why a missing one is hard to find. A **silent** device is
+  fitted, but adds no bits.
+- A **reading** is the bits that the chain gives out. Its **split** is the devices that they stand
+  for.
+- An **arrangement** is one way that those devices could sit in the sites. Each way in which it
+  differs from the bill is a **fault**.
 
-    stet build
-    tmp/main BILL DEVICE [--baud 115200] [--max-bits 4096]
+## Writing a bill
+A bill is a text file with a line for each site, such as examples/board.bom:
 
-`--max-bits` is the longest chain to look for, up to 1,000,000. To try it with a simulated adapter:
+```text
+# Nearest the chain's output first
+U1  0x4BA00477
+U2  bypass      socket
+U3  bypass      jumper JP1
+U4  bypass      bridge JP2
+U5  0x0362D093
+X6  spare       socket
+```
 
-    python3 test/fake_adapter.py tmp/adapter 0x4BA00477 bypass bypass 0x0362D093 &
-    tmp/main examples/board.bom tmp/adapter
+Each line is `NAME CODES [MOUNT]`, and `#` starts a comment.
+- CODES is an identity or `bypass`, or several of those with commas between them if the device may
+  give any. It's `spare` for a site that should have no device on the chain.
+- MOUNT is `socket`, or `jumper JP1` if fitting JP1 puts the device on the chain, or `bridge JP2` if
+  fitting JP2 takes it off. Leave it out for a soldered device.
+
+A line such as `TP1 point` puts a test point there, as in examples/points.bom. Points may be first,
+last or adjacent, and they aren't sites.
+
+## Finding a fault
+Build the console with `stet build`, and start it with a bill and the adapter's serial line, as
+`tmp/main BILL DEVICE`. `--baud` sets the line's speed, which is 115200 by default. `--max-bits` is
+the longest chain to look for, which is 4096 by default.
+
+To try it without a board, run these from the project's folder. They simulate an adapter, with a
+board that has lost one of its three bypass devices.
+
+```sh
+stet build
+python3 test/fake_adapter.py tmp/adapter 0x4BA00477 bypass bypass 0x0362D093 &
+sleep 1
+tmp/main examples/board.bom tmp/adapter
+```
+
+Then type `scan` and `ask`, and answer no twice:
 
 ```text
 The bill lists 6 sites. Type scan to begin, or help.
@@ -42,40 +82,38 @@ Is a device fitted at U3, with jumper JP1 fitted? [yes/no/skip/stop] no
 Result: U3 is missing.
 ```
 
-`help` lists the other commands: `measure`, `check`, `probe`, `bisect`, `answers`, `undo`, `list`,
-`show`, `result` and `quit`. Commands and answers can also be piped in, one to a line. The exit code
-is 1 if the last `scan` or `measure` failed, and 2 for a bad option or bill, or input that can't be
-read.
+Type `quit` to leave, and then `kill $!` to stop the simulated adapter. `help` lists the other
+commands: `measure`, `check`, `probe`, `bisect`, `answers`, `undo`, `list`, `show` and `result`.
+Commands and answers can also be piped in, one to a line. The exit code is 1 if the last `scan` or
+`measure` failed, and 2 for a bad option or bill, or input that can't be read.
 
-Time and memory grow with the number of sites times the number of faults. A bill of 4,096 sites with
-a few faults takes a moment. With half of 4,096 bypass devices missing, it takes 45 s and 4.6 GB.
-Refusing an answer or a probe that contradicts the others is about as quick as taking a true one.
+### What a result means
+The arrangements that remain are those with the fewest faults, among all that agree with your
+answers. The result names a fault when all of them have it, and otherwise gives the sites in doubt.
+- `U3 is missing` means that the site has no device: nothing is soldered there, its socket is empty,
+  its jumper is open or its bridge is fitted.
+- `U3 is fitted but silent`, or `spare X6 holds a silent device`, means that a device is there, but
+  the chain passes through as it does through an empty site.
 
-## If the adapter misses a reply
-If a reply doesn't come in time, or is garbled, the console prints
-`No good reply from the adapter; trying again.` and starts that measurement or scan again from its
-first request. It doesn't repeat any question.
-
-- **Each `measure`, `scan` and probe gets two retries in all,** as does each probe in `bisect`. If
-  they're enough, the misses don't affect the exit code.
-- One spoiled reply costs one retry at most, however it's spoiled, if the later ones are good and on
-  time.
-- A third miss ends it in an error. For an adapter that has gone quiet, that takes about 6 s at
-  115,200 baud.
-- Nothing else is retried: an `ERR` reply, a line that can't be opened or is disconnected, a stuck
-  output, or any other error about the chain.
+A reading can't tell those apart, so neither is named until you've answered for that site. If
+several sites could hold the silent device, no question can pick one out, though a probe between
+them can. `ask` then ends with an ambiguous result.
 
 ## Probing test points
 With the adapter's return lead on a test point, it sees only the devices between the input and that
-point: those below it in the bill. `probe TP1` scans there, and `bisect` offers the most useful
-points one after another. Probes count as answers. To try it on a board whose U3 is silent:
+point, which are those below it in the bill. `probe TP1` scans there, and `bisect` offers the most
+useful points one after another. Probes count as answers. This simulates a board whose U3 is silent:
 
-    python3 test/fake_adapter.py tmp/adapter 0x4BA00477 TP1 bypass TP2 TP3 \
-      bypass bypass TP4 0x0362D093 &
-    tmp/main examples/points.bom tmp/adapter
+```sh
+python3 test/fake_adapter.py tmp/adapter 0x4BA00477 TP1 bypass TP2 TP3 \
+  bypass bypass TP4 0x0362D093 &
+sleep 1
+tmp/main examples/points.bom tmp/adapter
+```
 
-Before each yes, move the simulated lead from another terminal, as in `echo TP3 > tmp/adapter.lead`.
-`echo > tmp/adapter.lead` puts it back on the output. After `scan` has listed 8 arrangements:
+Type `scan`, which lists 8 arrangements, and go on as below. Before each yes about the lead, move
+the simulated one from another terminal, as in `echo TP3 > tmp/adapter.lead`. To put it back on the
+output, run `echo > tmp/adapter.lead`.
 
 ```text
 chain> bisect
@@ -93,65 +131,114 @@ Is a device fitted at U3? [yes/no/skip/stop] yes
 Result: U3 is fitted but silent.
 ```
 
-If a scan finds the output stuck, each point is live or dead instead. Put `open` between the two
-bypasses after TP3 in the adapter's command, and `bisect` ends with
+If a scan finds the output stuck, the chain is taken to be broken, and each probe finds its point
+live or dead. The result is then the **stretch** of the chain that has the break. Put `open` between
+the two bypasses after TP3 in the adapter's command, and `bisect` ends with
 `Result: the chain is broken between TP3 and TP4, at U4, U5.`
 
-The limits:
-- **A lead with no contact reads as dead.** So while no recorded probe is live, a stretch is
-  followed by `No point has been live, so check the return lead first.` A lead that only loses
-  contact at some points gets no warning. If a stretch looks sound, probe its dead end again.
-- **Only the break nearest the input is found.** Mend it, and scan again for the next.
-- An output or a point that stays at zero only counts as stuck if the bill's devices, each at its
-  longest code, fit in `--max-bits`.
-- With a reading, a lead on the wrong point looks like more faults. `undo` withdraws that probe.
-- If a point sees fewer devices than one below it in the bill, even an adjacent one, they can't both
-  be true. Both are kept, and nothing is listed or named until you `undo` one or probe it again.
+## If the adapter misses a reply
+A reply that's late or garbled is a **miss**. The console prints
+`No good reply from the adapter; trying again.` and starts again from its first request, without
+repeating any question. Each `measure`, `scan` and probe gets two retries in all, and if they're
+enough, the exit code isn't affected. A third miss is an error, which for a quiet adapter takes
+about 6 s at 115,200 baud. Nothing else is retried, such as an `ERR` reply, a line that can't be
+opened or is disconnected, or an error about the chain.
 
-With 4,096 sites, a point after each and a few faults, a probe takes under 0.1 s besides its scan.
-A lead that's 2,000 points off counts as 4,000 faults, and takes 25 s and 4.9 GB.
+## Limits
+**A result is only the simplest explanation.**
+- Two faults can cancel out, and the chain is then said to match the bill. Two can also imitate one,
+  as when a chip is moved to the next socket. Use `check` on the other site to find those, or a
+  fault that doesn't change the reading, such as a silent device in a spare.
+- A bit that's wrong in the same way in both of a scan's two readings can't be noticed.
+- An identity in the bill may have fewer than eight digits, so a dropped digit isn't noticed.
 
-## What a result means
-- `U3 is missing` means that the site has no device: nothing is soldered there, its socket is empty,
-  its jumper is open or its bridge is fitted.
-- `U3 is fitted but silent`, or `spare X6 holds a silent device`, means that a device is there but
-  adds no bits. The chain passes through as it does through an empty site.
+**The console trusts you about the lead.**
+- It assumes that the lead starts on the output, and has been moved before each yes. A lead that's
+  elsewhere looks like more faults, and can get a good device named. `undo` withdraws a probe.
+- On a broken chain, a lead with no contact reads as dead. The console warns you while no probe is
+  live, but not if the lead only loses contact at some points. If a stretch looks sound, probe its
+  dead end again.
 
-A reading can't tell those apart, so neither is named until you've answered for that site. If
-several sites could hold the silent device, no question can pick one out, though a probe between
-them can. `ask` then ends, and the result is ambiguous and gives the sites in doubt.
+**A break isn't always what it seems.**
+- Only the break nearest the input is found. Mend it, and scan again for the next.
+- A loose cable, or a chain longer than `--max-bits`, can pass for a break. An output or a point
+  that stays at zero only counts as stuck if the bill's devices, each at its longest code, fit in
+  `--max-bits`.
 
-**The result is the explanation with the fewest faults.** So two faults that imitate one, such as a
-chip moved to the next socket, are reported as that one until you `check` the other site. Faults
-that don't change the reading, such as a silent device in a spare, also need `check`.
-
-## Other limits
-- **The console assumes that the lead starts on the output, and has been moved before each yes.** If
-  it's somewhere else, a good device can be named.
-- **A loose cable, or a chain longer than `--max-bits`, can pass for a break.**
-- **Two faults can cancel out,** and the chain is then said to match the bill.
+**A session is about one scan.**
 - `measure` only compares the length, so `result` is always about the last `scan`.
 - Every `scan` drops the answers, even one that can't reach the adapter.
-- An identity in the bill may have fewer than eight digits, so a dropped digit isn't noticed.
 - Ctrl-C during a scan ends the console.
 
-## The bill of materials
-Each line is `NAME CODES [MOUNT]` for one site, starting with the one nearest the chain's output, as
-in examples/board.bom. `#` starts a comment.
+**Time and memory grow with the number of sites times the number of faults.**
+- `--max-bits` goes up to 1,000,000.
+- With 4,096 sites and a few faults, a result takes a moment, and a probe takes under 0.1 s besides
+  its scan. Refusing an answer that contradicts the others is about as quick as taking a true one.
+- With half of 4,096 bypass devices missing, it takes 45 s and 4.6 GB. A lead that's 2,000 points
+  off counts as 4,000 faults, and takes 25 s and 4.9 GB.
 
-- CODES is an identity such as `0x4BA00477`, or `bypass`, or several of those with commas between
-  them if the device may give any. It's `spare` for a site that should have no device on the chain.
-- MOUNT is `socket`, or `jumper JP1` if fitting JP1 puts the device on the chain, or `bridge JP2` if
-  fitting JP2 takes it off. Leave it out for a soldered device.
+## What's proved, and what's only tested
+In short, these are proved for chains and bills of any size:
+- A length or a reading that you're given for a sound chain is its own.
+- No listed arrangement contradicts the reading or a recorded answer, and a fault is only named when
+  every remaining arrangement has it.
+- If one missing or silent device is all that's wrong, true answers never get another one blamed.
+- If the probes of a broken chain are true, the stretch that they leave has a break in it.
 
-A line such as `TP1 point` puts a test point there, as in examples/points.bom. Points may be first,
-last or adjacent, and they aren't sites.
+Talking to the adapter, reading the bill, choosing the best question or point, most of the wording
+and the exit code are only tested. So is that the console never panics or hangs. The tests use
+simulated adapters, and no real serial line. The rest of this section gives the details.
+
+**Measuring.** A scan or a `measure` makes three passes: one to find a known pattern, and two to
+read the chain. A *sound* chain is a shift register that loads the same bits at every capture.
+- It's proved that the length is the number of shifts after which the pattern first returns, and
+  that a sound chain is read just if it's within `--max-bits`, unless the adapter fails. Noise in
+  one pass can give such a chain an error, but no wrong length or reading. The split that's found is
+  the only one that fits, and arrangements only come from the latest scan, until `measure` gives
+  another length. Only a miss is retried, twice at most, and no reading comes from a try with one.
+- Each scan checks as it runs that the pattern returns cleanly and that its two readings agree.
+- What happens inside a pass is only tested, including what counts as a miss and that one spoiled
+  reply costs one retry at most. So are a stuck output and a chain that ignores a capture.
+
+**Arrangements and the result.**
+- It's proved that the arrangements are just those that fit with the fewest faults, that their count
+  is exact, and that each has its own number and its own faults. The printed result names every
+  fault that they share, and gives just the sites and devices that they disagree on. It only calls a
+  site missing or silent if the recorded answer bears that out.
+- These proofs use the code's own definition of an arrangement. That it covers what's really on the
+  board is proved for one missing or silent device, and otherwise only tested. So are the words for
+  each fault, the layout of what's printed, and that a contradiction is found quickly.
+
+**Questions.**
+- It's proved that each guided question is new, that either answer rules out an arrangement and
+  keeps another, and that one is chosen while any such is left unskipped. A yes or a no is recorded
+  and repeated as the question's words mean it, and leaves the other answers alone.
+- Reading a typed line, that `ask` puts each chosen question, and which answers `answers` shows and
+  `undo` withdraws are only tested. So is that the words suit a real site of each mount.
+
+**Probes.**
+- It's proved that a probe only scans after a yes, and that `scan` and `measure` then wait for the
+  lead to be back. A probe whose scan fails changes no answer, and none changes the exit code. Each
+  point that's chosen for `bisect` is new, and rules something out whatever it sees.
+- With a reading, it's proved that a probe only records a count of the reading's last devices, and
+  that nothing is named while a point sees fewer than one below it.
+- With a broken chain, it's proved that a point is only recorded as live after a good scan, and as
+  dead after a stuck one, which a sound chain within `--max-bits` never gives. The stretch is just
+  the places where the break nearest the input could be, and a point inside it is chosen if any is
+  left. The warning about the lead follows just if no probe is live.
+- It's proved that no command is refused with `type scan first` while there's a reading or a broken
+  chain. That a real break gives a stuck scan, that a probe is recorded for the point that you were
+  asked about, which points `bisect` offers and skips, and the names in a stretch are only tested.
+
+On boards of up to five sites, the tests compare the arrangements, questions, probes and whole
+generated sessions with a model that tries every placing. They also try longer generated boards,
+broken chains, glitches at any shift, and replies that are spoiled in any mix of ways.
 
 ## The adapter's protocol
 The line has eight data bits, no parity, one stop bit and no flow control. A request is one line
-that begins with a tag, and its reply begins with the same tag. Other lines are ignored. A
-reply that was cut off may leave its line unfinished, so after each request that fails, one reply is
-accepted with other bytes in front of it.
+that begins with a tag, and its reply begins with the same tag. Other lines are ignored. A reply
+that was cut off may leave its line unfinished, so each request that fails lets one later reply
+follow other bytes on its line.
 
 | Request | Reply | What the adapter does |
 |-|-|-|
@@ -159,113 +246,8 @@ accepted with other bytes in front of it.
 | `TAG SHIFT 0110` | `TAG OK 1000` | Shifts in 1 to 256 bits, leftmost first, and gives the bit that came out at each shift |
 | either | `TAG ERR reason` | Reports that it couldn't |
 
-## What's proved, and what's only tested
-The proofs hold for chains and bills of any size. They don't show that the console never panics or
-hangs, which is only tested. So are reading the bill, which commands print what, the error messages
-and the exit code.
-
-### Measuring and reading
-`measure` and `scan` make three passes through the chain, each a capture and then a run of shifts.
-The first flushes it and looks for the pattern. The other two read it, with opposite bits behind the
-codes. A *sound* chain is a shift register that loads the same bits at every capture. Proved:
-- Given the bits that came back, the length is the number of shifts after which the pattern first
-  returns.
-- A length or a reading that's given for a sound chain is its own, whatever its devices hold. One
-  that's longer than `--max-bits` gets neither. Any other gets both, unless the adapter fails.
-- However badly noise spoils one of the three passes, a chain within `--max-bits` gets its own
-  length and reading, or an error.
-- A length or a reading only comes from a try in which no request failed.
-- Only a miss leads to another try, and there are three tries at most. A miss is only reported as an
-  error on the third.
-- Arrangements only come from the latest scan, and only if that succeeded. They're dropped when
-  `measure` gives another length.
-- The split that's found fits the reading, no other split does, and one is found if any fits.
-
-Only tested, against simulated adapters:
-- What happens inside a pass: the serial line, the requests, the replies and their time limit.
-- What counts as a miss: that a late or garbled reply does, and an `ERR` or a disconnection doesn't.
-  The proofs don't say that one bad reply costs just one try, or that the notice is printed.
-- Troubles that outlast a pass: a stuck output, and a chain that ignores a capture.
-
-Each scan checks as it runs that the pattern returns cleanly and that its two readings agree. A bit
-that's wrong in the same way in both readings can't be noticed.
-
-### Arrangements and the result
-Proved:
-- Each listed arrangement accounts for every site and device in order, contradicts no recorded
-  answer or probe, and has the fewest faults of all that do so. If none is said to fit, none does.
-- Each such arrangement has exactly one number in the list, the count is exact, and no two have the
-  same faults. Each line of a page gives the faults of the arrangement with its number.
-- A site is blamed just when it lacks its device, has a silent or a wrong one, or is a spare that
-  has one. A device is blamed just when it's in no site.
-- The printed result names a fault just when every remaining arrangement has it. It says that it's
-  ambiguous if they disagree, and then gives the sites and devices that they disagree on. Otherwise
-  it just gives the faults.
-- It names a site missing only if the recorded answer is that it has no device, and silent only if
-  the answer is that it has one.
-- If a board's only fault is one missing or silent device, and the recorded answers and probes are
-  true, it names no other fault.
-- Each number from 1 to the count, however large, picks its own arrangement for `list` and `show`.
-
-These proofs use the code's own definition of an arrangement. That it covers what's really on the
-board is proved if just one device is missing or silent. For other boards it's only tested, against
-the model below.
-
-Also only tested: the words for each fault and for the count, the layout of a list and of an
-ambiguous result, the table from `show`, and that a contradiction is found quickly.
-
-### Questions and answers
-Proved:
-- Each guided question is about a site or a device that hasn't been answered for, so they run out.
-  Either answer rules out an arrangement and keeps another. While such a question is left and hasn't
-  been skipped, one is chosen.
-- A line counts as yes or no just when it's `y`, `yes`, `n` or `no`. What's recorded is what that
-  means for the question as it was worded: yes means that the site has a device, except that an
-  empty socket has none. The question about a jumper or a bridge asks about the chip too.
-- When `answers` or `undo` repeats a question, the recorded answer is turned back into the same yes
-  or no.
-- Recording or withdrawing an answer leaves the others alone, and what remains is never out of date.
-
-Only tested: reading a typed line and ignoring its spaces and case, which question is best, which
-answers `answers` shows and `undo` withdraws, and that `ask` puts each chosen question in turn. So
-is that each question's words get the right result for a site with or without its chip and jumper.
-
-### Probes
-Proved:
-- A probe only scans once you've said that the lead is on the point. After that, `scan` and
-  `measure` don't run until you've said that it's back on the output.
-- A probe that ends in an error changes no answer. No probe counts as a failed scan for the exit
-  code.
-- With a reading, a probe records how many devices it read, and only if they're the reading's last
-  ones.
-- While one recorded point sees fewer devices than one below it in the bill, no arrangement remains
-  and no result is printed. True probes of a board with one missing or silent device never do that.
-- With a reading, each point that `bisect` chooses is new, so they run out, and whatever it sees
-  rules out a remaining arrangement.
-- With a broken chain, a point is only recorded as live if its scan succeeded, and as dead if its
-  scan was stuck. A point that sees a sound chain within `--max-bits` is never recorded as dead.
-- If the output is dead and the recorded probes are true, a stretch is found and has a break in it,
-  however many there are. It's just the places where the break nearest the input could be.
-- While there's a reading, or a broken chain to probe, no command says to `type scan first`.
-- A stretch that's printed is followed by the warning about the lead just if no recorded probe is
-  live.
-- With a broken chain, each point that `bisect` chooses is new and inside the stretch, so either
-  outcome shortens it. While an unskipped one is left there, one is chosen.
-
-Only tested:
-- That a command which needs a reading advises `bisect` on a broken chain.
-- That a probe is recorded for the point that you were asked about, and which sites the bill puts
-  above that point.
-- That a real break gives a stuck scan, and when staying at zero counts as stuck.
-- The names of the points and sites that are printed for a stretch.
-- Which point is best, that a useful one isn't passed over when there's a reading, and that `bisect`
-  offers each chosen point in turn.
-
-### The models in the tests
-On boards of up to five sites, the arrangements, the verdict, the questions and the points that are
-offered are compared with a model that tries every placing. So are whole generated sessions, by just
-the lines that are typed and printed. The questions and probes are also tried on generated boards of
-up to 20 sites, the result on boards of up to 24 with one missing or silent device, broken chains
-with up to 255 points and five breaks, and scans with ten kinds of mishap, such as a lost clock or a
-garbled reply. Retries are tried with up to three misses of five kinds, in any of the passes. The
-serial line is tried with a reply that has any mix of noise, line feeds, cuts and lateness.
+## Changing the program
+NOTES.md has the rules that a change has to keep. Start reading at src/session.stet, which leads to
+the commands, or at src/arrangement.stet, which defines what the search looks for. The tests of each
+command are in src/scenes/, and the scripts in test/ run the built console on pseudo-terminals. To
+check a change, run `stet prove --thorough`, and then `stet test --thorough --scripts`.
